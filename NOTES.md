@@ -1,0 +1,19 @@
+# Notes
+
+## Open questions
+- **What does "biggest contributors" mean when points can be negative?** Here it's the three facts
+  with the most points, so that a large discount never hides why a signup was stopped. Of two facts
+  with equal points, the one that's earlier in the table comes first.
+- **How is the verify threshold chosen?** The spec only gives a review capacity. To avoid "annoying
+  everyone else", the team also says how many real customers may get an extra check.
+- **Is capacity per day?** Here it's a count for the whole history, so a busy day in that history
+  can still have more than its share of reviews.
+
+## Rules that must always hold
+1. A score is exactly the sum of the contributions that are listed with it.
+2. A missing fact gets its own points, and is never read as zero or as any other number.
+3. Equal scores get the same decision, and a higher score never gets a lighter check.
+4. On the history, chosen thresholds never send more signups to review than the team can handle,
+   or check more real customers than it allowed.
+5. A signup gets the same score and the same three reasons in a SIMD batch as it does by itself.
+6. The report on a rule change counts every signup once, and names each one whose decision changes.
