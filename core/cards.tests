@@ -1,0 +1,35 @@
+import ./facts { Band, Points, Range }
+
+// A card whose facts are f0, f1 and so on. Each gives the same points for any number, and 100 if
+// it's missing.
+fn flat_card(points: [Points]) -> Card {
+  range = Range { low: Int.min_value(), high: Int.max_value() }
+  facts = List.filled_by(points.size, i => {
+    Fact { name: "f{i}", bands: [Band { range, points: points[i] }], missing_points: 100 }
+  })
+
+  Card { facts }
+}
+
+fn signup_of(values: [Int?]) -> Signup {
+  var signup = Signup()
+  for i, value in values { signup["f{i}"] = value }
+  signup
+}
+
+test "the reasons are the three facts with the most points, and the earlier fact wins a tie" {
+  explanation = flat_card([5, -40, 9, 5, 5]).explain(signup_of([0, 0, 0, 0, 0]))
+  expect explanation.score == -16
+  expect explanation.reasons().map(row => row.fact) == ["f2", "f0", "f3"]
+  expect explanation.contributions.map(row => row.points) == [9, 5, 5, 5, -40]
+}
+
+test "a missing fact isn't zero" {
+  expect flat_card([1]).explain(signup_of([0])).score == 1
+  expect flat_card([1]).explain(signup_of([none])).score == 100
+}
+
+test "a fact that isn't named is refused, and one that the card doesn't use is ignored" {
+  expect flat_card([1, 2]).explain(signup_of([0])) fails UnknownFact { name: "f1" }
+  expect flat_card([1]).explain(signup_of([0, none])).reasons().size == 1
+}
