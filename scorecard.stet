@@ -2,18 +2,24 @@
 
 pub module
 
+import ./core/card_text
 import ./core/cards
 import ./core/facts
 
-pub type Points = facts.Points
-
-pub type Band = facts.Band
-
-pub type Fact = facts.Fact
-
+// A points table.
 pub type Card = cards.Card
+pub type Fact = facts.Fact
+pub type Band = facts.Band
+pub type Range = facts.Range
+pub type Points = facts.Points
+pub type BadCard = card_text.BadCard
+pub type Mistake = card_text.Mistake
+
+// Scoring one signup.
 pub type Signup = cards.Signup
 pub type Explanation = cards.Explanation
-pub type UnknownFact = cards.UnknownFact
 pub type Contribution = facts.Contribution
-pub type Range = facts.Range
+pub type UnknownFact = cards.UnknownFact
+
+// Reads a points table, in the form that README.md shows. It fails at the first mistake.
+pub fn parse(text: Str) -> Card fails BadCard { card_text.parse(text) }

@@ -1,0 +1,119 @@
+// Reads a card from the table that a team writes. A fact's name has a line to itself, and is
+// followed by its rows. Each row is a range and its points, and # starts a comment.
+//
+//     form_seconds
+//       2 or less    +40  # Nobody types this fast.
+//       3 to 9       +15
+//       10 or more     0
+//       missing      +20
+import ./cards { Card, max_rows }
+import ./facts { Band, Fact, Points, Range, max_edge }
+
+pub table Mistake    | advice: Str {
+  no_facts           | "a card needs at least one fact"
+  row_before_fact    | "a row has to come after a fact's name, which is one word on its own line"
+  repeated_fact      | "this fact is already in the card"
+  bad_range          | "write a range as 2 or less, 3 to 9, 10, 11 or more, any or missing"
+  edge_out_of_range  | "a range's ends have to be within 2,000,000,000 of zero"
+  backward_range     | "a range's lower end has to come first"
+  bad_points         | "a row has to end with its points, a whole number from -32,768 to 32,767"
+  gap                | "no row has the numbers just below this range. List ranges from the lowest up"
+  overlap            | "this range has to start just after the end of the one before it"
+  no_highest_range   | "this fact needs a last range with no upper end, such as 10 or more"
+  no_missing_row     | "this fact needs a row that gives its points when it's missing"
+  second_missing_row | "this fact already has points for when it's missing"
+  too_many_rows      | "a card can have at most 65,536 rows"
+}
+
+// Lines count from 1. If a fact lacks a row, the line is the one with the fact's name.
+pub data BadCard { line: Int, mistake: Mistake }
+
+pub BadCard is Shown {
+  fn text(self) -> Text { "line {@line}: {@mistake.advice}" }
+}
+
+// A fact whose rows are still being read.
+type Draft { line: Int, name: Text, bands: List<Band> = [], missing_points: Points? = none }
+
+pub fn parse(text: Str) -> Card fails BadCard {
+  var facts = List<Fact>(), names = Set<Text>(), rows = 0
+  var current: Draft? = none
+  for index, whole_line in text.trim_prefix("\u{feff}").lines() {
+    line = index + 1
+    words = whole_line.cut('#').0.words().list()
+    if words.is_empty() { continue }
+
+    if words is [name] and is_name(name) {
+      if current is some(draft) { facts.push(draft.finish()) }
+      if names.has(name) { fail BadCard { line, mistake: :repeated_fact } }
+      names.add(name)
+      current = Draft { line, name }
+    } else {
+      edit draft = current else fail BadCard { line, mistake: :row_before_fact }
+      draft.add_row(words) catch mistake { fail BadCard { line, mistake } }
+      rows += 1
+      if rows > max_rows { fail BadCard { line, mistake: :too_many_rows } }
+    }
+  }
+
+  last = current else fail BadCard { line: 1, mistake: :no_facts }
+  facts.push(last.finish())
+  Card { facts }
+}
+
+// A word that could start a row isn't a name, so a row that lacks its points is reported as that.
+fn is_name(word: Str) -> Bool {
+  word != "missing" and word != "any" and word.get(0) is not some('0'..='9' | '+' | '-')
+}
+
+fn Draft.add_row(edit self, words: [Str]) fails Mistake {
+  require words.size > 0
+
+  number = words[words.size - 1].to_int() else fail :bad_points
+  points = Points.of(number) else fail :bad_points
+  range_words = words[..words.size - 1]
+  if range_words is ["missing"] {
+    if @missing_points is not none { fail :second_missing_row }
+    @missing_points = points
+    return
+  }
+
+  range = parse_range(range_words)
+  if @bands.last() is some(before) {
+    if range.low <= before.range.high { fail :overlap }
+    if range.low - 1 > before.range.high { fail :gap }
+  } else if range.low != Int.min_value() {
+    fail :gap
+  }
+
+  @bands.push(Band { range, points })
+}
+
+fn Draft.finish(self) -> Fact fails BadCard {
+  if @bands.last()?.range.high != Int.max_value() {
+    fail BadCard { line: @line, mistake: :no_highest_range }
+  }
+
+  missing_points = @missing_points else fail BadCard { line: @line, mistake: :no_missing_row }
+  Fact { name: @name, bands: @bands, missing_points }
+}
+
+fn parse_range(words: [Str]) -> Range fails Mistake {
+  range = match words {
+    ["any"] => Range { low: Int.min_value(), high: Int.max_value() }
+    [high, "or", "less"] => Range { low: Int.min_value(), high: parse_edge(high) }
+    [low, "or", "more"] => Range { low: parse_edge(low), high: Int.max_value() }
+    [low, "to", high] => Range { low: parse_edge(low), high: parse_edge(high) }
+    [only] => Range { low: parse_edge(only), high: parse_edge(only) }
+    else => fail :bad_range
+  }
+
+  if range.low > range.high { fail :backward_range }
+  range
+}
+
+fn parse_edge(word: Str) -> Int fails Mistake {
+  edge = word.to_int() else fail :bad_range
+  if not (-max_edge <= edge <= max_edge) { fail :edge_out_of_range }
+  edge
+}
