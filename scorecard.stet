@@ -2,6 +2,7 @@
 
 pub module
 
+import ./core/batches
 import ./core/card_text
 import ./core/cards
 import ./core/facts
@@ -20,6 +21,11 @@ pub type Signup = cards.Signup
 pub type Explanation = cards.Explanation
 pub type Contribution = facts.Contribution
 pub type UnknownFact = cards.UnknownFact
+
+// Scoring many signups.
+pub type Batch = batches.Batch
+pub type RepeatedFact = batches.RepeatedFact
+pub type WrongFactCount = batches.WrongFactCount
 
 // Reads a points table, in the form that README.md shows. It fails at the first mistake.
 pub fn parse(text: Str) -> Card fails BadCard { card_text.parse(text) }
