@@ -6,6 +6,7 @@ import ./core/batches
 import ./core/card_text
 import ./core/cards
 import ./core/facts
+import ./core/scores
 
 // A points table.
 pub type Card = cards.Card
@@ -24,8 +25,14 @@ pub type UnknownFact = cards.UnknownFact
 
 // Scoring many signups.
 pub type Batch = batches.Batch
+pub type Scores = scores.Scores
 pub type RepeatedFact = batches.RepeatedFact
 pub type WrongFactCount = batches.WrongFactCount
 
 // Reads a points table, in the form that README.md shows. It fails at the first mistake.
 pub fn parse(text: Str) -> Card fails BadCard { card_text.parse(text) }
+
+// Scores every signup in a batch, with SIMD and on all cores.
+pub fn score_batch(card: Card, batch: Batch) -> Scores fails UnknownFact {
+  scores.score(card, batch)
+}

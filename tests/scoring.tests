@@ -1,0 +1,81 @@
+import scorecard { Batch, Contribution, Signup, UnknownFact }
+import ./plain { Line, PlainFact, Row, any_fact, any_value, plain_reasons, plain_score, table_text }
+
+type FactCount = Int where 1 <= it <= 7
+type BatchSize = Int where 0 <= it <= 70
+
+fn lines_of(rows: [Contribution]) -> List<Line> {
+  rows.map(row => {
+    range = if row.range is some(known) { "{known}" } else { "missing" }
+    Line { fact: row.fact, range, points: row.points }
+  })
+}
+
+// Scores the signups in a batch and one at a time, and compares both with the plain version.
+fn expect_agreement(facts: [PlainFact], signups: [List<Int?>]) {
+  card = scorecard.parse(table_text(facts))
+
+  // The batch has an extra fact, and has the others in another order than the card.
+  names = facts.map(fact => copy fact.name).reversed() + ["unused"]
+  var batch = Batch.new(names.map(name => name[..]))
+  for values in signups { batch.push(values.reversed() + [some(1)]) }
+
+  scores = scorecard.score_batch(card, batch)
+  expect scores.totals.size == signups.size
+  for at, values in signups {
+    var signup = Signup()
+    for i, fact in facts { signup[fact.name] = values[i] }
+    alone = card.explain(signup)
+    score = plain_score(facts, values)
+    reasons = plain_reasons(facts, values)
+
+    expect scores.totals[at] == score and alone.score == score
+    expect lines_of(scores.reasons(at)) == reasons and lines_of(alone.reasons()) == reasons
+    expect batch.explain(card, at) == alone
+  }
+}
+
+test "SIMD agrees with the plain version" (fact_count: FactCount, size: BatchSize) {
+  facts = List.filled_by(fact_count, i => any_fact("f{i}"))
+  expect_agreement(facts, List.filled_by(size, _ => facts.map(_ => any_value())))
+}
+
+fn flat_fact(name: Str, points: Int, missing_points: Int) -> PlainFact {
+  PlainFact { name, rows: [Row { low: none, high: none, points }], missing_points }
+}
+
+test "a batch may end anywhere in a block" {
+  size = each(0, 1, 31, 32, 33, 64, 65)
+  signups = List<List<Int?>>.filled_by(size, at => [if at % 3 == 0 { none } else { 0 }, at])
+  expect_agreement([flat_fact("a", 1, 9), flat_fact("b", 5, 0)], signups)
+}
+
+test "the largest card's highest and lowest scores don't wrap" {
+  set_time_limit(120s)
+  facts = List.filled_by(32_768, i => flat_fact("f{i}", -32_768, 32_767))
+  var last_is_biggest = List<Int?>.filled(facts.size, 0)
+  last_is_biggest[facts.size - 1] = none
+  extremes = [
+    List<Int?>.filled(facts.size, 0),
+    List<Int?>.filled(facts.size, none),
+    last_is_biggest,
+  ]
+  expect_agreement(facts, extremes)
+}
+
+test "a batch that's split between cores keeps its order" {
+  card = scorecard.parse("a\n0 or less 1\n1 or more 2\nmissing 3")
+  var batch = Batch.new(["a"])
+  for at in 0..70_001 {
+    batch.push([if at % 3 == 2 { none } else { at % 3 }])
+  }
+
+  scores = scorecard.score_batch(card, batch)
+  expect scores.totals == List.filled_by(70_001, at => i32(at % 3 + 1))
+  for at in [32_767, 32_768, 65_536, 70_000] { expect scores.reasons(at)[0].points == at % 3 + 1 }
+}
+
+test "a batch that doesn't name one of the card's facts is refused" {
+  card = scorecard.parse("attempts\nany 0\nmissing 9")
+  expect scorecard.score_batch(card, Batch.new(["atempts"])) fails UnknownFact { name: "attempts" }
+}
