@@ -5,7 +5,9 @@ pub module
 import ./core/batches
 import ./core/card_text
 import ./core/cards
+import ./core/decisions
 import ./core/facts
+import ./core/policies
 import ./core/scores
 
 // A points table.
@@ -28,6 +30,13 @@ pub type Batch = batches.Batch
 pub type Scores = scores.Scores
 pub type RepeatedFact = batches.RepeatedFact
 pub type WrongFactCount = batches.WrongFactCount
+
+// Deciding.
+pub type Decision = decisions.Decision
+pub type Thresholds = decisions.Thresholds
+pub type Policy = policies.Policy
+pub type Assessment = policies.Assessment
+pub type Assessments = policies.Assessments
 
 // Reads a points table, in the form that README.md shows. It fails at the first mistake.
 pub fn parse(text: Str) -> Card fails BadCard { card_text.parse(text) }

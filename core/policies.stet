@@ -1,0 +1,72 @@
+// Decides who needs an extra check, and says why.
+import ./batches { Batch }
+import ./cards { Card, Signup, UnknownFact, max_reasons }
+import ./decisions { Decision, Thresholds }
+import ./facts { Contribution, points_text }
+import ./scores { Scores }
+
+pub data Policy { card: Card, thresholds: Thresholds }
+
+// The reasons are the three biggest contributions, and other_points is the sum of all the rest.
+pub type Assessment {
+  pub readonly decision: Decision,
+  pub readonly score: Int,
+  pub readonly reasons: List<Contribution>,
+  pub readonly other_points: Int,
+}
+  claim @score == @reasons.sum(row => row.points) + @other_points
+
+pub Assessment is Equal
+
+pub Assessment is Shown {
+  fn text(self) -> Text {
+    var parts = @reasons.map(row => "{row}")
+    if @other_points != 0 { parts.push("other facts ({points_text(@other_points)})") }
+    "{@decision.name}, score {@score}: {parts.join(", ")}"
+  }
+}
+
+fn assessment_of(
+  thresholds: Thresholds,
+  score: Int,
+  take reasons: List<Contribution>,
+) -> Assessment {
+  other_points = score - reasons.sum(row => row.points)
+  Assessment { decision: thresholds.decide(score), score, reasons, other_points }
+}
+
+pub fn Policy.assess(self, signup: Signup) -> Assessment fails UnknownFact {
+  claim fails == @card.facts.any(fact => not signup.has(fact.name))
+  claim if succeeds { result.decision == @thresholds.decide(result.score) }
+  claim if succeeds { result.reasons.size == min(max_reasons, @card.facts.size) }
+
+  explanation = @card.explain(signup)
+  assessment_of(@thresholds, explanation.score, copy explanation.reasons())
+}
+
+// The assessments of a batch's signups, by their positions in it.
+pub type Assessments { pub readonly scores: Scores, pub readonly thresholds: Thresholds }
+
+pub fn Policy.assess_batch(self, batch: Batch) -> Assessments fails UnknownFact {
+  claim if succeeds { result.thresholds == @thresholds }
+
+  Assessments { scores: scores.score(@card, batch), thresholds: @thresholds }
+}
+
+// This is much cheaper than `get`, which copies the reasons.
+pub fn Assessments.decision(self, at: Int) -> Decision {
+  require 0 <= at < @scores.totals.size
+
+  claim result == @thresholds.decide(@scores.totals[at])
+
+  @thresholds.decide(@scores.totals[at])
+}
+
+pub fn Assessments.get(self, at: Int) -> Assessment {
+  require 0 <= at < @scores.totals.size
+
+  claim result.score == @scores.totals[at]
+  claim result.decision == @thresholds.decide(result.score)
+
+  assessment_of(@thresholds, @scores.totals[at], @scores.reasons(at))
+}

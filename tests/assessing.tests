@@ -1,0 +1,61 @@
+import scorecard { Batch, Policy, Signup, Thresholds, UnknownFact }
+
+const names: [Str] = ["seconds", "attempts", "email_days", "invited"]
+
+const card_text = """
+  seconds
+    2 or less  +40
+    3 or more    0
+    missing    +20
+  attempts
+    2 or less    0
+    3 or more  +30
+    missing     +5
+  email_days
+    6 or less  +10
+    7 or more   -5
+    missing     +5
+  invited
+    0 or less    0
+    1 or more  -25
+    missing      0
+  """
+
+fn policy() -> Policy {
+  thresholds = Thresholds { verify_from: 30, review_from: 60 }
+  Policy { card: scorecard.parse(card_text), thresholds }
+}
+
+// Assesses a signup by itself, and expects the same of it in a batch.
+fn assessed(values: [Int?]) -> Text {
+  var signup = Signup(), batch = Batch.new(names)
+  for i, name in names { signup[name] = values[i] }
+  batch.push([9, 0, 99, 1])
+  batch.push(values)
+
+  alone = policy().assess(signup)
+  together = policy().assess_batch(batch)
+  expect together.get(1) == alone and together.decision(1) == alone.decision
+  "{alone}"
+}
+
+test "each decision comes with reasons that add up to its score" {
+  expect assessed([1, 5, 0, 0])
+    == "review, score 80: seconds 2 or less (+40), attempts 3 or more (+30), "
+      + "email_days 6 or less (+10)"
+  expect assessed([1, 5, 0, 1])
+    == "verify, score 55: seconds 2 or less (+40), attempts 3 or more (+30), "
+      + "email_days 6 or less (+10), other facts (-25)"
+  expect assessed([none, 0, 400, 0])
+    == "accept, score 15: seconds missing (+20), attempts 2 or less (0), "
+      + "invited 0 or less (0), other facts (-5)"
+}
+
+test "equal scores from different facts get the same decision" {
+  expect assessed([none, 0, 0, 0]).starts_with("verify, score 30:")
+  expect assessed([none, none, none, none]).starts_with("verify, score 30:")
+}
+
+test "a signup that doesn't name a fact gets no decision" {
+  expect policy().assess(Signup()) fails UnknownFact { name: "seconds" }
+}
