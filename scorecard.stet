@@ -5,8 +5,10 @@ pub module
 import ./core/batches
 import ./core/card_text
 import ./core/cards
+import ./core/choosing
 import ./core/decisions
 import ./core/facts
+import ./core/histories
 import ./core/policies
 import ./core/scores
 
@@ -38,10 +40,22 @@ pub type Policy = policies.Policy
 pub type Assessment = policies.Assessment
 pub type Assessments = policies.Assessments
 
+// Choosing thresholds.
+pub type Label = histories.Label
+pub type History = histories.History
+pub type Capacity = choosing.Capacity
+pub type AbsentLabel = choosing.AbsentLabel
+
 // Reads a points table, in the form that README.md shows. It fails at the first mistake.
 pub fn parse(text: Str) -> Card fails BadCard { card_text.parse(text) }
 
 // Scores every signup in a batch, with SIMD and on all cores.
 pub fn score_batch(card: Card, batch: Batch) -> Scores fails UnknownFact {
   scores.score(card, batch)
+}
+
+// Chooses the thresholds that catch the most bots in the history without going over capacity.
+pub fn choose_thresholds(card: Card, history: History, capacity: Capacity) -> Thresholds
+    fails UnknownFact | AbsentLabel {
+  choosing.choose(score_batch(card, history.signups).totals, history.labels, capacity)
 }
