@@ -9,6 +9,7 @@ import ./core/choosing
 import ./core/decisions
 import ./core/facts
 import ./core/histories
+import ./core/impacts
 import ./core/policies
 import ./core/scores
 
@@ -46,6 +47,10 @@ pub type History = histories.History
 pub type Capacity = choosing.Capacity
 pub type AbsentLabel = choosing.AbsentLabel
 
+// Trying a rule change.
+pub type Impact = impacts.Impact
+pub type Change = impacts.Change
+
 // Reads a points table, in the form that README.md shows. It fails at the first mistake.
 pub fn parse(text: Str) -> Card fails BadCard { card_text.parse(text) }
 
@@ -58,4 +63,10 @@ pub fn score_batch(card: Card, batch: Batch) -> Scores fails UnknownFact {
 pub fn choose_thresholds(card: Card, history: History, capacity: Capacity) -> Thresholds
     fails UnknownFact | AbsentLabel {
   choosing.choose(score_batch(card, history.signups).totals, history.labels, capacity)
+}
+
+// Shows how the history's signups would be treated under `after` in place of `before`. The card,
+// the thresholds or both may differ.
+pub fn compare(before: Policy, after: Policy, history: History) -> Impact fails UnknownFact {
+  impacts.compare(before, after, history)
 }
