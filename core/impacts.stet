@@ -27,9 +27,26 @@ pub fn compare(before: Policy, after: Policy, history: History) -> Impact fails 
 fn tally(take before: Assessments, take after: Assessments, labels: [Label]) -> Impact {
   require before.scores.totals.size == labels.size, after.scores.totals.size == labels.size
 
+  // Every signup is counted, under its own label and decisions.
+  claim every label: Label, was: Decision, now: Decision {
+    result.count(label, was, now) == range_list(0, labels.size).count(at => {
+      labels[at] == label and result.before.decision(at) == was and result.after.decision(at) == now
+    })
+  }
+
+  // No change is left out, made up or listed twice.
+  claim result.changes.map(change => Int(change.at)) == range_list(0, labels.size)
+    .filter(at => { result.before.decision(at) != result.after.decision(at) })
+
   var changes = List<Change>()
   var moves: Moves = [[[0; 3]; 3]; 2]
   for at, label in labels {
+    invariant every kind: Label, from: Decision, to: Decision {
+      moves[Int(kind)][Int(from)][Int(to)] == range_list(0, at).count(i => {
+        labels[i] == kind and before.decision(i) == from and after.decision(i) == to
+      })
+    }
+
     (was, now) = (before.decision(at), after.decision(at))
     moves[Int(label)][Int(was)][Int(now)] += 1
     if was != now { changes.push(Change { at, label, before: was, after: now }) }
