@@ -27,6 +27,7 @@ fn to_cell(value: Int?) -> i32 {
 
 // Each block has one Cells for each name, in order. The last block's spare lanes are missing.
 pub type Batch { pub readonly names: List<Text>, pub readonly size: Size, cells: List<Cells> }
+  claim @cells.size == @size.ceil_div(lanes) * @names.size
 
 pub data RepeatedFact { name: Text }
 
@@ -44,7 +45,7 @@ pub WrongFactCount is Shown {
 
 // Makes an empty batch whose signups will have these facts.
 pub fn Batch.new(names: [Str]) -> Batch fails RepeatedFact {
-  claim if succeeds { result.size == 0 }
+  claim if succeeds { result.size == 0 and result.names.size == names.size }
 
   var seen = Set<Text>()
   for name in names {
@@ -52,7 +53,7 @@ pub fn Batch.new(names: [Str]) -> Batch fails RepeatedFact {
     seen.add(name)
   }
 
-  Batch { names: seen.keys(), size: 0, cells: [] }
+  Batch { names: names.map(name => copy name), size: 0, cells: [] }
 }
 
 // Adds a signup. Its values are in the order of the batch's names, with none for a missing fact.

@@ -58,7 +58,7 @@ pub fn parse(text: Str) -> Card fails BadCard {
 
   last = current else fail BadCard { line: 1, mistake: :no_facts }
   facts.push(last.finish())
-  Card { facts }
+  Card { facts }  // allow(slow-guard): it's one pass for each card.
 }
 
 // A word that could start a row isn't a name, so a row that lacks its points is reported as that.
@@ -95,6 +95,8 @@ fn Draft.finish(self) -> Fact fails BadCard {
   }
 
   missing_points = @missing_points else fail BadCard { line: @line, mistake: :no_missing_row }
+
+  // allow(slow-guard): it's one pass for each fact.
   Fact { name: @name, bands: @bands, missing_points }
 }
 

@@ -26,3 +26,8 @@ test "ranges can't leave a number out, or hold one twice" {
   expect not covers_every_number([band(lowest, 0, 0)])
   expect not covers_every_number([band(lowest, 0, 0), band(each(0, 2), highest, 0)])
 }
+
+test "a range holds both of its ends" {
+  range = Range { low: 3, high: 9 }
+  expect range.holds(each(3, 9)) and not range.holds(each(2, 10))
+}

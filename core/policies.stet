@@ -39,6 +39,10 @@ pub fn Policy.assess(self, signup: Signup) -> Assessment fails UnknownFact {
   claim fails == @card.facts.any(fact => not signup.has(fact.name))
   claim if succeeds { result.decision == @thresholds.decide(result.score) }
   claim if succeeds { result.reasons.size == min(max_reasons, @card.facts.size) }
+  claim if succeeds { result.score == @card.explain(signup).score }
+  claim if succeeds {
+    result.reasons == @card.explain(signup).contributions.first_items(3)
+  }
 
   explanation = @card.explain(signup)
   assessment_of(@thresholds, explanation.score, copy explanation.reasons())
