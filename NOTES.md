@@ -17,3 +17,14 @@
    or check more real customers than it allowed.
 5. A signup gets the same score and the same three reasons in a SIMD batch as it does by itself.
 6. The report on a rule change counts every signup once, and names each one whose decision changes.
+
+## Other rules
+- A fact that the card uses, but the signup or the batch doesn't name, is refused and isn't taken as
+  missing. Facts that the card doesn't use are ignored.
+- A fact with zero or negative points is still a reason if it's among the three highest.
+- A card with no facts, a fact that's named twice in a card or a batch, and a signup with the wrong
+  number of values are refused.
+- A fact's name is case-sensitive, can't be `any` or `missing`, and can't start with a digit or a sign.
+- Thresholds aren't chosen from a history that has no bots or no customers.
+- A chosen threshold is always some bot's score. A customer who's sent to review counts against both
+  limits.
