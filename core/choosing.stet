@@ -93,8 +93,9 @@ fn lowest_threshold(scores: [i32], limit: Size) -> Int {
   var too_low = Int(scores.min() else panic("there are scores"))
   var fits = Int(scores.max() else panic("there are scores")) + 1
   while fits - too_low > 1 {
+    // The answer is above too_low, and at most fits.
     invariant scores.count(score => score >= too_low) > limit
-    invariant scores.count(score => score >= fits) <= limit
+    invariant scores.count(score => score >= fits) <= limit  // This gives the first claim.
     decreases fits - too_low
 
     middle = too_low + (fits - too_low) / 2

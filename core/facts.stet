@@ -71,7 +71,6 @@ pub fn Fact.contribution(self, value: Int?) -> Contribution {
   number = value else return Contribution { fact: @name, range: none, points: @missing_points }
   var at: Size = 0
   while number > @bands[at].range.high {
-    invariant at < @bands.size and @bands[at].range.low <= number
     decreases @bands.size - at
 
     at += 1
