@@ -1,0 +1,175 @@
+// Times a team's trial of rule changes. Only the package's work, and reading its answers, is timed.
+// The arguments are optional: how many signups, and one of the shapes below.
+import random { Rng }
+import scorecard { Assessment, Capacity, History, Label, Policy, Signup }
+
+const fact_count = 20
+const edit_count = 20
+
+// Apart from `usual`, these check that the package isn't only fast on one kind of data.
+table Shape   | scale: Int | shift: Int     | points_scale: Int {
+  usual       | 1          | 0              | 1
+  huge_values | 700        | -1_700_000_000 | 1
+  huge_points | 1          | 0              | 700
+}
+
+// A fact's values are below `limit`. Each of `ends` is the top of a range, and `points` has one
+// more item, for the highest range.
+type Rule { name: Text, limit: Int, ends: List<Int>, points: List<Int> }
+
+fn made_up_rules(edit rng: Rng, shape: Shape) -> List<Rule> {
+  List.filled_by(fact_count, i => {
+    limit = if i % 7 == 5 { 5_000_000 } else { [1000, 600, 1000, 100][i % 4] }
+    ranges = 3 + i % 8
+    Rule {
+      name: "{["form_seconds", "recent_attempts", "email_domain_days", "moves"][i % 4]}_{i}",
+      limit,
+      ends: List.filled_by(ranges - 1, k => value_in(shape, limit * (k + 1) / ranges)),
+      points: List.filled_by(ranges, k => 30 - 35 * k / (ranges - 1) + rng.between(-3, 3)),
+    }
+  })
+}
+
+fn value_in(shape: Shape, number: Int) -> Int { number * shape.scale + shape.shift }
+
+fn card_text(rules: [Rule], shape: Shape) -> Text {
+  var text = ""
+  for rule in rules {
+    text.add("{rule.name}\nmissing {10 * shape.points_scale}\n")
+    for k, points in rule.points {
+      range = if k == 0 {
+        "{rule.ends[0]} or less"
+      } else if k == rule.ends.size {
+        "{rule.ends[k - 1] + 1} or more"
+      } else {
+        "{rule.ends[k - 1] + 1} to {rule.ends[k]}"
+      }
+
+      text.add("{range} {points * shape.points_scale}\n")
+    }
+  }
+
+  text
+}
+
+// Bots tend to have lower values, which get more points.
+fn make_up(edit rng: Rng, rules: [Rule], shape: Shape, edit values: [Int?]) -> Label {
+  label: Label = if rng.chance(0.08) { :bot } else { :customer }
+  for i, rule in rules {
+    bits = rng.next()
+    number = (Int(bits >> 40) * rule.limit) >> 24
+    lowered = if label == :bot and bits & 0x1_0000 == 0 { number / 3 } else { number }
+    values[i] = if bits & 0xffff < 3277 { none } else { value_in(shape, lowered) }
+  }
+
+  label
+}
+
+// Folds all of an assessment into a number, so that two builds can be seen to agree.
+fn digest(assessment: Assessment) -> Int {
+  var sum = Int(assessment.decision) + 3 * assessment.score + 5 * assessment.other_points
+  for rank, reason in assessment.reasons {
+    sum += (rank + 1) * (reason.points + reason.fact.size + ((reason.range?.low else 7) & 255))
+    sum += Int(reason.fact[reason.fact.size - 1])
+  }
+
+  sum
+}
+
+fn timed<T: Owned, E>(edit total: Duration, work: fn() -> T fails E) -> T fails E {
+  start = Clock.monotonic()
+  answer = work()
+  total += Clock.monotonic() - start
+  answer
+}
+
+// Signups are made up this many at a time, between the timed parts.
+const group = 50
+
+fn main() {
+  args = Env.args()
+  size = args.get(0)?.to_int() else 10_000_000
+  shape = Shape.from_name("{args.get(1) else "usual"}") else panic("there's no such shape")
+  var rng = random.new(1)
+  rules = made_up_rules(edit rng, shape)
+  var filling = 0s, choosing = 0s, comparing = 0s, reading_changes = 0s
+  var assessing = 0s, reading_all = 0s, one_at_a_time = 0s
+
+  var history = History.new(rules.map(rule => rule.name[..]))
+  var signups = List.filled(group, List<Int?>.filled(fact_count, none))
+  var labels = List.filled(group, Label.customer)
+  for start in 0..size by group {
+    count = min(group, size - start)
+    for i in 0..count { labels[i] = make_up(edit rng, rules, shape, edit signups[i]) }
+    timed(edit filling, () => {
+      for i in 0..count { history.push(signups[i], labels[i]) }
+    })
+  }
+
+  customers = history.labels.count(label => label == :customer)
+  capacity = Capacity { reviews: size / 100, customers_checked: customers / 50 }
+  first_card = scorecard.parse(card_text(rules, shape))
+  current = Policy {
+    card: first_card,
+    thresholds: timed(edit choosing, () => {
+      scorecard.choose_thresholds(first_card, history, capacity)
+    }),
+  }
+
+  var picked = current, most_bots = 0, changed = 0, sum = 0
+  for number in 0..edit_count {
+    var edited = copy rules
+    edit points = edited[number % fact_count].points
+    points[rng.below(points.size)] += rng.between(3, 12) * (1 - 2 * (number % 2))
+    card = scorecard.parse(card_text(edited, shape))
+    thresholds = timed(edit choosing, () => scorecard.choose_thresholds(card, history, capacity))
+    proposed = Policy { card, thresholds }
+    impact = timed(edit comparing, () => scorecard.compare(current, proposed, history))
+    timed(edit reading_changes, () => {
+      for change in impact.changes {
+        if change.label != :customer { continue }
+        sum += digest(impact.before.get(change.at)) + 2 * digest(impact.after.get(change.at))
+        changed += 1
+      }
+    })
+
+    bots = impact.count_after(:bot, :verify) + impact.count_after(:bot, :review)
+    sum += bots + impact.heavier(:customer) + impact.changes.size
+    if bots > most_bots { (picked, most_bots) = (proposed, bots) }
+  }
+
+  assessments = timed(edit assessing, () => picked.assess_batch(history.signups))
+  timed(edit reading_all, () => {
+    for at in 0..size { sum += digest(assessments.get(at)) }
+  })
+
+  var new_signups = List.filled(group, Signup())
+  for start in 0..size / 10 by group {
+    count = min(group, size / 10 - start)
+    for edit signup in new_signups[..count] {
+      _ = make_up(edit rng, rules, shape, edit signups[0])
+      for i, rule in rules { signup[rule.name] = signups[0][i] }
+    }
+
+    timed(edit one_at_a_time, () => {
+      for signup in new_signups[..count] { sum += digest(picked.assess(signup)) }
+    })
+  }
+
+  Console.print("{changed} customers changed, and the answers add up to {sum}")
+  times = [
+    ("fill the history", filling),
+    ("choose thresholds", choosing),
+    ("compare policies", comparing),
+    ("read the changes", reading_changes),
+    ("assess the batch", assessing),
+    ("read the batch", reading_all),
+    ("one at a time", one_at_a_time),
+  ]
+  for (title, time) in times { print_time(title, time.micros()) }
+  print_time("in all", times.sum(((_, time)) => time.micros()))
+}
+
+fn print_time(title: Str, micros: Int) {
+  Console.print("{title.pad_end(18)}{(F64(micros) / 1000.0).to_fixed(2).pad_start(9)} ms")
+}
