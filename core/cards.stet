@@ -53,3 +53,65 @@ pub fn Card.explain(self, signup: Signup) -> Explanation fails UnknownFact {
   contributions.sort_by(row => -row.points)
   Explanation { score: contributions.sum(row => row.points), contributions }
 }
+
+// The score and the reasons of `explain(signup)`, without making the other contributions.
+pub fn Card.score_with_reasons(self, signup: Signup) -> (Int, List<Contribution>)
+    fails UnknownFact {
+  // Most signups list their facts in the card's order, and then no name has to be hashed.
+  if signup.size >= @facts.size and starts_in_order(signup, @facts) {
+    return rank(@facts, place => signup.value_at(place))
+  }
+
+  values = @facts.map(fact => signup.get(fact.name) else fail UnknownFact { name: fact.name })
+  rank(@facts, place => values[place])
+}
+
+fn starts_in_order(signup: Signup, facts: [Fact]) -> Bool {
+  require signup.size >= facts.size
+
+  for place, fact in facts {
+    if not is_same(signup.key_at(place), fact.name) { return false }
+  }
+
+  true
+}
+
+// This saves the call that `==` makes, which costs more than comparing a short name.
+inline fn is_same(a: [u8], b: [u8]) -> Bool {
+  tested claim result == (a == b)
+
+  if a.size != b.size { return false }
+  if a.size < 8 { return a == b }
+  var difference = a.load_le64(a.size - 8) ^ b.load_le64(a.size - 8)
+  var at: Size = 0
+  while at < a.size - 8 {
+    difference |= a.load_le64(at) ^ b.load_le64(at)
+    at += 8
+  }
+
+  difference == 0
+}
+
+// Adds up the facts' points, and keeps the three biggest as it goes.
+inline fn rank(facts: [Fact], value_at: fn(Int) -> Int?) -> (Int, List<Contribution>) {
+  var score = 0
+  var first = Int.min_value(), second = Int.min_value(), third = Int.min_value()
+  for place, fact in facts {
+    points = fact.points_for(value_at(place))
+    score += points
+
+    // A greater key has more points, or equal points and an earlier fact.
+    key = points * max_rows - place
+    third = max(third, min(second, key))
+    second = max(second, min(first, key))
+    first = max(first, key)
+  }
+
+  keys = [first, second, third]
+  reasons = List.filled_by(min(max_reasons, facts.size), i => {
+    place = (-keys[i]).floor_mod(max_rows)
+    facts[place].contribution(value_at(place))
+  })
+
+  (score, reasons)
+}

@@ -33,3 +33,14 @@ test "a fact that isn't named is refused, and one that the card doesn't use is i
   expect flat_card([1, 2]).explain(signup_of([0])) fails UnknownFact { name: "f1" }
   expect flat_card([1]).explain(signup_of([0, none])).reasons().size == 1
 }
+
+test "names that differ in one byte aren't the same, whatever their length" {
+  size = each(1..27)
+  name = List.filled(size, u8('a'))
+  expect is_same(name, name) and not is_same(name, name[1..])
+  for at in 0..size {
+    var other = copy name
+    other[at] = 'b'
+    expect not is_same(name, other)
+  }
+}

@@ -65,16 +65,34 @@ pub spec fn Fact.awards(self, value: Int?, row: Contribution) -> Bool {
 }
 
 pub fn Fact.contribution(self, value: Int?) -> Contribution {
-  claim @awards(value, result)
-  claim never panics
+  tested claim @awards(value, result)
+  tested claim never panics
 
   number = value else return Contribution { fact: @name, range: none, points: @missing_points }
-  var at: Size = 0
-  while number > @bands[at].range.high {
-    decreases @bands.size - at
+  at = @band_at(number)
+  Contribution { fact: @name, range: @bands[at].range, points: @bands[at].points }
+}
 
-    at += 1
+// The points of `contribution(value)`. It bisects the ranges with no branch on the value, which the
+// processor couldn't predict.
+pub inline fn Fact.points_for(self, value: Int?) -> Points {
+  tested claim result == @contribution(value).points
+
+  points = @bands[@band_at(value else 0)].points
+  if value is none { @missing_points } else { points }
+}
+
+inline fn Fact.band_at(self, number: Int) -> Size {
+  var at: Size = 0, left: Size = @bands.size
+  while left > 1 {
+    invariant at + left <= @bands.size
+    decreases left
+
+    half = left / 2
+    middle = at + half
+    at = if number >= @bands[middle].range.low { middle } else { at }
+    left -= half
   }
 
-  Contribution { fact: @name, range: @bands[at].range, points: @bands[at].points }
+  at
 }

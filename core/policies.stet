@@ -36,16 +36,16 @@ fn assessment_of(
 }
 
 pub fn Policy.assess(self, signup: Signup) -> Assessment fails UnknownFact {
-  claim fails == @card.facts.any(fact => not signup.has(fact.name))
-  claim if succeeds { result.decision == @thresholds.decide(result.score) }
-  claim if succeeds { result.reasons.size == min(max_reasons, @card.facts.size) }
-  claim if succeeds { result.score == @card.explain(signup).score }
-  claim if succeeds {
+  tested claim fails == @card.facts.any(fact => not signup.has(fact.name))
+  tested claim if succeeds { result.decision == @thresholds.decide(result.score) }
+  tested claim if succeeds { result.reasons.size == min(max_reasons, @card.facts.size) }
+  tested claim if succeeds { result.score == @card.explain(signup).score }
+  tested claim if succeeds {
     result.reasons == @card.explain(signup).contributions.first_items(3)
   }
 
-  explanation = @card.explain(signup)
-  assessment_of(@thresholds, explanation.score, copy explanation.reasons())
+  (score, reasons) = @card.score_with_reasons(signup)
+  assessment_of(@thresholds, score, reasons)
 }
 
 // The assessments of a batch's signups, by their positions in it.

@@ -1,4 +1,4 @@
-import scorecard { Batch, Contribution, Signup, UnknownFact }
+import scorecard { Batch, Contribution, Policy, Signup, Thresholds, UnknownFact }
 import ./plain { Line, PlainFact, Row, any_fact, any_value, plain_reasons, plain_score, table_text }
 
 type FactCount = Int where 1 <= it <= 7
@@ -20,6 +20,7 @@ fn expect_agreement(facts: [PlainFact], signups: [List<Int?>]) {
   var batch = Batch.new(names.map(name => name[..]))
   for values in signups { batch.push(values.reversed() + [some(1)]) }
 
+  policy = Policy { card, thresholds: Thresholds { verify_from: 1, review_from: 40 } }
   scores = scorecard.score_batch(card, batch)
   expect scores.totals.size == signups.size
   for at, values in signups {
@@ -32,6 +33,11 @@ fn expect_agreement(facts: [PlainFact], signups: [List<Int?>]) {
     expect scores.totals[at] == score and alone.score == score
     expect lines_of(scores.reasons(at)) == reasons and lines_of(alone.reasons()) == reasons
     expect batch.explain(card, at) == alone
+
+    assessment = policy.assess(signup)
+    expect assessment.score == score and lines_of(assessment.reasons) == reasons
+    backward = Map.of(signup.entry_list().reversed(), entry => (copy entry.key, entry.value))
+    expect policy.assess(backward) == assessment
   }
 }
 
