@@ -1,23 +1,14 @@
 // Many signups' facts, laid out for vector code.
 import ./cards { Card, Explanation, Signup, UnknownFact }
 import ./facts { max_edge }
-
-// Signups are stored in blocks of this many, one in each lane.
-pub const lanes = 32
-
-// One fact of each signup in a block.
-pub type Cells = [i32; lanes]
-
-// This is below the cell of every number, so no range can hold it.
-pub const missing_cell: i32 = -2_147_483_648
-pub const lowest_cell: i32 = -2_147_483_647
-const highest_cell: i32 = 2_147_483_647
+import ./packing { Cells, chunk_size, highest_cell, lanes, lowest_cell, missing_cell }
+import ./segments { Chunk, Segment }
 
 // A number that doesn't fit in a cell is stored as the nearest one that does. No card can tell
 // them apart, since both are beyond the end of any range that has an end.
 fn to_cell(value: Int?) -> i32 {
-  claim (result == missing_cell) == (value is none)
-  claim if value is some(number) {
+  tested claim (result == missing_cell) == (value is none)
+  tested claim if value is some(number) {
     every edge in -max_edge..=max_edge { (result > edge) == (number > edge) }
   }
 
@@ -25,9 +16,16 @@ fn to_cell(value: Int?) -> i32 {
   i32(number.clamp(lowest_cell, highest_cell))
 }
 
+// Signups wait in blocks until there are enough for a chunk, which is packed into the open segment.
 // Each block has one Cells for each name, in order. The last block's spare lanes are missing.
-pub type Batch { pub readonly names: List<Text>, pub readonly size: Size, cells: List<Cells> }
-  claim @cells.size == @size.ceil_div(lanes) * @names.size
+pub type Batch {
+  pub readonly names: List<Text>,
+  pub readonly size: Size,
+  full: List<Frozen<Segment>>,
+  open: Segment,
+  waiting: List<Cells>,
+}
+  tested claim @waiting.size == (@size % chunk_size).ceil_div(lanes) * @names.size
 
 pub data RepeatedFact { name: Text }
 
@@ -47,45 +45,100 @@ pub WrongFactCount is Shown {
 pub fn Batch.new(names: [Str]) -> Batch fails RepeatedFact {
   claim if succeeds { result.size == 0 and result.names.size == names.size }
 
+  with_segments_of(segments.usual_rows, names)
+}
+
+pub fn with_segments_of(rows: Size, names: [Str]) -> Batch fails RepeatedFact {
   var seen = Set<Text>()
   for name in names {
     if seen.has(name) { fail RepeatedFact { name } }
     seen.add(name)
   }
 
-  Batch { names: names.map(name => copy name), size: 0, cells: [] }
+  Batch {
+    names: names.map(name => copy name),
+    size: 0,
+    full: [],
+    open: Segment.starting_at(0, rows),
+    waiting: [],
+  }
 }
 
 // Adds a signup. Its values are in the order of the batch's names, with none for a missing fact.
 pub fn Batch.push(edit self, values: [Int?]) fails WrongFactCount {
-  claim fails == (values.size != old @names.size)
-  claim if succeeds { @size == old @size + 1 } else { identical(self, old self) }
+  tested claim fails == (values.size != old @names.size)
+  tested claim if succeeds { @size == old @size + 1 } else { identical(self, old self) }
 
   if values.size != @names.size {
     fail WrongFactCount { expected: @names.size, given: values.size }
   }
 
   lane = @size % lanes
-  if lane == 0 { @cells.grow_by(values.size, [missing_cell; lanes]) }
-  edit block = @cells[@cells.size - values.size..]
+  if lane == 0 { @waiting.grow_by(values.size, [missing_cell; lanes]) }
+  edit block = @waiting[@waiting.size - values.size..]
   for column, value in values { block[column][lane] = to_cell(value) }
   @size += 1
+  if @size % chunk_size == 0 { pack(edit @waiting, values.size, edit @open, edit @full) }
+}
+
+fn pack(
+  edit waiting: List<Cells>,
+  fact_count: Size,
+  edit open: Segment,
+  edit full: List<Frozen<Segment>>,
+) {
+  open.push(waiting, fact_count)
+  waiting.clear()
+  if open.is_full(fact_count) {
+    next = open.successor()
+    full.push(Frozen.of(replace(edit open, next)))
+  }
 }
 
 // Lists every contribution to the score of the signup at this position.
 pub fn Batch.explain(self, card: Card, at: Int) -> Explanation fails UnknownFact {
   require 0 <= at < @size
 
+  (number, place) = (at / chunk_size, at % chunk_size)
   var signup = Signup()
-  for column, cells in block_of(self, at / lanes) {
-    cell = cells[at % lanes]
-    signup[@names[column]] = if cell == missing_cell { none } else { Int(cell) }
+  for column, name in @names {
+    cell = if number < @open.end_chunk {
+      packed_chunk(self, number).cell(column, place)
+    } else {
+      @waiting[place / lanes * @names.size + column][place % lanes]
+    }
+
+    signup[name] = if cell == missing_cell { none } else { Int(cell) }
   }
 
   card.explain(signup)
 }
 
-// This isn't a method, so that the package's users don't see the layout.
-pub fn block_of(batch: Batch, number: Int) -> [Cells] {
-  batch.cells[number * batch.names.size..][..batch.names.size]
+fn packed_chunk(batch: Batch, number: Size) -> Chunk {
+  if number >= batch.open.first_chunk { return batch.open.chunk(number, batch.names.size) }
+  batch.full[batch.full.partition_point(it => it.end_chunk <= number)].chunk(
+    number, batch.names.size,
+  )
 }
+
+// All of a batch's signups as chunks. The last one is filled up with signups whose facts are
+// missing. These aren't methods of Batch, so that the package's users don't see the layout.
+pub type Chunks { pub readonly count: Size, batch: read Batch, last: Segment }
+
+pub fn Chunks.of(batch: Batch) -> Chunks {
+  var last = Segment.starting_at(batch.open.end_chunk)
+  if batch.size % chunk_size != 0 { last.push(batch.waiting, batch.names.size) }
+  Chunks { count: last.end_chunk, batch, last }
+}
+
+pub fn Chunks.get(self, number: Size) -> Chunk {
+  if number < @last.first_chunk {
+    packed_chunk(@batch, number)
+  } else {
+    @last.chunk(number, @batch.names.size)
+  }
+}
+
+// How many chunks a core should take at a time. Cores that write to the same fresh huge page each
+// clear it, so a large batch's jobs are long.
+pub fn Chunks.per_job(self) -> Size { @count.ceil_div(16).clamp(32, 2048) }

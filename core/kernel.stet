@@ -1,66 +1,163 @@
-// The vector loop that scores a batch, with one signup in each lane.
+// The vector loops that score a chunk, with one signup in each 16-bit lane.
 //
-// It works on keys. A key has a row's points in its high 16 bits, and the row's number, counted
-// down, in its low 16. So the greater key has more points, or equal points and an earlier row, and
-// the three greatest keys are a signup's reasons. That takes only min and max, with no branches.
-import ./batches { Batch, Cells, block_of, lanes }
+// A fact's table is a staircase. A lane starts at the `missing` row, and climbs each step that its
+// value is above. Lanes are meant to wrap on the way, and only have to fit once they've arrived.
 import ./cards { max_reasons }
-import ./facts { Points }
+import ./facts { Fact }
+import ./packing {
+  PlaneWidth, Row, Tile, Width, missing_cell, chunk_size, lanes, tile_rows, unpack_plane,
+}
+import ./segments { Chunk }
 
-pub fn key_of(points: Points, row: u16) -> i32 { i32(points * 65_536 + (65_535 - Int(row))) }
+// `rise` is added for each cell that's greater than `above`. A missing cell is above no step.
+pub data Step { above: i32, rise: u16 }
 
-// A range's key applies to each cell that's greater than `above`, until a later step replaces it.
-pub data Step { above: i32, key: i32 }
+// How to find a number for one fact, such as its points.
+pub data Lookup { column: Size, if_missing: u16, steps: List<Step> }
 
-// How to find one fact's key. The steps rise, and a missing cell is above none of them.
-pub data Lookup { column: Size, missing_key: i32, steps: List<Step> }
+// Makes the lookup that gives `numbers[0]` if a fact is missing, and then one number for each
+// range.
+pub fn Lookup.new(column: Size, fact: Fact, numbers: [u16]) -> Lookup {
+  require numbers.size == fact.bands.size + 1
 
-// The row numbers of a block's reasons, with the biggest reason first.
-pub type ReasonRows = [[u16; lanes]; max_reasons]
+  var steps = List<Step>()
+  for i, band in fact.bands {
+    above = if i == 0 { missing_cell } else { i32(band.range.low - 1) }
+    if numbers[i + 1] != numbers[i] {
+      steps.push(Step { above, rise: numbers[i + 1] -% numbers[i] })
+    }
+  }
 
-// Scores as many blocks as `reasons` has room for, starting at `first_block`.
-pub simd fn score_blocks(
-  lookups: [Lookup],
-  batch: Batch,
-  first_block: Size,
-  edit totals: [i32],
-  edit reasons: [ReasonRows],
-) {
-  require totals.size == reasons.size * lanes
+  Lookup { column, if_missing: numbers[0], steps }
+}
 
-  for number in 0..reasons.size {
-    block = block_of(batch, first_block + number)
-    var total = [i32(0); lanes]
-    var first = [i32.min_value(); lanes], second = copy first, third = copy first
-    for lookup in lookups {
-      keys = keys_of(lookup, block[lookup.column])
+// Sets each lane to the sum of the lookups' numbers for its signup.
+pub simd fn look_up(lookups: [Lookup], chunk: Chunk, edit out: Tile, edit scratch: [Tile; 2]) {
+  var start: u16 = 0
+  for lookup in lookups { start = start +% lookup.if_missing }
+  var sums = [[start; lanes]; tile_rows]
+  for lookup in lookups {
+    chunk.prefetch_next(lookup.column)
+    words = chunk.words_of(lookup.column)
+    base = chunk.base(lookup.column)
+    if words.size <= 16 {
+      unpack_plane(words, edit scratch[0])
+      climb_narrow(lookup.steps, base, words.size, scratch[0], edit sums)
+    } else {
+      unpack_plane(words[16..], edit scratch[0])
+      climb_wide(lookup.steps, base, words.size, words[..16], scratch[0], edit sums)
+    }
+  }
+
+  for row in 0..tile_rows { out[row] = sums[row] }
+}
+
+inline fn climb_narrow(steps: [Step], base: i32, width: Int, codes: Tile, edit sums: Tile) {
+  require 1 <= width <= 16
+
+  for step in steps {
+    limit = as_unpacked(code_of(step, base, width), width)
+    rise = step.rise
+    for row in 0..tile_rows {
       for k in 0..lanes {
-        // This can't wrap, as a card has at most 2^15 facts, each of at most 2^15 points.
-        total[k] = total[k] +% (keys[k] >> 16)
-        third[k] = max(third[k], min(second[k], keys[k]))
-        second[k] = max(second[k], min(first[k], keys[k]))
-        first[k] = max(first[k], keys[k])
+        sums[row][k] = if i16.wrap(codes[row][k]) > limit {
+          sums[row][k] +% rise
+        } else {
+          sums[row][k]
+        }
       }
     }
-
-    totals.chunk(number, lanes).copy_from(total)
-    reasons[number] = [rows_of(first), rows_of(second), rows_of(third)]
   }
 }
 
-inline fn keys_of(lookup: Lookup, cells: Cells) -> [i32; lanes] {
-  var keys = [lookup.missing_key; lanes]
-  for step in lookup.steps {
-    for k in 0..lanes {
-      keys[k] = if cells[k] > step.above { step.key } else { keys[k] }
+inline fn climb_wide(
+  steps: [Step],
+  base: i32,
+  width: Int,
+  highs: [Row],
+  lows: Tile,
+  edit sums: Tile,
+) {
+  require 17 <= width <= 32, highs.size == tile_rows
+
+  low_width = width - 16
+  for step in steps {
+    code = code_of(step, base, width)
+    high_limit = as_unpacked(code >> low_width, 16)
+    low_limit = as_unpacked(code & ((1 << low_width) - 1), low_width)
+    rise = step.rise
+    for row in 0..tile_rows {
+      for k in 0..lanes {
+        high = i16.wrap(highs[row][k])
+        carried = if i16.wrap(lows[row][k]) > low_limit { high +% 1 } else { high }
+        sums[row][k] = if carried > high_limit { sums[row][k] +% rise } else { sums[row][k] }
+      }
     }
   }
-
-  keys
 }
 
-inline fn rows_of(keys: [i32; lanes]) -> [u16; lanes] {
-  var rows = [u16(0); lanes]
-  for k in 0..lanes { rows[k] = u16(~keys[k] & 0xffff) }
-  rows
+// The greatest code that doesn't climb a step. The step may be below all the chunk's numbers, which
+// leaves only the missing code, or above them all.
+inline fn code_of(step: Step, base: i32, width: Width) -> Int {
+  (Int(step.above) - base).clamp(0, (1 << width) - 1)
+}
+
+// The greatest lane that a plane's code can be unpacked as.
+inline fn as_unpacked(code: Int, width: PlaneWidth) -> i16 {
+  i16(((code + 1) << (16 - width)) - 1 - 0x8000)
+}
+
+pub simd fn set_totals(floor: i32, sums: Tile, edit totals: [i32]) {
+  require totals.size == chunk_size
+
+  for row in 0..tile_rows {
+    for k in 0..lanes { totals[row * lanes + k] = floor +% i32(sums[row][k]) }
+  }
+}
+
+pub simd fn add_to_totals(sums: Tile, edit totals: [i32]) {
+  require totals.size == chunk_size
+
+  // This can't wrap, as a card has at most 2^15 facts, each of at most 2^15 points.
+  for row in 0..tile_rows {
+    for k in 0..lanes {
+      totals[row * lanes + k] = totals[row * lanes + k] +% i32(sums[row][k])
+    }
+  }
+}
+
+// Keeps each lane's three greatest keys, with the greatest first.
+pub simd fn keep_greatest(keys: Tile, edit greatest: [Tile; max_reasons]) {
+  for row in 0..tile_rows {
+    var first = greatest[0][row], second = greatest[1][row], third = greatest[2][row]
+    for k in 0..lanes {
+      third[k] = max(third[k], min(second[k], keys[row][k]))
+      second[k] = max(second[k], min(first[k], keys[row][k]))
+      first[k] = max(first[k], keys[row][k])
+    }
+
+    greatest[0][row] = first
+    greatest[1][row] = second
+    greatest[2][row] = third
+  }
+}
+
+// One byte of each key, for a block's signups.
+pub type KeyBytes = [[u8; lanes]; max_reasons]
+
+// Saves each block's low bytes, and then its high bytes if `out` has room for those.
+pub simd fn save_keys(greatest: [Tile; max_reasons], edit out: [KeyBytes]) {
+  require out.size == tile_rows or out.size == 2 * tile_rows
+
+  key_size = out.size / tile_rows
+  for row in 0..tile_rows {
+    for byte in 0..key_size {
+      edit bytes = out[row * key_size + byte]
+      for rank in 0..max_reasons {
+        for k in 0..lanes {
+          bytes[rank][k] = u8.wrap(greatest[rank][row][k] >> (8 * byte))
+        }
+      }
+    }
+  }
 }

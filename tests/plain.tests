@@ -77,3 +77,17 @@ pub fn any_fact(name: Str) -> PlainFact {
   rows.push(Row { low, high: none, points: any_points() })
   PlainFact { name, rows, missing_points: any_points() }
 }
+
+// A fact whose ranges end at these numbers, which may be in any order or repeat.
+pub fn fact_with_ends(name: Str, ends: [Int]) -> PlainFact {
+  var rows = List<Row>()
+  var low: Int? = none
+  for high in ends.sorted() {
+    if high < (low else high) { continue }
+    rows.push(Row { low, high, points: sim.one_of([any_points(), Sim.below(99)]) })
+    low = high + 1
+  }
+
+  rows.push(Row { low, high: none, points: any_points() })
+  PlainFact { name, rows, missing_points: any_points() }
+}

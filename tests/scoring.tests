@@ -1,5 +1,8 @@
 import scorecard { Batch, Contribution, Policy, Signup, Thresholds, UnknownFact }
-import ./plain { Line, PlainFact, Row, any_fact, any_value, plain_reasons, plain_score, table_text }
+import sim
+import ./plain {
+  Line, PlainFact, Row, any_fact, any_value, fact_with_ends, plain_reasons, plain_score, table_text,
+}
 
 type FactCount = Int where 1 <= it <= 7
 type BatchSize = Int where 0 <= it <= 70
@@ -46,12 +49,36 @@ test "SIMD agrees with the plain version" (fact_count: FactCount, size: BatchSiz
   expect_agreement(facts, List.filled_by(size, _ => facts.map(_ => any_value())))
 }
 
+type Bits = Int where 0 <= it <= 31
+type RangeCount = Int where 1 <= it <= 90
+
+// A batch packs each fact by the spread of its values, so this tries every spread. The ranges end
+// at or beside values, or outside them all, and there may be more rows than a byte can count.
+test "SIMD agrees for values of any spread" (bits: [Bits; 4], ranges: RangeCount, size: BatchSize) {
+  columns = bits.map(count => {
+    least = sim.one_of([0, -3, -1_000_000_000])
+    most = min(least + (1 << count) - Sim.below(2), 1_999_999_990)
+    List.filled_by(size + 1, _ => sim.one_of([least, most, least + Sim.below(most - least + 1)]))
+  })
+
+  facts = List.filled_by(4, i => {
+    ends = List.filled_by(ranges, _ => sim.one_of(columns[i]) + sim.one_of([-1, 0, 1, 9, -70_000]))
+    fact_with_ends("f{i}", ends)
+  })
+
+  signups = List<List<Int?>>.filled_by(size, at => {
+    columns.map(values => if Sim.below(9) == 0 { none } else { some(values[at]) })
+  })
+
+  expect_agreement(facts, signups)
+}
+
 fn flat_fact(name: Str, points: Int, missing_points: Int) -> PlainFact {
   PlainFact { name, rows: [Row { low: none, high: none, points }], missing_points }
 }
 
-test "a batch may end anywhere in a block" {
-  size = each(0, 1, 31, 32, 33, 64, 65)
+test "a batch may end anywhere in a block or a chunk" {
+  size = each(0, 1, 31, 32, 33, 64, 65, 511, 512, 513, 1057)
   signups = List<List<Int?>>.filled_by(size, at => [if at % 3 == 0 { none } else { 0 }, at])
   expect_agreement([flat_fact("a", 1, 9), flat_fact("b", 5, 0)], signups)
 }
