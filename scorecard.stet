@@ -62,7 +62,7 @@ pub fn score_batch(card: Card, batch: Batch) -> Scores fails UnknownFact {
 // Chooses the thresholds that catch the most bots in the history without going over capacity.
 pub fn choose_thresholds(card: Card, history: History, capacity: Capacity) -> Thresholds
     fails UnknownFact | AbsentLabel {
-  choosing.choose(score_batch(card, history.signups).totals, history.labels, capacity)
+  choosing.choose_for(card, history, capacity)
 }
 
 // Shows how the history's signups would be treated under `after` in place of `before`. The card,

@@ -26,6 +26,7 @@ pub type Batch {
   waiting: List<Cells>,
 }
   tested claim @waiting.size == (@size % chunk_size).ceil_div(lanes) * @names.size
+  tested claim @open.end_chunk == @size / chunk_size
 
 pub data RepeatedFact { name: Text }
 
@@ -123,12 +124,17 @@ fn packed_chunk(batch: Batch, number: Size) -> Chunk {
 
 // All of a batch's signups as chunks. The last one is filled up with signups whose facts are
 // missing. These aren't methods of Batch, so that the package's users don't see the layout.
-pub type Chunks { pub readonly count: Size, batch: read Batch, last: Segment }
+pub type Chunks {
+  pub readonly count: Size,
+  pub readonly size: Size,
+  batch: read Batch,
+  last: Segment,
+}
 
 pub fn Chunks.of(batch: Batch) -> Chunks {
   var last = Segment.starting_at(batch.open.end_chunk)
   if batch.size % chunk_size != 0 { last.push(batch.waiting, batch.names.size) }
-  Chunks { count: last.end_chunk, batch, last }
+  Chunks { count: last.end_chunk, size: batch.size, batch, last }
 }
 
 pub fn Chunks.get(self, number: Size) -> Chunk {

@@ -1,6 +1,12 @@
 // Chooses thresholds from labeled history.
+import ./batches { Chunks }
+import ./cards { Card, UnknownFact }
+import ./counting { count_scores }
 import ./decisions { Thresholds }
-import ./histories { Label }
+import ./histories { History, Label }
+import ./packing { chunk_size }
+import ./plans { Adder }
+import ./scores as scoring
 
 // Both are counts for the whole history. If it covers 30 days, and the team can review 50 signups a
 // day, then reviews is 1,500.
@@ -19,6 +25,46 @@ pub AbsentLabel is Shown {
   fn text(self) -> Text {
     "thresholds can't be chosen from a history that has no {@label.name}s"
   }
+}
+
+// One chunk in this many is scored first, to guess how low the thresholds could be.
+const sample_gap = 64
+
+// Most cards have far fewer possible scores than a history has signups, so this counts how many
+// customers and bots have each score, and never lists the signups' scores.
+pub fn choose_for(card: Card, history: History, capacity: Capacity) -> Thresholds
+    fails UnknownFact | AbsentLabel {
+  tested claim same as plain_choose_for
+
+  adder = Adder.new(plans.place(card, history.signups.names))
+  chunks = Chunks.of(history.signups)
+  labels = history.labels[..]
+  if 4 * (Int(adder.greatest) - adder.least) > chunks.per_job() * chunk_size {
+    // Each job's counts would take more room than its scores.
+    return choose(scoring.totals_of(adder, chunks), labels, capacity)
+  }
+
+  check_labels(labels)
+
+  // Only the top few scores matter, and it's much quicker to count just those. The guess has a
+  // margin, and is only used if too many customers reach it, so that no threshold can be below it.
+  if chunks.count > 1 {
+    sample = count_scores(adder, chunks, labels, adder.least, sample_gap)
+    share = capacity.customers_checked / chunks.count * chunks.count.ceil_div(sample_gap)
+    guess = sample.too_low_for(share + share / 4 + 16) else adder.least
+    top = count_scores(adder, chunks, labels, guess, 1)
+    if guess == adder.least or top.too_low_for(capacity.customers_checked) is not none {
+      return top.thresholds(capacity.reviews, capacity.customers_checked)
+    }
+  }
+
+  count_scores(adder, chunks, labels, adder.least, 1)
+    .thresholds(capacity.reviews, capacity.customers_checked)
+}
+
+fn plain_choose_for(card: Card, history: History, capacity: Capacity) -> Thresholds
+    fails UnknownFact | AbsentLabel {
+  choose(scoring.score(card, history.signups).totals, history.labels, capacity)
 }
 
 // Checks as many bots as the capacity allows, and then reviews as many of those as it allows. Each
@@ -54,16 +100,19 @@ pub fn choose(scores: [i32], labels: [Label], capacity: Capacity) -> Thresholds 
     }
   }
 
-  for label in Label.all {
-    if not labels.has(label) { fail AbsentLabel { label } }
-  }
-
+  check_labels(labels)
   bot_scores = scores_of(:bot, scores, labels)
   check_floor = lowest_threshold(scores_of(:customer, scores, labels), capacity.customers_checked)
   review_floor = max(check_floor, lowest_threshold(scores, capacity.reviews))
   Thresholds {
     verify_from: lowest_from(bot_scores, check_floor),
     review_from: lowest_from(bot_scores, review_floor),
+  }
+}
+
+fn check_labels(labels: [Label]) fails AbsentLabel {
+  for label in Label.all {
+    if not labels.has(label) { fail AbsentLabel { label } }
   }
 }
 

@@ -46,3 +46,18 @@ pub fn score(card: Card, batch: Batch) -> Scores fails UnknownFact {
   totals.truncate(batch.size)
   Scores { totals, ranker, key_bytes }
 }
+
+// Every signup's score, with no reasons.
+pub fn totals_of(adder: Adder, chunks: Chunks) -> List<i32> {
+  var totals = List.filled(chunks.count * chunk_size, i32(0))
+  totals.parallel_chunks(chunks.per_job() * chunk_size, (start, edit job_totals) => {
+    var scratch = Scratch.new()
+    for i in 0..job_totals.size / chunk_size {
+      chunk = chunks.get(start / chunk_size + i)
+      adder.add_up(chunk, edit job_totals.chunk(i, chunk_size), edit scratch)
+    }
+  })
+
+  totals.truncate(chunks.size)
+  totals
+}

@@ -1,4 +1,6 @@
-import scorecard { Capacity, History, Thresholds, WrongFactCount }
+import scorecard { AbsentLabel, Capacity, History, Label, Thresholds, WrongFactCount }
+import sim
+import ./plain { PlainFact, Row, any_fact, any_value, plain_score, table_text }
 
 const card_text = """
   seconds
@@ -22,4 +24,63 @@ test "a signup that's refused leaves no label behind" {
   var history = History.new(["seconds"])
   expect history.push([], :bot) fails WrongFactCount { expected: 1, given: 0 }
   expect history.labels.is_empty()
+}
+
+test "thresholds aren't chosen from a history that lacks a label" {
+  card = scorecard.parse(each(card_text, "seconds\nany 30000\nmissing -30000"))
+  capacity = Capacity { reviews: 1, customers_checked: 1 }
+  var history = History.new(["seconds"])
+  expect scorecard.choose_thresholds(card, history, capacity) fails AbsentLabel { label: :customer }
+
+  (label, absent) = each((Label.bot, Label.customer), (Label.customer, Label.bot))
+  history.push([1], label)
+  expect scorecard.choose_thresholds(card, history, capacity) fails AbsentLabel { label: absent }
+}
+
+// Tries each bot's score as a threshold.
+fn plain_thresholds(past: [(Int, Label)], capacity: Capacity) -> Thresholds {
+  bots = past.filter_map(((score, label)) => if label == :bot { some(score) } else { none })
+  checked = Set.of(bots).filter(from => {
+    past.count(((score, label)) => label == :customer and score >= from)
+      <= capacity.customers_checked
+  })
+
+  reviewed = checked.keys().filter(from => past.count(it => it.0 >= from) <= capacity.reviews)
+  Thresholds { verify_from: checked.keys().min(), review_from: reviewed.min() }
+}
+
+fn with_few_points(fact: PlainFact) -> PlainFact {
+  rows = fact.rows.map(row => Row { ..row, points: row.points % 50 })
+  PlainFact { name: fact.name, rows, missing_points: fact.missing_points % 50 }
+}
+
+// A card with few possible scores is handled by counting them, and any other by listing them.
+test "thresholds agree with trying each bot's score" (has_few_points: Bool, is_long: Bool) {
+  facts =
+    [any_fact("a"), any_fact("b")].map(it => if has_few_points { with_few_points(it) } else { it })
+  size = 2 + Sim.below(if is_long { 1100 } else { 20 })
+  var history = History.new(["a", "b"]), past = List<(Int, Label)>()
+  for at in 0..size {
+    values = [any_value(), any_value()]
+    label = Label.all.get(at) else sim.one_of(Label.all)
+    history.push(values, label)
+    past.push((plain_score(facts, values), label))
+  }
+
+  capacity = Capacity { reviews: Sim.below(size), customers_checked: Sim.below(size / 2 + 1) }
+  expect scorecard.choose_thresholds(scorecard.parse(table_text(facts)), history, capacity)
+    == plain_thresholds(past, capacity)
+}
+
+test "a history that starts with its riskiest customers doesn't mislead the choice" {
+  var history = History.new(["seconds"])
+  for at in 0..2000 {
+    history.push([if at < 512 { 1 } else { 30 }], :customer)
+  }
+
+  for seconds in [some(1), 5, 30, none] { history.push([seconds], :bot) }
+
+  capacity = Capacity { reviews: 514, customers_checked: 600 }
+  thresholds = scorecard.choose_thresholds(scorecard.parse(card_text), history, capacity)
+  expect thresholds == Thresholds { verify_from: 15, review_from: 20 }
 }
