@@ -6,6 +6,7 @@ import ./core/batches
 import ./core/card_text
 import ./core/cards
 import ./core/choosing
+import ./core/comparing
 import ./core/decisions
 import ./core/facts
 import ./core/histories
@@ -49,7 +50,7 @@ pub type AbsentLabel = choosing.AbsentLabel
 
 // Trying a rule change.
 pub type Impact = impacts.Impact
-pub type Change = impacts.Change
+pub type Change = comparing.Change
 
 // Reads a points table, in the form that README.md shows. It fails at the first mistake.
 pub fn parse(text: Str) -> Card fails BadCard { card_text.parse(text) }
@@ -68,5 +69,5 @@ pub fn choose_thresholds(card: Card, history: History, capacity: Capacity) -> Th
 // Shows how the history's signups would be treated under `after` in place of `before`. The card,
 // the thresholds or both may differ.
 pub fn compare(before: Policy, after: Policy, history: History) -> Impact fails UnknownFact {
-  impacts.compare(before, after, history)
+  impacts.compare(before, after, history.signups, history.labels)
 }

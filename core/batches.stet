@@ -117,9 +117,7 @@ pub fn Batch.explain(self, card: Card, at: Int) -> Explanation fails UnknownFact
 
 fn packed_chunk(batch: Batch, number: Size) -> Chunk {
   if number >= batch.open.first_chunk { return batch.open.chunk(number, batch.names.size) }
-  batch.full[batch.full.partition_point(it => it.end_chunk <= number)].chunk(
-    number, batch.names.size,
-  )
+  segments.find(batch.full, number, batch.names.size)
 }
 
 // All of a batch's signups as chunks. The last one is filled up with signups whose facts are
@@ -145,6 +143,12 @@ pub fn Chunks.get(self, number: Size) -> Chunk {
   }
 }
 
+pub fn Chunks.fact_count(self) -> Size { @batch.names.size }
+
+// The segments that never change again, and how many chunks they have.
+pub fn Chunks.shared(self) -> List<Frozen<Segment>> { @batch.full }
+pub fn Chunks.shared_count(self) -> Size { @batch.open.first_chunk }
+
 // How many chunks a core should take at a time. Cores that write to the same fresh huge page each
 // clear it, so a large batch's jobs are long.
-pub fn Chunks.per_job(self) -> Size { @count.ceil_div(16).clamp(32, 2048) }
+pub fn chunks_per_job(count: Size) -> Size { count.ceil_div(16).clamp(32, 2048) }

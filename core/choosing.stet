@@ -39,7 +39,7 @@ pub fn choose_for(card: Card, history: History, capacity: Capacity) -> Threshold
   adder = Adder.new(plans.place(card, history.signups.names))
   chunks = Chunks.of(history.signups)
   labels = history.labels[..]
-  if 4 * (Int(adder.greatest) - adder.least) > chunks.per_job() * chunk_size {
+  if 4 * (Int(adder.greatest) - adder.least) > batches.chunks_per_job(chunks.count) * chunk_size {
     // Each job's counts would take more room than its scores.
     return choose(scoring.totals_of(adder, chunks), labels, capacity)
   }

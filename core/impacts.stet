@@ -1,12 +1,11 @@
 // Shows what a rule change would have done to the signups in a history.
 import unicode
+import ./batches { Batch }
 import ./cards { UnknownFact }
+import ./comparing { Change }
 import ./decisions { Decision }
-import ./histories { History, Label }
-import ./policies { Assessments, Policy }
-
-// A signup whose decision changes. `at` is its position in the history.
-pub data Change { at: Size, label: Label, before: Decision, after: Decision }
+import ./histories { Label }
+import ./policies { Assessments, Policy, assessments_from }
 
 // A count for each label, decision before and decision after.
 type Moves = [[[Int; 3]; 3]; 2]
@@ -20,39 +19,45 @@ pub type Impact {
   moves: Moves,
 }
 
-pub fn compare(before: Policy, after: Policy, history: History) -> Impact fails UnknownFact {
-  tally(before.assess_batch(history.signups), after.assess_batch(history.signups), history.labels)
-}
-
-fn tally(take before: Assessments, take after: Assessments, labels: [Label]) -> Impact {
-  require before.scores.totals.size == labels.size, after.scores.totals.size == labels.size
+pub fn compare(before: Policy, after: Policy, signups: Batch, labels: [Label]) -> Impact
+    fails UnknownFact {
+  require signups.size == labels.size
 
   // Every signup is counted, under its own label and decisions.
-  claim every label: Label, was: Decision, now: Decision {
-    result.count(label, was, now) == range_list(0, labels.size).count(at => {
-      labels[at] == label and result.before.decision(at) == was and result.after.decision(at) == now
-    })
+  tested claim if succeeds {
+    every label: Label, was: Decision, now: Decision {
+      result.count(label, was, now) == range_list(0, labels.size).count(at => {
+        labels[at] == label
+          and result.before.decision(at) == was
+          and result.after.decision(at) == now
+      })
+    }
   }
 
   // No change is left out, made up or listed twice.
-  claim result.changes.map(change => Int(change.at)) == range_list(0, labels.size)
-    .filter(at => { result.before.decision(at) != result.after.decision(at) })
-
-  var changes = List<Change>()
-  var moves: Moves = [[[0; 3]; 3]; 2]
-  for at, label in labels {
-    invariant every kind: Label, from: Decision, to: Decision {
-      moves[Int(kind)][Int(from)][Int(to)] == range_list(0, at).count(i => {
-        labels[i] == kind and before.decision(i) == from and after.decision(i) == to
-      })
-    }
-
-    (was, now) = (before.decision(at), after.decision(at))
-    moves[Int(label)][Int(was)][Int(now)] += 1
-    if was != now { changes.push(Change { at, label, before: was, after: now }) }
+  tested claim if succeeds {
+    result.changes.map(change => Int(change.at)) == range_list(0, labels.size)
+      .filter(at => { result.before.decision(at) != result.after.decision(at) })
   }
 
-  Impact { before, after, changes, moves }
+  found = comparing.compare(before, after, signups, labels)
+  var moves: Moves = [[[0; 3]; 3]; 2]
+  for label, counts in found.tally_before {
+    for decision, count in counts { moves[label][decision][decision] = count }
+  }
+
+  for change in found.changes {
+    edit from = moves[Int(change.label)][Int(change.before)]
+    from[Int(change.before)] -= 1
+    from[Int(change.after)] += 1
+  }
+
+  Impact {
+    before: assessments_from(found.before, before.thresholds),
+    after: assessments_from(found.after, after.thresholds),
+    changes: found.changes,
+    moves,
+  }
 }
 
 // How many signups with this label got one decision before the change, and would get another (or

@@ -31,6 +31,12 @@ pub fn Lookup.new(column: Size, fact: Fact, numbers: [u16]) -> Lookup {
   Lookup { column, if_missing: numbers[0], steps }
 }
 
+pub inline fn Lookup.number_for(self, cell: i32) -> u16 {
+  var number = @if_missing
+  for step in @steps { number = number +% step.rise *% u16(Int(cell > step.above)) }
+  number
+}
+
 // Sets each lane to the sum of the lookups' numbers for its signup.
 pub simd fn look_up(lookups: [Lookup], chunk: Chunk, edit out: Tile, edit scratch: [Tile; 2]) {
   var start: u16 = 0
@@ -115,13 +121,13 @@ pub simd fn set_totals(floor: i32, sums: Tile, edit totals: [i32]) {
   }
 }
 
-pub simd fn add_to_totals(sums: Tile, edit totals: [i32]) {
+pub simd fn add_to_totals(floor: i32, sums: Tile, edit totals: [i32]) {
   require totals.size == chunk_size
 
   // This can't wrap, as a card has at most 2^15 facts, each of at most 2^15 points.
   for row in 0..tile_rows {
     for k in 0..lanes {
-      totals[row * lanes + k] = totals[row * lanes + k] +% i32(sums[row][k])
+      totals[row * lanes + k] = totals[row * lanes + k] +% floor +% i32(sums[row][k])
     }
   }
 }

@@ -66,10 +66,21 @@ pub fn Adder.add_up(self, chunk: Chunk, edit totals: [i32], edit scratch: Scratc
     if number == 0 {
       kernel.set_totals(@least, scratch.sums, edit totals)
     } else {
-      kernel.add_to_totals(scratch.sums, edit totals)
+      kernel.add_to_totals(0, scratch.sums, edit totals)
     }
   }
 }
+
+pub fn Adder.add_to(self, chunk: Chunk, edit totals: [i32], edit scratch: Scratch) {
+  for number, run in @runs {
+    if run.is_empty() { continue }
+    kernel.look_up(run, chunk, edit scratch.sums, edit scratch.planes)
+    kernel.add_to_totals(if number == 0 { @least } else { 0 }, scratch.sums, edit totals)
+  }
+}
+
+// The keys of one signup's reasons, with the biggest first.
+pub type Keys = [u16; max_reasons]
 
 // How to find reasons. Each of the card's rows has a key, and a greater key has more points, or
 // equal points and an earlier fact. So a signup's three greatest keys are its reasons.
@@ -111,4 +122,17 @@ pub fn Ranker.rank(self, chunk: Chunk, edit scratch: Scratch) -> [Tile; max_reas
   }
 
   greatest
+}
+
+// What `rank` gives for the signup at this position in the chunk.
+pub fn Ranker.rank_one(self, chunk: Chunk, at: Size) -> Keys {
+  var first: u16 = 0, second: u16 = 0, third: u16 = 0
+  for lookup in @lookups {
+    key = lookup.number_for(chunk.cell(lookup.column, at))
+    third = max(third, min(second, key))
+    second = max(second, min(first, key))
+    first = max(first, key)
+  }
+
+  [first, second, third]
 }

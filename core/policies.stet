@@ -57,6 +57,11 @@ pub fn Policy.assess_batch(self, batch: Batch) -> Assessments fails UnknownFact 
   Assessments { scores: scores.score(@card, batch), thresholds: @thresholds }
 }
 
+// This isn't a method, so that the package's users can't call it.
+pub fn assessments_from(take scores: Scores, thresholds: Thresholds) -> Assessments {
+  Assessments { scores, thresholds }
+}
+
 // This is much cheaper than `get`, which copies the reasons.
 pub fn Assessments.decision(self, at: Int) -> Decision {
   require 0 <= at < @scores.totals.size

@@ -82,3 +82,42 @@ test "the report agrees with deciding each signup twice" (size: HistorySize) {
     }
   }
 }
+
+test "thresholds may be absent, or beyond every score" {
+  ends: List<Int?> = [none, Int.min_value(), -10, 31, 1 << 31, Int.max_value()]
+  (verify_from, review_from) = (each(ends), each(ends))
+  if verify_from is some(verify) and review_from is some(review) and verify > review { return }
+
+  var history = History.new(["attempts"])
+  for attempts in [some(0), 9, none] { history.push([attempts], :bot) }
+  before = Policy {
+    card: scorecard.parse(by_attempts),
+    thresholds: Thresholds { verify_from, review_from },
+  }
+
+  impact = scorecard.compare(before, policy(by_attempts, 0, 30), history)
+  now = [Decision.accept, :review, :verify]
+  for at, score in [-10, 30, 0] {
+    was = before.thresholds.decide(score)
+    expect impact.count(:bot, was, now[at]) == 1
+    expect impact.changes.has(Change { at, label: :bot, before: was, after: now[at] })
+      == (was != now[at])
+  }
+}
+
+// Facts that both cards have are scored once, wherever each card lists them.
+test "cards may share some of their facts" (size: HistorySize) {
+  (kept, moved, dropped) = (any_fact("a"), any_fact("b"), any_fact("c"))
+  old_facts = [kept, moved, dropped, any_fact("d")]
+  new_facts = [any_fact("d"), moved, kept]
+  signups = List<List<Int?>>.filled_by(size, _ => old_facts.map(_ => any_value()))
+  var history = History.new(["a", "b", "c", "d"])
+  for values in signups { history.push(values, :customer) }
+
+  old_policy = policy(table_text(old_facts), 1, 40)
+  impact = scorecard.compare(old_policy, policy(table_text(new_facts), 1, 40), history)
+  for at, values in signups {
+    expect impact.before.get(at).score == plain_score(old_facts, values)
+    expect impact.after.get(at).score == plain_score(new_facts, [values[3], values[1], values[0]])
+  }
+}
