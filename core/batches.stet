@@ -4,6 +4,8 @@ import ./facts { max_edge }
 import ./packing { Cells, chunk_size, highest_cell, lanes, lowest_cell, missing_cell }
 import ./segments { Chunk, Segment }
 
+type Lane = Int where 0 <= it < lanes
+
 // A number that doesn't fit in a cell is stored as the nearest one that does. No card can tell
 // them apart, since both are beyond the end of any range that has an end.
 fn to_cell(value: Int?) -> i32 {
@@ -12,8 +14,40 @@ fn to_cell(value: Int?) -> i32 {
     every edge in -max_edge..=max_edge { (result > edge) == (number > edge) }
   }
 
-  number = value else return missing_cell
-  i32(number.clamp(lowest_cell, highest_cell))
+  cell = i32((value else 0).clamp(lowest_cell, highest_cell))
+  if value is none { missing_cell } else { cell }
+}
+
+// Stores a signup in its lane of a block, in fewer instructions than `to_cell` takes. If it returns
+// false, a number was negative or at least 2^30, and the lane has to be stored again.
+inline fn store_counts(values: [Int?], lane: Lane, edit block: [Cells]) -> Bool {
+  require block.size == values.size
+
+  tested claim if result {
+    every column in 0..values.size { block[column][lane] == to_cell(values[column]) }
+  }
+
+  var bits = 0
+  each_by_fours(values.size, column => {
+    block[column][lane] = i32.wrap(values[column] else Int(missing_cell))
+    bits |= values[column] else 0
+  })
+
+  bits >> 30 == 0
+}
+
+// The compiler doesn't unroll these loops by itself.
+inline fn each_by_fours(size: Size, f: fn(Size)) {
+  var at: Size = 0
+  while at < size - 3 {
+    f(at)
+    f(at + 1)
+    f(at + 2)
+    f(at + 3)
+    at += 4
+  }
+
+  for rest in at..size { f(rest) }
 }
 
 // Signups wait in blocks until there are enough for a chunk, which is packed into the open segment.
@@ -24,6 +58,8 @@ pub type Batch {
   full: List<Frozen<Segment>>,
   open: Segment,
   waiting: List<Cells>,
+  // Whether `store_counts` has worked for all of the last block, and so is worth trying again.
+  has_only_counts: Bool = true,
 }
   tested claim @waiting.size == (@size % chunk_size).ceil_div(lanes) * @names.size
   tested claim @open.end_chunk == @size / chunk_size
@@ -77,7 +113,11 @@ pub fn Batch.push(edit self, values: [Int?]) fails WrongFactCount {
   lane = @size % lanes
   if lane == 0 { @waiting.grow_by(values.size, [missing_cell; lanes]) }
   edit block = @waiting[@waiting.size - values.size..]
-  for column, value in values { block[column][lane] = to_cell(value) }
+  @has_only_counts = (lane == 0 or @has_only_counts) and store_counts(values, lane, edit block)
+  if not @has_only_counts {
+    each_by_fours(values.size, column => { block[column][lane] = to_cell(values[column]) })
+  }
+
   @size += 1
   if @size % chunk_size == 0 { pack(edit @waiting, values.size, edit @open, edit @full) }
 }

@@ -15,6 +15,8 @@ test "a number too large for a cell keeps its range, and isn't taken as missing"
     (-2_147_483_648, 1),
     (-2_000_000_000, 1),
     (-1_999_999_999, 2),
+    ((1 << 30) - 1, 3),
+    (1 << 30, 3),
     (1_999_999_999, 3),
     (2_147_483_648, 4),
     (1 << 32, 4),
