@@ -84,7 +84,13 @@ pub type Keys = [u16; max_reasons]
 
 // How to find reasons. Each of the card's rows has a key, and a greater key has more points, or
 // equal points and an earlier fact. So a signup's three greatest keys are its reasons.
-pub type Ranker { pub readonly rows: List<Contribution>, lookups: List<Lookup> }
+pub type Ranker { rows: List<RankedRow>, lookups: List<Lookup> }
+
+// Copying texts of different sizes takes branches that the processor can't predict. So a name is
+// padded to this size, copied whole and then cut back.
+const padded_size = 32
+
+type RankedRow { padded_name: Text, name_size: Size, range: Range?, points: Points }
 
 pub fn Ranker.new(facts: [Placed]) -> Ranker {
   var order = List<(Int, Int)>()
@@ -95,19 +101,44 @@ pub fn Ranker.new(facts: [Placed]) -> Ranker {
   order.sort_by_int(((place, row)) => points_of(facts[place].fact, row))
 
   var keys = facts.map(placed => List.filled(placed.fact.bands.size + 1, u16(0)))
-  var rows = List<Contribution>()
+  padded = facts.map(placed => {
+    placed.fact.name + " ".repeat(max(0, padded_size - placed.fact.name.size))
+  })
+
+  var rows = List<RankedRow>()
   for key, (place, row) in order {
     fact = facts[place].fact
     keys[place][row] = u16(key)
     range: Range? = if row == 0 { none } else { fact.bands[row - 1].range }
-    rows.push(Contribution { fact: fact.name, range, points: points_of(fact, row) })
+    rows.push(RankedRow {
+      padded_name: padded[place],
+      name_size: fact.name.size,
+      range,
+      points: points_of(fact, row),
+    })
   }
 
   lookups = List.filled_by(facts.size, i => Lookup.new(facts[i].column, facts[i].fact, keys[i]))
   Ranker { rows, lookups }
 }
 
-pub fn Ranker.reason_count(self) -> Size { min(max_reasons, @lookups.size) }
+// The three contributions that these keys stand for, or as many as the card has facts.
+pub inline fn Ranker.contributions(self, keys: Keys) -> List<Contribution> {
+  if @lookups.size < max_reasons { return List.filled_by(@lookups.size, i => @row(keys[i])) }
+  List.filled_by(max_reasons, i => @row(keys[i]))
+}
+
+inline fn Ranker.row(self, key: u16) -> Contribution {
+  row = @rows[key]
+  var fact = if row.padded_name.size == padded_size {
+    copy row.padded_name[..padded_size]
+  } else {
+    copy row.padded_name
+  }
+
+  fact.truncate(row.name_size)
+  Contribution { fact, range: row.range, points: row.points }
+}
 
 pub fn Ranker.key_size(self) -> Size {
   if @rows.size <= 256 { 1 } else { 2 }

@@ -26,7 +26,7 @@ pub Assessment is Shown {
   }
 }
 
-fn assessment_of(
+inline fn assessment_of(
   thresholds: Thresholds,
   score: Int,
   take reasons: List<Contribution>,
@@ -71,7 +71,7 @@ pub fn Assessments.decision(self, at: Int) -> Decision {
   @thresholds.decide(@scores.totals[at])
 }
 
-pub fn Assessments.get(self, at: Int) -> Assessment {
+pub inline fn Assessments.get(self, at: Int) -> Assessment {
   require 0 <= at < @scores.totals.size
 
   claim result.score == @scores.totals[at]

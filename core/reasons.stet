@@ -5,6 +5,7 @@
 // segments are then shared with the batch, and a signup is ranked when its reasons are read, unless
 // they were noted beforehand.
 import arrays
+import hint
 import ./batches { Batch, Chunks }
 import ./cards { max_reasons }
 import ./kernel { KeyBytes }
@@ -78,6 +79,7 @@ pub inline fn Reasons.keys_at(self, at: Size, totals: [i32]) -> Keys {
 }
 
 fn Reasons.deferred_keys_at(self, at: Size, totals: [i32]) -> Keys {
+  hint.no_inline()
   number = at / chunk_size
   (start, end) = (@note_starts[number], @note_starts[number + 1])
   found = start + @notes[start..end].partition_point(note => note.at < at)

@@ -13,11 +13,10 @@ pub type Scores {
 }
 
 // The three biggest contributions to a signup's score, or all of them if the card has fewer facts.
-pub fn Scores.reasons(self, at: Int) -> List<Contribution> {
+pub inline fn Scores.reasons(self, at: Int) -> List<Contribution> {
   require 0 <= at < @totals.size
 
-  keys = @source.keys_at(at, @totals)
-  List.filled_by(@source.ranker.reason_count(), rank => @source.ranker.rows[keys[rank]])
+  @source.ranker.contributions(@source.keys_at(at, @totals))
 }
 
 pub fn score(card: Card, batch: Batch) -> Scores fails UnknownFact {

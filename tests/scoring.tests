@@ -112,3 +112,9 @@ test "a batch that doesn't name one of the card's facts is refused" {
   card = scorecard.parse("attempts\nany 0\nmissing 9")
   expect scorecard.score_batch(card, Batch.new(["atempts"])) fails UnknownFact { name: "attempts" }
 }
+
+test "a reason keeps its fact's whole name, however long" {
+  names = [1, 29, 30, 31, 200].map(size => "é" + "x".repeat(size))
+  facts = List.filled_by(5, i => flat_fact(names[i], i, 9 - i))
+  expect_agreement(facts, [List<Int?>.filled(5, 0), List<Int?>.filled(5, none)])
+}
