@@ -1,7 +1,7 @@
 // Times a team's trial of rule changes. Only the package's work, and reading its answers, is timed.
 // The arguments are optional: how many signups, and one of the shapes below.
 import random { Rng }
-import scorecard { Assessment, Capacity, History, Label, Policy, Signup }
+import scorecard { Assessment, Capacity, Contribution, History, Label, Policy, Signup }
 
 const fact_count = 20
 const edit_count = 20
@@ -68,12 +68,13 @@ fn make_up(edit rng: Rng, rules: [Rule], shape: Shape, edit values: [Int?]) -> L
 // Folds all of an assessment into a number, so that two builds can be seen to agree.
 fn digest(assessment: Assessment) -> Int {
   var sum = Int(assessment.decision) + 3 * assessment.score + 5 * assessment.other_points
-  for rank, reason in assessment.reasons {
-    sum += (rank + 1) * (reason.points + reason.fact.size + ((reason.range?.low else 7) & 255))
-    sum += Int(reason.fact[reason.fact.size - 1])
-  }
-
+  for rank, reason in assessment.reasons { sum += reason_digest(rank, reason) }
   sum
+}
+
+fn reason_digest(rank: Int, reason: Contribution) -> Int {
+  (rank + 1) * (reason.points + reason.fact.size + ((reason.range?.low else 7) & 255))
+    + Int(reason.fact[reason.fact.size - 1])
 }
 
 fn timed<T: Owned, E>(edit total: Duration, work: fn() -> T fails E) -> T fails E {
@@ -143,6 +144,19 @@ fn main() {
     for at in 0..size { sum += digest(assessments.get(at)) }
   })
 
+  // The same decisions and reasons, read without copying them. This isn't counted in the total.
+  var lending = 0s, lent_sum = 0
+  timed(edit lending, () => {
+    for at in 0..size {
+      var rank = 0
+      lent_sum += Int(assessments.decision(at))
+      assessments.each_reason(at, reason => {
+        lent_sum += reason_digest(rank, reason)
+        rank += 1
+      })
+    }
+  })
+
   var new_signups = List.filled(group, Signup())
   for start in 0..size / 10 by group {
     count = min(group, size / 10 - start)
@@ -156,7 +170,7 @@ fn main() {
     })
   }
 
-  Console.print("{changed} customers changed, and the answers add up to {sum}")
+  Console.print("{changed} customers changed, and the answers add up to {sum} ({lent_sum} lent)")
   times = [
     ("fill the history", filling),
     ("choose thresholds", choosing),
@@ -168,6 +182,7 @@ fn main() {
   ]
   for (title, time) in times { print_time(title, time.micros()) }
   print_time("in all", times.sum(((_, time)) => time.micros()))
+  print_time("or by each_reason", lending.micros())
 }
 
 fn print_time(title: Str, micros: Int) {

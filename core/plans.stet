@@ -90,7 +90,7 @@ pub type Ranker { rows: List<RankedRow>, lookups: List<Lookup> }
 // padded to this size, copied whole and then cut back.
 const padded_size = 32
 
-type RankedRow { padded_name: Text, name_size: Size, range: Range?, points: Points }
+type RankedRow { contribution: Contribution, padded_name: Text }
 
 pub fn Ranker.new(facts: [Placed]) -> Ranker {
   var order = List<(Int, Int)>()
@@ -110,12 +110,8 @@ pub fn Ranker.new(facts: [Placed]) -> Ranker {
     fact = facts[place].fact
     keys[place][row] = u16(key)
     range: Range? = if row == 0 { none } else { fact.bands[row - 1].range }
-    rows.push(RankedRow {
-      padded_name: padded[place],
-      name_size: fact.name.size,
-      range,
-      points: points_of(fact, row),
-    })
+    contribution = Contribution { fact: fact.name, range, points: points_of(fact, row) }
+    rows.push(RankedRow { contribution, padded_name: padded[place] })
   }
 
   lookups = List.filled_by(facts.size, i => Lookup.new(facts[i].column, facts[i].fact, keys[i]))
@@ -136,8 +132,12 @@ inline fn Ranker.row(self, key: u16) -> Contribution {
     copy row.padded_name
   }
 
-  fact.truncate(row.name_size)
-  Contribution { fact, range: row.range, points: row.points }
+  fact.truncate(row.contribution.fact.size)
+  Contribution { fact, range: row.contribution.range, points: row.contribution.points }
+}
+
+pub inline fn Ranker.lend_each<E>(self, keys: Keys, f: fn(Contribution) fails E) fails E {
+  for key in keys.first_items(@lookups.size) { f(@rows[key].contribution) }
 }
 
 pub fn Ranker.key_size(self) -> Size {

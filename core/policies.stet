@@ -71,6 +71,13 @@ pub fn Assessments.decision(self, at: Int) -> Decision {
   @thresholds.decide(@scores.totals[at])
 }
 
+// Calls `f` with each reason that `get` would copy, with the biggest first.
+pub inline fn Assessments.each_reason<E>(self, at: Int, f: fn(Contribution) fails E) fails E {
+  require 0 <= at < @scores.totals.size
+
+  @scores.each_reason(at, f)
+}
+
 pub inline fn Assessments.get(self, at: Int) -> Assessment {
   require 0 <= at < @scores.totals.size
 

@@ -19,6 +19,13 @@ pub inline fn Scores.reasons(self, at: Int) -> List<Contribution> {
   @source.ranker.contributions(@source.keys_at(at, @totals))
 }
 
+// Calls `f` with each of those reasons in turn. This is much cheaper, since it copies nothing.
+pub inline fn Scores.each_reason<E>(self, at: Int, f: fn(Contribution) fails E) fails E {
+  require 0 <= at < @totals.size
+
+  @source.ranker.lend_each(@source.keys_at(at, @totals), f)
+}
+
 pub fn score(card: Card, batch: Batch) -> Scores fails UnknownFact {
   (facts, chunks) = (plans.place(card, batch.names), Chunks.of(batch))
   scores_from(totals_of(Adder.new(facts), chunks), Reasons.stored(Ranker.new(facts), chunks))

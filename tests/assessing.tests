@@ -1,4 +1,4 @@
-import scorecard { Batch, Policy, Signup, Thresholds, UnknownFact }
+import scorecard { Batch, Contribution, Policy, Signup, Thresholds, UnknownFact }
 
 const names: [Str] = ["seconds", "attempts", "email_days", "invited"]
 
@@ -36,6 +36,10 @@ fn assessed(values: [Int?]) -> Text {
   alone = policy().assess(signup)
   together = policy().assess_batch(batch)
   expect together.get(1) == alone and together.decision(1) == alone.decision
+
+  var lent = List<Contribution>()
+  together.each_reason(1, reason => lent.push(reason))
+  expect lent == alone.reasons
   "{alone}"
 }
 

@@ -37,6 +37,10 @@ fn expect_agreement(facts: [PlainFact], signups: [List<Int?>]) {
     expect lines_of(scores.reasons(at)) == reasons and lines_of(alone.reasons()) == reasons
     expect batch.explain(card, at) == alone
 
+    var lent = List<Contribution>()
+    scores.each_reason(at, reason => lent.push(reason))
+    expect lines_of(lent) == reasons
+
     assessment = policy.assess(signup)
     expect assessment.score == score and lines_of(assessment.reasons) == reasons
     backward = Map.of(signup.entry_list().reversed(), entry => (copy entry.key, entry.value))
