@@ -7,7 +7,7 @@ import ./facts { Fact }
 import ./packing {
   PlaneWidth, Row, Tile, Width, missing_cell, chunk_size, lanes, tile_rows, unpack_plane,
 }
-import ./segments { Chunk }
+import ./segments { Ahead, Chunk }
 
 // `rise` is added for each cell that's greater than `above`. A missing cell is above no step.
 pub data Step { above: i32, rise: u16 }
@@ -38,63 +38,56 @@ pub inline fn Lookup.number_for(self, cell: i32) -> u16 {
 }
 
 // Sets each lane to the sum of the lookups' numbers for its signup.
-pub simd fn look_up(lookups: [Lookup], chunk: Chunk, edit out: Tile, edit scratch: [Tile; 2]) {
+pub simd fn look_up(lookups: [Lookup], chunk: Chunk, edit out: Tile) {
   var start: u16 = 0
   for lookup in lookups { start = start +% lookup.if_missing }
-  var sums = [[start; lanes]; tile_rows]
+  var sums = [[start; lanes]; tile_rows], ahead = chunk.reading_ahead()
   for lookup in lookups {
-    chunk.prefetch_next(lookup.column)
     words = chunk.words_of(lookup.column)
     base = chunk.base(lookup.column)
     if words.size <= 16 {
-      unpack_plane(words, edit scratch[0])
-      climb_narrow(lookup.steps, base, words.size, scratch[0], edit sums)
+      climb_narrow(lookup.steps, base, words, edit sums, edit ahead)
     } else {
-      unpack_plane(words[16..], edit scratch[0])
-      climb_wide(lookup.steps, base, words.size, words[..16], scratch[0], edit sums)
+      climb_wide(lookup.steps, base, words, edit sums, edit ahead)
     }
   }
 
   for row in 0..tile_rows { out[row] = sums[row] }
 }
 
-inline fn climb_narrow(steps: [Step], base: i32, width: Int, codes: Tile, edit sums: Tile) {
-  require 1 <= width <= 16
+inline fn climb_narrow(steps: [Step], base: i32, words: [Row], edit sums: Tile, edit ahead: Ahead) {
+  require 1 <= words.size <= 16
 
+  var codes = [[u16(0); lanes]; tile_rows]
+  unpack_plane(words, edit codes)
   for step in steps {
-    limit = as_unpacked(code_of(step, base, width), width)
+    limit = as_unpacked(code_of(step, base, words.size), words.size)
     rise = step.rise
+    ahead.load_two_rows()
     for row in 0..tile_rows {
       for k in 0..lanes {
-        sums[row][k] = if i16.wrap(codes[row][k]) > limit {
-          sums[row][k] +% rise
-        } else {
-          sums[row][k]
-        }
+        is_above = i16.wrap(codes[row][k]) > limit
+        sums[row][k] = if is_above { sums[row][k] +% rise } else { sums[row][k] }
       }
     }
   }
 }
 
-inline fn climb_wide(
-  steps: [Step],
-  base: i32,
-  width: Int,
-  highs: [Row],
-  lows: Tile,
-  edit sums: Tile,
-) {
-  require 17 <= width <= 32, highs.size == tile_rows
+inline fn climb_wide(steps: [Step], base: i32, words: [Row], edit sums: Tile, edit ahead: Ahead) {
+  require 17 <= words.size <= 32
 
-  low_width = width - 16
+  low_width = words.size - 16
+  var lows = [[u16(0); lanes]; tile_rows]
+  unpack_plane(words[16..], edit lows)
   for step in steps {
-    code = code_of(step, base, width)
+    code = code_of(step, base, words.size)
     high_limit = as_unpacked(code >> low_width, 16)
     low_limit = as_unpacked(code & ((1 << low_width) - 1), low_width)
     rise = step.rise
+    ahead.load_two_rows()
     for row in 0..tile_rows {
       for k in 0..lanes {
-        high = i16.wrap(highs[row][k])
+        high = i16.wrap(words[row][k])
         carried = if i16.wrap(lows[row][k]) > low_limit { high +% 1 } else { high }
         sums[row][k] = if carried > high_limit { sums[row][k] +% rise } else { sums[row][k] }
       }

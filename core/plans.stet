@@ -22,10 +22,7 @@ pub fn place(card: Card, names: [Text]) -> List<Placed> fails UnknownFact {
 }
 
 // Tiles that a core uses again for each chunk.
-pub type Scratch {
-  sums: Tile = [[0; lanes]; tile_rows],
-  planes: [Tile; 2] = [[[0; lanes]; tile_rows]; 2],
-}
+pub type Scratch { sums: Tile = [[0; lanes]; tile_rows] }
 
 pub fn Scratch.new() -> Scratch { Scratch {} }
 
@@ -62,7 +59,7 @@ fn points_of(fact: Fact, row: Size) -> Points {
 
 pub fn Adder.add_up(self, chunk: Chunk, edit totals: [i32], edit scratch: Scratch) {
   for number, run in @runs {
-    kernel.look_up(run, chunk, edit scratch.sums, edit scratch.planes)
+    kernel.look_up(run, chunk, edit scratch.sums)
     if number == 0 {
       kernel.set_totals(@least, scratch.sums, edit totals)
     } else {
@@ -74,7 +71,7 @@ pub fn Adder.add_up(self, chunk: Chunk, edit totals: [i32], edit scratch: Scratc
 pub fn Adder.add_to(self, chunk: Chunk, edit totals: [i32], edit scratch: Scratch) {
   for number, run in @runs {
     if run.is_empty() { continue }
-    kernel.look_up(run, chunk, edit scratch.sums, edit scratch.planes)
+    kernel.look_up(run, chunk, edit scratch.sums)
     kernel.add_to_totals(if number == 0 { @least } else { 0 }, scratch.sums, edit totals)
   }
 }
@@ -148,7 +145,7 @@ pub fn Ranker.key_size(self) -> Size {
 pub fn Ranker.rank(self, chunk: Chunk, edit scratch: Scratch) -> [Tile; max_reasons] {
   var greatest = [[[u16(0); lanes]; tile_rows]; max_reasons]
   for i in 0..@lookups.size {
-    kernel.look_up(@lookups[i..=i], chunk, edit scratch.sums, edit scratch.planes)
+    kernel.look_up(@lookups[i..=i], chunk, edit scratch.sums)
     kernel.keep_greatest(scratch.sums, edit greatest)
   }
 

@@ -74,10 +74,22 @@ pub inline fn Chunk.words_of(self, column: Size) -> [Row] {
   @words[@columns[column].end..@columns[column + 1].end]
 }
 
-// Starts loading the words that the next chunk probably has for this fact.
-pub inline fn Chunk.prefetch_next(self, column: Size) {
-  ahead = Int(@columns[@columns.size - 1].end) - @columns[0].end
-  for row in @columns[column].end..@columns[column + 1].end { @words.prefetch(row + ahead) }
+// Loads the next chunk into the cache a little at a time, between other work. It reads the chunk's
+// four quarters side by side, since memory serves several streams faster than one. The offsets are
+// in words from the start of the segment's first row, and a prefetch may go past that row's end.
+pub type Ahead { first_row: [u16], next: Int, after_next: Int, half: Int }
+
+pub inline fn Chunk.reading_ahead(self) -> Ahead {
+  (start, end) = (Int(@columns[0].end), Int(@columns[@columns.size - 1].end))
+  quarter = (end - start).ceil_div(4) * lanes
+  first_row: [u16] = if @words.is_empty() { [] } else { @words[0][..] }
+  Ahead { first_row, next: end * lanes, after_next: end * lanes + quarter, half: 2 * quarter }
+}
+
+pub inline fn Ahead.load_two_rows(edit self) {
+  @first_row.prefetch(@next)
+  @first_row.prefetch(@next + @half)
+  (@next, @after_next) = (@after_next, @next + lanes)
 }
 
 // One fact of the signup at this position in the chunk.
