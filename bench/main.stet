@@ -74,6 +74,7 @@ fn main() {
     scorecard.compare(before, Policy { card, thresholds }, history)
   })
 
+  expect_same(card, impact.after.scores, answers)
   reviews = impact.count_after(:customer, :review) + impact.count_after(:bot, :review)
   checked = impact.count_after(:customer, :review) + impact.count_after(:customer, :verify)
   if not (0 < reviews <= capacity.reviews and 0 < checked <= capacity.customers_checked) {

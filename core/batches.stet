@@ -52,10 +52,11 @@ inline fn each_by_fours(size: Size, f: fn(Size)) {
 
 // Signups wait in blocks until there are enough for a chunk, which is packed into the open segment.
 // Each block has one Cells for each name, in order. The last block's spare lanes are missing.
+// Full segments aren't shared by a Frozen, since callers couldn't then keep a batch in a constant.
 pub type Batch {
   pub readonly names: List<Text>,
   pub readonly size: Size,
-  full: List<Frozen<Segment>>,
+  full: List<Segment>,
   open: Segment,
   waiting: List<Cells>,
   // Whether `store_counts` has worked for all of the last block, and so is worth trying again.
@@ -122,17 +123,12 @@ pub fn Batch.push(edit self, values: [Int?]) fails WrongFactCount {
   if @size % chunk_size == 0 { pack(edit @waiting, values.size, edit @open, edit @full) }
 }
 
-fn pack(
-  edit waiting: List<Cells>,
-  fact_count: Size,
-  edit open: Segment,
-  edit full: List<Frozen<Segment>>,
-) {
+fn pack(edit waiting: List<Cells>, fact_count: Size, edit open: Segment, edit full: List<Segment>) {
   open.push(waiting, fact_count)
   waiting.clear()
   if open.is_full(fact_count) {
     next = open.successor()
-    full.push(Frozen.of(replace(edit open, next)))
+    full.push(replace(edit open, next))
   }
 }
 
@@ -157,7 +153,8 @@ pub fn Batch.explain(self, card: Card, at: Int) -> Explanation fails UnknownFact
 
 fn packed_chunk(batch: Batch, number: Size) -> Chunk {
   if number >= batch.open.first_chunk { return batch.open.chunk(number, batch.names.size) }
-  segments.find(batch.full, number, batch.names.size)
+  place = batch.full.partition_point(segment => segment.end_chunk <= number)
+  batch.full[place].chunk(number, batch.names.size)
 }
 
 // All of a batch's signups as chunks. The last one is filled up with signups whose facts are
@@ -182,12 +179,6 @@ pub fn Chunks.get(self, number: Size) -> Chunk {
     @last.chunk(number, @batch.names.size)
   }
 }
-
-pub fn Chunks.fact_count(self) -> Size { @batch.names.size }
-
-// The segments that never change again, and how many chunks they have.
-pub fn Chunks.shared(self) -> List<Frozen<Segment>> { @batch.full }
-pub fn Chunks.shared_count(self) -> Size { @batch.open.first_chunk }
 
 // How many chunks a core should take at a time. Cores that write to the same fresh huge page each
 // clear it, so a large batch's jobs are long.

@@ -5,7 +5,7 @@ import ./counting { count_scores }
 import ./decisions { Thresholds }
 import ./histories { History, Label }
 import ./packing { chunk_size }
-import ./plans { Adder }
+import ./adders { Adder }
 import ./scores as scoring
 
 // Both are counts for the whole history. If it covers 30 days, and the team can review 50 signups a
@@ -36,7 +36,7 @@ pub fn choose_for(card: Card, history: History, capacity: Capacity) -> Threshold
     fails UnknownFact | AbsentLabel {
   tested claim same as plain_choose_for
 
-  adder = Adder.new(plans.place(card, history.signups.names))
+  adder = Adder.new(adders.place(card, history.signups.names))
   chunks = Chunks.of(history.signups)
   labels = history.labels[..]
   if 4 * (Int(adder.greatest) - adder.least) > batches.chunks_per_job(chunks.count) * chunk_size {

@@ -1,18 +1,18 @@
 // Scores a history under two policies in one pass, and finds the signups whose decisions differ.
-import arrays
 import masks
 import parallel
 import cpu/simd512
+import ./adders
 import ./batches { Batch, Chunks }
 import ./cards { UnknownFact }
 import ./decisions { Decision, Thresholds }
 import ./histories { Label }
-import ./packing { Cells, chunk_size, lanes, missing_cell, tile_rows }
-import ./plans { Adder, Placed, Ranker, Scratch }
+import ./kernel { Progress }
+import ./packing { chunk_size }
 import ./policies { Policy }
-import ./reasons { Note, Reasons }
-import ./scores { Scores, scores_from }
-import ./segments { Chunk, Segment }
+import ./reasons { Likely }
+import ./scorers { Pair }
+import ./scores { Scores, blank_ranks, blank_totals, scores_from }
 
 // A signup whose decision changes. `at` is its position in the history.
 pub data Change { at: Size, label: Label, before: Decision, after: Decision }
@@ -22,116 +22,73 @@ pub type Tally = [[Int; 3]; 2]
 
 pub data Comparison { before: Scores, after: Scores, tally_before: Tally, changes: List<Change> }
 
-// If more than one signup in this many changes, it's cheaper to store everyone's reasons than to
-// note theirs.
-const noted_share = 16
-
-// What one core found in its run of chunks. The notes are none if it had too many changes.
-type Findings { tally_before: Tally, changes: List<Change>, notes: [List<Note>; 2]? }
+// What a core found in its run of chunks.
+type Findings { tally_before: Tally = [[0; 3]; 2], changes: List<Change> = [] }
 
 pub fn compare(before: Policy, after: Policy, batch: Batch, labels: [Label]) -> Comparison
     fails UnknownFact {
   require labels.size == batch.size
 
-  old_facts = plans.place(before.card, batch.names)
-  new_facts = plans.place(after.card, batch.names)
-  [common, only_old, only_new] = adders_for(old_facts, new_facts)
-  rankers = [Ranker.new(old_facts), Ranker.new(new_facts)]
+  pair = Pair.new(adders.place(before.card, batch.names), adders.place(after.card, batch.names))
   chunks = Chunks.of(batch)
   per_job = batches.chunks_per_job(chunks.count)
-
-  var old_totals = List.filled(chunks.count * chunk_size, i32(0))
-  var new_totals = List.filled(chunks.count * chunk_size, i32(0))
-  var findings = List.filled(chunks.count.ceil_div(per_job), Findings {
-    tally_before: [[0; 3]; 2],
-    changes: [],
-    notes: none,
-  })
-
+  (old_room, new_room) = (pair.before.room_per_chunk(), pair.after.room_per_chunk())
+  var old_totals = blank_totals(chunks), old_ranks = blank_ranks(chunks, pair.before)
+  var new_totals = blank_totals(chunks), new_ranks = blank_ranks(chunks, pair.after)
+  var findings = List.filled(chunks.count.ceil_div(per_job), Findings {})
   parallel.each_index(findings.size, job => {
-    edit old_part = old_totals.chunk_up_to(job, per_job * chunk_size)
-    edit new_part = new_totals.chunk_up_to(job, per_job * chunk_size)
-    edit found = findings[job]
-    var scratch = Scratch.new(), changed = Picked { fact_count: batch.names.size }
-    most_noted = per_job * chunk_size / noted_share
-    for i in 0..old_part.size / chunk_size {
-      number = job * per_job + i
-      start = number * chunk_size
-      chunk = chunks.get(number)
+    edit own_old_totals = old_totals.chunk_up_to(job, per_job * chunk_size)
+    edit own_new_totals = new_totals.chunk_up_to(job, per_job * chunk_size)
+    edit own_old_ranks = old_ranks.chunk_up_to(job, per_job * old_room)
+    edit own_new_ranks = new_ranks.chunk_up_to(job, per_job * new_room)
+    var found = Findings {}
+    for i in 0..own_old_totals.size / chunk_size {
+      chunk = chunks.get(job * per_job + i)
+      start = (job * per_job + i) * chunk_size
       own_labels = labels[start..].first_items(chunk_size)
       for at in 0..chunk_size by 64 { own_labels.prefetch(at) }
 
-      edit was = old_part.chunk(i, chunk_size)
-      edit now = new_part.chunk(i, chunk_size)
-      common.add_up(chunk, edit was, edit scratch)
-      now.copy_from(was)
-      only_old.add_to(chunk, edit was, edit scratch)
-      only_new.add_to(chunk, edit now, edit scratch)
-
-      earlier = found.changes.size
+      var old_progress = Progress {}
+      pair.start(chunk, edit old_progress)
+      var new_progress = copy old_progress
+      edit was = own_old_totals.chunk(i, chunk_size)
+      edit now = own_new_totals.chunk(i, chunk_size)
+      pair.before.finish(chunk, edit old_progress, edit was, edit own_old_ranks.chunk(i, old_room))
+      pair.after.finish(chunk, edit new_progress, edit now, edit own_new_ranks.chunk(i, new_room))
       decide(before.thresholds, after.thresholds, was, now, own_labels, start, edit found)
-      if number < chunks.shared_count() and found.changes.size <= most_noted {
-        for change in found.changes[earlier..] { changed.push(chunk, change.at, rankers) }
-      }
     }
 
-    if found.changes.size <= most_noted { found.notes = changed.finish(rankers) }
+    findings[job] = found
   })
 
-  var tally_before: Tally = [[0; 3]; 2], changes = List<Change>()
-  changes.reserve_exact(findings.sum(found => found.changes.size))
-  for found in findings {
-    changes.extend(found.changes)
-    for label in 0..2 {
-      for decision in 0..3 {
-        tally_before[label][decision] += found.tally_before[label][decision]
-      }
-    }
+  Findings { tally_before, changes } = joined(findings)
+
+  // If many signups change, they're close enough together for the processor to load ahead.
+  likely = if changes.size <= batch.size / 32 {
+    Likely.of(changes.map(change => change.at), chunks.count)
+  } else {
+    Likely.nobody()
   }
 
-  old_totals.truncate(batch.size)
-  new_totals.truncate(batch.size)
   Comparison {
-    before: scores_from(old_totals, reasons_for(rankers[0], chunks, findings, 0)),
-    after: scores_from(new_totals, reasons_for(rankers[1], chunks, findings, 1)),
+    before: scores_from(old_totals, batch.size, pair.before.into_reasons(old_ranks, likely)),
+    after: scores_from(new_totals, batch.size, pair.after.into_reasons(new_ranks, likely)),
     tally_before,
     changes,
   }
 }
 
-// An edit leaves most facts as they were, so those are only scored once. Returns adders for them,
-// for the rest of the old facts, and for the rest of the new ones.
-fn adders_for(old_facts: [Placed], new_facts: [Placed]) -> [Adder; 3] {
-  var unmatched = Map<Size, Size>()
-  for i, placed in new_facts { unmatched[placed.column] = i }
-
-  var common = List<Placed>(), only_old = List<Placed>()
-  var is_common = List.filled(new_facts.size, false)
-  for placed in old_facts {
-    if unmatched.swap_remove(placed.column) is some(i) and new_facts[i].fact == placed.fact {
-      common.push(placed)
-      is_common[i] = true
-    } else {
-      only_old.push(placed)
+fn joined(findings: [Findings]) -> Findings {
+  var all = Findings {}
+  all.changes.reserve_exact(findings.sum(found => found.changes.size))
+  for found in findings {
+    all.changes.extend(found.changes)
+    for label, counts in found.tally_before {
+      for decision, count in counts { all.tally_before[label][decision] += count }
     }
   }
 
-  var only_new = List<Placed>()
-  for i, placed in new_facts {
-    if not is_common[i] { only_new.push(placed) }
-  }
-
-  [Adder.new(common), Adder.new(only_old), Adder.new(only_new)]
-}
-
-fn reasons_for(take ranker: Ranker, chunks: Chunks, findings: [Findings], side: Size) -> Reasons {
-  var notes = List<Note>()
-  for found in findings {
-    both = found.notes else return Reasons.stored(ranker, chunks)
-    notes.extend(both[side])
-  }
-
-  Reasons.deferred(ranker, chunks, notes)
+  all
 }
 
 // Tallies a chunk's old decisions, and lists its changes.
@@ -201,42 +158,4 @@ inline fn limits_of(thresholds: Thresholds) -> Limits {
 // Scores are within 2^30 of zero, so none can tell a threshold from the nearest that fits a lane.
 inline fn score_below(threshold: Int?) -> i32 {
   i32((threshold else Int.max_value()).clamp(-(1 << 30), (1 << 30) + 1) - 1)
-}
-
-// Signups that are picked out of their chunks to make new ones, so that they can be ranked with
-// SIMD.
-type Picked {
-  fact_count: Size,
-  positions: List<Size> = [],
-  waiting: List<Cells> = [],
-  notes: [List<Note>; 2] = [[], []],
-}
-
-fn Picked.push(edit self, chunk: Chunk, at: Size, rankers: [Ranker; 2]) {
-  lane = @positions.size % lanes
-  if lane == 0 { @waiting.grow_by(@fact_count, [missing_cell; lanes]) }
-  edit block = @waiting[@waiting.size - @fact_count..]
-  for column, edit cells in block { cells[lane] = chunk.cell(column, at % chunk_size) }
-  @positions.push(at)
-  if @positions.size == chunk_size { @rank(rankers) }
-}
-
-fn Picked.rank(edit self, rankers: [Ranker; 2]) {
-  var segment = Segment.starting_at(0), scratch = Scratch.new()
-  segment.push(@waiting, @fact_count)
-  for side, ranker in rankers {
-    keys = ranker.rank(segment.chunk(0, @fact_count), edit scratch)
-    for i, at in @positions {
-      (row, lane) = (i / lanes, i % lanes)
-      @notes[side].push(Note { at, keys: arrays.filled_by(rank => keys[rank][row][lane]) })
-    }
-  }
-
-  @positions.clear()
-  @waiting.clear()
-}
-
-fn Picked.finish(take self, rankers: [Ranker; 2]) -> [List<Note>; 2] {
-  if not @positions.is_empty() { @rank(rankers) }
-  @notes
 }

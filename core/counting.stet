@@ -5,8 +5,8 @@ import cpu/simd512
 import ./batches { Chunks }
 import ./decisions { Thresholds }
 import ./histories { Label }
-import ./packing { chunk_size }
-import ./plans { Adder, Scratch }
+import ./packing { chunk_size, zeros }
+import ./adders { Adder }
 
 // `by_score` starts at the score `floor`, and has a count for each label.
 pub data Counts { floor: i32, by_score: List<[Int; 2]> }
@@ -27,7 +27,7 @@ pub fn count_scores(
     16,
     Counts { floor, by_score: List.filled(Int(adder.greatest) - floor + 1, [0, 0]) },
     (edit counts, job) => {
-      var scratch = Scratch.new(), totals = [i32(0); chunk_size]
+      var scratch = zeros, totals = [i32(0); chunk_size]
       for i in job * per_job..min((job + 1) * per_job, count) {
         own_labels = labels[i * gap * chunk_size..].first_items(chunk_size)
         for at in 0..chunk_size by 64 { own_labels.prefetch(at) }

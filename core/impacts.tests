@@ -25,8 +25,8 @@ fn any_signup(rarity: Int) -> List<Int?> {
   values.map(value => if Sim.below(9) == 0 { none } else { value })
 }
 
-// Compares two policies on a history with small segments, so that most reasons are deferred. Each
-// assessment has to be what the signup gets by itself, even after the history has grown.
+// Compares two policies on a history with small segments. Each assessment has to be what the signup
+// gets by itself, even after the history has grown.
 fn expect_agreement(before: Policy, after: Policy, size: Size, rarity: Int) -> Impact {
   signups = List.filled_by(size, _ => any_signup(rarity))
   labels = signups.map(_ => sim.one_of(Label.all))
@@ -49,14 +49,14 @@ fn expect_agreement(before: Policy, after: Policy, size: Size, rarity: Int) -> I
   impact
 }
 
-test "reasons are the same whether they're noted, deferred or stored" {
+test "reasons are the same whether a rank takes one byte or two" {
   set_time_limit(120s)
   ranges = each(1, 280)
   impact = expect_agreement(policy(0, ranges), policy(9, ranges), 2700, 20)
   expect impact.changes.size > 50
 }
 
-test "a job may note more than a chunk of changes, or have too many to note" {
+test "many of a history's signups may change" {
   set_time_limit(120s)
   (rarity, least, most) = each((4, 600, 1024), (1, 1025, 4000))
   expect least <= expect_agreement(policy(0), policy(30), 3700, rarity).changes.size <= most

@@ -2,10 +2,11 @@
 //
 // A fact's table is a staircase. A lane starts at the `missing` row, and climbs each step that its
 // value is above. Lanes are meant to wrap on the way, and only have to fit once they've arrived.
+import hint
 import ./cards { max_reasons }
 import ./facts { Fact }
 import ./packing {
-  PlaneWidth, Row, Tile, Width, missing_cell, chunk_size, lanes, tile_rows, unpack_plane,
+  PlaneWidth, Row, Tile, Width, missing_cell, chunk_size, lanes, tile_rows, unpack_plane, zeros,
 }
 import ./segments { Ahead, Chunk }
 
@@ -31,28 +32,63 @@ pub fn Lookup.new(column: Size, fact: Fact, numbers: [u16]) -> Lookup {
   Lookup { column, if_missing: numbers[0], steps }
 }
 
-pub inline fn Lookup.number_for(self, cell: i32) -> u16 {
-  var number = @if_missing
-  for step in @steps { number = number +% step.rise *% u16(Int(cell > step.above)) }
-  number
-}
-
 // Sets each lane to the sum of the lookups' numbers for its signup.
 pub simd fn look_up(lookups: [Lookup], chunk: Chunk, edit out: Tile) {
   var start: u16 = 0
   for lookup in lookups { start = start +% lookup.if_missing }
   var sums = [[start; lanes]; tile_rows], ahead = chunk.reading_ahead()
-  for lookup in lookups {
-    words = chunk.words_of(lookup.column)
-    base = chunk.base(lookup.column)
-    if words.size <= 16 {
-      climb_narrow(lookup.steps, base, words, edit sums, edit ahead)
-    } else {
-      climb_wide(lookup.steps, base, words, edit sums, edit ahead)
-    }
-  }
-
+  for lookup in lookups { climb(lookup, chunk, edit sums, edit ahead) }
   for row in 0..tile_rows { out[row] = sums[row] }
+}
+
+// Each lane's three greatest keys so far, with the greatest first, and the sum of their points.
+pub data Progress { greatest: [Tile; max_reasons] = [zeros; max_reasons], sums: Tile = zeros }
+
+// Looks up keys, which have a rank in their low bits and may have points above that.
+pub simd fn rank(lookups: [Lookup], chunk: Chunk, rank_bits: Int, edit progress: Progress) {
+  require 0 <= rank_bits <= 16
+
+  // With 16 bits of rank there are no points, and the sums aren't used.
+  shift = min(rank_bits, 15)
+  var ahead = chunk.reading_ahead()
+  for lookup in lookups {
+    var keys = [[lookup.if_missing; lanes]; tile_rows]
+    climb(lookup, chunk, edit keys, edit ahead)
+    keep(keys, shift, edit progress)
+  }
+}
+
+// If this is inlined, the compiler keeps a second copy of `progress` on the stack, and writes both.
+simd fn keep(keys: Tile, shift: Int, edit progress: Progress) {
+  require 0 <= shift < 16
+
+  hint.no_inline()
+  for row in 0..tile_rows {
+    var first = progress.greatest[0][row], second = progress.greatest[1][row]
+    var third = progress.greatest[2][row], sums = progress.sums[row]
+    for k in 0..lanes {
+      third[k] = max(third[k], min(second[k], keys[row][k]))
+      second[k] = max(second[k], min(first[k], keys[row][k]))
+      first[k] = max(first[k], keys[row][k])
+
+      // This can't wrap, as there are fewer facts than ranks.
+      sums[k] = sums[k] +% (keys[row][k] >> shift)
+    }
+
+    progress.greatest[0][row] = first
+    progress.greatest[1][row] = second
+    progress.greatest[2][row] = third
+    progress.sums[row] = sums
+  }
+}
+
+inline fn climb(lookup: Lookup, chunk: Chunk, edit sums: Tile, edit ahead: Ahead) {
+  (words, base) = (chunk.words_of(lookup.column), chunk.base(lookup.column))
+  if words.size <= 16 {
+    climb_narrow(lookup.steps, base, words, edit sums, edit ahead)
+  } else {
+    climb_wide(lookup.steps, base, words, edit sums, edit ahead)
+  }
 }
 
 inline fn climb_narrow(steps: [Step], base: i32, words: [Row], edit sums: Tile, edit ahead: Ahead) {
@@ -114,49 +150,43 @@ pub simd fn set_totals(floor: i32, sums: Tile, edit totals: [i32]) {
   }
 }
 
-pub simd fn add_to_totals(floor: i32, sums: Tile, edit totals: [i32]) {
+pub simd fn add_to_totals(sums: Tile, edit totals: [i32]) {
   require totals.size == chunk_size
 
   // This can't wrap, as a card has at most 2^15 facts, each of at most 2^15 points.
   for row in 0..tile_rows {
     for k in 0..lanes {
-      totals[row * lanes + k] = totals[row * lanes + k] +% floor +% i32(sums[row][k])
+      totals[row * lanes + k] = totals[row * lanes + k] +% i32(sums[row][k])
     }
   }
 }
 
-// Keeps each lane's three greatest keys, with the greatest first.
-pub simd fn keep_greatest(keys: Tile, edit greatest: [Tile; max_reasons]) {
-  for row in 0..tile_rows {
-    var first = greatest[0][row], second = greatest[1][row], third = greatest[2][row]
-    for k in 0..lanes {
-      third[k] = max(third[k], min(second[k], keys[row][k]))
-      second[k] = max(second[k], min(first[k], keys[row][k]))
-      first[k] = max(first[k], keys[row][k])
-    }
-
-    greatest[0][row] = first
-    greatest[1][row] = second
-    greatest[2][row] = third
-  }
-}
-
-// One byte of each key, for a block's signups.
-pub type KeyBytes = [[u8; lanes]; max_reasons]
+// One byte of each reason's rank, for a block's signups.
+pub type RankBytes = [[u8; lanes]; max_reasons]
 
 // Saves each block's low bytes, and then its high bytes if `out` has room for those.
-pub simd fn save_keys(greatest: [Tile; max_reasons], edit out: [KeyBytes]) {
-  require out.size == tile_rows or out.size == 2 * tile_rows
+pub simd fn save_ranks(greatest: [Tile; max_reasons], rank_bits: Int, edit out: [RankBytes]) {
+  require 0 <= rank_bits <= 16, out.size == tile_rows or out.size == 2 * tile_rows
 
-  key_size = out.size / tile_rows
+  mask = u16((1 << rank_bits) - 1)
   for row in 0..tile_rows {
-    for byte in 0..key_size {
-      edit bytes = out[row * key_size + byte]
-      for rank in 0..max_reasons {
-        for k in 0..lanes {
-          bytes[rank][k] = u8.wrap(greatest[rank][row][k] >> (8 * byte))
-        }
-      }
+    if out.size == tile_rows {
+      save_byte(greatest, row, mask, 0, edit out[row])
+    } else {
+      save_byte(greatest, row, mask, 0, edit out[2 * row])
+      save_byte(greatest, row, mask, 8, edit out[2 * row + 1])
     }
+  }
+}
+
+inline fn save_byte(
+  keys: [Tile; max_reasons],
+  row: Int,
+  mask: u16,
+  shift: Int,
+  edit out: RankBytes,
+) {
+  for i in 0..max_reasons {
+    for k in 0..lanes { out[i][k] = u8.wrap((keys[i][row][k] & mask) >> shift) }
   }
 }

@@ -16,6 +16,7 @@ pub type Row = [u16; lanes]
 
 // A number for each signup in a chunk.
 pub type Tile = [Row; tile_rows]
+pub const zeros: Tile = [[0; lanes]; tile_rows]
 
 // This is below the cell of every number, so no range can hold it.
 pub const missing_cell: i32 = -2_147_483_648

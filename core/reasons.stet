@@ -1,92 +1,116 @@
-// Where a batch's scores get their reasons from.
-//
-// Finding and storing every signup's reasons costs more than scoring, and a comparison's are mostly
-// read for the few signups that change. So those of a batch's full segments can be deferred. The
-// segments are then shared with the batch, and a signup is ranked when its reasons are read, unless
-// they were noted beforehand.
+// Every signup's reasons, each stored as its row's rank among the card's rows.
 import arrays
 import hint
-import ./batches { Batch, Chunks }
 import ./cards { max_reasons }
-import ./kernel { KeyBytes }
+import ./facts { Contribution }
+import ./kernel { RankBytes }
 import ./packing { chunk_size, lanes, tile_rows }
-import ./plans { Keys, Ranker, Scratch }
-import ./segments { Segment }
 
-pub data Note { at: Size, keys: Keys }
+// Copying texts of different sizes takes branches that the processor can't predict. So a name is
+// padded to this size, copied whole and then cut back.
+const padded_size = 32
+
+pub type RankedRow { contribution: Contribution, padded_name: Text }
+
+pub fn RankedRow.new(take contribution: Contribution) -> RankedRow {
+  var padded_name = ""
+  padded_name.reserve(max(padded_size, contribution.fact.size))
+  padded_name.add(contribution.fact)
+  padded_name.add(padding[min(padded_size, contribution.fact.size)..])
+  RankedRow { contribution, padded_name }
+}
+
+const padding = " ".repeat(padded_size)
+
+inline fn RankedRow.copy_out(self) -> Contribution {
+  var fact = if @padded_name.size == padded_size {
+    copy @padded_name[..padded_size]
+  } else {
+    copy @padded_name
+  }
+
+  fact.truncate(@contribution.fact.size)
+  Contribution { fact, range: @contribution.range, points: @contribution.points }
+}
+
+// The positions of the few signups whose reasons will probably be read, in order. They're too far
+// apart for the processor to load ahead by itself. This never affects an answer.
+pub type Likely { positions: List<Size> = [], first_in_chunk: List<Size> = [] }
+
+pub fn Likely.nobody() -> Likely { Likely {} }
+
+pub fn Likely.of(take positions: List<Size>, chunk_count: Size) -> Likely {
+  var first_in_chunk = List.filled(chunk_count + 1, Size(0))
+  for at in positions { first_in_chunk[at / chunk_size + 1] += 1 }
+  for i in 1..first_in_chunk.size { first_in_chunk[i] += first_in_chunk[i - 1] }
+  Likely { positions, first_in_chunk }
+}
+
+// The position that will probably be read a few turns after this one.
+fn Likely.well_after(self, at: Size) -> Size? {
+  (start, end) = (@first_in_chunk[at / chunk_size], @first_in_chunk[at / chunk_size + 1])
+  @positions.get(start + @positions[start..end].partition_point(it => it < at) + 8)
+}
 
 pub type Reasons {
-  pub readonly ranker: Ranker,
-  // The keys of each block from this position on, in as many bytes as the ranker's keys need.
-  stored_from: Size,
-  key_bytes: List<KeyBytes>,
-  // The signups before that.
-  deferred: List<Frozen<Segment>> = [],
-  fact_count: Size = 0,
-  // The notes are in the batch's order. Each deferred chunk has the place of its first one here,
-  // and the number of notes comes last.
-  notes: List<Note> = [],
-  note_starts: List<Size> = [],
+  // The rows by rank, and how many reasons each signup has.
+  rows: List<RankedRow>,
+  count: Size,
+  // For each block, the ranks' low bytes, and then their high bytes if there are over 256 rows.
+  rank_bytes: List<RankBytes>,
+  likely: Likely,
 }
 
-pub fn Reasons.stored(take ranker: Ranker, chunks: Chunks) -> Reasons {
-  Reasons { key_bytes: store_keys(ranker, chunks, 0), ranker, stored_from: 0 }
+pub fn Reasons.new(
+  take rows: List<RankedRow>,
+  count: Size,
+  take rank_bytes: List<RankBytes>,
+  take likely: Likely,
+) -> Reasons {
+  Reasons { rows, count, rank_bytes, likely }
 }
 
-pub fn Reasons.deferred(take ranker: Ranker, chunks: Chunks, take notes: List<Note>) -> Reasons {
-  var note_starts = List.filled(chunks.shared_count() + 1, Size(0))
-  for note in notes { note_starts[note.at / chunk_size + 1] += 1 }
-  for i in 1..note_starts.size { note_starts[i] += note_starts[i - 1] }
+// How many RankBytes a chunk takes.
+pub fn room_per_chunk(rows: [RankedRow]) -> Size { tile_rows * bytes_per_rank(rows) }
 
-  Reasons {
-    key_bytes: store_keys(ranker, chunks, chunks.shared_count()),
-    ranker,
-    stored_from: chunks.shared_count() * chunk_size,
-    deferred: chunks.shared(),
-    fact_count: chunks.fact_count(),
-    notes,
-    note_starts,
+inline fn bytes_per_rank(rows: [RankedRow]) -> Size {
+  if rows.size <= 256 { 1 } else { 2 }
+}
+
+// In these two, `totals` is only used to start loading a score that will probably be read soon.
+pub inline fn Reasons.copied(self, at: Size, totals: [i32]) -> List<Contribution> {
+  ranks = @ranks_at(at, totals)
+  if @count < max_reasons {
+    return List.filled_by(@count, i => @rows[ranks[i]].copy_out())
   }
+
+  List.filled_by(max_reasons, i => @rows[ranks[i]].copy_out())
 }
 
-fn store_keys(ranker: Ranker, chunks: Chunks, first: Size) -> List<KeyBytes> {
-  per_chunk = tile_rows * ranker.key_size()
-  count = chunks.count - first
-  var key_bytes = List.filled(count * per_chunk, [[u8(0); lanes]; max_reasons])
-  key_bytes.parallel_chunks(batches.chunks_per_job(count) * per_chunk, (start, edit part) => {
-    var scratch = Scratch.new()
-    for i in 0..part.size / per_chunk {
-      keys = ranker.rank(chunks.get(first + start / per_chunk + i), edit scratch)
-      kernel.save_keys(keys, edit part.chunk(i, per_chunk))
-    }
-  })
-
-  key_bytes
+pub inline fn Reasons.lend_each<E>(self, at: Size, totals: [i32], f: fn(Contribution) fails E)
+    fails E {
+  ranks = @ranks_at(at, totals)
+  for rank in ranks.first_items(@count) { f(@rows[rank].contribution) }
 }
 
-// `totals` is only used to start loading the scores that are likely to be read next.
-pub inline fn Reasons.keys_at(self, at: Size, totals: [i32]) -> Keys {
-  if at < @stored_from { return @deferred_keys_at(at, totals) }
+inline fn Reasons.ranks_at(self, at: Size, totals: [i32]) -> [u16; max_reasons] {
+  if not @likely.positions.is_empty() { @load_ahead(at, totals) }
 
-  (block, lane) = (Size(at - @stored_from) / lanes, at % lanes)
-  if @ranker.key_size() == 1 {
-    bytes = @key_bytes[block]
+  (block, lane) = (at / lanes, at % lanes)
+  if bytes_per_rank(@rows) == 1 {
+    bytes = @rank_bytes[block]
     [bytes[0][lane], bytes[1][lane], bytes[2][lane]]
   } else {
     (low, high) = (2 * block, 2 * block + 1)
-    arrays.filled_by(rank => 256 * u16(@key_bytes[high][rank][lane]) + @key_bytes[low][rank][lane])
+    arrays.filled_by(i => 256 * u16(@rank_bytes[high][i][lane]) + @rank_bytes[low][i][lane])
   }
 }
 
-fn Reasons.deferred_keys_at(self, at: Size, totals: [i32]) -> Keys {
+fn Reasons.load_ahead(self, at: Size, totals: [i32]) {
   hint.no_inline()
-  number = at / chunk_size
-  (start, end) = (@note_starts[number], @note_starts[number + 1])
-  found = start + @notes[start..end].partition_point(note => note.at < at)
-  if found < end and @notes[found].at == at {
-    if @notes.get(found + 8) is some(later) { totals.prefetch(later.at) }
-    return @notes[found].keys
+  later = @likely.well_after(at) else return
+  totals.prefetch(later)
+  for byte in 0..bytes_per_rank(@rows) {
+    @rank_bytes.prefetch(later / lanes * bytes_per_rank(@rows) + byte)
   }
-
-  @ranker.rank_one(segments.find(@deferred, number, @fact_count), at % chunk_size)
 }

@@ -64,10 +64,6 @@ pub fn Segment.chunk(self, number: Size, fact_count: Size) -> Chunk {
   Chunk { words: @words, columns: @columns[first..=first + fact_count] }
 }
 
-pub fn find(segments: [Frozen<Segment>], number: Size, fact_count: Size) -> Chunk {
-  segments[segments.partition_point(it => it.end_chunk <= number)].chunk(number, fact_count)
-}
-
 pub inline fn Chunk.base(self, column: Size) -> i32 { @columns[column + 1].base }
 
 pub inline fn Chunk.words_of(self, column: Size) -> [Row] {

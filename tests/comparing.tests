@@ -1,6 +1,9 @@
 import scorecard { Change, Decision, History, Label, Policy, Thresholds, UnknownFact }
 import sim
-import ./plain { any_fact, any_value, plain_score, table_text }
+import ./plain {
+  PlainFact, any_fact, any_value, fact_with_ends, plain_reasons, plain_score, table_text,
+  with_few_points,
+}
 
 fn policy(text: Str, verify_from: Int, review_from: Int) -> Policy {
   Policy { card: scorecard.parse(text), thresholds: Thresholds { verify_from, review_from } }
@@ -105,19 +108,69 @@ test "thresholds may be absent, or beyond every score" {
   }
 }
 
-// Facts that both cards have are scored once, wherever each card lists them.
-test "cards may share some of their facts" (size: HistorySize) {
-  (kept, moved, dropped) = (any_fact("a"), any_fact("b"), any_fact("c"))
-  old_facts = [kept, moved, dropped, any_fact("d")]
-  new_facts = [any_fact("d"), moved, kept]
-  signups = List<List<Int?>>.filled_by(size, _ => old_facts.map(_ => any_value()))
-  var history = History.new(["a", "b", "c", "d"])
+// Facts that both cards have are scored once, but each card's own order has to settle its ties.
+test "cards may share some of their facts" (size: HistorySize, has_few_points: Bool) {
+  names = ["a", "b", "c", "d", "e"]
+  common = names.map(name => made_fact(name, has_few_points))
+  signups = List<List<Int?>>.filled_by(size, _ => names.map(_ => any_value()))
+  var history = History.new(names)
   for values in signups { history.push(values, :customer) }
 
-  old_policy = policy(table_text(old_facts), 1, 40)
-  impact = scorecard.compare(old_policy, policy(table_text(new_facts), 1, 40), history)
-  for at, values in signups {
-    expect impact.before.get(at).score == plain_score(old_facts, values)
-    expect impact.after.get(at).score == plain_score(new_facts, [values[3], values[1], values[0]])
+  sides = [any_columns(), any_columns()].map(columns => {
+    facts = columns.map(i => if Sim.below(4) == 0 {
+      made_fact(names[i], has_few_points)
+    } else {
+      common[i]
+    })
+
+    (columns, facts)
+  })
+
+  impact = scorecard.compare(
+    policy(table_text(sides[0].1), 1, 40),
+    policy(table_text(sides[1].1), 1, 40),
+    history,
+  )
+  for side, assessments in [impact.before, impact.after] {
+    (columns, facts) = sides[side]
+    for at, all_values in signups {
+      (values, assessment) = (columns.map(i => all_values[i]), assessments.get(at))
+      expect assessment.score == plain_score(facts, values)
+      expect assessment.reasons.map(row => (row.fact, Int(row.points)))
+        == plain_reasons(facts, values).map(line => (line.fact, line.points))
+    }
+  }
+}
+
+fn made_fact(name: Str, has_few_points: Bool) -> PlainFact {
+  if has_few_points { with_few_points(any_fact(name)) } else { any_fact(name) }
+}
+
+// Some of five columns, mostly in order.
+fn any_columns() -> List<Int> {
+  var columns: List<Int> = [0, 1, 2, 3, 4]
+  for _ in 0..Sim.below(3) { columns.swap(Sim.below(5), Sim.below(5)) }
+  for _ in 0..Sim.below(5) { columns.remove(Sim.below(columns.size)) }
+  columns
+}
+
+test "two cards may have more rows between them than one card can" {
+  set_time_limit(120s)
+  ends = List.filled_by(33_000, i => i)
+  facts = [fact_with_ends("a", ends), fact_with_ends("a", ends)]
+  var history = History.new(["a"])
+  for value in [none, some(7), 32_999] { history.push([value], :bot) }
+
+  impact = scorecard.compare(
+    policy(table_text(facts[..1]), 1, 40),
+    policy(table_text(facts[1..]), 1, 40),
+    history,
+  )
+  for side, assessments in [impact.before, impact.after] {
+    for at, value in [none, some(7), 32_999] {
+      expect assessments.get(at).reasons.map(row => Int(row.points))
+        == [plain_score(facts[side..=side], [value])]
+      expect assessments.get(at).other_points == 0
+    }
   }
 }

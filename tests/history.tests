@@ -1,6 +1,6 @@
 import scorecard { AbsentLabel, Capacity, History, Label, Thresholds, WrongFactCount }
 import sim
-import ./plain { PlainFact, Row, any_fact, any_value, plain_score, table_text }
+import ./plain { any_fact, any_value, plain_score, table_text, with_few_points }
 
 const card_text = """
   seconds
@@ -47,11 +47,6 @@ fn plain_thresholds(past: [(Int, Label)], capacity: Capacity) -> Thresholds {
 
   reviewed = checked.keys().filter(from => past.count(it => it.0 >= from) <= capacity.reviews)
   Thresholds { verify_from: checked.keys().min(), review_from: reviewed.min() }
-}
-
-fn with_few_points(fact: PlainFact) -> PlainFact {
-  rows = fact.rows.map(row => Row { ..row, points: row.points % 50 })
-  PlainFact { name: fact.name, rows, missing_points: fact.missing_points % 50 }
 }
 
 // A card with few possible scores is handled by counting them, and any other by listing them.

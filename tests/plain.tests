@@ -91,3 +91,9 @@ pub fn fact_with_ends(name: Str, ends: [Int]) -> PlainFact {
   rows.push(Row { low, high: none, points: any_points() })
   PlainFact { name, rows, missing_points: any_points() }
 }
+
+// The same ranges, with points as small as a real card's.
+pub fn with_few_points(fact: PlainFact) -> PlainFact {
+  rows = fact.rows.map(row => Row { ..row, points: row.points % 50 })
+  PlainFact { name: fact.name, rows, missing_points: fact.missing_points % 50 }
+}

@@ -2,6 +2,7 @@ import scorecard { Batch, Contribution, Policy, Signup, Thresholds, UnknownFact 
 import sim
 import ./plain {
   Line, PlainFact, Row, any_fact, any_value, fact_with_ends, plain_reasons, plain_score, table_text,
+  with_few_points,
 }
 
 type FactCount = Int where 1 <= it <= 7
@@ -51,6 +52,18 @@ fn expect_agreement(facts: [PlainFact], signups: [List<Int?>]) {
 test "SIMD agrees with the plain version" (fact_count: FactCount, size: BatchSize) {
   facts = List.filled_by(fact_count, i => any_fact("f{i}"))
   expect_agreement(facts, List.filled_by(size, _ => facts.map(_ => any_value())))
+}
+
+// Small points are kept in the same lane as a row's rank, and large ones are added separately.
+test "SIMD agrees on cards with few points" (fact_count: FactCount, size: BatchSize) {
+  facts = List.filled_by(fact_count, i => with_few_points(any_fact("f{i}")))
+  expect_agreement(facts, List.filled_by(size, _ => facts.map(_ => any_value())))
+}
+
+test "points may just fit beside a rank, or just not fit" {
+  top = each(8190, 8191, 8192)
+  facts = List.filled_by(4, i => flat_fact("f{i}", top - 5, -5))
+  expect_agreement(facts, [[0, 0, 0, 0], [none, 0, none, 0], [none, none, none, none]])
 }
 
 type Bits = Int where 0 <= it <= 31
