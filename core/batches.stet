@@ -9,8 +9,8 @@ type Lane = Int where 0 <= it < lanes
 // A number that doesn't fit in a cell is stored as the nearest one that does. No card can tell
 // them apart, since both are beyond the end of any range that has an end.
 fn to_cell(value: Int?) -> i32 {
-  tested claim (result == missing_cell) == (value is none)
-  tested claim if value is some(number) {
+  claim (result == missing_cell) == (value is none)
+  claim if value is some(number) {
     every edge in -max_edge..=max_edge { (result > edge) == (number > edge) }
   }
 
@@ -23,7 +23,7 @@ fn to_cell(value: Int?) -> i32 {
 inline fn store_counts(values: [Int?], lane: Lane, edit block: [Cells]) -> Bool {
   require block.size == values.size
 
-  tested claim if result {
+  claim if result {
     every column in 0..values.size { block[column][lane] == to_cell(values[column]) }
   }
 
@@ -62,8 +62,8 @@ pub type Batch {
   // Whether `store_counts` has worked for all of the last block, and so is worth trying again.
   has_only_counts: Bool = true,
 }
-  tested claim @waiting.size == (@size % chunk_size).ceil_div(lanes) * @names.size
-  tested claim @open.end_chunk == @size / chunk_size
+  claim @waiting.size == (@size % chunk_size).ceil_div(lanes) * @names.size
+  claim @open.end_chunk == @size / chunk_size
 
 pub data RepeatedFact { name: Text }
 
@@ -104,8 +104,8 @@ pub fn with_segments_of(rows: Size, names: [Str]) -> Batch fails RepeatedFact {
 
 // Adds a signup. Its values are in the order of the batch's names, with none for a missing fact.
 pub fn Batch.push(edit self, values: [Int?]) fails WrongFactCount {
-  tested claim fails == (values.size != old @names.size)
-  tested claim if succeeds { @size == old @size + 1 } else { identical(self, old self) }
+  claim fails == (values.size != old @names.size)
+  claim if succeeds { @size == old @size + 1 } else { identical(self, old self) }
 
   if values.size != @names.size {
     fail WrongFactCount { expected: @names.size, given: values.size }

@@ -78,18 +78,21 @@ fn starts_in_order(signup: Signup, facts: [Fact]) -> Bool {
 
 // This saves the call that `==` makes, which costs more than comparing a short name.
 inline fn is_same(a: [u8], b: [u8]) -> Bool {
-  tested claim result == (a == b)
+  claim result == (a == b)
 
   if a.size != b.size { return false }
   if a.size < 8 { return a == b }
-  var difference = a.load_le64(a.size - 8) ^ b.load_le64(a.size - 8)
+
   var at: Size = 0
   while at < a.size - 8 {
-    difference |= a.load_le64(at) ^ b.load_le64(at)
+    invariant every i in 0..at { a[i] == b[i] }
+    decreases a.size - at
+
+    if a.load_le64(at) != b.load_le64(at) { return false }
     at += 8
   }
 
-  difference == 0
+  a.load_le64(a.size - 8) == b.load_le64(a.size - 8)
 }
 
 // Adds up the facts' points, and keeps the three biggest as it goes.

@@ -65,8 +65,8 @@ pub spec fn Fact.awards(self, value: Int?, row: Contribution) -> Bool {
 }
 
 pub fn Fact.contribution(self, value: Int?) -> Contribution {
-  tested claim @awards(value, result)
-  tested claim never panics
+  claim @awards(value, result)
+  claim never panics
 
   number = value else return Contribution { fact: @name, range: none, points: @missing_points }
   at = @band_at(number)
@@ -76,7 +76,7 @@ pub fn Fact.contribution(self, value: Int?) -> Contribution {
 // The points of `contribution(value)`. It bisects the ranges with no branch on the value, which the
 // processor couldn't predict.
 pub inline fn Fact.points_for(self, value: Int?) -> Points {
-  tested claim result == @contribution(value).points
+  claim result == @contribution(value).points
 
   points = @bands[@band_at(value else 0)].points
   if value is none { @missing_points } else { points }
@@ -85,7 +85,9 @@ pub inline fn Fact.points_for(self, value: Int?) -> Points {
 inline fn Fact.band_at(self, number: Int) -> Size {
   var at: Size = 0, left: Size = @bands.size
   while left > 1 {
-    invariant at + left <= @bands.size
+    invariant left >= 1 and at + left <= @bands.size
+    invariant @bands[at].range.low <= number
+    invariant any i in at..at + left { number <= @bands[i].range.high }
     decreases left
 
     half = left / 2

@@ -36,9 +36,13 @@ const sign: u16 = 0x8000
 // Returns the base and the width for the cells `blocks[column]`, `blocks[column + stride]` and so
 // on.
 pub inline fn measure(blocks: [Cells], column: Size, stride: Size) -> (i32, Width) {
+  require stride > 0
+
   var below = [i32.max_value(); lanes], highest = [missing_cell; lanes]
   var at = column
   while at < blocks.size {
+    decreases blocks.size - at
+
     cells = blocks[at]
     for k in 0..lanes {
       // A missing cell is meant to wrap, so that it's never the least.

@@ -36,9 +36,9 @@ inline fn assessment_of(
 }
 
 pub fn Policy.assess(self, signup: Signup) -> Assessment fails UnknownFact {
-  tested claim fails == @card.facts.any(fact => not signup.has(fact.name))
-  tested claim if succeeds { result.decision == @thresholds.decide(result.score) }
-  tested claim if succeeds { result.reasons.size == min(max_reasons, @card.facts.size) }
+  claim fails == @card.facts.any(fact => not signup.has(fact.name))
+  claim if succeeds { result.decision == @thresholds.decide(result.score) }
+  claim if succeeds { result.reasons.size == min(max_reasons, @card.facts.size) }
   tested claim if succeeds { result.score == @card.explain(signup).score }
   tested claim if succeeds {
     result.reasons == @card.explain(signup).contributions.first_items(3)
