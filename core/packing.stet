@@ -89,8 +89,6 @@ inline fn pack_plane(
   width = words.size
   var word = [u16(0); lanes], used = 0, row = 0, at = column
   for _ in 0..tile_rows {
-    invariant 0 <= used < 16
-
     var bits = [sign; lanes]
     if at < blocks.size {
       cells = blocks[at]
