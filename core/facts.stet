@@ -86,6 +86,7 @@ inline fn Fact.band_at(self, number: Int) -> Size {
   var at: Size = 0, left: Size = @bands.size
   while left > 1 {
     invariant left >= 1 and at + left <= @bands.size
+
     // The range that holds the number is among the `left` that start at `at`.
     invariant @bands[at].range.low <= number
     invariant any i in at..at + left { number <= @bands[i].range.high }

@@ -2,7 +2,6 @@
 //
 // A fact's table is a staircase. A lane starts at the `missing` row, and climbs each step that its
 // value is above. Lanes are meant to wrap on the way, and only have to fit once they've arrived.
-import hint
 import ./cards { max_reasons }
 import ./facts { Fact }
 import ./packing {
@@ -58,11 +57,9 @@ pub simd fn rank(lookups: [Lookup], chunk: Chunk, rank_bits: Int, edit progress:
   }
 }
 
-// If this is inlined, the compiler keeps a second copy of `progress` on the stack, and writes both.
-simd fn keep(keys: Tile, shift: Int, edit progress: Progress) {
+inline fn keep(keys: Tile, shift: Int, edit progress: Progress) {
   require 0 <= shift < 16
 
-  hint.no_inline()
   for row in 0..tile_rows {
     var first = progress.greatest[0][row], second = progress.greatest[1][row]
     var third = progress.greatest[2][row], sums = progress.sums[row]

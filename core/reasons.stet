@@ -1,6 +1,4 @@
 // Every signup's reasons, each stored as its row's rank among the card's rows.
-import arrays
-import hint
 import ./cards { max_reasons }
 import ./facts { Contribution }
 import ./kernel { RankBytes }
@@ -101,13 +99,17 @@ inline fn Reasons.ranks_at(self, at: Size, totals: [i32]) -> [u16; max_reasons] 
     bytes = @rank_bytes[block]
     [bytes[0][lane], bytes[1][lane], bytes[2][lane]]
   } else {
-    (low, high) = (2 * block, 2 * block + 1)
-    arrays.filled_by(i => 256 * u16(@rank_bytes[high][i][lane]) + @rank_bytes[low][i][lane])
+    low = @rank_bytes[2 * block]
+    high = @rank_bytes[2 * block + 1]
+    [
+      256 * u16(high[0][lane]) + low[0][lane],
+      256 * u16(high[1][lane]) + low[1][lane],
+      256 * u16(high[2][lane]) + low[2][lane],
+    ]
   }
 }
 
 fn Reasons.load_ahead(self, at: Size, totals: [i32]) {
-  hint.no_inline()
   later = @likely.well_after(at) else return
   totals.prefetch(later)
   for byte in 0..bytes_per_rank(@rows) {
