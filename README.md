@@ -73,8 +73,8 @@ fn main() {
 | `policy.assess(signup)` | The `decision`, the `score`, three `reasons`, and `other_points` for the rest of the facts |
 | `card.explain(signup)` | The score and every contribution, with the biggest first |
 | `Batch.new(names)`, `batch.push(values)` | Signups with no labels. `batch.explain(card, at)` explains one in full |
-| `policy.assess_batch(batch)` | `get(at)` for an assessment, or the much cheaper `decision(at)` |
-| `score_batch(card, batch)` | `totals` and `reasons(at)`, with no thresholds |
+| `policy.assess_batch(batch)` | `get(at)` for an assessment. `decision(at)` and `each_reason(at, reason => …)` are much cheaper, as they copy nothing |
+| `score_batch(card, batch)` | `totals`, `reasons(at)` and `each_reason`, with no thresholds |
 | `choose_thresholds(card, history, capacity)` | Thresholds that check the most bots, and then review the most, within both limits. One is none if no bot fits |
 | `compare(before, after, history)` | Counts for customers and bots, each signup that changes, and its reasons under both policies |
 
@@ -82,40 +82,50 @@ The reasons are the facts with the most points, and the earlier fact wins a tie.
 scores are never split to fill the last places in review, so some capacity may be left over.
 
 ## Speed
-To time ten million signups with five facts each, build with `stet build bench/main.stet -o tmp/bench`,
-and run `tmp/bench`. On an AMD EPYC with AVX-512:
+`stet build bench/trial.stet -o tmp/trial && tmp/trial` times a trial of 20 rule changes on ten million
+signups with 20 facts each. These times are from four shared Xeon cores with AVX-512, where a run can
+be a third quicker or slower.
 
-| | One core | Four cores |
-|-|-:|-:|
-| Scores and top three, plain version | 500 ms | |
-| Scores and top three, SIMD | 14 ms | 7 ms |
-| Choosing thresholds, with scoring | 54 ms | 50 ms |
-| Comparing two policies, with scoring | 48 ms | 35 ms |
+| | Time |
+|-|-:|
+| Filling the history, a signup at a time | 540 ms |
+| Choosing thresholds, each time | 13 ms |
+| Comparing two policies, each time | 32 ms |
+| Reading both assessments of 16,000 changed customers | 7 ms |
+| Assessing the whole batch | 21 ms |
+| Reading all of its assessments by `get` | 530 ms |
+| Or all of its decisions and reasons by `each_reason` | 135 ms |
+| Assessing a million signups one at a time | 350 ms |
 
-Filling that batch takes 90 to 200 ms, and copying out every signup's reasons about 320 ms. A batch
-takes 4 bytes for each fact of each signup, and its scores take 10 bytes a signup. Scoring time grows
-with the number of rows in the card.
+The trial peaks at 430 MB. A batch stores each fact in as many bits as the spread of its values needs
+among 512 signups in a row, such as 10 for values below 1,000, and at most 32. Its scores take 7 bytes a
+signup, or 10 if the card has over 256 rows. A comparison has two sets, and counts both cards' rows.
+
+Scoring time grows with the number of rows in the card. A single signup is quickest if its facts are in
+the card's order. Choosing thresholds takes about 200 ms if the card has more than some 150,000 possible
+scores. bench/main.stet compares SIMD with a plain version, which takes about 30 times as long on one core.
 
 ## What's proved
 - An explanation's score is exactly the sum of its contributions, which are one for each fact, with
   the biggest first. An assessment's score is the sum of its reasons and its other points.
-- When one signup is scored, a missing fact gets the `missing` row's points, and a number gets those
-  of a range that holds it. In a batch, a missing fact is never stored as a number, nor a number as
-  missing.
-- A decision depends only on the score and the thresholds, and a higher score never gets a lighter
-  check.
-- Given the history's scores, chosen thresholds stay within both limits. A bot only escapes a check,
-  or a review, if a threshold at its score would break a limit.
-- Given both policies' scores, a comparison counts each signup once, under its own label and
-  decisions, and lists the positions of exactly those whose decision changes.
+- When one signup is explained, a missing fact gets the `missing` row's points, and a number gets those
+  of a range that holds it. `assess` refuses exactly the signups that don't name one of the card's facts.
+- The decision in an assessment depends only on its score and the thresholds, and a higher score never
+  gets a lighter check.
 
 ## What's only tested
-- SIMD gives the same scores and reasons as a plain version, so the batch scores that the last two
-  proofs start from are only tested. The tests use random cards, the largest card, and ten million
-  signups on the processor's real vector instructions.
+- `assess` gives the score and the three reasons that `explain` does.
+- A batch keeps what it was given, with missing facts still missing, and SIMD gives the same scores and
+  reasons as a plain version. The tests use random cards, values of every spread, the largest card, and
+  ten million signups on the processor's real vector instructions.
+- Chosen thresholds stay within both limits, and a bot only escapes a check, or a review, if a
+  threshold at its score would break a limit. That's proved of a plain search over a list of scores, but
+  most calls use a faster one, which is tested against it.
 - No pair of thresholds catches the same bots while bothering fewer customers. That's compared with
   trying every pair, on small histories.
-- Reading a card's text, filling a batch, the details of each change, and the printed reports.
+- A comparison counts each signup once, under its own label and decisions, and lists exactly those whose
+  decision changes.
+- Reading a card's text, and the printed reports.
 
 Some rules are checked at run time, and breaking one panics: a position outside a batch, a negative
 capacity, a `verify_from` above `review_from`, or a `Card` built in code with a gap or too many rows.
