@@ -1,9 +1,9 @@
 // A scorecard, and how it scores one signup.
 import ./facts { Contribution, Fact }
+import ./ranking { max_reasons, ranked, score_of }
 
 // The most rows that a card can have, since a batch keeps each reason as a 16-bit row number.
 pub const max_rows = 65_536
-pub const max_reasons = 3
 
 pub data Card { facts: List<Fact> } where facts.sum(fact => fact.bands.size + 1) <= max_rows
 
@@ -28,7 +28,26 @@ pub type Explanation { pub readonly score: Int, pub readonly contributions: List
 // The three biggest contributions, or all of them if the card has fewer facts.
 pub fn Explanation.reasons(self) -> [Contribution] { @contributions.first_items(max_reasons) }
 
+// The row that each fact's value matches.
+pub spec fn matched_rows(facts: [Fact], values: [Int?]) -> [Contribution] {
+  opaque
+
+  require values.size == facts.size
+
+  claim result.size == facts.size
+  claim every i in 0..facts.size { result[i] == facts[i].row_for(values[i]) }
+
+  range_list(0, facts.size).map(i => facts[i].row_for(values[i]))
+}
+
+// The rows that a signup matches, in the card's order, if it names all of the card's facts.
+pub spec fn Card.rows_for(self, signup: Signup) -> [Contribution] {
+  matched_rows(@facts, @facts.map(fact => signup.get(fact.name) else none))
+}
+
 pub fn Card.explain(self, signup: Signup) -> Explanation fails UnknownFact {
+  claim if succeeds { result.contributions == ranked(@rows_for(signup)) }
+  claim if succeeds { result.score == score_of(@rows_for(signup)) }
   claim fails == @facts.any(fact => not signup.has(fact.name))
   claim if succeeds { result.contributions.size == @facts.size }
   claim if succeeds {
@@ -50,7 +69,10 @@ pub fn Card.explain(self, signup: Signup) -> Explanation fails UnknownFact {
     contributions.push(fact.contribution(value))
   }
 
+  spec rows = contributions
+  prove rows == @rows_for(signup)
   contributions.sort_by(row => -row.points)
+  proof ranking.stable_sort_ranks(rows, contributions)
   Explanation { score: contributions.sum(row => row.points), contributions }
 }
 

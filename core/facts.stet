@@ -64,8 +64,48 @@ pub spec fn Fact.awards(self, value: Int?, row: Contribution) -> Bool {
   }
 }
 
+// A fact's row 0 is `missing`, and its ranges follow.
+pub spec fn Fact.row(self, number: Int) -> Contribution {
+  if @bands.get(number - 1) is some(band) {
+    Contribution { fact: @name, range: band.range, points: band.points }
+  } else {
+    Contribution { fact: @name, range: none, points: @missing_points }
+  }
+}
+
+// The number of the one row that a value matches.
+pub spec fn Fact.row_number(self, value: Int?) -> Int {
+  opaque
+
+  claim 0 <= result <= @bands.size
+  claim (result == 0) == (value is none)
+
+  number = value else return 0
+  1 + (@bands.find_where(band => number <= band.range.high) else @bands.size - 1)
+}
+
+pub spec fn Fact.row_for(self, value: Int?) -> Contribution { @row(@row_number(value)) }
+
+// A number's own range is the last that starts at or below it, and it holds the number.
+pub proof fn row_is_last_reached(fact: Fact, number: Int) {
+  require Int.min_value() <= number <= Int.max_value()
+
+  claim every i, band in fact.bands { (i < fact.row_number(number)) == (band.range.low <= number) }
+  claim number <= fact.bands[fact.row_number(number) - 1].range.high
+
+  unfold fact.row_number(number)
+  ranges_rise(fact)
+}
+
+proof fn ranges_rise(fact: Fact) {
+  claim every j in 0..fact.bands.size {
+    every i in 0..j { fact.bands[i].range.high < fact.bands[j].range.low }
+  }
+}
+
 pub fn Fact.contribution(self, value: Int?) -> Contribution {
   claim @awards(value, result)
+  claim result == @row_for(value)
   claim never panics
 
   number = value else return Contribution { fact: @name, range: none, points: @missing_points }
@@ -77,12 +117,17 @@ pub fn Fact.contribution(self, value: Int?) -> Contribution {
 // processor couldn't predict.
 pub inline fn Fact.points_for(self, value: Int?) -> Points {
   claim result == @contribution(value).points
+  claim result == @row_for(value).points
 
   points = @bands[@band_at(value else 0)].points
   if value is none { @missing_points } else { points }
 }
 
 inline fn Fact.band_at(self, number: Int) -> Size {
+  claim result < @bands.size
+  claim result + 1 == @row_number(number) and @bands[result].range.holds(number)
+
+  proof row_is_last_reached(self, number)
   var at: Size = 0, left: Size = @bands.size
   while left > 1 {
     invariant left >= 1 and at + left <= @bands.size

@@ -2,11 +2,11 @@
 //
 // A fact's table is a staircase. A lane starts at the `missing` row, and climbs each step that its
 // value is above. Lanes are meant to wrap on the way, and only have to fit once they've arrived.
-import ./cards { max_reasons }
 import ./facts { Fact }
 import ./packing {
   PlaneWidth, Row, Tile, Width, missing_cell, chunk_size, lanes, tile_rows, unpack_plane, zeros,
 }
+import ./ranking { max_reasons }
 import ./segments { Ahead, Chunk }
 
 // `rise` is added for each cell that's greater than `above`. A missing cell is above no step.

@@ -1,8 +1,9 @@
 // Decides who needs an extra check, and says why.
 import ./batches { Batch }
-import ./cards { Card, Signup, UnknownFact, max_reasons }
+import ./cards { Card, Signup, UnknownFact }
 import ./decisions { Decision, Thresholds }
 import ./facts { Contribution, points_text }
+import ./ranking { max_reasons }
 import ./scores { Scores }
 
 pub data Policy { card: Card, thresholds: Thresholds }

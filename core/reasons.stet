@@ -1,6 +1,6 @@
 // Every signup's reasons, each stored as its row's rank among the card's rows.
-import ./cards { max_reasons }
 import ./facts { Contribution }
+import ./ranking { max_reasons }
 import ./kernel { RankBytes }
 import ./packing { chunk_size, lanes, tile_rows }
 

@@ -5,8 +5,9 @@
 // rank. If the points fit in the bits above those, one lookup gives both. If not, they're added
 // separately.
 import ./adders { Adder, Placed, points_of }
-import ./cards { max_reasons, max_rows }
+import ./cards { max_rows }
 import ./facts { Contribution, Range }
+import ./ranking { max_reasons }
 import ./kernel { Lookup, Progress, RankBytes }
 import ./reasons { Likely, RankedRow, Reasons }
 import ./segments { Chunk }

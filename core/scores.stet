@@ -2,8 +2,9 @@
 import parallel
 import ./adders { Adder }
 import ./batches { Batch, Chunks }
-import ./cards { Card, UnknownFact, max_reasons }
+import ./cards { Card, UnknownFact }
 import ./facts { Contribution }
+import ./ranking { max_reasons }
 import ./kernel { Progress, RankBytes }
 import ./packing { chunk_size, lanes, zeros }
 import ./reasons { Likely, Reasons }
