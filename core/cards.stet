@@ -1,11 +1,16 @@
 // A scorecard, and how it scores one signup.
 import ./facts { Contribution, Fact }
-import ./ranking { max_reasons, ranked, score_of }
+import ./ranking { Top, max_reasons, places_by_rank, ranked, reasons_of, score_of, top_of }
 
 // The most rows that a card can have, since a batch keeps each reason as a 16-bit row number.
 pub const max_rows = 65_536
 
 pub data Card { facts: List<Fact> } where facts.sum(fact => fact.bands.size + 1) <= max_rows
+
+// Each fact has at least two rows.
+pub proof fn facts_are_few(facts: [Fact]) {
+  claim 2 * facts.size <= facts.sum(fact => fact.bands.size + 1)
+}
 
 // A signup's facts, by name. A missing fact is there too, as none.
 pub type Signup = Map<Text, Int?>
@@ -79,13 +84,20 @@ pub fn Card.explain(self, signup: Signup) -> Explanation fails UnknownFact {
 // The score and the reasons of `explain(signup)`, without making the other contributions.
 pub fn Card.score_with_reasons(self, signup: Signup) -> (Int, List<Contribution>)
     fails UnknownFact {
+  claim fails == @facts.any(fact => not signup.has(fact.name))
+  claim if succeeds {
+    result.0 == score_of(@rows_for(signup)) and result.1 == reasons_of(@rows_for(signup))
+  }
+
+  proof facts_are_few(@facts)
+
   // Most signups list their facts in the card's order, and then no name has to be hashed.
   if signup.size >= @facts.size and starts_in_order(signup, @facts) {
-    return rank(@facts, place => signup.value_at(place))
+    return rank(@facts, proof_only(@rows_for(signup)), place => signup.value_at(place))
   }
 
   values = @facts.map(fact => signup.get(fact.name) else fail UnknownFact { name: fact.name })
-  rank(@facts, place => values[place])
+  rank(@facts, proof_only(@rows_for(signup)), place => values[place])
 }
 
 fn starts_in_order(signup: Signup, facts: [Fact]) -> Bool {
@@ -118,10 +130,23 @@ inline fn is_same(a: [u8], b: [u8]) -> Bool {
 }
 
 // Adds up the facts' points, and keeps the three biggest as it goes.
-inline fn rank(facts: [Fact], value_at: fn(Int) -> Int?) -> (Int, List<Contribution>) {
+inline fn rank(
+  facts: [Fact],
+  rows: ProofOnly<List<Contribution>>,
+  value_at: fn(Int) -> Int?,
+) -> (Int, List<Contribution>) {
+  proved require rows.size == facts.size <= max_rows
+  proved require every i in 0..facts.size { rows[i] == facts[i].row_for(value_at(i)) }
+
+  claim result.0 == score_of(rows) and result.1 == reasons_of(rows)
+
+  spec all_keys = range_list(0, rows.size).map(place => rows[place].points * max_rows - place)
   var score = 0
   var first = Int.min_value(), second = Int.min_value(), third = Int.min_value()
   for place, fact in facts {
+    invariant score == score_of(rows[..place])
+    invariant Top { first, second, third } == top_of(all_keys[..place], Int.min_value())
+
     points = fact.points_for(value_at(place))
     score += points
 
@@ -132,7 +157,12 @@ inline fn rank(facts: [Fact], value_at: fn(Int) -> Int?) -> (Int, List<Contribut
     first = max(first, key)
   }
 
+  proof ranking.top_keys_are_reasons(all_keys, rows, Int.min_value())
   keys = [first, second, third]
+  prove every i in 0..min(max_reasons, facts.size) {
+    (-keys[i]).floor_mod(max_rows) == places_by_rank(rows)[i]
+  }
+
   reasons = List.filled_by(min(max_reasons, facts.size), i => {
     place = (-keys[i]).floor_mod(max_rows)
     facts[place].contribution(value_at(place))

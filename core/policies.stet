@@ -3,7 +3,7 @@ import ./batches { Batch }
 import ./cards { Card, Signup, UnknownFact }
 import ./decisions { Decision, Thresholds }
 import ./facts { Contribution, points_text }
-import ./ranking { max_reasons }
+import ./ranking { max_reasons, ranked, reasons_of, score_of }
 import ./scores { Scores }
 
 pub data Policy { card: Card, thresholds: Thresholds }
@@ -27,6 +27,13 @@ pub Assessment is Shown {
   }
 }
 
+// Whether these are the score, the reasons and the other points of a signup that matches `rows`.
+pub spec fn Assessment.is_for(self, rows: [Contribution]) -> Bool {
+  @score == score_of(rows)
+    and @reasons == reasons_of(rows)
+    and @other_points == score_of(ranked(rows)[@reasons.size..])
+}
+
 inline fn assessment_of(
   thresholds: Thresholds,
   score: Int,
@@ -40,12 +47,14 @@ pub fn Policy.assess(self, signup: Signup) -> Assessment fails UnknownFact {
   claim fails == @card.facts.any(fact => not signup.has(fact.name))
   claim if succeeds { result.decision == @thresholds.decide(result.score) }
   claim if succeeds { result.reasons.size == min(max_reasons, @card.facts.size) }
-  tested claim if succeeds { result.score == @card.explain(signup).score }
-  tested claim if succeeds {
+  claim if succeeds { result.is_for(@card.rows_for(signup)) }
+  claim if succeeds { result.score == @card.explain(signup).score }
+  claim if succeeds {
     result.reasons == @card.explain(signup).contributions.first_items(3)
   }
 
   (score, reasons) = @card.score_with_reasons(signup)
+  proof ranking.reasons_and_others_add_up(@card.rows_for(signup))
   assessment_of(@thresholds, score, reasons)
 }
 

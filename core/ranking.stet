@@ -46,3 +46,60 @@ pub proof fn stable_sort_ranks(rows: [Contribution], sorted: [Contribution]) {
   keeps_ties_by_indexes(ranked(rows), rows, places_by_rank(rows), (a, b) => -a.points < -b.points)
   stable_sorts_agree(sorted, ranked(rows), rows, (a, b) => -a.points < -b.points)
 }
+
+// Ranking the rows loses none, and repeats none.
+pub proof fn reasons_and_others_add_up(rows: [Contribution]) {
+  claim is_permutation(ranked(rows), rows)
+  claim score_of(rows)
+    == score_of(reasons_of(rows)) + score_of(ranked(rows)[reasons_of(rows).size..])
+
+  keeps_ties_by_indexes(ranked(rows), rows, places_by_rank(rows), (a, b) => -a.points < -b.points)
+}
+
+// The three greatest keys so far. Fast code finds the reasons by keeping these.
+pub spec data Top { first: Int, second: Int, third: Int }
+
+pub spec fn Top.with_key(self, key: Int) -> Top {
+  Top {
+    first: max(@first, key),
+    second: max(@second, min(@first, key)),
+    third: max(@third, min(@second, key)),
+  }
+}
+
+pub spec fn Top.with_keys(self, keys: [Int]) -> Top {
+  last = keys.last() else return self
+  @with_keys(keys[..keys.size - 1]).with_key(last)
+}
+
+pub spec fn Top.get(self, rank: Int) -> Int {
+  if rank == 0 { @first } else if rank == 1 { @second } else { @third }
+}
+
+pub spec fn top_of(keys: [Int], floor: Int) -> Top {
+  Top { first: floor, second: floor, third: floor }.with_keys(keys)
+}
+
+// Whether a row has the greater key whenever it outranks another.
+pub spec fn are_keys_for(keys: [Int], rows: [Contribution]) -> Bool {
+  keys.size == rows.size and every j in 0..rows.size {
+    every i in 0..j {
+      if outranks(rows, i, j) { keys[i] > keys[j] } else { keys[i] < keys[j] }
+    }
+  }
+}
+
+pub proof fn top_keys_are_reasons(keys: [Int], rows: [Contribution], floor: Int) {
+  require are_keys_for(keys, rows), every key in keys { key >= floor }
+  decreases keys.size
+
+  claim every rank in 0..max_reasons {
+    top_of(keys, floor).get(rank)
+      == if rank < rows.size { keys[places_by_rank(rows)[rank]] } else { floor }
+  }
+
+  if keys.size > 0 {
+    top_keys_are_reasons(keys[..keys.size - 1], rows[..rows.size - 1], floor)
+    unfold places_by_rank(rows)
+  }
+}
