@@ -4,6 +4,10 @@
 // that's just below the chunk's least number. Codes of up to 16 bits make one plane. Wider ones
 // make two, the first with their top 16 bits and the second with the rest. A plane of w bits takes
 // w rows of words, and each lane of those has 16 codes, one after another from the top bit down.
+part proofs/packing
+
+must only panic explicitly
+
 import ./facts { max_edge }
 
 pub const lanes = 32
@@ -33,14 +37,85 @@ pub type PlaneWidth = Int where 1 <= it <= 16
 // needs.
 const sign: u16 = 0x8000
 
-// Returns the base and the width for the cells `blocks[column]`, `blocks[column + stride]` and so
-// on.
+// The cells `blocks[column]`, `blocks[column + stride]` and so on, filled up with missing ones.
+pub spec fn column_of(blocks: [Cells], column: Int, stride: Int) -> [Cells] {
+  opaque
+
+  claim result.size == tile_rows
+  claim every row in 0..tile_rows {
+    result[row] == (blocks.get(column + row * stride) else [missing_cell; lanes])
+  }
+
+  range_list(0, tile_rows).map(row => blocks.get(column + row * stride) else [missing_cell; lanes])
+}
+
+pub spec fn code_for(cell: i32, base: i32) -> Int { max(Int(cell) - base, 0) }
+
+// Whether only a missing cell gets the code 0, and every code fits the width.
+pub spec fn fit(cells: [Cells], base: i32, width: Int) -> Bool {
+  cells.size == tile_rows and 1 <= width <= 32 and every row in 0..tile_rows {
+    every k in 0..lanes {
+      (cells[row][k] == missing_cell or cells[row][k] > base)
+        and code_for(cells[row][k], base) < code_limit(width)
+    }
+  }
+}
+
+// A wide code's first plane stays below 0xffff, so that the kernel can add 1 to it.
+pub spec fn code_limit(width: Int) -> Int {
+  require 1 <= width <= 32
+
+  if width <= 16 { 1 << width } else { 0xffff << (width - 16) }
+}
+
+// Whether `words` has all of these cells.
+pub spec fn holds(words: [Row], base: i32, cells: [Cells]) -> Bool {
+  opaque
+
+  fit(cells, base, words.size) and every row in 0..tile_rows {
+    every k in 0..lanes { code_in(words, row, k) == code_for(cells[row][k], base) }
+  }
+}
+
+pub spec fn code_in(words: [Row], row: Int, k: Int) -> Int {
+  require 1 <= words.size <= 32, 0 <= k < lanes
+
+  if words.size <= 16 { return plane_code(words, row, k) }
+  (plane_code(words[..16], row, k) << (words.size - 16)) + plane_code(words[16..], row, k)
+}
+
+pub spec fn plane_code(words: [Row], row: Int, k: Int) -> Int {
+  require 1 <= words.size <= 16, 0 <= k < lanes
+
+  field(lane_of(words, k), row * words.size, words.size)
+}
+
+// Returns the base and the width for a column's cells.
 pub inline fn measure(blocks: [Cells], column: Size, stride: Size) -> (i32, Width) {
   require stride > 0
+  proved require blocks.size <= tile_rows * stride
+  proved require every cells in column_of(blocks, column, stride) {
+    every k in 0..lanes {
+      cells[k] == missing_cell or lowest_cell <= cells[k] <= highest_cell
+    }
+  }
+
+  spec all = column_of(blocks, column, stride)
+
+  claim fit(all, result.0, result.1)
 
   var below = [i32.max_value(); lanes], highest = [missing_cell; lanes]
   var at = column
+  spec var done = 0
   while at < blocks.size {
+    invariant 0 <= done <= tile_rows and at == column + done * stride
+    invariant every k in 0..lanes { below[k] >= lowest_cell - 1 and highest[k] <= highest_cell }
+    invariant every row in 0..done {
+      every k in 0..lanes {
+        all[row][k] == missing_cell or below[k] < all[row][k] <= highest[k]
+      }
+    }
+
     decreases blocks.size - at
 
     cells = blocks[at]
@@ -51,21 +126,42 @@ pub inline fn measure(blocks: [Cells], column: Size, stride: Size) -> (i32, Widt
     }
 
     at += stride
+    spec done += 1
   }
 
   var base = i32.max_value(), top = missing_cell
-  for k in 0..lanes { base = min(base, below[k]) }
-  for k in 0..lanes { top = max(top, highest[k]) }
+  for k in 0..lanes {
+    invariant base >= lowest_cell - 1 and every j in 0..k { base <= below[j] }
 
-  // The second term keeps a wide code's first plane below 0xffff, so that the kernel can add 1 to
-  // it.
-  code = max(Int(top) - base, 1)
-  (base, if code <= 0xffff { code.bit_width() } else { (code + (code >> 15)).bit_width() })
+    base = min(base, below[k])
+  }
+
+  for k in 0..lanes {
+    invariant top <= highest_cell and every j in 0..k { top >= highest[j] }
+
+    top = max(top, highest[k])
+  }
+
+  prove every row in done..tile_rows { all[row] == [missing_cell; lanes] }
+  (base, width_for(max(Int(top) - base, 1)))
+}
+
+inline fn width_for(code: Int) -> Width {
+  proved require 1 <= code <= highest_cell - lowest_cell + 1
+
+  claim code < code_limit(result)
+
+  if code <= 0xffff { code.bit_width() } else { (code + (code >> 15)).bit_width() }
 }
 
 // Packs the cells that were measured into `words`, which has a row for each bit of their width.
 pub inline fn pack(blocks: [Cells], column: Size, stride: Size, base: i32, edit words: [Row]) {
   require 1 <= words.size <= 32
+  proved require fit(column_of(blocks, column, stride), base, words.size)
+
+  spec all = column_of(blocks, column, stride)
+
+  claim holds(words, base, all)
 
   if words.size <= 16 {
     pack_plane(blocks, column, stride, base, 0, edit words)
@@ -73,6 +169,8 @@ pub inline fn pack(blocks: [Cells], column: Size, stride: Size, base: i32, edit 
     pack_plane(blocks, column, stride, base, words.size - 16, edit words[..16])
     pack_plane(blocks, column, stride, base, 0, edit words[16..])
   }
+
+  proof planes_hold_cells(words, base, all)
 }
 
 // Packs as many of each code's bits as `words` has rows, starting at `lowest_bit`.
@@ -86,16 +184,30 @@ inline fn pack_plane(
 ) {
   require 1 <= words.size <= 16, 0 <= lowest_bit <= 16
 
+  spec all = column_of(blocks, column, stride)
+
+  claim is_plane(words, base, all, lowest_bit)
+
   width = words.size
-  var word = [u16(0); lanes], used = 0, row = 0, at = column
-  for _ in 0..tile_rows {
-    var bits = [sign; lanes]
-    if at < blocks.size {
-      cells = blocks[at]
-      for k in 0..lanes {
-        code = u32.wrap(max(cells[k], base) -% base)
-        bits[k] = (u16.wrap(code >> lowest_bit) <<% (16 - width)) ^ sign
-      }
+  var word = [u16(0); lanes], used = 0, row = 0, at: Int = column
+  for _done in 0..tile_rows {
+    invariant at == column + _done * stride
+    invariant 0 <= used < 16 and 0 <= row <= width and 16 * row + used == _done * width
+    invariant every k in 0..lanes {
+      is_written(
+        lane_of(words, k)[..row],
+        word[k],
+        used,
+        width,
+        parts_of(all, k, base, lowest_bit, width)[.._done],
+      )
+    }
+
+    bits = top_bits(blocks, at, base, lowest_bit, width)
+    spec (was, unfinished, full) = (words, word, row)
+    prove row < width
+    prove every k in 0..lanes {
+      bits[k] == as_top_bits(parts_of(all, k, base, lowest_bit, width)[_done], width)
     }
 
     for k in 0..lanes { word[k] |= bits[k] >> used }
@@ -105,13 +217,73 @@ inline fn pack_plane(
       for k in 0..lanes { word[k] = (bits[k] <<% 1) <<% (15 - used) }
     }
 
+    prove every k in 0..lanes {
+      is_written(
+        lane_of(words, k)[..row],
+        word[k],
+        (used + width) % 16,
+        width,
+        parts_of(all, k, base, lowest_bit, width)[.._done + 1],
+      )
+    } by {
+      one_more_is_written(
+        lane_of(was, k)[..full],
+        unfinished[k],
+        used,
+        width,
+        parts_of(all, k, base, lowest_bit, width),
+        _done,
+        lane_of(words, k)[..row],
+        word[k],
+      )
+    }
+
     used = (used + width) % 16
     at += stride
   }
+
+  prove every k in 0..lanes {
+    every i in 0..tile_rows {
+      plane_code(words, i, k) == parts_of(all, k, base, lowest_bit, width)[i]
+    }
+  } by {
+    all_are_written(lane_of(words, k), word[k], parts_of(all, k, base, lowest_bit, width))
+  }
+}
+
+// One block's part of a plane, in the top bits of each lane.
+inline fn top_bits(blocks: [Cells], at: Int, base: i32, lowest_bit: Int, width: PlaneWidth) -> Row {
+  require at >= 0, 0 <= lowest_bit <= 16
+
+  claim every k in 0..lanes {
+    cell = if at < blocks.size { blocks[at][k] } else { missing_cell }
+    result[k] == as_top_bits(part_of(code_for(cell, base), lowest_bit, width), width)
+  }
+
+  var bits = [sign; lanes]
+  if at < blocks.size {
+    cells = blocks[at]
+    for k in 0..lanes {
+      invariant every j in 0..k {
+        bits[j] == as_top_bits(part_of(code_for(cells[j], base), lowest_bit, width), width)
+      }
+
+      code = u32.wrap(max(cells[k], base) -% base)
+      prove code == code_for(cells[k], base)
+      bits[k] = (u16.wrap(code >> lowest_bit) <<% (16 - width)) ^ sign
+      prove bits[k] == as_top_bits(part_of(code, lowest_bit, width), width) by bits
+    }
+  }
+
+  bits
 }
 
 // Puts each of a plane's codes in the top bits of a lane. The bits below it are left as they come.
 pub inline fn unpack_plane(words: [Row], edit tile: Tile) {
+  proved require 1 <= words.size <= 16
+
+  claim is_unpacked(words, tile)
+
   // Each width gets its own code, with constant shifts.
   match words.size {
     1 => unpack_as<1>(words, edit tile)
@@ -133,10 +305,26 @@ pub inline fn unpack_plane(words: [Row], edit tile: Tile) {
   }
 }
 
+pub spec fn is_unpacked(words: [Row], tile: [Row]) -> Bool {
+  require 1 <= words.size <= 16, tile.size == tile_rows
+
+  every row in 0..tile_rows {
+    every k in 0..lanes {
+      from_top_bits(tile[row][k], words.size) == plane_code(words, row, k)
+    }
+  }
+}
+
 inline fn unpack_as<width>(words: [Row], edit tile: Tile) {
   require words.size == width
 
+  claim is_unpacked(words, tile)
+
   for row in 0..tile_rows {
+    invariant every i in 0..row {
+      every k in 0..lanes { from_top_bits(tile[i][k], width) == plane_code(words, i, k) }
+    }
+
     (at, used) = (row * width / 16, row * width % 16)
     var bits = words[at]
     for k in 0..lanes { bits[k] = bits[k] <<% used }
@@ -145,21 +333,33 @@ inline fn unpack_as<width>(words: [Row], edit tile: Tile) {
       for k in 0..lanes { bits[k] |= next[k] >> (16 - used) }
     }
 
+    prove every k in 0..lanes { from_top_bits(bits[k], width) == plane_code(words, row, k) } by {
+      shifts_read_field(lane_of(words, k), row * width, width, bits[k])
+    }
+
     tile[row] = bits
   }
 }
 
 // The code of the signup at this position in the chunk.
 pub inline fn code_at(words: [Row], at: Size) -> Int {
+  proved require 1 <= words.size <= 32, at < chunk_size
+
+  claim result == code_in(words, at / lanes, at % lanes)
+
   if words.size <= 16 { return plane_at(words, at) }
   (plane_at(words[..16], at) << (words.size - 16)) | plane_at(words[16..], at)
 }
 
 inline fn plane_at(words: [Row], at: Size) -> Int {
   require 1 <= words.size <= 16
+  proved require at < chunk_size
+
+  claim result == plane_code(words, at / lanes, at % lanes)
 
   (first_bit, lane) = (at / lanes * words.size, at % lanes)
   (first, last) = (words[first_bit / 16][lane], words[(first_bit + words.size - 1) / 16][lane])
   bits = u16.wrap((((u32(first) << 16) | last) <<% (first_bit % 16)) >> 16)
+  proof unfold field(lane_of(words, lane), first_bit, words.size)
   (bits ^ sign) >> (16 - words.size)
 }
