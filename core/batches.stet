@@ -1,21 +1,34 @@
 // Many signups' facts, laid out for vector code.
-import ./cards { Card, Explanation, Signup, UnknownFact }
-import ./facts { max_edge }
-import ./packing { Cells, chunk_size, highest_cell, lanes, lowest_cell, missing_cell }
+must only panic explicitly
+
+import ./cards { Card, Explanation, Signup, UnknownFact, matched_rows }
+import ./cells { Given, are_blocks, cell_for, signups_in_chunk, to_cell }
+import ./facts { Contribution }
+import ./packing { Cells, chunk_size, lanes, missing_cell }
+import ./ranking { ranked }
 import ./segments { Chunk, Segment }
 
 type Lane = Int where 0 <= it < lanes
 
-// A number that doesn't fit in a cell is stored as the nearest one that does. No card can tell
-// them apart, since both are beyond the end of any range that has an end.
-fn to_cell(value: Int?) -> i32 {
-  claim (result == missing_cell) == (value is none)
-  claim if value is some(number) {
-    every edge in -max_edge..=max_edge { (result > edge) == (number > edge) }
+spec fn keeps_other_lanes(block: [Cells], before: [Cells], lane: Int) -> Bool {
+  block.size == before.size and every column in 0..block.size {
+    every k in 0..lanes { k == lane or block[column][k] == before[column][k] }
   }
+}
 
-  cell = i32((value else 0).clamp(lowest_cell, highest_cell))
-  if value is none { missing_cell } else { cell }
+inline fn store_cells(values: [Int?], lane: Lane, edit block: [Cells]) {
+  require block.size == values.size
+
+  claim keeps_other_lanes(block, old block, lane)
+  claim every column in 0..values.size { block[column][lane] == cell_for(values[column]) }
+
+  each_by_fours(values.size, column => {
+    invariant keeps_other_lanes(block, old block, lane)
+    invariant column <= values.size
+      and every i in 0..column { block[i][lane] == cell_for(values[i]) }
+
+    block[column][lane] = to_cell(values[column])
+  })
 }
 
 // Stores a signup in its lane of a block, in fewer instructions than `to_cell` takes. If it returns
@@ -23,21 +36,35 @@ fn to_cell(value: Int?) -> i32 {
 inline fn store_counts(values: [Int?], lane: Lane, edit block: [Cells]) -> Bool {
   require block.size == values.size
 
+  claim keeps_other_lanes(block, old block, lane)
   claim if result {
-    every column in 0..values.size { block[column][lane] == to_cell(values[column]) }
+    every column in 0..values.size { block[column][lane] == cell_for(values[column]) }
   }
 
   var bits = 0
   each_by_fours(values.size, column => {
+    invariant keeps_other_lanes(block, old block, lane) and column <= values.size
+    invariant if bits >> 30 == 0 {
+      every i in 0..column { block[i][lane] == cell_for(values[i]) }
+    }
+
     block[column][lane] = i32.wrap(values[column] else Int(missing_cell))
+    proof only_counts_leave_top_bits_clear(bits, values[column] else 0)
     bits |= values[column] else 0
+    prove if bits >> 30 == 0 { block[column][lane] == cell_for(values[column]) }
   })
 
   bits >> 30 == 0
 }
 
+proof fn only_counts_leave_top_bits_clear(bits: Int, number: Int) {
+  require Int.min_value() <= bits <= Int.max_value(), Int.min_value() <= number <= Int.max_value()
+
+  claim if (bits | number) >> 30 == 0 { bits >> 30 == 0 and 0 <= number < 1 << 30 } by bits
+}
+
 // The compiler doesn't unroll these loops by itself.
-inline fn each_by_fours(size: Size, f: fn(Size)) {
+inline fn each_by_fours(size: Size, f: fn(Int)) {
   var at: Size = 0
   while at < size - 3 {
     f(at)
@@ -56,6 +83,8 @@ inline fn each_by_fours(size: Size, f: fn(Size)) {
 pub type Batch {
   pub readonly names: List<Text>,
   pub readonly size: Size,
+  // For proofs, the values that each signup was pushed with.
+  internal readonly given: ProofOnly<List<Given>> = proof_only([]),
   full: List<Segment>,
   open: Segment,
   waiting: List<Cells>,
@@ -64,6 +93,29 @@ pub type Batch {
 }
   claim @waiting.size == (@size % chunk_size).ceil_div(lanes) * @names.size
   claim @open.end_chunk == @size / chunk_size
+  claim every j in 0..@names.size {
+    every i in 0..j { @names[i] != @names[j] }
+  }
+  // What's stored is what was given.
+  claim @given.size == @size and every signup in @given { signup.values.size == @names.size }
+  claim are_packed(@full, @open, @names.size, @given)
+  claim are_blocks(@waiting, @names.size, signups_in_chunk(@given, @open.end_chunk))
+
+// Whether the segments follow on from each other, and each has its part of the signups.
+spec fn are_packed(full: [Segment], open: Segment, fact_count: Int, signups: [Given]) -> Bool {
+  has_part(open, full.last()?.end_chunk else 0, fact_count, signups) and every i in 0..full.size {
+    has_part(full[i], if i == 0 { 0 } else { full[i - 1].end_chunk }, fact_count, signups)
+  }
+}
+
+spec fn has_part(segment: Segment, first_chunk: Int, fact_count: Int, signups: [Given]) -> Bool {
+  segment.first_chunk == first_chunk
+    and segment.fact_count == fact_count
+    and segment.end_chunk * chunk_size <= signups.size
+    and every n in 0..segment.given.size {
+      segment.given[n] == signups_in_chunk(signups, first_chunk + n)
+    }
+}
 
 pub data RepeatedFact { name: Text }
 
@@ -81,14 +133,25 @@ pub WrongFactCount is Shown {
 
 // Makes an empty batch whose signups will have these facts.
 pub fn Batch.new(names: [Str]) -> Batch fails RepeatedFact {
-  claim if succeeds { result.size == 0 and result.names.size == names.size }
+  claim fails == not names.all_distinct(name => name)
+  claim if succeeds { result.size == 0 and result.names == names }
 
   with_segments_of(segments.usual_rows, names)
 }
 
 pub fn with_segments_of(rows: Size, names: [Str]) -> Batch fails RepeatedFact {
+  claim fails == not names.all_distinct(name => name)
+  claim if succeeds { result.size == 0 and result.names == names }
+
   var seen = Set<Text>()
-  for name in names {
+  for _at, name in names {
+    invariant every earlier in seen {
+      any i in 0.._at { names[i] == earlier }
+    }
+
+    invariant every i in 0.._at { seen.has(names[i]) }
+    invariant names[.._at].all_distinct(earlier => earlier)
+
     if seen.has(name) { fail RepeatedFact { name } }
     seen.add(name)
   }
@@ -97,7 +160,7 @@ pub fn with_segments_of(rows: Size, names: [Str]) -> Batch fails RepeatedFact {
     names: names.map(name => copy name),
     size: 0,
     full: [],
-    open: Segment.starting_at(0, rows),
+    open: Segment.starting_at(0, names.size, rows),
     waiting: [],
   }
 }
@@ -106,55 +169,178 @@ pub fn with_segments_of(rows: Size, names: [Str]) -> Batch fails RepeatedFact {
 pub fn Batch.push(edit self, values: [Int?]) fails WrongFactCount {
   claim fails == (values.size != old @names.size)
   claim if succeeds { @size == old @size + 1 } else { identical(self, old self) }
+  claim if succeeds {
+    @given == old @given + [Given { values }] and @names == old @names
+  }
 
   if values.size != @names.size {
     fail WrongFactCount { expected: @names.size, given: values.size }
   }
 
-  lane = @size % lanes
-  if lane == 0 { @waiting.grow_by(values.size, [missing_cell; lanes]) }
-  edit block = @waiting[@waiting.size - values.size..]
-  @has_only_counts = (lane == 0 or @has_only_counts) and store_counts(values, lane, edit block)
-  if not @has_only_counts {
-    each_by_fours(values.size, column => { block[column][lane] = to_cell(values[column]) })
-  }
-
+  spec waited = signups_in_chunk(@given, @open.end_chunk)
+  @has_only_counts =
+    store(values, @size % lanes, @has_only_counts, proof_only(waited), edit @waiting)
+  proof packed_signups_stay(@full, @open, values.size, @given, values)
   @size += 1
-  if @size % chunk_size == 0 { pack(edit @waiting, values.size, edit @open, edit @full) }
+  @given = proof_only(@given + [Given { values }])
+  prove identical(signups_in_chunk(@given, @open.end_chunk), waited + [Given { values }])
+  if @size % chunk_size == 0 { pack(edit @waiting, @given, edit @open, edit @full) }
 }
 
-fn pack(edit waiting: List<Cells>, fact_count: Size, edit open: Segment, edit full: List<Segment>) {
-  open.push(waiting, fact_count)
+proof fn packed_signups_stay(
+  full: [Segment],
+  open: Segment,
+  fact_count: Int,
+  signups: [Given],
+  values: List<Int?>,
+) {
+  require are_packed(full, open, fact_count, signups)
+
+  claim are_packed(full, open, fact_count, signups + [Given { values }])
+}
+
+// Adds a signup to those that wait, and returns whether its block still has only counts.
+inline fn store(
+  values: [Int?],
+  lane: Lane,
+  had_only_counts: Bool,
+  waited: ProofOnly<List<Given>>,
+  edit waiting: List<Cells>,
+) -> Bool {
+  proved require lane == waited.size % lanes, are_blocks(waiting, values.size, waited)
+
+  claim are_blocks(waiting, values.size, waited + [Given { values }])
+
+  spec row = waited.size / lanes
+  if lane == 0 { waiting.grow_by(values.size, [missing_cell; lanes]) }
+  spec before = waiting
+  prove waiting.size == row * values.size + values.size
+  edit block = waiting[waiting.size - values.size..]
+  has_only_counts = (lane == 0 or had_only_counts) and store_counts(values, lane, edit block)
+  if not has_only_counts { store_cells(values, lane, edit block) }
+  proof one_more_waits(old waiting, before, waiting, waited, values)
+  has_only_counts
+}
+
+proof fn one_more_waits(
+  blocks: [Cells],
+  grown: [Cells],
+  now: [Cells],
+  waited: [Given],
+  values: List<Int?>,
+) {
+  (start, lane) = (waited.size / lanes * values.size, waited.size % lanes)
+
+  require are_blocks(blocks, values.size, waited)
+  require now.size == start + values.size, grown.size == now.size, blocks.is_prefix_of(grown)
+  require every i in blocks.size..grown.size { grown[i] == [missing_cell; lanes] }
+  require now[..start] == grown[..start], keeps_other_lanes(now[start..], grown[start..], lane)
+  require every column in 0..values.size { now[start + column][lane] == cell_for(values[column]) }
+
+  claim are_blocks(now, values.size, waited + [Given { values }])
+
+  prove every row in 0..waited.size / lanes + 1 {
+    every column in 0..values.size {
+      every k in 0..lanes {
+        now[row * values.size + column][k]
+          == cell_for(cells.value_of(waited + [Given { values }], row * lanes + k, column))
+      }
+    }
+  } by {
+    cases row == waited.size / lanes, lane == 0, k == lane
+  }
+}
+
+fn pack(
+  edit waiting: List<Cells>,
+  given: ProofOnly<List<Given>>,
+  edit open: Segment,
+  edit full: List<Segment>,
+) {
+  proved require given.size == (open.end_chunk + 1) * chunk_size
+  proved require are_packed(full, open, open.fact_count, given)
+  proved require are_blocks(waiting, open.fact_count, signups_in_chunk(given, open.end_chunk))
+
+  claim waiting.size == 0 and open.end_chunk == old open.end_chunk + 1
+  claim are_packed(full, open, old open.fact_count, given)
+
+  open.push(waiting, proof_only(signups_in_chunk(given, open.end_chunk)))
   waiting.clear()
-  if open.is_full(fact_count) {
+  if open.is_full() {
     next = open.successor()
     full.push(replace(edit open, next))
   }
+}
+
+// The value that the signup at this position was given for a fact.
+pub spec fn Batch.value(self, at: Int, name: Str) -> Int? {
+  cells.value_of(@given, at, try @names.find_where(own => own == name))
+}
+
+// The rows that the signup at this position matches, in the card's order, if the batch names all of
+// the card's facts.
+pub spec fn Batch.rows_for(self, card: Card, at: Int) -> [Contribution] {
+  matched_rows(card.facts, card.facts.map(fact => @value(at, fact.name)))
 }
 
 // Lists every contribution to the score of the signup at this position.
 pub fn Batch.explain(self, card: Card, at: Int) -> Explanation fails UnknownFact {
   require 0 <= at < @size
 
-  (number, place) = (at / chunk_size, at % chunk_size)
+  claim fails == card.facts.any(fact => not @names.has(fact.name))
+  claim if succeeds { result.contributions == ranked(@rows_for(card, at)) }
+
   var signup = Signup()
   for column, name in @names {
-    cell = if number < @open.end_chunk {
-      packed_chunk(self, number).cell(column, place)
-    } else {
-      @waiting[place / lanes * @names.size + column][place % lanes]
+    invariant every key, _ in signup { @names[..column].has(key) }
+    invariant every i in 0..column {
+      signup.get(@names[i]) is some(value)
+        and cell_for(value) == cell_for(cells.value_of(@given, at, i))
     }
 
+    cell = @cell(at, column)
     signup[name] = if cell == missing_cell { none } else { Int(cell) }
   }
 
+  prove every fact in card.facts {
+    fact.row_for(signup.get(fact.name) else none) == fact.row_for(@value(at, fact.name))
+  } by {
+    cells.same_cell_has_same_row(fact, signup.get(fact.name) else none, @value(at, fact.name))
+  }
+
+  prove card.rows_for(signup) == @rows_for(card, at)
   card.explain(signup)
 }
 
+fn Batch.cell(self, at: Size, column: Size) -> i32 {
+  proved require at < @size, column < @names.size
+
+  claim result == cell_for(cells.value_of(@given, at, column))
+
+  (number, place) = (at / chunk_size, at % chunk_size)
+  prove cells.value_of(signups_in_chunk(@given, number), place, column)
+    == cells.value_of(@given, at, column)
+  if number < @open.end_chunk { return packed_chunk(self, number).cell(column, place) }
+  proof cells.block_has_cell(
+    @waiting,
+    signups_in_chunk(@given, number),
+    @names.size,
+    place / lanes,
+    column,
+    place % lanes,
+  )
+  @waiting[place / lanes * @names.size + column][place % lanes]
+}
+
 fn packed_chunk(batch: Batch, number: Size) -> Chunk {
-  if number >= batch.open.first_chunk { return batch.open.chunk(number, batch.names.size) }
+  proved require number < batch.open.end_chunk
+
+  claim result.signups == signups_in_chunk(batch.given, number)
+  claim result.fact_count == batch.names.size
+
+  if number >= batch.open.first_chunk { return batch.open.chunk(number) }
   place = batch.full.partition_point(segment => segment.end_chunk <= number)
-  batch.full[place].chunk(number, batch.names.size)
+  batch.full[place].chunk(number)
 }
 
 // All of a batch's signups as chunks. The last one is filled up with signups whose facts are
@@ -162,22 +348,34 @@ fn packed_chunk(batch: Batch, number: Size) -> Chunk {
 pub type Chunks {
   pub readonly count: Size,
   pub readonly size: Size,
-  batch: read Batch,
+  pub readonly batch: read Batch,
   last: Segment,
 }
+  claim @size == @batch.size and @count == @size.ceil_div(chunk_size)
+  claim @last.first_chunk == @batch.open.end_chunk and @last.end_chunk == @count
+  claim @last.fact_count == @batch.names.size
+  claim every signups in @last.given {
+    signups == signups_in_chunk(@batch.given, @last.first_chunk)
+  }
 
 pub fn Chunks.of(batch: Batch) -> Chunks {
-  var last = Segment.starting_at(batch.open.end_chunk)
-  if batch.size % chunk_size != 0 { last.push(batch.waiting, batch.names.size) }
+  claim identical(result.batch, batch)
+
+  var last = Segment.starting_at(batch.open.end_chunk, batch.names.size)
+  if batch.size % chunk_size != 0 {
+    last.push(batch.waiting, proof_only(signups_in_chunk(batch.given, batch.open.end_chunk)))
+  }
+
   Chunks { count: last.end_chunk, size: batch.size, batch, last }
 }
 
 pub fn Chunks.get(self, number: Size) -> Chunk {
-  if number < @last.first_chunk {
-    packed_chunk(@batch, number)
-  } else {
-    @last.chunk(number, @batch.names.size)
-  }
+  proved require number < @count
+
+  claim result.signups == signups_in_chunk(@batch.given, number)
+  claim result.fact_count == @batch.names.size
+
+  if number < @last.first_chunk { packed_chunk(@batch, number) } else { @last.chunk(number) }
 }
 
 // How many chunks a core should take at a time. Cores that write to the same fresh huge page each

@@ -88,10 +88,13 @@ pub spec fn Fact.row_for(self, value: Int?) -> Contribution { @row(@row_number(v
 
 // A number's own range is the last that starts at or below it, and it holds the number.
 pub proof fn row_is_last_reached(fact: Fact, number: Int) {
-  require Int.min_value() <= number <= Int.max_value()
+  claim every i in 1..fact.bands.size {
+    (i < fact.row_number(number)) == (fact.bands[i].range.low <= number)
+  }
 
-  claim every i, band in fact.bands { (i < fact.row_number(number)) == (band.range.low <= number) }
-  claim number <= fact.bands[fact.row_number(number) - 1].range.high
+  claim if number <= Int.max_value() {
+    number <= fact.bands[fact.row_number(number) - 1].range.high
+  }
 
   unfold fact.row_number(number)
   ranges_rise(fact)

@@ -105,7 +105,7 @@ pub inline fn measure(blocks: [Cells], column: Size, stride: Size) -> (i32, Widt
   claim fit(all, result.0, result.1)
 
   var below = [i32.max_value(); lanes], highest = [missing_cell; lanes]
-  var at = column
+  var at: Int = column
   spec var done = 0
   while at < blocks.size {
     invariant 0 <= done <= tile_rows and at == column + done * stride

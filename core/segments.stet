@@ -1,6 +1,9 @@
 // Long runs of packed chunks. A list only gets huge pages if it takes several megabytes, and
 // without them a large batch is much slower to fill and to read.
-import ./packing { Cells, Row, lanes, missing_cell }
+must only panic explicitly
+
+import ./cells { Given, are_blocks, cell_for, cells_of, value_of }
+import ./packing { Cells, Row, chunk_size, holds, lanes, missing_cell }
 
 // How many rows of words a full segment has, which is 8 MB. Tests use fewer.
 pub const usual_rows = 1 << 17
@@ -13,42 +16,98 @@ pub data Column { base: i32, end: u32 }
 pub type Segment {
   pub readonly first_chunk: Size,
   pub readonly end_chunk: Size,
+  pub readonly fact_count: Size,
+  // The signups that each chunk was made from.
+  pub readonly given: ProofOnly<List<List<Given>>> = proof_only([]),
   full_rows: Size,
   words: List<Row> = [],
   columns: List<Column> = [Column { base: 0, end: 0 }],
 }
+  claim @end_chunk == @first_chunk + @given.size
+  claim @columns.size == 1 + @given.size * @fact_count
+  claim every column in @columns { column.end <= @columns[@columns.size - 1].end <= @words.size }
+  claim every n in 0..@given.size {
+    every column in 0..@fact_count {
+      stores(@words, @columns, n * @fact_count + column, cells_of(@given[n], column))
+    }
+  }
+
+// Whether the column that follows `columns[at]` has these cells.
+spec fn stores(words: [Row], columns: [Column], at: Int, stored: [Cells]) -> Bool {
+  0 <= at < columns.size - 1
+    and columns[at].end <= columns[at + 1].end <= words.size
+    and holds(words[columns[at].end..columns[at + 1].end], columns[at + 1].base, stored)
+}
 
 // The facts of `chunk_size` signups. As in a segment, there's an extra column at the start.
-pub type Chunk { words: [Row], columns: [Column] }
+pub type Chunk {
+  pub readonly signups: ProofOnly<List<Given>>,
+  pub readonly fact_count: ProofOnly<Size>,
+  words: [Row],
+  columns: [Column],
+}
+  claim @columns.size == 1 + @fact_count
+  claim every column in 0..@fact_count {
+    stores(@words, @columns, column, cells_of(@signups, column))
+  }
 
-pub fn Segment.starting_at(first_chunk: Size, full_rows: Size = usual_rows) -> Segment {
-  Segment { first_chunk, end_chunk: first_chunk, full_rows }
+pub fn Segment.starting_at(
+  first_chunk: Size,
+  fact_count: Size,
+  full_rows: Size = usual_rows,
+) -> Segment {
+  Segment { first_chunk, end_chunk: first_chunk, fact_count, full_rows }
 }
 
 // Packs blocks that each have one Cells for each fact, as the next chunk.
-pub simd fn Segment.push(edit self, blocks: [Cells], fact_count: Size) {
+pub simd fn Segment.push(edit self, blocks: [Cells], signups: ProofOnly<List<Given>>) {
+  proved require signups.size <= chunk_size, are_blocks(blocks, @fact_count, signups)
+
+  claim @given == old @given + [signups]
+
   var start = @used_rows()
-  for column in 0..fact_count {
-    (base, width) = packing.measure(blocks, column, fact_count)
+  for column in 0..@fact_count {
+    invariant @columns.size == 1 + @given.size * @fact_count + column
+    invariant start == @columns[@columns.size - 1].end and start <= @words.size
+    invariant every earlier in @columns { earlier.end <= start }
+    invariant every n in 0..@given.size {
+      every i in 0..@fact_count {
+        stores(@words, @columns, n * @fact_count + i, cells_of(@given[n], i))
+      }
+    }
+
+    invariant every i in 0..column {
+      stores(@words, @columns, @given.size * @fact_count + i, cells_of(signups, i))
+    }
+
+    proof cells.column_has_cells(blocks, @fact_count, signups, column)
+    spec words_before = @words
+    (base, width) = packing.measure(blocks, column, @fact_count)
     @words.grow_to(start + width, [0; lanes])
-    packing.pack(blocks, column, fact_count, base, edit @words[start..start + width])
+    packing.pack(blocks, column, @fact_count, base, edit @words[start..start + width])
+    prove every end in 0..=start {
+      every first in 0..=end { identical(@words[first..end], words_before[first..end]) }
+    }
+
     start += width
-    @columns.push(Column { base, end: u32(start) })
+    @columns.push(Column { base, end: u32.of(start) else panic("a segment is under 256 GB") })
   }
 
   @end_chunk += 1
+  @given = proof_only(@given + [signups])
 }
 
 fn Segment.used_rows(self) -> Size { @columns[@columns.size - 1].end }
 
 // Whether another chunk might not fit.
-pub fn Segment.is_full(self, fact_count: Size) -> Bool {
-  @used_rows() + 32 * fact_count > @full_rows
-}
+pub fn Segment.is_full(self) -> Bool { @used_rows() + 32 * @fact_count > @full_rows }
 
 // Makes the segment that follows a full one. Getting fresh memory from the system takes longer than
 // packing does, so all the cores touch its pages now.
 pub fn Segment.successor(self) -> Segment {
+  claim result.first_chunk == @end_chunk and result.given.size == 0
+  claim result.fact_count == @fact_count
+
   var words = List.filled(@full_rows, [u16(0); lanes])
   words.parallel_chunks(max(@full_rows / 4, 1), (_, edit rows) => {
     for at in 0..rows.size by 64 { rows[at][0] = 1 }
@@ -56,17 +115,41 @@ pub fn Segment.successor(self) -> Segment {
 
   var columns: List<Column> = [Column { base: 0, end: 0 }]
   columns.reserve_exact(@columns.size)
-  Segment { first_chunk: @end_chunk, end_chunk: @end_chunk, full_rows: @full_rows, words, columns }
+  Segment {
+    first_chunk: @end_chunk,
+    end_chunk: @end_chunk,
+    fact_count: @fact_count,
+    full_rows: @full_rows,
+    words,
+    columns,
+  }
 }
 
-pub fn Segment.chunk(self, number: Size, fact_count: Size) -> Chunk {
-  first = (number - @first_chunk) * fact_count
-  Chunk { words: @words, columns: @columns[first..=first + fact_count] }
+pub fn Segment.chunk(self, number: Size) -> Chunk {
+  proved require @first_chunk <= number < @end_chunk
+
+  claim result.signups == @given[number - @first_chunk] and result.fact_count == @fact_count
+
+  first = (number - @first_chunk) * @fact_count
+  Chunk {
+    signups: proof_only(@given[number - @first_chunk]),
+    fact_count: proof_only(@fact_count),
+    words: @words,
+    columns: @columns[first..=first + @fact_count],
+  }
 }
 
-pub inline fn Chunk.base(self, column: Size) -> i32 { @columns[column + 1].base }
+pub inline fn Chunk.base(self, column: Size) -> i32 {
+  proved require column < @fact_count
+
+  @columns[column + 1].base
+}
 
 pub inline fn Chunk.words_of(self, column: Size) -> [Row] {
+  proved require column < @fact_count
+
+  claim 1 <= result.size <= 32 and holds(result, @base(column), cells_of(@signups, column))
+
   @words[@columns[column].end..@columns[column + 1].end]
 }
 
@@ -84,12 +167,19 @@ pub inline fn Chunk.reading_ahead(self) -> Ahead {
 
 pub inline fn Ahead.load_two_rows(edit self) {
   @first_row.prefetch(@next)
-  @first_row.prefetch(@next + @half)
-  (@next, @after_next) = (@after_next, @next + lanes)
+
+  // No answer depends on where a prefetch goes, so these aren't guarded.
+  @first_row.prefetch(@next +% @half)
+  (@next, @after_next) = (@after_next, @next +% lanes)
 }
 
 // One fact of the signup at this position in the chunk.
 pub inline fn Chunk.cell(self, column: Size, at: Size) -> i32 {
+  proved require column < @fact_count, at < chunk_size
+
+  claim result == cell_for(value_of(@signups, at, column))
+
+  proof unfold holds(@words_of(column), @base(column), cells_of(@signups, column))
   code = packing.code_at(@words_of(column), at)
   if code == 0 { missing_cell } else { i32(@base(column) + code) }
 }

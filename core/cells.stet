@@ -1,0 +1,129 @@
+// How a batch holds a signup's values as cells.
+must only panic explicitly
+
+import ./facts { Fact, max_edge }
+import ./packing { Cells, chunk_size, highest_cell, lanes, lowest_cell, missing_cell, tile_rows }
+
+// One signup's values, in the order of its batch's names.
+pub data Given { values: List<Int?> }
+
+// A number that doesn't fit in a cell is stored as the nearest one that does. No card can tell
+// them apart, since both are beyond the end of any range that has an end.
+pub spec fn cell_for(value: Int?) -> i32 {
+  claim (result == missing_cell) == (value is none)
+  claim if value is some(number) {
+    every edge in -max_edge..=max_edge { (result > edge) == (number > edge) }
+  }
+
+  number = value else return missing_cell
+  i32(max(lowest_cell, min(number, highest_cell)))
+}
+
+pub fn to_cell(value: Int?) -> i32 {
+  claim result == cell_for(value)
+
+  cell = i32((value else 0).clamp(lowest_cell, highest_cell))
+  if value is none { missing_cell } else { cell }
+}
+
+// The greatest cell that's below a fact's range.
+pub spec fn cell_below(fact: Fact, band: Int) -> Int {
+  require 0 <= band < fact.bands.size
+
+  if band == 0 { missing_cell } else { fact.bands[band].range.low - 1 }
+}
+
+pub proof fn cell_finds_row(fact: Fact, value: Int?) {
+  claim every i in 0..fact.bands.size {
+    (i < fact.row_number(value)) == (cell_for(value) > cell_below(fact, i))
+  }
+
+  if value is some(number) { facts.row_is_last_reached(fact, number) }
+}
+
+pub proof fn same_cell_has_same_row(fact: Fact, one: Int?, other: Int?) {
+  require cell_for(one) == cell_for(other)
+
+  claim fact.row_number(one) == fact.row_number(other)
+
+  cell_finds_row(fact, one)
+  cell_finds_row(fact, other)
+}
+
+// Spare lanes are filled up with signups whose facts are missing.
+pub spec fn value_of(signups: [Given], at: Int, column: Int) -> Int? {
+  (try signups.get(at)).values.get(column) else none
+}
+
+pub spec fn signups_in_chunk(signups: [Given], number: Int) -> [Given] {
+  require number >= 0
+
+  signups[min(number * chunk_size, signups.size)..min((number + 1) * chunk_size, signups.size)]
+}
+
+// One fact of a chunk's signups.
+pub spec fn cells_of(signups: [Given], column: Int) -> [Cells] {
+  opaque
+
+  claim result.size == tile_rows
+  claim every row in 0..tile_rows {
+    every k in 0..lanes {
+      result[row][k] == cell_for(value_of(signups, row * lanes + k, column))
+    }
+  }
+
+  range_list(0, tile_rows).map(row => cells_in_block(signups, row, column))
+}
+
+spec fn cells_in_block(signups: [Given], row: Int, column: Int) -> Cells {
+  claim every k in 0..lanes {
+    result[k] == cell_for(value_of(signups, row * lanes + k, column))
+  }
+
+  var cells = [missing_cell; lanes]
+  for k in 0..lanes {
+    cells[k] = cell_for(value_of(signups, row * lanes + k, column))
+  }
+
+  cells
+}
+
+// Whether these are the signups in blocks, each of which has one Cells for each fact.
+pub spec fn are_blocks(blocks: [Cells], fact_count: Int, signups: [Given]) -> Bool {
+  blocks.size == signups.size.ceil_div(lanes) * fact_count
+    and every row in 0..signups.size.ceil_div(lanes) {
+      every column in 0..fact_count {
+        every k in 0..lanes {
+          blocks[row * fact_count + column][k]
+            == cell_for(value_of(signups, row * lanes + k, column))
+        }
+      }
+    }
+}
+
+pub proof fn column_has_cells(blocks: [Cells], fact_count: Int, signups: [Given], column: Int) {
+  require are_blocks(blocks, fact_count, signups), 0 <= column < fact_count
+
+  claim packing.column_of(blocks, column, fact_count) == cells_of(signups, column)
+
+  prove every row in 0..tile_rows {
+    packing.column_of(blocks, column, fact_count)[row] == cells_of(signups, column)[row]
+  } by {
+    cases row < signups.size.ceil_div(lanes)
+  }
+}
+
+pub proof fn block_has_cell(
+  blocks: [Cells],
+  signups: [Given],
+  fact_count: Int,
+  row: Int,
+  column: Int,
+  k: Int,
+) {
+  require are_blocks(blocks, fact_count, signups), 0 <= column < fact_count
+  require 0 <= row < signups.size.ceil_div(lanes), 0 <= k < lanes
+
+  claim row * fact_count + column < blocks.size
+  claim blocks[row * fact_count + column][k] == cell_for(value_of(signups, row * lanes + k, column))
+}
