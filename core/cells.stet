@@ -7,6 +7,8 @@ import ./packing { Cells, chunk_size, highest_cell, lanes, lowest_cell, missing_
 // One signup's values, in the order of its batch's names.
 pub data Given { values: List<Int?> }
 
+pub spec fn Given.value(self, column: Int) -> Int? { @values.get(column) else none }
+
 // A number that doesn't fit in a cell is stored as the nearest one that does. No card can tell
 // them apart, since both are beyond the end of any range that has an end.
 pub spec fn cell_for(value: Int?) -> i32 {
@@ -51,8 +53,12 @@ pub proof fn same_cell_has_same_row(fact: Fact, one: Int?, other: Int?) {
 }
 
 // Spare lanes are filled up with signups whose facts are missing.
+pub spec fn signup_at(signups: [Given], at: Int) -> Given {
+  signups.get(at) else Given { values: [] }
+}
+
 pub spec fn value_of(signups: [Given], at: Int, column: Int) -> Int? {
-  (try signups.get(at)).values.get(column) else none
+  signup_at(signups, at).value(column)
 }
 
 pub spec fn signups_in_chunk(signups: [Given], number: Int) -> [Given] {

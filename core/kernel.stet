@@ -2,63 +2,207 @@
 //
 // A fact's table is a staircase. A lane starts at the `missing` row, and climbs each step that its
 // value is above. Lanes are meant to wrap on the way, and only have to fit once they've arrived.
+part proofs/kernel
+
+must only panic explicitly
+
+import ./cells { Given, cell_below, cell_for, cells_of, signup_at, value_of }
 import ./facts { Fact }
 import ./packing {
-  PlaneWidth, Row, Tile, Width, missing_cell, chunk_size, lanes, tile_rows, unpack_plane, zeros,
+  Cells, PlaneWidth, Row, Tile, Width, chunk_size, code_for, from_top_bits, holds, lanes,
+  missing_cell, tile_rows, unpack_plane, zeros,
 }
-import ./ranking { max_reasons }
+import ./ranking { Top, max_reasons }
 import ./segments { Ahead, Chunk }
 
 // `rise` is added for each cell that's greater than `above`. A missing cell is above no step.
 pub data Step { above: i32, rise: u16 }
 
 // How to find a number for one fact, such as its points.
-pub data Lookup { column: Size, if_missing: u16, steps: List<Step> }
+pub type Lookup {
+  pub readonly column: Size,
+  // For proofs, the fact and a number for each of its rows.
+  pub readonly fact: ProofOnly<Fact>,
+  pub readonly numbers: ProofOnly<List<u16>>,
+  if_missing: u16,
+  steps: List<Step>,
+}
+  claim @numbers.size == @fact.bands.size + 1
+  claim every value: Int? {
+    climbed(@if_missing, @steps, cell_for(value)) == @numbers[@fact.row_number(value)]
+  }
+
+spec fn climbed(start: u16, steps: [Step], cell: i32) -> u16 {
+  last = steps.last() else return start
+  below = climbed(start, steps[..steps.size - 1], cell)
+  if cell > last.above { below +% last.rise } else { below }
+}
+
+// The number of the row that a signup matches.
+pub spec fn Lookup.number(self, signup: Given) -> Int {
+  @numbers[@fact.row_number(signup.value(@column))]
+}
+
+pub spec fn numbers_for(lookups: [Lookup], signup: Given) -> [Int] {
+  lookups.map(lookup => lookup.number(signup))
+}
+
+// The lane of the signup at this position in a chunk.
+pub spec fn lane(tile: Tile, at: Int) -> u16 {
+  require 0 <= at < chunk_size
+
+  tile[at / lanes][at % lanes]
+}
 
 // Makes the lookup that gives `numbers[0]` if a fact is missing, and then one number for each
 // range.
 pub fn Lookup.new(column: Size, fact: Fact, numbers: [u16]) -> Lookup {
   require numbers.size == fact.bands.size + 1
 
+  claim result.column == column and identical(result.fact, fact) and result.numbers == numbers
+
   var steps = List<Step>()
   for i, band in fact.bands {
+    invariant every value: Int? {
+      climbed(numbers[0], steps, cell_for(value)) == numbers[min(i, fact.row_number(value))]
+    }
+
     above = if i == 0 { missing_cell } else { i32(band.range.low - 1) }
+    prove every value: Int? { (cell_for(value) > above) == (i < fact.row_number(value)) } by {
+      cells.cell_finds_row(fact, value)
+      prove above == cell_below(fact, i)
+    }
+
     if numbers[i + 1] != numbers[i] {
       steps.push(Step { above, rise: numbers[i + 1] -% numbers[i] })
     }
   }
 
-  Lookup { column, if_missing: numbers[0], steps }
+  Lookup {
+    column,
+    fact: proof_only(fact),
+    numbers: proof_only(numbers),
+    if_missing: numbers[0],
+    steps,
+  }
 }
 
 // Sets each lane to the sum of the lookups' numbers for its signup.
 pub simd fn look_up(lookups: [Lookup], chunk: Chunk, edit out: Tile) {
+  proved require every lookup in lookups { lookup.column < chunk.fact_count }
+
+  claim every at in 0..chunk_size {
+    lane(out, at) == lookups.sum(lookup => lookup.number(signup_at(chunk.signups, at))) % 0x1_0000
+  }
+
   var start: u16 = 0
-  for lookup in lookups { start = start +% lookup.if_missing }
+  for _done, lookup in lookups {
+    invariant start == lookups[.._done].sum(own => Int(own.if_missing)) % 0x1_0000
+
+    start = start +% lookup.if_missing
+  }
+
   var sums = [[start; lanes]; tile_rows], ahead = chunk.reading_ahead()
-  for lookup in lookups { climb(lookup, chunk, edit sums, edit ahead) }
+  for _done, lookup in lookups {
+    invariant every at in 0..chunk_size {
+      lane(sums, at) == all_climbed(start, lookups[.._done], chunk.signups, at)
+    }
+
+    climb(lookup, chunk, edit sums, edit ahead)
+  }
+
   for row in 0..tile_rows { out[row] = sums[row] }
+  prove every at in 0..chunk_size {
+    lane(out, at) == lookups.sum(lookup => lookup.number(signup_at(chunk.signups, at))) % 0x1_0000
+  } by {
+    climbs_add_up(start, lookups, chunk.signups, at)
+  }
 }
 
 // Each lane's three greatest keys so far, with the greatest first, and the sum of their points.
 pub data Progress { greatest: [Tile; max_reasons] = [zeros; max_reasons], sums: Tile = zeros }
 
+pub spec fn Progress.top(self, at: Int) -> Top {
+  require 0 <= at < chunk_size
+
+  Top {
+    first: lane(@greatest[0], at),
+    second: lane(@greatest[1], at),
+    third: lane(@greatest[2], at),
+  }
+}
+
 // Looks up keys, which have a rank in their low bits and may have points above that.
 pub simd fn rank(lookups: [Lookup], chunk: Chunk, rank_bits: Int, edit progress: Progress) {
   require 0 <= rank_bits <= 16
+  proved require every lookup in lookups { lookup.column < chunk.fact_count }
+
+  claim has_ranked(old progress, lookups, chunk.signups, rank_bits, progress)
 
   // With 16 bits of rank there are no points, and the sums aren't used.
   shift = min(rank_bits, 15)
   var ahead = chunk.reading_ahead()
-  for lookup in lookups {
+  for _done, lookup in lookups {
+    invariant has_ranked(old progress, lookups[.._done], chunk.signups, rank_bits, progress)
+
+    spec before = progress
     var keys = [[lookup.if_missing; lanes]; tile_rows]
     climb(lookup, chunk, edit keys, edit ahead)
+    prove every at in 0..chunk_size {
+      lane(keys, at) == lookup.number(signup_at(chunk.signups, at))
+    } by {
+      climb_finds_number(lookup.if_missing, lookup, chunk.signups, at)
+    }
+
     keep(keys, shift, edit progress)
+    proof one_more_is_ranked(
+      old progress,
+      lookups,
+      _done,
+      chunk.signups,
+      rank_bits,
+      before,
+      keys,
+      progress,
+    )
   }
+}
+
+// Whether `now` is `start` with the keys that these lookups find.
+pub spec fn has_ranked(
+  start: Progress,
+  lookups: [Lookup],
+  signups: [Given],
+  rank_bits: Int,
+  now: Progress,
+) -> Bool {
+  require 0 <= rank_bits <= 16
+
+  every at in 0..chunk_size {
+    keys = numbers_for(lookups, signup_at(signups, at))
+    now.top(at) == start.top(at).with_keys(keys)
+      and lane(now.sums, at) == (Int(lane(start.sums, at)) + points_in(keys, rank_bits)) % 0x1_0000
+  }
+}
+
+pub spec fn rank_in(key: Int, rank_bits: Int) -> Int {
+  opaque
+
+  require 0 <= rank_bits <= 16
+
+  key & ((1 << rank_bits) - 1)
+}
+
+pub spec fn points_in(keys: [Int], rank_bits: Int) -> Int {
+  require 0 <= rank_bits <= 16
+
+  keys.sum(key => key >> min(rank_bits, 15))
 }
 
 inline fn keep(keys: Tile, shift: Int, edit progress: Progress) {
   require 0 <= shift < 16
+
+  claim every at in 0..chunk_size { has_kept(old progress, keys, shift, at, progress) }
 
   for row in 0..tile_rows {
     var first = progress.greatest[0][row], second = progress.greatest[1][row]
@@ -67,8 +211,6 @@ inline fn keep(keys: Tile, shift: Int, edit progress: Progress) {
       third[k] = max(third[k], min(second[k], keys[row][k]))
       second[k] = max(second[k], min(first[k], keys[row][k]))
       first[k] = max(first[k], keys[row][k])
-
-      // This can't wrap, as there are fewer facts than ranks.
       sums[k] = sums[k] +% (keys[row][k] >> shift)
     }
 
@@ -80,52 +222,114 @@ inline fn keep(keys: Tile, shift: Int, edit progress: Progress) {
 }
 
 inline fn climb(lookup: Lookup, chunk: Chunk, edit sums: Tile, edit ahead: Ahead) {
+  proved require lookup.column < chunk.fact_count
+
+  claim every at in 0..chunk_size {
+    lane(sums, at) == climbed(
+      lane(old sums, at),
+      lookup.steps,
+      cell_for(value_of(chunk.signups, at, lookup.column)),
+    )
+  }
+
+  spec stored = cells_of(chunk.signups, lookup.column)
   (words, base) = (chunk.words_of(lookup.column), chunk.base(lookup.column))
   if words.size <= 16 {
-    climb_narrow(lookup.steps, base, words, edit sums, edit ahead)
+    climb_narrow(lookup.steps, base, words, proof_only(stored), edit sums, edit ahead)
   } else {
-    climb_wide(lookup.steps, base, words, edit sums, edit ahead)
+    climb_wide(lookup.steps, base, words, proof_only(stored), edit sums, edit ahead)
   }
 }
 
-inline fn climb_narrow(steps: [Step], base: i32, words: [Row], edit sums: Tile, edit ahead: Ahead) {
+inline fn climb_narrow(
+  steps: [Step],
+  base: i32,
+  words: [Row],
+  stored: ProofOnly<List<Cells>>,
+  edit sums: Tile,
+  edit ahead: Ahead,
+) {
   require 1 <= words.size <= 16
+  proved require stored.size == tile_rows, holds(words, base, stored)
+
+  claim has_climbed(old sums, steps, stored, sums)
 
   var codes = [[u16(0); lanes]; tile_rows]
   unpack_plane(words, edit codes)
-  for step in steps {
+  for _done, step in steps {
+    invariant has_climbed(old sums, steps[.._done], stored, sums)
+
     limit = as_unpacked(code_of(step, base, words.size), words.size)
-    rise = step.rise
-    ahead.load_two_rows()
-    for row in 0..tile_rows {
-      for k in 0..lanes {
-        is_above = i16.wrap(codes[row][k]) > limit
-        sums[row][k] = if is_above { sums[row][k] +% rise } else { sums[row][k] }
+    prove every row in 0..tile_rows {
+      every k in 0..lanes {
+        (i16.wrap(codes[row][k]) > limit) == (stored[row][k] > step.above)
       }
+    } by {
+      narrow_test_is_right(words, base, stored, row, k, codes[row][k], step)
     }
+
+    ahead.load_two_rows()
+    add_where(step.rise, edit sums, (row, k) => i16.wrap(codes[row][k]) > limit)
   }
 }
 
-inline fn climb_wide(steps: [Step], base: i32, words: [Row], edit sums: Tile, edit ahead: Ahead) {
+inline fn climb_wide(
+  steps: [Step],
+  base: i32,
+  words: [Row],
+  stored: ProofOnly<List<Cells>>,
+  edit sums: Tile,
+  edit ahead: Ahead,
+) {
   require 17 <= words.size <= 32
+  proved require stored.size == tile_rows, holds(words, base, stored)
+
+  claim has_climbed(old sums, steps, stored, sums)
 
   low_width = words.size - 16
   var lows = [[u16(0); lanes]; tile_rows]
   unpack_plane(words[16..], edit lows)
-  for step in steps {
+  for _done, step in steps {
+    invariant has_climbed(old sums, steps[.._done], stored, sums)
+
     code = code_of(step, base, words.size)
     high_limit = as_unpacked(code >> low_width, 16)
     low_limit = as_unpacked(code & ((1 << low_width) - 1), low_width)
-    rise = step.rise
-    ahead.load_two_rows()
-    for row in 0..tile_rows {
-      for k in 0..lanes {
-        high = i16.wrap(words[row][k])
-        carried = if i16.wrap(lows[row][k]) > low_limit { high +% 1 } else { high }
-        sums[row][k] = if carried > high_limit { sums[row][k] +% rise } else { sums[row][k] }
+    prove every row in 0..tile_rows {
+      every k in 0..lanes {
+        (carried(words[row][k], lows[row][k], low_limit) > high_limit)
+          == (stored[row][k] > step.above)
       }
+    } by {
+      wide_test_is_right(words, base, stored, row, k, lows[row][k], step)
+    }
+
+    ahead.load_two_rows()
+    add_where(
+      step.rise,
+      edit sums,
+      (row, k) => carried(words[row][k], lows[row][k], low_limit) > high_limit,
+    )
+  }
+}
+
+inline fn add_where(rise: u16, edit sums: Tile, is_above: fn(Int, Int) -> Bool) {
+  claim every row in 0..tile_rows {
+    every k in 0..lanes {
+      sums[row][k] == if is_above(row, k) { (old sums)[row][k] +% rise } else { (old sums)[row][k] }
     }
   }
+
+  for row in 0..tile_rows {
+    for k in 0..lanes {
+      sums[row][k] = if is_above(row, k) { sums[row][k] +% rise } else { sums[row][k] }
+    }
+  }
+}
+
+// A wide code's first plane, plus 1 if its second is above the limit.
+inline fn carried(high: u16, low: u16, low_limit: i16) -> i16 {
+  if i16.wrap(low) > low_limit { i16.wrap(high) +% 1 } else { i16.wrap(high) }
 }
 
 // The greatest code that doesn't climb a step. The step may be below all the chunk's numbers, which
@@ -136,11 +340,18 @@ inline fn code_of(step: Step, base: i32, width: Width) -> Int {
 
 // The greatest lane that a plane's code can be unpacked as.
 inline fn as_unpacked(code: Int, width: PlaneWidth) -> i16 {
+  proved require 0 <= code < 1 << width
+
+  claim never panics
+
+  prove (code + 1) << (16 - width) <= 0x1_0000 by { cases width }
   i16(((code + 1) << (16 - width)) - 1 - 0x8000)
 }
 
 pub simd fn set_totals(floor: i32, sums: Tile, edit totals: [i32]) {
   require totals.size == chunk_size
+
+  claim every at in 0..chunk_size { totals[at] == floor +% i32(lane(sums, at)) }
 
   for row in 0..tile_rows {
     for k in 0..lanes { totals[row * lanes + k] = floor +% i32(sums[row][k]) }
@@ -150,7 +361,8 @@ pub simd fn set_totals(floor: i32, sums: Tile, edit totals: [i32]) {
 pub simd fn add_to_totals(sums: Tile, edit totals: [i32]) {
   require totals.size == chunk_size
 
-  // This can't wrap, as a card has at most 2^15 facts, each of at most 2^15 points.
+  claim every at in 0..chunk_size { totals[at] == (old totals)[at] +% i32(lane(sums, at)) }
+
   for row in 0..tile_rows {
     for k in 0..lanes {
       totals[row * lanes + k] = totals[row * lanes + k] +% i32(sums[row][k])
@@ -161,18 +373,58 @@ pub simd fn add_to_totals(sums: Tile, edit totals: [i32]) {
 // One byte of each reason's rank, for a block's signups.
 pub type RankBytes = [[u8; lanes]; max_reasons]
 
+// The rank that's saved for one of a signup's reasons.
+pub spec fn saved_rank(saved: [RankBytes], bytes_per_rank: Int, at: Int, reason: Int) -> Int {
+  require 0 <= reason < max_reasons
+
+  if bytes_per_rank == 1 { return saved_byte(saved, at / lanes, reason, at) }
+  saved_byte(saved, 2 * (at / lanes), reason, at)
+    + 256 * saved_byte(saved, 2 * (at / lanes) + 1, reason, at)
+}
+
+spec fn saved_byte(saved: [RankBytes], block: Int, reason: Int, at: Int) -> Int {
+  require 0 <= reason < max_reasons
+
+  if at >= 0 and saved.get(block) is some(bytes) { bytes[reason][at % lanes] } else { 0 }
+}
+
 // Saves each block's low bytes, and then its high bytes if `out` has room for those.
 pub simd fn save_ranks(greatest: [Tile; max_reasons], rank_bits: Int, edit out: [RankBytes]) {
   require 0 <= rank_bits <= 16, out.size == tile_rows or out.size == 2 * tile_rows
+  proved require rank_bits <= 8 or out.size == 2 * tile_rows
+
+  claim every at in 0..chunk_size {
+    every i in 0..max_reasons {
+      saved_rank(out, out.size / tile_rows, at, i) == rank_in(lane(greatest[i], at), rank_bits)
+    }
+  }
 
   mask = u16((1 << rank_bits) - 1)
   for row in 0..tile_rows {
+    invariant every done in 0..row {
+      if out.size == tile_rows {
+        is_byte(greatest, done, mask, 0, out[done])
+      } else {
+        is_byte(greatest, done, mask, 0, out[2 * done])
+          and is_byte(greatest, done, mask, 8, out[2 * done + 1])
+      }
+    }
+
     if out.size == tile_rows {
       save_byte(greatest, row, mask, 0, edit out[row])
     } else {
       save_byte(greatest, row, mask, 0, edit out[2 * row])
       save_byte(greatest, row, mask, 8, edit out[2 * row + 1])
     }
+  }
+
+  prove every at in 0..chunk_size {
+    every i in 0..max_reasons {
+      saved_rank(out, out.size / tile_rows, at, i) == rank_in(lane(greatest[i], at), rank_bits)
+    }
+  } by {
+    bytes_make_rank(lane(greatest[i], at), rank_bits)
+    cases out.size == tile_rows
   }
 }
 
@@ -183,6 +435,10 @@ inline fn save_byte(
   shift: Int,
   edit out: RankBytes,
 ) {
+  proved require 0 <= row < tile_rows, 0 <= shift < 16
+
+  claim is_byte(keys, row, mask, shift, out)
+
   for i in 0..max_reasons {
     for k in 0..lanes { out[i][k] = u8.wrap((keys[i][row][k] & mask) >> shift) }
   }

@@ -245,3 +245,11 @@ proof fn shifts_read_across(first: u16, last: u16, used: Int, width: Int) {
 
   claim from_top_bits(bits, width) == field_across(first, last, used, width) by bits
 }
+
+pub proof fn full_plane_is_unpacked(words: [Row], row: Int, k: Int) {
+  require words.size == 16, 0 <= row < tile_rows, 0 <= k < lanes
+
+  claim plane_code(words, row, k) == from_top_bits(words[row][k], 16)
+
+  shifts_read_field(lane_of(words, k), row * 16, 16, words[row][k])
+}

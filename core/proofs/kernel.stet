@@ -1,0 +1,204 @@
+// Why each lane arrives at its signup's number, though it may wrap on the way.
+part of kernel
+
+spec fn has_climbed(start: Tile, steps: [Step], stored: [Cells], now: Tile) -> Bool {
+  require stored.size == tile_rows
+
+  every row in 0..tile_rows {
+    every k in 0..lanes { now[row][k] == climbed(start[row][k], steps, stored[row][k]) }
+  }
+}
+
+// Comparing a lane with a limit is the same as comparing their codes.
+proof fn lanes_compare_as_codes(bits: u16, code: Int, width: Int) {
+  require 1 <= width <= 16, 0 <= code < 1 << width
+
+  claim (i16.wrap(bits) > as_unpacked(code, width)) == (from_top_bits(bits, width) > code) by {
+    cases width
+  }
+}
+
+proof fn narrow_test_is_right(
+  words: [Row],
+  base: i32,
+  stored: [Cells],
+  row: Int,
+  k: Int,
+  bits: u16,
+  step: Step,
+) {
+  require 1 <= words.size <= 16, stored.size == tile_rows, 0 <= row < tile_rows, 0 <= k < lanes
+  require holds(words, base, stored),
+    from_top_bits(bits, words.size) == packing.plane_code(words, row, k)
+
+  code = code_of(step, base, words.size)
+
+  claim (i16.wrap(bits) > as_unpacked(code, words.size)) == (stored[row][k] > step.above)
+
+  codes_compare_as_cells(words, base, stored, row, k, step)
+  lanes_compare_as_codes(bits, code, words.size)
+}
+
+proof fn codes_compare_as_cells(
+  words: [Row],
+  base: i32,
+  stored: [Cells],
+  row: Int,
+  k: Int,
+  step: Step,
+) {
+  require 1 <= words.size <= 32, stored.size == tile_rows, 0 <= row < tile_rows, 0 <= k < lanes
+  require holds(words, base, stored)
+
+  code = packing.code_in(words, row, k)
+
+  claim (code > code_of(step, base, words.size)) == (stored[row][k] > step.above)
+  claim code < packing.code_limit(words.size)
+
+  unfold holds(words, base, stored)
+  prove code == code_for(stored[row][k], base)
+  prove packing.code_limit(words.size) <= 1 << words.size by { cases words.size }
+}
+
+proof fn wide_test_is_right(
+  words: [Row],
+  base: i32,
+  stored: [Cells],
+  row: Int,
+  k: Int,
+  low: u16,
+  step: Step,
+) {
+  require 17 <= words.size <= 32, stored.size == tile_rows, 0 <= row < tile_rows, 0 <= k < lanes
+  require holds(words, base, stored),
+    from_top_bits(low, words.size - 16) == packing.plane_code(words[16..], row, k)
+
+  (code, low_width) = (code_of(step, base, words.size), words.size - 16)
+  low_limit = as_unpacked(code & ((1 << low_width) - 1), low_width)
+
+  claim (carried(words[row][k], low, low_limit) > as_unpacked(code >> low_width, 16))
+    == (stored[row][k] > step.above)
+
+  codes_compare_as_cells(words, base, stored, row, k, step)
+  packing.full_plane_is_unpacked(words[..16], row, k)
+  planes_compare_as_codes(words[row][k], low, code, low_width)
+}
+
+proof fn planes_compare_as_codes(high: u16, low: u16, code: Int, low_width: Int) {
+  require 1 <= low_width <= 16, 0 <= code < 1 << (low_width + 16)
+
+  own = (from_top_bits(high, 16) << low_width) + from_top_bits(low, low_width)
+
+  require own < 0xffff << low_width
+
+  low_limit = as_unpacked(code & ((1 << low_width) - 1), low_width)
+
+  claim code >> low_width <= 0xffff
+  claim (carried(high, low, low_limit) > as_unpacked(code >> low_width, 16)) == (own > code) by {
+    cases low_width
+  }
+
+  lanes_compare_as_codes(low, code & ((1 << low_width) - 1), low_width)
+  prove i16.wrap(high) == from_top_bits(high, 16) - 0x8000
+  prove from_top_bits(low, low_width) < 1 << low_width
+}
+
+proof fn start_only_adds(start: u16, other: u16, steps: [Step], cell: i32) {
+  claim climbed(start, steps, cell) == (climbed(other, steps, cell) -% other) +% start
+}
+
+proof fn climb_finds_number(start: u16, lookup: Lookup, signups: [Given], at: Int) {
+  cell = cell_for(value_of(signups, at, lookup.column))
+
+  claim climbed(start, lookup.steps, cell)
+    == (u16(lookup.number(signup_at(signups, at))) -% lookup.if_missing) +% start
+
+  start_only_adds(start, lookup.if_missing, lookup.steps, cell)
+}
+
+spec fn all_climbed(start: u16, lookups: [Lookup], signups: [Given], at: Int) -> u16 {
+  last = lookups.last() else return start
+  below = all_climbed(start, lookups[..lookups.size - 1], signups, at)
+  climbed(below, last.steps, cell_for(value_of(signups, at, last.column)))
+}
+
+proof fn climbs_add_up(start: u16, lookups: [Lookup], signups: [Given], at: Int) {
+  claim all_climbed(start, lookups, signups, at)
+    == (
+      Int(start)
+        + lookups.sum(lookup => lookup.number(signup_at(signups, at)))
+        - lookups.sum(lookup => Int(lookup.if_missing))
+    ).floor_mod(0x1_0000)
+
+  if lookups.last() is some(last) {
+    climbs_add_up(start, lookups[..lookups.size - 1], signups, at)
+    climb_finds_number(
+      all_climbed(start, lookups[..lookups.size - 1], signups, at),
+      last,
+      signups,
+      at,
+    )
+  }
+}
+
+spec fn has_kept(before: Progress, keys: Tile, shift: Int, at: Int, now: Progress) -> Bool {
+  require 0 <= shift < 16, 0 <= at < chunk_size
+
+  now.top(at) == before.top(at).with_key(lane(keys, at))
+    and lane(now.sums, at) == lane(before.sums, at) +% (lane(keys, at) >> shift)
+}
+
+proof fn one_more_is_ranked(
+  start: Progress,
+  lookups: [Lookup],
+  done: Int,
+  signups: [Given],
+  rank_bits: Int,
+  before: Progress,
+  keys: Tile,
+  now: Progress,
+) {
+  require 0 <= rank_bits <= 16, 0 <= done < lookups.size
+  require has_ranked(start, lookups[..done], signups, rank_bits, before)
+  require every at in 0..chunk_size {
+    lane(keys, at) == lookups[done].number(signup_at(signups, at))
+  }
+
+  require every at in 0..chunk_size { has_kept(before, keys, min(rank_bits, 15), at, now) }
+
+  claim has_ranked(start, lookups[..done + 1], signups, rank_bits, now)
+
+  prove every at in 0..chunk_size {
+    identical(
+      numbers_for(lookups[..done + 1], signup_at(signups, at)),
+      numbers_for(lookups[..done], signup_at(signups, at))
+        + [lookups[done].number(signup_at(signups, at))],
+    )
+  }
+}
+
+spec fn is_byte(
+  keys: [Tile; max_reasons],
+  row: Int,
+  mask: u16,
+  shift: Int,
+  bytes: RankBytes,
+) -> Bool {
+  require 0 <= row < tile_rows, 0 <= shift < 16
+
+  every i in 0..max_reasons {
+    every k in 0..lanes { bytes[i][k] == u8.wrap((keys[i][row][k] & mask) >> shift) }
+  }
+}
+
+proof fn bytes_make_rank(key: u16, rank_bits: Int) {
+  require 0 <= rank_bits <= 16
+
+  masked = key & u16((1 << rank_bits) - 1)
+
+  claim rank_in(key, rank_bits) == Int(u8.wrap(masked)) + 256 * Int(u8.wrap(masked >> 8))
+  claim if rank_bits <= 8 { u8.wrap(masked >> 8) == 0 }
+
+  unfold rank_in(key, rank_bits)
+  cases rank_bits
+}
