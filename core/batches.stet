@@ -358,6 +358,8 @@ pub type Chunks {
     signups == signups_in_chunk(@batch.given, @last.first_chunk)
   }
 
+pub spec fn Chunks.signup(self, at: Int) -> Given { cells.signup_at(@batch.given, at) }
+
 pub fn Chunks.of(batch: Batch) -> Chunks {
   claim identical(result.batch, batch)
 
@@ -372,7 +374,10 @@ pub fn Chunks.of(batch: Batch) -> Chunks {
 pub fn Chunks.get(self, number: Size) -> Chunk {
   proved require number < @count
 
-  claim result.signups == signups_in_chunk(@batch.given, number)
+  claim every at in 0..chunk_size {
+    cells.signup_at(result.signups, at) == @signup(number * chunk_size + at)
+  }
+
   claim result.fact_count == @batch.names.size
 
   if number < @last.first_chunk { packed_chunk(@batch, number) } else { @last.chunk(number) }

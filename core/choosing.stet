@@ -36,7 +36,7 @@ pub fn choose_for(card: Card, history: History, capacity: Capacity) -> Threshold
     fails UnknownFact | AbsentLabel {
   tested claim same as plain_choose_for
 
-  adder = Adder.new(adders.place(card, history.signups.names))
+  adder = Adder.new(adders.place(card, history.signups))
   chunks = Chunks.of(history.signups)
   labels = history.labels[..]
   if 4 * (Int(adder.greatest) - adder.least) > batches.chunks_per_job(chunks.count) * chunk_size {

@@ -29,7 +29,7 @@ pub fn compare(before: Policy, after: Policy, batch: Batch, labels: [Label]) -> 
     fails UnknownFact {
   require labels.size == batch.size
 
-  pair = Pair.new(adders.place(before.card, batch.names), adders.place(after.card, batch.names))
+  pair = Pair.new(adders.place(before.card, batch), adders.place(after.card, batch))
   chunks = Chunks.of(batch)
   per_job = batches.chunks_per_job(chunks.count)
   (old_room, new_room) = (pair.before.room_per_chunk(), pair.after.room_per_chunk())

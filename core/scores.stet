@@ -1,6 +1,6 @@
 // Scores a whole batch, and keeps each signup's three biggest contributions.
 import parallel
-import ./adders { Adder }
+import ./adders { Adder, are_in }
 import ./batches { Batch, Chunks }
 import ./cards { Card, UnknownFact }
 import ./facts { Contribution }
@@ -31,7 +31,7 @@ pub inline fn Scores.each_reason<E>(self, at: Int, f: fn(Contribution) fails E) 
 }
 
 pub fn score(card: Card, batch: Batch) -> Scores fails UnknownFact {
-  scorer = Scorer.new(adders.place(card, batch.names))
+  scorer = Scorer.new(adders.place(card, batch))
   chunks = Chunks.of(batch)
   (per_job, room) = (batches.chunks_per_job(chunks.count), scorer.room_per_chunk())
   var totals = blank_totals(chunks), ranks = blank_ranks(chunks, scorer)
@@ -68,16 +68,40 @@ pub fn scores_from(take totals: List<i32>, size: Size, take source: Reasons) -> 
 
 // Every signup's score, with no reasons.
 pub fn totals_of(adder: Adder, chunks: Chunks) -> List<i32> {
+  proved require are_in(adder.facts, chunks.batch.names.size)
+
+  claim result.size == chunks.size
+  claim every at in 0..chunks.size { result[at] == adder.score(chunks.batch.given[at]) }
+
   var totals = blank_totals(chunks)
   per_job = batches.chunks_per_job(chunks.count)
-  totals.parallel_chunks(per_job * chunk_size, (start, edit job_totals) => {
-    var scratch = zeros
-    for i in 0..job_totals.size / chunk_size {
-      chunk = chunks.get(start / chunk_size + i)
-      adder.add_up(chunk, edit job_totals.chunk(i, chunk_size), edit scratch)
+  parallel.each_index(chunks.count.ceil_div(per_job), job => {
+    invariant every at in 0..min(job * per_job, chunks.count) * chunk_size {
+      totals[at] == adder.score(chunks.signup(at))
     }
+
+    add_up_job(adder, chunks, job * per_job, edit totals.chunk_up_to(job, per_job * chunk_size))
   })
 
   totals.truncate(chunks.size)
   totals
+}
+
+// Fills `totals` with the scores of the chunks that start at `first`.
+fn add_up_job(adder: Adder, chunks: Chunks, first: Size, edit totals: [i32]) {
+  proved require are_in(adder.facts, chunks.batch.names.size)
+  proved require totals.size % chunk_size == 0, first + totals.size / chunk_size <= chunks.count
+
+  claim every at in 0..totals.size {
+    totals[at] == adder.score(chunks.signup(first * chunk_size + at))
+  }
+
+  var scratch = zeros
+  for i in 0..totals.size / chunk_size {
+    invariant every at in 0..i * chunk_size {
+      totals[at] == adder.score(chunks.signup(first * chunk_size + at))
+    }
+
+    adder.add_up(chunks.get(first + i), edit totals.chunk(i, chunk_size), edit scratch)
+  }
 }
