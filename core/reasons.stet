@@ -1,16 +1,22 @@
 // Every signup's reasons, each stored as its row's rank among the card's rows.
+must only panic explicitly
+
 import ./facts { Contribution }
-import ./ranking { max_reasons }
-import ./kernel { RankBytes }
+import ./kernel { RankBytes, saved_rank }
 import ./packing { chunk_size, lanes, tile_rows }
+import ./ranking { max_reasons }
 
 // Copying texts of different sizes takes branches that the processor can't predict. So a name is
 // padded to this size, copied whole and then cut back.
 const padded_size = 32
 
-pub type RankedRow { contribution: Contribution, padded_name: Text }
+pub type RankedRow { pub readonly contribution: Contribution, padded_name: Text }
+  claim @padded_name.starts_with(@contribution.fact)
+  claim @padded_name.is_boundary(@contribution.fact.size)
 
 pub fn RankedRow.new(take contribution: Contribution) -> RankedRow {
+  claim result.contribution == contribution
+
   var padded_name = ""
   padded_name.reserve(max(padded_size, contribution.fact.size))
   padded_name.add(contribution.fact)
@@ -21,6 +27,8 @@ pub fn RankedRow.new(take contribution: Contribution) -> RankedRow {
 const padding = " ".repeat(padded_size)
 
 inline fn RankedRow.copy_out(self) -> Contribution {
+  claim result == @contribution
+
   var fact = if @padded_name.size == padded_size {
     copy @padded_name[..padded_size]
   } else {
