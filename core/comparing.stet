@@ -9,9 +9,9 @@ import ./decisions { Decision, Thresholds }
 import ./histories { Label }
 import ./kernel { Progress }
 import ./packing { chunk_size }
+import ./pairs { Pair }
 import ./policies { Policy }
 import ./reasons { Likely }
-import ./scorers { Pair }
 import ./scores { Scores, blank_ranks, blank_totals, scores_from }
 
 // A signup whose decision changes. `at` is its position in the history.
@@ -71,8 +71,8 @@ pub fn compare(before: Policy, after: Policy, batch: Batch, labels: [Label]) -> 
   }
 
   Comparison {
-    before: scores_from(old_totals, batch.size, pair.before.into_reasons(old_ranks, likely)),
-    after: scores_from(new_totals, batch.size, pair.after.into_reasons(new_ranks, likely)),
+    before: scores_from(old_totals, old_ranks, likely, batch.size, pair.before),
+    after: scores_from(new_totals, new_ranks, likely, batch.size, pair.after),
     tally_before,
     changes,
   }

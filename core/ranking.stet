@@ -4,7 +4,14 @@ import ./facts { Contribution }
 
 pub const max_reasons = 3
 
+// No score is further from zero than this, since a card has at most 2^15 facts.
+pub const max_score = 1 << 30
+
 pub spec fn score_of(rows: [Contribution]) -> Int { rows.sum(row => row.points) }
+
+pub proof fn score_is_bounded(rows: [Contribution]) {
+  claim -32_768 * rows.size <= score_of(rows) <= 32_767 * rows.size
+}
 
 pub spec fn reasons_of(rows: [Contribution]) -> [Contribution] {
   ranked(rows)[..min(max_reasons, rows.size)]
@@ -102,4 +109,28 @@ pub proof fn top_keys_are_reasons(keys: [Int], rows: [Contribution], floor: Int)
     top_keys_are_reasons(keys[..keys.size - 1], rows[..rows.size - 1], floor)
     unfold places_by_rank(rows)
   }
+}
+
+pub proof fn keys_may_come_in_parts(top: Top, first: [Int], rest: [Int]) {
+  claim top.with_keys(first).with_keys(rest) == top.with_keys(first + rest)
+}
+
+pub proof fn keys_may_come_in_any_order(top: Top, keys: [Int], others: [Int]) {
+  require is_permutation(keys, others)
+  decreases keys.size
+
+  claim top.with_keys(keys) == top.with_keys(others)
+
+  if keys.last() is some(last) and others.find(last) is some(at) {
+    keys_may_come_in_any_order(top, keys[..keys.size - 1], others.without(at))
+    any_key_may_come_last(top, others, at)
+  }
+}
+
+proof fn any_key_may_come_last(top: Top, keys: [Int], at: Int) {
+  require 0 <= at < keys.size
+
+  claim top.with_keys(keys) == top.with_keys(keys.without(at)).with_key(keys[at])
+
+  if at < keys.size - 1 { any_key_may_come_last(top, keys[..keys.size - 1], at) }
 }

@@ -76,10 +76,7 @@ pub fn Reasons.new(
   Reasons { rows, count, rank_bytes, likely }
 }
 
-// How many RankBytes a chunk takes.
-pub fn room_per_chunk(rows: [RankedRow]) -> Size { tile_rows * bytes_per_rank(rows) }
-
-inline fn bytes_per_rank(rows: [RankedRow]) -> Size {
+pub inline fn bytes_per_rank(rows: [RankedRow]) -> Size {
   if rows.size <= 256 { 1 } else { 2 }
 }
 

@@ -1,35 +1,97 @@
-// Turns a card, or two that are being compared, into lookups that find scores and reasons together.
-import ./adders { Adder, Placed }
+// Turns a card into lookups that find its scores and reasons together.
+must only panic explicitly
+
+import ./adders { Adder, Placed, are_in, row_count, rows_of }
 import ./cards { max_rows }
-import ./kernel { Lookup, Progress, RankBytes }
+import ./cells { Given, signup_at }
+import ./kernel {
+  Lookup, Progress, RankBytes, has_ranked, lane, numbers_for, points_in, rank_in, saved_rank,
+}
 import ./keying { Keys, keys_for }
-import ./ranking { max_reasons }
-import ./reasons { Likely, Reasons }
+import ./packing { chunk_size, tile_rows }
+import ./ranking { max_reasons, reasons_of, score_of, top_of }
+import ./reasons { bytes_per_rank }
 import ./segments { Chunk }
 
 // Where a score comes from. A key has the points above the least of any row, and `floor` makes up
 // for that.
 type Totals = in_keys(i32) | added(Adder)
 
-pub type Scorer { lookups: List<Lookup>, keys: Keys, totals: Totals, reason_count: Size }
+pub type Scorer {
+  pub readonly facts: ProofOnly<List<Placed>>,
+  pub readonly keys: Keys,
+  pub readonly reason_count: Size,
+  // There's a lookup for each fact in `all`. The caller runs `common`, and the scorer runs the
+  // rest.
+  pub readonly common: ProofOnly<List<Lookup>>,
+  all: ProofOnly<List<Lookup>>,
+  lookups: List<Lookup>,
+  totals: Totals,
+}
+  claim @keys.are_for(@facts, @all) and is_permutation(@common + @lookups, @all)
+  claim @reason_count == min(max_reasons, @facts.size) and row_count(@facts) <= max_rows
+  claim match @totals {
+    :in_keys(floor) => @keys.least is some(least) and floor == least * @facts.size
+    :added(adder) => identical(adder.facts, @facts)
+  }
 
-// Makes the scorer for a card with these facts, which runs `lookups` itself.
-fn scorer_of(facts: [Placed], take lookups: List<Lookup>, take keys: Keys) -> Scorer {
+pub spec fn Scorer.score(self, signup: Given) -> Int {
+  claim -ranking.max_score <= result <= ranking.max_score by {
+    ranking.score_is_bounded(rows_of(@facts, signup))
+  }
+
+  score_of(rows_of(@facts, signup))
+}
+
+// The rank of the row that's one of a signup's reasons.
+pub spec fn Scorer.rank(self, signup: Given, reason: Int) -> Int {
+  opaque
+
+  claim if 0 <= reason < @reason_count {
+    0 <= result < @keys.rows.size
+      and @keys.rows[result].contribution == reasons_of(rows_of(@facts, signup))[reason]
+  } by {
+    keying.greatest_keys_are_reasons(@keys, @facts, @all, signup, reason)
+  }
+
+  rank_in(top_of(numbers_for(@all, signup), 0).get(reason), @keys.rank_bits)
+}
+
+pub fn Scorer.new(facts: [Placed]) -> Scorer {
+  proved require row_count(facts) <= max_rows
+
+  claim identical(result.facts, facts) and result.common.size == 0
+
+  (keys, lookups) = keys_for(facts)
+  Scorer.sharing(facts, keys, proof_only(lookups), proof_only([]), lookups)
+}
+
+// Makes the scorer for a card with these facts, which only runs `lookups` itself.
+pub fn Scorer.sharing(
+  facts: [Placed],
+  take keys: Keys,
+  all: ProofOnly<List<Lookup>>,
+  common: ProofOnly<List<Lookup>>,
+  take lookups: List<Lookup>,
+) -> Scorer {
+  proved require row_count(facts) <= max_rows
+  proved require keys.are_for(facts, all), is_permutation(common + lookups, all)
+
+  claim identical(result.facts, facts) and identical(result.common, common)
+  claim result.keys.rank_bits == keys.rank_bits
+
   totals: Totals = if keys.least is some(least) {
     :in_keys(i32(least * facts.size))
   } else {
     :added(Adder.new(facts))
   }
 
-  Scorer { lookups, keys, totals, reason_count: min(max_reasons, facts.size) }
+  reason_count = min(max_reasons, facts.size)
+  Scorer { facts: proof_only(facts), keys, reason_count, common, all, lookups, totals }
 }
 
-pub fn Scorer.new(facts: [Placed]) -> Scorer {
-  (keys, lookups) = keys_for(facts)
-  scorer_of(facts, lookups, keys)
-}
-
-pub fn Scorer.room_per_chunk(self) -> Size { reasons.room_per_chunk(@keys.rows) }
+// How many RankBytes a chunk takes.
+pub fn Scorer.room_per_chunk(self) -> Size { tile_rows * bytes_per_rank(@keys.rows) }
 
 // Scores a chunk, carrying on from `progress`, which it then uses as scratch space.
 pub fn Scorer.finish(
@@ -39,7 +101,24 @@ pub fn Scorer.finish(
   edit totals: [i32],
   edit ranks: [RankBytes],
 ) {
+  require totals.size == chunk_size, ranks.size == @room_per_chunk()
+  proved require are_in(@facts, chunk.fact_count)
+  proved require has_ranked(Progress {}, @common, chunk.signups, @keys.rank_bits, progress)
+
+  claim every at in 0..chunk_size { totals[at] == @score(signup_at(chunk.signups, at)) }
+  claim every at in 0..chunk_size {
+    every i in 0..max_reasons {
+      saved_rank(ranks, bytes_per_rank(@keys.rows), at, i) == @rank(signup_at(chunk.signups, at), i)
+    }
+  }
+
+  spec started = progress
+  proof lookups_are_in(self, chunk.fact_count)
   kernel.rank(@lookups, chunk, @keys.rank_bits, edit progress)
+  prove every at in 0..chunk_size { @has_finished(progress, chunk.signups, at) } by {
+    both_passes_finish(self, chunk.signups, started, progress, at)
+  }
+
   kernel.save_ranks(progress.greatest, @keys.rank_bits, edit ranks)
   match @totals {
     :in_keys(floor) => kernel.set_totals(floor, progress.sums, edit totals)
@@ -47,56 +126,61 @@ pub fn Scorer.finish(
   }
 }
 
-pub fn Scorer.into_reasons(take self, take ranks: List<RankBytes>, take likely: Likely) -> Reasons {
-  Reasons.new(@keys.rows, @reason_count, ranks, likely)
+pub proof fn lookups_are_in(scorer: Scorer, fact_count: Int) {
+  require are_in(scorer.facts, fact_count)
+
+  claim every lookup in scorer.common { lookup.column < fact_count }
+  claim every lookup in scorer.lookups { lookup.column < fact_count }
+
+  permutation_all(scorer.common + scorer.lookups, scorer.all, lookup => lookup.column < fact_count)
 }
 
-// An edit leaves most facts as they were. Those are only looked up once, and each scorer carries on
-// from there.
-pub data Pair { common: List<Lookup>, before: Scorer, after: Scorer }
+spec fn Scorer.has_finished(self, progress: Progress, signups: [Given], at: Int) -> Bool {
+  require 0 <= at < chunk_size
 
-pub fn Pair.new(old_facts: [Placed], new_facts: [Placed]) -> Pair {
-  (facts, owners) = merged(old_facts, new_facts)
-  if facts.sum(placed => placed.fact.bands.size + 1) > max_rows {
-    return Pair { common: [], before: Scorer.new(old_facts), after: Scorer.new(new_facts) }
-  }
-
-  (keys, all) = keys_for(facts)
-  var lookups: [List<Lookup>; 3] = [[], [], []]
-  for i, lookup in take all { lookups[Int(owners[i])].push(lookup) }
-  Pair {
-    common: lookups[Int(Owner.both)].take(),
-    before: scorer_of(old_facts, lookups[Int(Owner.before)].take(), keys),
-    after: scorer_of(new_facts, lookups[Int(Owner.after)].take(), keys),
-  }
+  signup = signup_at(signups, at)
+  (every i in 0..max_reasons {
+    rank_in(lane(progress.greatest[i], at), @keys.rank_bits) == @rank(signup, i)
+  }) and if @totals is :in_keys(floor) { Int(floor) + lane(progress.sums, at) == @score(signup) }
 }
 
-pub fn Pair.start(self, chunk: Chunk, edit progress: Progress) {
-  kernel.rank(@common, chunk, @before.keys.rank_bits, edit progress)
-}
+// It makes no difference that the common lookups were run first.
+proof fn both_passes_finish(
+  scorer: Scorer,
+  signups: [Given],
+  started: Progress,
+  now: Progress,
+  at: Int,
+) {
+  rank_bits = scorer.keys.rank_bits
 
-type Owner = both | before | after
+  require 0 <= at < chunk_size
+  require has_ranked(Progress {}, scorer.common, signups, rank_bits, started)
+  require has_ranked(started, scorer.lookups, signups, rank_bits, now)
 
-// Lists two cards' facts, and whose each is. Ties go by a card's order, so this keeps both orders,
-// and lists a fact twice if it has to.
-fn merged(old_facts: [Placed], new_facts: [Placed]) -> (List<Placed>, List<Owner>) {
-  var new_places = Map<Size, Size>()
-  for i, placed in new_facts { new_places[placed.column] = i }
+  claim scorer.has_finished(now, signups, at)
 
-  var facts = List<Placed>(), owners = List<Owner>(), next: Size = 0
-  for placed in old_facts {
-    if new_places.get(placed.column) is some(i) and i >= next and new_facts[i].fact == placed.fact {
-      facts.extend(new_facts[next..=i])
-      owners.grow_by(i - next, :after)
-      owners.push(:both)
-      next = i + 1
-    } else {
-      facts.push(placed)
-      owners.push(:before)
-    }
+  signup = signup_at(signups, at)
+  (first, rest, all) = (
+    numbers_for(scorer.common, signup),
+    numbers_for(scorer.lookups, signup),
+    numbers_for(scorer.all, signup),
+  )
+  prove identical(first + rest, numbers_for(scorer.common + scorer.lookups, signup))
+  prove is_permutation(first + rest, all)
+  prove now.top(at) == top_of(all, 0) by {
+    ranking.keys_may_come_in_parts(top_of([], 0), first, rest)
+    ranking.keys_may_come_in_any_order(top_of([], 0), first + rest, all)
   }
 
-  facts.extend(new_facts[next..])
-  owners.grow_to(facts.size, :after)
-  (facts, owners)
+  prove points_in(first, rank_bits) + points_in(rest, rank_bits) == points_in(all, rank_bits)
+  if scorer.keys.least is not none {
+    keying.points_in_keys_add_up(scorer.keys, scorer.facts, scorer.all, signup)
+  }
+
+  prove every i in 0..max_reasons {
+    rank_in(lane(now.greatest[i], at), rank_bits) == scorer.rank(signup, i)
+  } by {
+    unfold scorer.rank(signup, i)
+  }
 }

@@ -49,7 +49,7 @@ pub fn score(card: Card, batch: Batch) -> Scores fails UnknownFact {
     }
   })
 
-  scores_from(totals, batch.size, scorer.into_reasons(ranks, Likely.nobody()))
+  scores_from(totals, ranks, Likely.nobody(), batch.size, scorer)
 }
 
 // Lists of zeros cost nothing until they're written, so the cores share the work of clearing them.
@@ -61,9 +61,15 @@ pub fn blank_ranks(chunks: Chunks, scorer: Scorer) -> List<RankBytes> {
 
 // Drops the last chunk's spare lanes. This isn't a method, so that the package's users can't call
 // it.
-pub fn scores_from(take totals: List<i32>, size: Size, take source: Reasons) -> Scores {
+pub fn scores_from(
+  take totals: List<i32>,
+  take ranks: List<RankBytes>,
+  take likely: Likely,
+  size: Size,
+  scorer: Scorer,
+) -> Scores {
   totals.truncate(size)
-  Scores { totals, source }
+  Scores { totals, source: Reasons.new(scorer.keys.rows, scorer.reason_count, ranks, likely) }
 }
 
 // Every signup's score, with no reasons.
