@@ -29,7 +29,7 @@ pub spec fn are_in(facts: [Placed], fact_count: Int) -> Bool {
 }
 
 pub fn place(card: Card, batch: Batch) -> List<Placed> fails UnknownFact {
-  claim fails == card.facts.any(fact => not batch.names.has(fact.name))
+  claim fails == not batch.names_all_of(card)
   claim if succeeds {
     are_in(result, batch.names.size) and row_count(result) <= max_rows
   }

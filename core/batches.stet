@@ -277,6 +277,10 @@ pub spec fn Batch.value(self, at: Int, name: Str) -> Int? {
   cells.value_of(@given, at, try @names.find_where(own => own == name))
 }
 
+pub spec fn Batch.names_all_of(self, card: Card) -> Bool {
+  every fact in card.facts { @names.has(fact.name) }
+}
+
 // The rows that the signup at this position matches, in the card's order, if the batch names all of
 // the card's facts.
 pub spec fn Batch.rows_for(self, card: Card, at: Int) -> [Contribution] {
@@ -287,7 +291,7 @@ pub spec fn Batch.rows_for(self, card: Card, at: Int) -> [Contribution] {
 pub fn Batch.explain(self, card: Card, at: Int) -> Explanation fails UnknownFact {
   require 0 <= at < @size
 
-  claim fails == card.facts.any(fact => not @names.has(fact.name))
+  claim fails == not @names_all_of(card)
   claim if succeeds { result.contributions == ranked(@rows_for(card, at)) }
 
   var signup = Signup()

@@ -71,8 +71,8 @@ pub fn compare(before: Policy, after: Policy, batch: Batch, labels: [Label]) -> 
   }
 
   Comparison {
-    before: scores_from(old_totals, old_ranks, likely, batch.size, pair.before),
-    after: scores_from(new_totals, new_ranks, likely, batch.size, pair.after),
+    before: scores_from(old_totals, old_ranks, likely, chunks, pair.before),
+    after: scores_from(new_totals, new_ranks, likely, chunks, pair.after),
     tally_before,
     changes,
   }

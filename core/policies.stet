@@ -61,8 +61,13 @@ pub fn Policy.assess(self, signup: Signup) -> Assessment fails UnknownFact {
 // The assessments of a batch's signups, by their positions in it.
 pub type Assessments { pub readonly scores: Scores, pub readonly thresholds: Thresholds }
 
+pub spec fn Assessments.are_for(self, policy: Policy, batch: Batch) -> Bool {
+  @thresholds == policy.thresholds and @scores.are_for(policy.card, batch)
+}
+
 pub fn Policy.assess_batch(self, batch: Batch) -> Assessments fails UnknownFact {
-  claim if succeeds { result.thresholds == @thresholds }
+  claim fails == not batch.names_all_of(@card)
+  claim if succeeds { result.are_for(self, batch) }
 
   Assessments { scores: scores.score(@card, batch), thresholds: @thresholds }
 }

@@ -3,7 +3,7 @@ must only panic explicitly
 
 import ./facts { Contribution }
 import ./kernel { RankBytes, saved_rank }
-import ./packing { chunk_size, lanes, tile_rows }
+import ./packing { chunk_size, lanes }
 import ./ranking { max_reasons }
 
 // Copying texts of different sizes takes branches that the processor can't predict. So a name is
@@ -42,23 +42,44 @@ inline fn RankedRow.copy_out(self) -> Contribution {
 // The positions of the few signups whose reasons will probably be read, in order. They're too far
 // apart for the processor to load ahead by itself. This never affects an answer.
 pub type Likely { positions: List<Size> = [], first_in_chunk: List<Size> = [] }
+  claim every i in 1..@first_in_chunk.size {
+    @first_in_chunk[i - 1] <= @first_in_chunk[i] <= @positions.size
+  }
+
+pub spec fn Likely.covers(self, size: Int) -> Bool {
+  @positions.is_empty() or size <= (@first_in_chunk.size - 1) * chunk_size
+}
 
 pub fn Likely.nobody() -> Likely { Likely {} }
 
 pub fn Likely.of(take positions: List<Size>, chunk_count: Size) -> Likely {
-  var first_in_chunk = List.filled(chunk_count + 1, Size(0))
-  for at in positions { first_in_chunk[at / chunk_size + 1] += 1 }
-  for i in 1..first_in_chunk.size { first_in_chunk[i] += first_in_chunk[i - 1] }
+  claim result.covers(chunk_count * chunk_size)
+
+  var first_in_chunk: List<Size> = [0], first: Size = 0
+  for chunk in 0..chunk_count {
+    invariant first_in_chunk.size == chunk + 1 and first_in_chunk[chunk] == first <= positions.size
+    invariant every i in 1..first_in_chunk.size {
+      first_in_chunk[i - 1] <= first_in_chunk[i] <= first
+    }
+
+    while first < positions.size and positions[first] / chunk_size <= chunk { first += 1 }
+    first_in_chunk.push(first)
+  }
+
   Likely { positions, first_in_chunk }
 }
 
 // The position that will probably be read a few turns after this one.
 fn Likely.well_after(self, at: Size) -> Size? {
+  proved require at / chunk_size + 1 < @first_in_chunk.size
+
   (start, end) = (@first_in_chunk[at / chunk_size], @first_in_chunk[at / chunk_size + 1])
   @positions.get(start + @positions[start..end].partition_point(it => it < at) + 8)
 }
 
 pub type Reasons {
+  // How many signups there are.
+  pub readonly size: ProofOnly<Size>,
   // The rows by rank, and how many reasons each signup has.
   rows: List<RankedRow>,
   count: Size,
@@ -66,14 +87,43 @@ pub type Reasons {
   rank_bytes: List<RankBytes>,
   likely: Likely,
 }
+  claim are_ranks(@rank_bytes, @size, @count, @rows) and @likely.covers(@size)
+
+// Whether each reason of each signup has the rank of one of the rows.
+pub spec fn are_ranks(rank_bytes: [RankBytes], size: Int, count: Int, rows: [RankedRow]) -> Bool {
+  count <= max_reasons
+    and rank_bytes.size >= size.ceil_div(lanes) * bytes_per_rank(rows)
+    and every at in 0..size {
+      every i in 0..count {
+        0 <= saved_rank(rank_bytes, bytes_per_rank(rows), at, i) < rows.size
+      }
+    }
+}
+
+pub spec fn Reasons.of(self, at: Int) -> [Contribution] {
+  opaque
+
+  require 0 <= at < @size
+
+  claim result.size == @count
+  claim every i in 0..@count {
+    result[i] == @rows[saved_rank(@rank_bytes, bytes_per_rank(@rows), at, i)].contribution
+  }
+
+  range_list(0, @count)
+    .map(i => @rows[saved_rank(@rank_bytes, bytes_per_rank(@rows), at, i)].contribution)
+}
 
 pub fn Reasons.new(
+  size: ProofOnly<Size>,
   take rows: List<RankedRow>,
   count: Size,
   take rank_bytes: List<RankBytes>,
   take likely: Likely,
 ) -> Reasons {
-  Reasons { rows, count, rank_bytes, likely }
+  proved require are_ranks(rank_bytes, size, count, rows), likely.covers(size)
+
+  Reasons { size, rows, count, rank_bytes, likely }
 }
 
 pub inline fn bytes_per_rank(rows: [RankedRow]) -> Size {
@@ -82,6 +132,10 @@ pub inline fn bytes_per_rank(rows: [RankedRow]) -> Size {
 
 // In these two, `totals` is only used to start loading a score that will probably be read soon.
 pub inline fn Reasons.copied(self, at: Size, totals: [i32]) -> List<Contribution> {
+  proved require at < @size
+
+  claim result == @of(at)
+
   ranks = @ranks_at(at, totals)
   if @count < max_reasons {
     return List.filled_by(@count, i => @rows[ranks[i]].copy_out())
@@ -92,11 +146,21 @@ pub inline fn Reasons.copied(self, at: Size, totals: [i32]) -> List<Contribution
 
 pub inline fn Reasons.lend_each<E>(self, at: Size, totals: [i32], f: fn(Contribution) fails E)
     fails E {
+  proved require at < @size
+
   ranks = @ranks_at(at, totals)
   for rank in ranks.first_items(@count) { f(@rows[rank].contribution) }
 }
 
 inline fn Reasons.ranks_at(self, at: Size, totals: [i32]) -> [u16; max_reasons] {
+  proved require at < @size
+
+  claim every i in 0..max_reasons {
+    result[i] == saved_rank(@rank_bytes, bytes_per_rank(@rows), at, i)
+  }
+
+  claim every i in 0..@count { result[i] < @rows.size }
+
   if not @likely.positions.is_empty() { @load_ahead(at, totals) }
 
   (block, lane) = (at / lanes, at % lanes)
@@ -115,6 +179,8 @@ inline fn Reasons.ranks_at(self, at: Size, totals: [i32]) -> [u16; max_reasons] 
 }
 
 fn Reasons.load_ahead(self, at: Size, totals: [i32]) {
+  proved require at < @size, not @likely.positions.is_empty()
+
   later = @likely.well_after(at) else return
   totals.prefetch(later)
   for byte in 0..bytes_per_rank(@rows) {
