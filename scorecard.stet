@@ -6,9 +6,9 @@ import ./core/batches
 import ./core/card_text
 import ./core/cards
 import ./core/choosing
-import ./core/comparing
 import ./core/decisions
 import ./core/facts
+import ./core/findings
 import ./core/histories
 import ./core/impacts
 import ./core/policies
@@ -50,7 +50,7 @@ pub type AbsentLabel = choosing.AbsentLabel
 
 // Trying a rule change.
 pub type Impact = impacts.Impact
-pub type Change = comparing.Change
+pub type Change = findings.Change
 
 // Reads a points table, in the form that README.md shows. It fails at the first mistake.
 pub fn parse(text: Str) -> Card fails BadCard { card_text.parse(text) }

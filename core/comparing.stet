@@ -1,161 +1,229 @@
 // Scores a history under two policies in one pass, and finds the signups whose decisions differ.
-import masks
+must only panic explicitly
+
 import parallel
-import cpu/simd512
-import ./adders
+import ./adders { are_in }
 import ./batches { Batch, Chunks }
 import ./cards { UnknownFact }
-import ./decisions { Decision, Thresholds }
+import ./decisions { Thresholds }
+import ./findings { Change, Findings, Rescored }
 import ./histories { Label }
-import ./kernel { Progress }
+import ./kernel { Progress, RankBytes }
 import ./packing { chunk_size }
 import ./pairs { Pair }
-import ./policies { Policy }
+import ./policies { Assessments, Policy, assessments_from }
 import ./reasons { Likely }
-import ./scores { Scores, blank_ranks, blank_totals, scores_from }
+import ./scores {
+  answers_join, blank_ranks, blank_totals, have_room, scores_from, start_with_answers,
+}
 
-// A signup whose decision changes. `at` is its position in the history.
-pub data Change { at: Size, label: Label, before: Decision, after: Decision }
+pub data Comparison { before: Assessments, after: Assessments, found: Findings }
 
-// A count for each label and decision.
-pub type Tally = [[Int; 3]; 2]
+// Whether these are all of the signups, in order, each with its label and both of its decisions.
+pub spec fn are_everyone(
+  seen: [Change],
+  labels: [Label],
+  before: Assessments,
+  after: Assessments,
+) -> Bool {
+  seen.size == labels.size
+    and before.scores.totals.size == labels.size
+    and after.scores.totals.size == labels.size
+    and every at, signup in seen {
+      signup.at == at
+        and signup.label == labels[at]
+        and signup.before == before.decision(at)
+        and signup.after == after.decision(at)
+    }
+}
 
-pub data Comparison { before: Scores, after: Scores, tally_before: Tally, changes: List<Change> }
+// What every core reads.
+type Trial {
+  pair: read Pair,
+  before: Thresholds,
+  after: Thresholds,
+  chunks: read Chunks,
+  labels: [Label],
+}
+  claim @labels.size == @chunks.size
+  claim are_in(@pair.before.facts, @chunks.batch.names.size)
+    and are_in(@pair.after.facts, @chunks.batch.names.size)
 
-// What a core found in its run of chunks.
-type Findings { tally_before: Tally = [[0; 3]; 2], changes: List<Change> = [] }
+spec fn Trial.everyone(self) -> [Change] {
+  opaque
+
+  claim result.size == @labels.size
+  claim every at in 0..result.size { result[at] == @outcome(at) }
+
+  range_list(0, @labels.size).map(at => @outcome(at))
+}
+
+spec fn Trial.outcome(self, at: Int) -> Change {
+  require 0 <= at < @labels.size
+
+  Change {
+    at,
+    label: @labels[at],
+    before: @before.decide(@pair.before.score(@chunks.signup(at))),
+    after: @after.decide(@pair.after.score(@chunks.signup(at))),
+  }
+}
+
+// The signups in the chunks `first..end`.
+spec fn Trial.signups_in(self, first: Int, end: Int) -> [Change] {
+  require 0 <= first <= end
+
+  @everyone()[min(first * chunk_size, @labels.size)..min(end * chunk_size, @labels.size)]
+}
 
 pub fn compare(before: Policy, after: Policy, batch: Batch, labels: [Label]) -> Comparison
     fails UnknownFact {
   require labels.size == batch.size
 
+  claim fails == not (batch.names_all_of(before.card) and batch.names_all_of(after.card))
+  claim if succeeds {
+    result.before.are_for(before, batch) and result.after.are_for(after, batch)
+  }
+
+  claim if succeeds {
+    are_everyone(result.found.seen, labels, result.before, result.after)
+  }
+
   pair = Pair.new(adders.place(before.card, batch), adders.place(after.card, batch))
   chunks = Chunks.of(batch)
-  per_job = batches.chunks_per_job(chunks.count)
-  (old_room, new_room) = (pair.before.room_per_chunk(), pair.after.room_per_chunk())
+  trial = Trial { pair, before: before.thresholds, after: after.thresholds, chunks, labels }
   var old_totals = blank_totals(chunks), old_ranks = blank_ranks(chunks, pair.before)
   var new_totals = blank_totals(chunks), new_ranks = blank_ranks(chunks, pair.after)
-  var findings = List.filled(chunks.count.ceil_div(per_job), Findings {})
-  parallel.each_index(findings.size, job => {
-    edit own_old_totals = old_totals.chunk_up_to(job, per_job * chunk_size)
-    edit own_new_totals = new_totals.chunk_up_to(job, per_job * chunk_size)
-    edit own_old_ranks = old_ranks.chunk_up_to(job, per_job * old_room)
-    edit own_new_ranks = new_ranks.chunk_up_to(job, per_job * new_room)
-    var found = Findings {}
-    for i in 0..own_old_totals.size / chunk_size {
-      chunk = chunks.get(job * per_job + i)
-      start = (job * per_job + i) * chunk_size
-      own_labels = labels[start..].first_items(chunk_size)
-      for at in 0..chunk_size by 64 { own_labels.prefetch(at) }
-
-      var old_progress = Progress {}
-      pair.start(chunk, edit old_progress)
-      var new_progress = copy old_progress
-      edit was = own_old_totals.chunk(i, chunk_size)
-      edit now = own_new_totals.chunk(i, chunk_size)
-      pair.before.finish(chunk, edit old_progress, edit was, edit own_old_ranks.chunk(i, old_room))
-      pair.after.finish(chunk, edit new_progress, edit now, edit own_new_ranks.chunk(i, new_room))
-      decide(before.thresholds, after.thresholds, was, now, own_labels, start, edit found)
-    }
-
-    findings[job] = found
-  })
-
-  Findings { tally_before, changes } = joined(findings)
+  found = trial.run(edit old_totals, edit old_ranks, edit new_totals, edit new_ranks)
 
   // If many signups change, they're close enough together for the processor to load ahead.
-  likely = if changes.size <= batch.size / 32 {
-    Likely.of(changes.map(change => change.at), chunks.count)
+  likely = if found.changes.size <= batch.size / 32 {
+    Likely.of(found.changes.map(change => change.at), chunks.count)
   } else {
     Likely.nobody()
   }
 
+  was = scores_from(old_totals, old_ranks, likely, chunks, pair.before)
+  now = scores_from(new_totals, new_ranks, likely, chunks, pair.after)
+  prove was.are_for(before.card, batch)
+  prove now.are_for(after.card, batch)
   Comparison {
-    before: scores_from(old_totals, old_ranks, likely, chunks, pair.before),
-    after: scores_from(new_totals, new_ranks, likely, chunks, pair.after),
-    tally_before,
-    changes,
+    before: assessments_from(was, before.thresholds),
+    after: assessments_from(now, after.thresholds),
+    found,
   }
 }
 
-fn joined(findings: [Findings]) -> Findings {
-  var all = Findings {}
-  all.changes.reserve_exact(findings.sum(found => found.changes.size))
-  for found in findings {
-    all.changes.extend(found.changes)
-    for label, counts in found.tally_before {
-      for decision, count in counts { all.tally_before[label][decision] += count }
-    }
-  }
+fn Trial.run(
+  self,
+  edit old_totals: [i32],
+  edit old_ranks: [RankBytes],
+  edit new_totals: [i32],
+  edit new_ranks: [RankBytes],
+) -> Findings {
+  proved require have_room(old_totals, old_ranks, @pair.before, @chunks.count)
+  proved require have_room(new_totals, new_ranks, @pair.after, @chunks.count)
 
-  all
+  claim start_with_answers(old_totals, old_ranks, @pair.before, @chunks, 0, @chunks.count)
+  claim start_with_answers(new_totals, new_ranks, @pair.after, @chunks, 0, @chunks.count)
+  claim result.seen == @everyone()
+
+  per_job = batches.chunks_per_job(@chunks.count)
+  (old_room, new_room) = (@pair.before.room_per_chunk(), @pair.after.room_per_chunk())
+  var parts = List.filled(@chunks.count.ceil_div(per_job), Findings.new())
+  parallel.each_index(parts.size, job => {
+    spec done = min(job * per_job, @chunks.count)
+
+    invariant start_with_answers(old_totals, old_ranks, @pair.before, @chunks, 0, done)
+    invariant start_with_answers(new_totals, new_ranks, @pair.after, @chunks, 0, done)
+    invariant parts[..job].flat_map(found => found.seen) == @signups_in(0, done)
+
+    spec (end, was, now) =
+      (min((job + 1) * per_job, @chunks.count), (old_totals, old_ranks), (new_totals, new_ranks))
+    parts[job] = @run_job(
+      job * per_job,
+      edit old_totals.chunk_up_to(job, per_job * chunk_size),
+      edit old_ranks.chunk_up_to(job, per_job * old_room),
+      edit new_totals.chunk_up_to(job, per_job * chunk_size),
+      edit new_ranks.chunk_up_to(job, per_job * new_room),
+    )
+    prove parts[job].seen == @signups_in(done, end)
+    proof answers_join(was.0, was.1, old_totals, old_ranks, @pair.before, @chunks, 0, done, end)
+    proof answers_join(now.0, now.1, new_totals, new_ranks, @pair.after, @chunks, 0, done, end)
+  })
+
+  Findings.joined(parts)
 }
 
-// Tallies a chunk's old decisions, and lists its changes.
-simd fn decide(
-  before: Thresholds,
-  after: Thresholds,
-  old_totals: [i32],
-  new_totals: [i32],
-  labels: [Label],
-  start: Size,
+// Fills both policies' totals and ranks from the chunks that start at `first`.
+fn Trial.run_job(
+  self,
+  first: Size,
+  edit old_totals: [i32],
+  edit old_ranks: [RankBytes],
+  edit new_totals: [i32],
+  edit new_ranks: [RankBytes],
+) -> Findings {
+  spec count = (old old_totals).size / chunk_size
+
+  proved require first + count <= @chunks.count
+  proved require have_room(old_totals, old_ranks, @pair.before, count)
+  proved require have_room(new_totals, new_ranks, @pair.after, count)
+
+  claim start_with_answers(old_totals, old_ranks, @pair.before, @chunks, first, count)
+  claim start_with_answers(new_totals, new_ranks, @pair.after, @chunks, first, count)
+  claim result.seen == @signups_in(first, first + count)
+
+  (old_room, new_room) = (@pair.before.room_per_chunk(), @pair.after.room_per_chunk())
+  var found = Findings.new()
+  for i in 0..old_totals.size / chunk_size {
+    invariant start_with_answers(old_totals, old_ranks, @pair.before, @chunks, first, i)
+    invariant start_with_answers(new_totals, new_ranks, @pair.after, @chunks, first, i)
+    invariant found.seen == @signups_in(first, first + i)
+
+    spec (was, now) = ((old_totals, old_ranks), (new_totals, new_ranks))
+    @run_chunk(
+      first + i,
+      edit old_totals.chunk(i, chunk_size),
+      edit old_ranks.chunk(i, old_room),
+      edit new_totals.chunk(i, chunk_size),
+      edit new_ranks.chunk(i, new_room),
+      edit found,
+    )
+    proof answers_join(was.0, was.1, old_totals, old_ranks, @pair.before, @chunks, first, i, i + 1)
+    proof answers_join(now.0, now.1, new_totals, new_ranks, @pair.after, @chunks, first, i, i + 1)
+  }
+
+  found
+}
+
+inline fn Trial.run_chunk(
+  self,
+  number: Size,
+  edit old_totals: [i32],
+  edit old_ranks: [RankBytes],
+  edit new_totals: [i32],
+  edit new_ranks: [RankBytes],
   edit found: Findings,
 ) {
-  require old_totals.size == chunk_size, new_totals.size == chunk_size, labels.size <= chunk_size
+  proved require number < @chunks.count, found.seen.size <= @labels.size
+  proved require have_room(old_totals, old_ranks, @pair.before, 1)
+  proved require have_room(new_totals, new_ranks, @pair.after, 1)
 
-  simd512.enable()
-  (old_limits, new_limits) = (limits_of(before), limits_of(after))
+  claim start_with_answers(old_totals, old_ranks, @pair.before, @chunks, number, 1)
+  claim start_with_answers(new_totals, new_ranks, @pair.after, @chunks, number, 1)
+  claim found.seen == old found.seen + @signups_in(number, number + 1)
 
-  // Each sum counts customers in its low half, and bots in its high half.
-  var all: u32 = 0, checked: u32 = 0, reviewed: u32 = 0
-  var differs = [u8(0); chunk_size]
-  for at, label in labels {
-    one: u32 = if label == :bot { 1 << 16 } else { 1 }
-    (was, now) = (old_totals[at], new_totals[at])
-    all += one
-    checked += if was > old_limits.accept { one } else { 0 }
-    reviewed += if was > old_limits.verify { one } else { 0 }
-    differs[at] = u8(
-      Int(
-        ((was > old_limits.accept) != (now > new_limits.accept))
-          | ((was > old_limits.verify) != (now > new_limits.verify))
-      )
-    )
-  }
+  chunk = @chunks.get(number)
+  start = number * chunk_size
+  labels = @labels[start..].first_items(chunk_size)
+  for at in 0..chunk_size by 64 { labels.prefetch(at) }
 
-  for decision, sum in [all - checked, checked - reviewed, reviewed] {
-    found.tally_before[Int(Label.customer)][decision] += sum & 0xffff
-    found.tally_before[Int(Label.bot)][decision] += sum >> 16
-  }
-
-  var first: Size = 0
-  while first < labels.size {
-    group = differs[first..first + 64]
-    var left = masks.bitmask_x64(k => group[k] != 0)
-    while left != 0 {
-      at = first + masks.first_set_bit(left)
-      left = masks.clear_first_set_bit(left)
-      found.changes.push(Change {
-        at: start + at,
-        label: labels[at],
-        before: before.decide(old_totals[at]),
-        after: after.decide(new_totals[at]),
-      })
-    }
-
-    first += 64
-  }
-}
-
-// The highest score that's accepted, and the highest that isn't reviewed.
-data Limits { accept: i32, verify: i32 }
-
-inline fn limits_of(thresholds: Thresholds) -> Limits {
-  verify = score_below(thresholds.review_from)
-  Limits { accept: min(score_below(thresholds.verify_from), verify), verify }
-}
-
-// Scores are within 2^30 of zero, so none can tell a threshold from the nearest that fits a lane.
-inline fn score_below(threshold: Int?) -> i32 {
-  i32((threshold else Int.max_value()).clamp(-(1 << 30), (1 << 30) + 1) - 1)
+  var old_progress = Progress {}
+  @pair.start(chunk, edit old_progress)
+  var new_progress = copy old_progress
+  @pair.before.finish(chunk, edit old_progress, edit old_totals, edit old_ranks)
+  @pair.after.finish(chunk, edit new_progress, edit new_totals, edit new_ranks)
+  rescored = Rescored { before: @before, after: @after, old_totals, new_totals, labels, start }
+  found.add(rescored, proof_only(@signups_in(number, number + 1)))
 }

@@ -1,14 +1,17 @@
 // Shows what a rule change would have done to the signups in a history.
+must only panic explicitly
+
 import unicode
 import ./batches { Batch }
 import ./cards { UnknownFact }
-import ./comparing { Change }
+import ./comparing { Comparison, are_everyone }
 import ./decisions { Decision }
+import ./findings { Change, Findings, changes_in }
 import ./histories { Label }
-import ./policies { Assessments, Policy, assessments_from }
+import ./policies { Assessments, Policy }
 
 // A count for each label, decision before and decision after.
-type Moves = [[[Int; 3]; 3]; 2]
+type Moves = [[[Size; 3]; 3]; 2]
 
 pub type Impact {
   // Every signup's assessment under each policy, for looking up the reasons for a change.
@@ -23,8 +26,15 @@ pub fn compare(before: Policy, after: Policy, signups: Batch, labels: [Label]) -
     fails UnknownFact {
   require signups.size == labels.size
 
+  claim fails == not (signups.names_all_of(before.card) and signups.names_all_of(after.card))
+
+  // Each side is what its policy gives by itself.
+  claim if succeeds {
+    result.before.are_for(before, signups) and result.after.are_for(after, signups)
+  }
+
   // Every signup is counted, under its own label and decisions.
-  tested claim if succeeds {
+  claim if succeeds {
     every label: Label, was: Decision, now: Decision {
       result.count(label, was, now) == range_list(0, labels.size).count(at => {
         labels[at] == label
@@ -35,28 +45,105 @@ pub fn compare(before: Policy, after: Policy, signups: Batch, labels: [Label]) -
   }
 
   // No change is left out, made up or listed twice.
-  tested claim if succeeds {
+  claim if succeeds {
     result.changes.map(change => Int(change.at)) == range_list(0, labels.size)
       .filter(at => { result.before.decision(at) != result.after.decision(at) })
   }
 
-  found = comparing.compare(before, after, signups, labels)
+  claim if succeeds {
+    every change in result.changes {
+      change.at < labels.size
+        and change.label == labels[change.at]
+        and change.before == result.before.decision(change.at)
+        and change.after == result.after.decision(change.at)
+    }
+  }
+
+  Comparison { before: was, after: now, found } = comparing.compare(before, after, signups, labels)
+  proof everyone_is_reported(found.seen, labels, was, now)
+  moves = moves_in(found)
+  Impact { before: was, after: now, changes: found.into_changes(), moves }
+}
+
+spec fn count_moved(seen: [Change], label: Label, was: Decision, now: Decision) -> Int {
+  claim 0 <= result <= seen.size
+
+  seen.count(it => it.label == label and it.before == was and it.after == now)
+}
+
+fn moves_in(found: Findings) -> Moves {
+  proved require found.seen.size <= Size.max_items()
+
+  claim every label: Label, was: Decision, now: Decision {
+    result[Int(label)][Int(was)][Int(now)] == count_moved(found.seen, label, was, now)
+  }
+
   var moves: Moves = [[[0; 3]; 3]; 2]
-  for label, counts in found.tally_before {
-    for decision, count in counts { moves[label][decision][decision] = count }
+  for _done, change in found.changes {
+    invariant every label: Label, was: Decision, now: Decision {
+      moves[Int(label)][Int(was)][Int(now)] == count_moved(found.changes[.._done], label, was, now)
+    }
+
+    moves[Int(change.label)][Int(change.before)][Int(change.after)] += 1
   }
 
-  for change in found.changes {
-    edit from = moves[Int(change.label)][Int(change.before)]
-    from[Int(change.before)] -= 1
-    from[Int(change.after)] += 1
+  [with_unchanged(moves[0], found, :customer), with_unchanged(moves[1], found, :bot)]
+}
+
+// Whoever had a decision, and isn't among the changes, still has it.
+fn with_unchanged(changed: [[Size; 3]; 3], found: Findings, label: Label) -> [[Size; 3]; 3] {
+  proved require found.seen.size <= Size.max_items()
+  proved require every was: Decision, now: Decision {
+    changed[Int(was)][Int(now)] == count_moved(found.changes, label, was, now)
   }
 
-  Impact {
-    before: assessments_from(found.before, before.thresholds),
-    after: assessments_from(found.after, after.thresholds),
-    changes: found.changes,
-    moves,
+  claim every was: Decision, now: Decision {
+    result[Int(was)][Int(now)] == count_moved(found.seen, label, was, now)
+  }
+
+  var moves = changed
+  for was in Decision.all {
+    proof the_rest_stay(found.seen, label, was)
+    [accepted, verified, reviewed] = changed[Int(was)]
+    moves[Int(was)][Int(was)] =
+      found.tally_before[Int(label)][Int(was)] - accepted - verified - reviewed
+  }
+
+  moves
+}
+
+proof fn the_rest_stay(seen: [Change], label: Label, was: Decision) {
+  claim every now: Decision {
+    count_moved(changes_in(seen), label, was, now)
+      == if was == now { 0 } else { count_moved(seen, label, was, now) }
+  }
+
+  claim findings.count_before(seen, label, was)
+    == count_moved(seen, label, was, :accept)
+      + count_moved(seen, label, was, :verify)
+      + count_moved(seen, label, was, :review)
+}
+
+proof fn everyone_is_reported(
+  seen: [Change],
+  labels: [Label],
+  before: Assessments,
+  after: Assessments,
+) {
+  require are_everyone(seen, labels, before, after)
+
+  claim every label: Label, was: Decision, now: Decision {
+    count_moved(seen, label, was, now) == range_list(0, labels.size).count(at => {
+      labels[at] == label and before.decision(at) == was and after.decision(at) == now
+    })
+  }
+
+  claim changes_in(seen).map(change => Int(change.at))
+    == range_list(0, labels.size).filter(at => { before.decision(at) != after.decision(at) })
+
+  prove every done in 0..seen.size + 1 {
+    changes_in(seen[..done]).map(change => Int(change.at))
+      == range_list(0, done).filter(at => { before.decision(at) != after.decision(at) })
   }
 }
 
@@ -108,7 +195,7 @@ pub Impact is Shown {
   }
 }
 
-fn report_row(title: Str, before: Int, after: Int) -> List<Text> {
+inline fn report_row(title: Str, before: Int, after: Int) -> List<Text> {
   sign = if after > before { "+" } else { "" }
   [title, before.with_commas(), after.with_commas(), sign + (after - before).with_commas()]
 }
