@@ -3,6 +3,7 @@
 pub module
 
 import ./core/batches
+import ./core/capacities
 import ./core/card_text
 import ./core/cards
 import ./core/choosing
@@ -45,7 +46,7 @@ pub type Assessments = policies.Assessments
 // Choosing thresholds.
 pub type Label = histories.Label
 pub type History = histories.History
-pub type Capacity = choosing.Capacity
+pub type Capacity = capacities.Capacity
 pub type AbsentLabel = choosing.AbsentLabel
 
 // Trying a rule change.
@@ -57,17 +58,36 @@ pub fn parse(text: Str) -> Card fails BadCard { card_text.parse(text) }
 
 // Scores every signup in a batch, with SIMD and on all cores.
 pub fn score_batch(card: Card, batch: Batch) -> Scores fails UnknownFact {
+  claim fails == not batch.names_all_of(card)
+  claim if succeeds { result.are_for(card, batch) }
+
   scores.score(card, batch)
 }
 
 // Chooses the thresholds that catch the most bots in the history without going over capacity.
 pub fn choose_thresholds(card: Card, history: History, capacity: Capacity) -> Thresholds
     fails UnknownFact | AbsentLabel {
+  spec has_both_labels = history.labels.has(:customer) and history.labels.has(:bot)
+
+  claim succeeds == (history.signups.names_all_of(card) and has_both_labels)
+  claim if succeeds { choosing.are_best(result, card, history, capacity) }
+
   choosing.choose_for(card, history, capacity)
 }
 
 // Shows how the history's signups would be treated under `after` in place of `before`. The card,
 // the thresholds or both may differ.
 pub fn compare(before: Policy, after: Policy, history: History) -> Impact fails UnknownFact {
+  spec signups = history.signups
+
+  claim succeeds == (signups.names_all_of(before.card) and signups.names_all_of(after.card))
+  claim if succeeds {
+    result.before.are_for(before, signups) and result.after.are_for(after, signups)
+  }
+
+  claim if succeeds {
+    result.counts_everyone(history.labels) and result.lists_the_changes(history.labels)
+  }
+
   impacts.compare(before, after, history.signups, history.labels)
 }

@@ -54,9 +54,12 @@ test "no other pair is better" (rest: [Past], bot: Score, customer: Score, limit
   history = rest + [Past { score: bot, label: :bot }, Past { score: customer, label: :customer }]
   capacity = Capacity { reviews: limits.0, customers_checked: limits.1 }
   best = choose(history.map(past => past.score), history.map(past => past.label), capacity)
-  var counts = counting.Counts { floor: -3, by_score: List.filled(7, [0, 0]) }
-  for past in history { counts.by_score[past.score + 3][Int(past.label)] += 1 }
-  expect counts.thresholds(capacity.reviews, capacity.customers_checked) == best
+  var counts = counting.Counts.new(-3, 3)
+  for Past { score, label } in history {
+    counts.add([score; chunk_size], [label], proof_only([Scored { score, label }]))
+  }
+
+  expect counts.thresholds(capacity) == best
 
   best_merit = try merit(history, capacity, best.verify_from else 4, best.review_from else 4)
   for verify in -3..=4 {

@@ -22,6 +22,31 @@ pub type Impact {
   moves: Moves,
 }
 
+// Every signup is counted once, under its own label and decisions.
+pub spec fn Impact.counts_everyone(self, labels: [Label]) -> Bool {
+  @has_size(labels.size) and every label: Label, was: Decision, now: Decision {
+    @count(label, was, now) == range_list(0, labels.size).count(at => {
+      labels[at] == label and @before.decision(at) == was and @after.decision(at) == now
+    })
+  }
+}
+
+// No change is left out, made up or listed twice, and each has its signup's label and decisions.
+pub spec fn Impact.lists_the_changes(self, labels: [Label]) -> Bool {
+  @has_size(labels.size)
+    and @changes.map(change => Int(change.at))
+      == range_list(0, labels.size).filter(at => { @before.decision(at) != @after.decision(at) })
+    and every change in @changes {
+      labels.get(change.at) == change.label
+        and change.before == @before.decision(change.at)
+        and change.after == @after.decision(change.at)
+    }
+}
+
+spec fn Impact.has_size(self, size: Int) -> Bool {
+  @before.scores.totals.size == size and @after.scores.totals.size == size
+}
+
 pub fn compare(before: Policy, after: Policy, signups: Batch, labels: [Label]) -> Impact
     fails UnknownFact {
   require signups.size == labels.size
@@ -33,30 +58,8 @@ pub fn compare(before: Policy, after: Policy, signups: Batch, labels: [Label]) -
     result.before.are_for(before, signups) and result.after.are_for(after, signups)
   }
 
-  // Every signup is counted, under its own label and decisions.
   claim if succeeds {
-    every label: Label, was: Decision, now: Decision {
-      result.count(label, was, now) == range_list(0, labels.size).count(at => {
-        labels[at] == label
-          and result.before.decision(at) == was
-          and result.after.decision(at) == now
-      })
-    }
-  }
-
-  // No change is left out, made up or listed twice.
-  claim if succeeds {
-    result.changes.map(change => Int(change.at)) == range_list(0, labels.size)
-      .filter(at => { result.before.decision(at) != result.after.decision(at) })
-  }
-
-  claim if succeeds {
-    every change in result.changes {
-      change.at < labels.size
-        and change.label == labels[change.at]
-        and change.before == result.before.decision(change.at)
-        and change.after == result.after.decision(change.at)
-    }
+    result.counts_everyone(labels) and result.lists_the_changes(labels)
   }
 
   Comparison { before: was, after: now, found } = comparing.compare(before, after, signups, labels)

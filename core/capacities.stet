@@ -1,0 +1,103 @@
+// What it means for thresholds to be the best that fit a team's capacity. Both ways of choosing
+// them are proved against these definitions.
+import ./decisions { Thresholds }
+import ./histories { Label }
+
+// Both are counts for the whole history. If it covers 30 days, and the team can review 50 signups a
+// day, then reviews is 1,500.
+pub data Capacity {
+  // The most signups that may be sent to review, whether they're customers or bots.
+  reviews: Size,
+  // The most real customers who may get either extra check.
+  customers_checked: Size,
+}
+
+// A signup in the history.
+pub spec data Scored { score: i32, label: Label }
+
+// The team is never given more than it can do, and customers aren't bothered more than it allowed.
+internal spec fn Capacity.allows(self, thresholds: Thresholds, past: [Scored]) -> Bool {
+  past.count(it => thresholds.decide(it.score) == :review) <= @reviews
+    and past.count(it => it.label == :customer and thresholds.decide(it.score) != :accept)
+      <= @customers_checked
+}
+
+// A bot only gets a lighter check if a threshold at its score would have gone over capacity.
+internal spec fn Capacity.is_used_by(self, thresholds: Thresholds, past: [Scored]) -> Bool {
+  every signup in past {
+    if signup.label == :bot and @can_check_from(signup.score, past) {
+      thresholds.decide(signup.score) != :accept
+        and if @can_review_from(signup.score, past) { thresholds.decide(signup.score) == :review }
+    }
+  }
+}
+
+// Each threshold is the lowest bot's score that fits, or none if no bot's does.
+internal spec fn Capacity.leads_to(self, thresholds: Thresholds, past: [Scored]) -> Bool {
+  @leads_to_from(i32.min_value(), thresholds.verify_from, thresholds.review_from, past)
+}
+
+// The same, among the bots that score at least `floor`.
+internal spec fn Capacity.leads_to_from(
+  self,
+  floor: Int,
+  verify_from: Int?,
+  review_from: Int?,
+  past: [Scored],
+) -> Bool {
+  (if verify_from is some(lowest) {
+    lowest >= floor and count_at(past, lowest, :bot) > 0 and @can_check_from(lowest, past)
+  })
+    and (if review_from is some(lowest) {
+      lowest >= floor and count_at(past, lowest, :bot) > 0 and @can_review_from(lowest, past)
+    })
+    and every signup in past {
+      if signup.label == :bot and signup.score >= floor {
+        (if @can_check_from(signup.score, past) {
+          verify_from is some(lowest) and lowest <= signup.score
+        })
+          and if @can_review_from(signup.score, past) {
+            review_from is some(lowest) and lowest <= signup.score
+          }
+      }
+    }
+}
+
+internal spec fn Capacity.can_check_from(self, threshold: Int, past: [Scored]) -> Bool {
+  reaching(past, threshold, :customer) <= @customers_checked
+}
+
+// A customer who's sent to review counts against both limits.
+internal spec fn Capacity.can_review_from(self, threshold: Int, past: [Scored]) -> Bool {
+  @can_check_from(threshold, past)
+    and reaching(past, threshold, :customer) + reaching(past, threshold, :bot) <= @reviews
+}
+
+pub spec fn reaching(past: [Scored], threshold: Int, label: Label) -> Int {
+  claim 0 <= result <= past.size
+
+  past.count(it => it.label == label and it.score >= threshold)
+}
+
+pub spec fn count_at(past: [Scored], score: Int, label: Label) -> Int {
+  claim 0 <= result <= past.size
+
+  past.count(it => it.label == label and it.score == score)
+}
+
+pub proof fn lowest_that_fit_are_best(capacity: Capacity, thresholds: Thresholds, past: [Scored]) {
+  require capacity.leads_to(thresholds, past)
+
+  claim capacity.allows(thresholds, past)
+  claim capacity.is_used_by(thresholds, past)
+
+  if thresholds.review_from is some(lowest) {
+    prove past.count(it => thresholds.decide(it.score) == :review)
+      == reaching(past, lowest, :customer) + reaching(past, lowest, :bot)
+  }
+
+  if (thresholds.verify_from else thresholds.review_from) is some(lowest) {
+    prove past.count(it => it.label == :customer and thresholds.decide(it.score) != :accept)
+      == reaching(past, lowest, :customer)
+  }
+}
