@@ -2,6 +2,8 @@
 
 pub module
 
+must only panic explicitly
+
 import ./core/batches
 import ./core/capacities
 import ./core/card_text

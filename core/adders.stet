@@ -1,6 +1,4 @@
 // Turns a card into lookups that find its scores, with no reasons.
-must only panic explicitly
-
 import ./batches { Batch }
 import ./cards { Card, UnknownFact, max_rows }
 import ./cells { Given, signup_at }

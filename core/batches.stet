@@ -1,6 +1,4 @@
 // Many signups' facts, laid out for vector code.
-must only panic explicitly
-
 import ./cards { Card, Explanation, Signup, UnknownFact, matched_rows }
 import ./cells { Given, are_blocks, cell_for, signups_in_chunk, to_cell }
 import ./facts { Contribution }

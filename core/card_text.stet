@@ -34,11 +34,23 @@ pub BadCard is Shown {
 
 // A fact whose rows are still being read.
 type Draft { line: Int, name: Text, bands: List<Band> = [], missing_points: Points? = none }
+  claim @bands.is_empty() or @bands[0].range.low == Int.min_value()
+  claim every band in @bands { has_usable_end(band.range) }
+  claim every i in 1..@bands.size { @bands[i].range.follows(@bands[i - 1].range) }
+
+spec fn has_usable_end(range: Range) -> Bool {
+  range.high == Int.max_value() or -max_edge <= range.high <= max_edge
+}
+
+spec fn Draft.row_count(self) -> Int { @bands.size + Int(@missing_points is not none) }
 
 pub fn parse(text: Str) -> Card fails BadCard {
   var facts = List<Fact>(), names = Set<Text>(), rows = 0
   var current: Draft? = none
   for index, whole_line in text.trim_prefix("\u{feff}").lines() {
+    invariant rows == facts.sum(fact => fact.bands.size + 1) + (current?.row_count() else 0)
+    invariant 0 <= rows <= max_rows
+
     line = index + 1
     words = whole_line.cut('#').0.words().list()
     if words.is_empty() { continue }
@@ -69,6 +81,8 @@ fn is_name(word: Str) -> Bool {
 fn Draft.add_row(edit self, words: [Str]) fails Mistake {
   require words.size > 0
 
+  claim if succeeds { @row_count() == (old self).row_count() + 1 }
+
   number = words[words.size - 1].to_int() else fail :bad_points
   points = Points.of(number) else fail :bad_points
   range_words = words[..words.size - 1]
@@ -90,6 +104,8 @@ fn Draft.add_row(edit self, words: [Str]) fails Mistake {
 }
 
 fn Draft.finish(self) -> Fact fails BadCard {
+  claim if succeeds { result.bands.size + 1 == @row_count() }
+
   if @bands.last()?.range.high != Int.max_value() {
     fail BadCard { line: @line, mistake: :no_highest_range }
   }
@@ -101,6 +117,8 @@ fn Draft.finish(self) -> Fact fails BadCard {
 }
 
 fn parse_range(words: [Str]) -> Range fails Mistake {
+  claim if succeeds { result.low <= result.high and has_usable_end(result) }
+
   range = match words {
     ["any"] => Range { low: Int.min_value(), high: Int.max_value() }
     [high, "or", "less"] => Range { low: Int.min_value(), high: parse_edge(high) }

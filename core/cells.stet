@@ -1,6 +1,4 @@
 // How a batch holds a signup's values as cells.
-must only panic explicitly
-
 import ./facts { Fact, max_edge }
 import ./packing { Cells, chunk_size, highest_cell, lanes, lowest_cell, missing_cell, tile_rows }
 

@@ -1,6 +1,4 @@
 // Chooses thresholds from labeled history.
-must only panic explicitly
-
 import ./adders { Adder }
 import ./batches { Chunks }
 import ./capacities { Capacity, Scored, count_at, reaching }

@@ -1,6 +1,4 @@
 // Scores a history under two policies in one pass, and finds the signups whose decisions differ.
-must only panic explicitly
-
 import parallel
 import ./adders { are_in }
 import ./batches { Batch, Chunks }

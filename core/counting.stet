@@ -1,6 +1,4 @@
 // Counts how many customers and bots have each score, which is all that choosing thresholds needs.
-must only panic explicitly
-
 import masks
 import parallel
 import cpu/simd512

@@ -34,7 +34,7 @@ pub fn covers_every_number(bands: [Band]) -> Bool {
     and every i in 1..bands.size { bands[i].range.follows(bands[i - 1].range) }
 }
 
-fn Range.follows(self, before: Range) -> Bool {
+internal fn Range.follows(self, before: Range) -> Bool {
   -max_edge <= before.high <= max_edge and @low == before.high + 1 and @low <= @high
 }
 

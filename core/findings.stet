@@ -1,6 +1,4 @@
 // Tallies the old decisions in a comparison, and lists the signups whose decisions differ.
-must only panic explicitly
-
 import masks
 import cpu/simd512
 import ./decisions { Decision, Thresholds }

@@ -1,6 +1,4 @@
 // Shows what a rule change would have done to the signups in a history.
-must only panic explicitly
-
 import unicode
 import ./batches { Batch }
 import ./cards { UnknownFact }

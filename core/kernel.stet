@@ -4,8 +4,6 @@
 // value is above. Lanes are meant to wrap on the way, and only have to fit once they've arrived.
 part proofs/kernel
 
-must only panic explicitly
-
 import ./cells { Given, cell_below, cell_for, cells_of, signup_at, value_of }
 import ./facts { Fact }
 import ./packing {

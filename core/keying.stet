@@ -5,8 +5,6 @@
 // not, they're added separately.
 part proofs/keying
 
-must only panic explicitly
-
 import ./adders { Placed, points_of, row_count, rows_of }
 import ./cards { max_rows }
 import ./cells { Given }

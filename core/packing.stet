@@ -6,8 +6,6 @@
 // w rows of words, and each lane of those has 16 codes, one after another from the top bit down.
 part proofs/packing
 
-must only panic explicitly
-
 import ./facts { max_edge }
 
 pub const lanes = 32

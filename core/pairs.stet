@@ -1,7 +1,5 @@
 // Scores two cards together. An edit leaves most facts as they were. Those are only looked up once,
 // and each card's scorer carries on from there.
-must only panic explicitly
-
 import ./adders { Placed, are_in, row_count }
 import ./cards { max_rows }
 import ./kernel { Lookup, Progress, has_ranked }

@@ -1,6 +1,4 @@
 // Every signup's reasons, each stored as its row's rank among the card's rows.
-must only panic explicitly
-
 import ./facts { Contribution }
 import ./kernel { RankBytes, saved_rank }
 import ./packing { chunk_size, lanes }

@@ -1,6 +1,4 @@
 // Turns a card into lookups that find its scores and reasons together.
-must only panic explicitly
-
 import ./adders { Adder, Placed, are_in, row_count, rows_of }
 import ./cards { max_rows }
 import ./cells { Given, signup_at }

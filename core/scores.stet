@@ -1,6 +1,4 @@
 // Scores a whole batch, and keeps each signup's three biggest contributions.
-must only panic explicitly
-
 import parallel
 import ./adders { Adder, are_in, rows_of }
 import ./batches { Batch, Chunks }

@@ -1,7 +1,5 @@
 // Long runs of packed chunks. A list only gets huge pages if it takes several megabytes, and
 // without them a large batch is much slower to fill and to read.
-must only panic explicitly
-
 import ./cells { Given, are_blocks, cell_for, cells_of, value_of }
 import ./packing { Cells, Row, chunk_size, holds, lanes, missing_cell }
 
