@@ -163,13 +163,19 @@ pub fn with_segments_of(rows: Size, names: [Str]) -> Batch fails RepeatedFact {
   }
 }
 
+// Whether this batch has all of `earlier`'s signups as they were, and then one with these values.
+pub spec fn Batch.follows(self, earlier: Batch, values: [Int?]) -> Bool {
+  @names == earlier.names
+    and @size == earlier.size + 1
+    and @given[..earlier.size] == earlier.given
+    and @given[earlier.size].values == values
+}
+
 // Adds a signup. Its values are in the order of the batch's names, with none for a missing fact.
 pub fn Batch.push(edit self, values: [Int?]) fails WrongFactCount {
   claim fails == (values.size != old @names.size)
   claim if succeeds { @size == old @size + 1 } else { identical(self, old self) }
-  claim if succeeds {
-    @given == old @given + [Given { values }] and @names == old @names
-  }
+  claim if succeeds { @follows(old self, values) }
 
   if values.size != @names.size {
     fail WrongFactCount { expected: @names.size, given: values.size }

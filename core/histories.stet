@@ -8,12 +8,17 @@ pub type History { pub readonly signups: Batch, pub readonly labels: List<Label>
 
 // Makes an empty history whose signups will have these facts.
 pub fn History.new(names: [Str]) -> History fails RepeatedFact {
+  claim fails == not names.all_distinct(name => name)
+  claim if succeeds { result.signups.size == 0 and result.signups.names == names }
+
   History { signups: Batch.new(names), labels: [] }
 }
 
 // Adds a signup. Its values are in the order of the history's names, with none for a missing fact.
 pub fn History.push(edit self, values: [Int?], label: Label) fails WrongFactCount {
+  claim fails == (values.size != old @signups.names.size)
   claim @labels == if succeeds { old @labels + [label] } else { old @labels }
+  claim if succeeds { @signups.follows(old @signups, values) } else { identical(self, old self) }
 
   @signups.push(values)
   @labels.push(label)

@@ -100,6 +100,7 @@ pub inline fn Assessments.get(self, at: Int) -> Assessment {
   require 0 <= at < @scores.totals.size
 
   claim result.score == @scores.totals[at]
+  claim result.reasons == @scores.reasons_at(at)
   claim result.decision == @thresholds.decide(result.score)
 
   assessment_of(@thresholds, @scores.totals[at], @scores.reasons(at))

@@ -44,6 +44,15 @@ pub spec fn places_by_rank(rows: [Contribution]) -> [Int] {
   others[..at] + [rows.size - 1] + others[at..]
 }
 
+pub proof fn every_place_is_ranked(rows: [Contribution], place: Int) {
+  require 0 <= place < rows.size
+
+  claim places_by_rank(rows).has(place)
+
+  unfold places_by_rank(rows)
+  if place < rows.size - 1 { every_place_is_ranked(rows[..rows.size - 1], place) }
+}
+
 pub proof fn stable_sort_ranks(rows: [Contribution], sorted: [Contribution]) {
   require sorted.sorted((a, b) => -a.points < -b.points)
   require keeps_ties(sorted, rows, (a, b) => -a.points < -b.points)

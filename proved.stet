@@ -1,0 +1,90 @@
+// The rules that compare several calls. Each is about the calls that a user makes.
+import ./core/batches { Batch }
+import ./core/cards { Card, Signup }
+import ./core/facts { Contribution }
+import ./core/policies { Assessments, Policy }
+import ./core/ranking
+
+// A push keeps each value under its name, and leaves earlier signups alone.
+pub fn push_keeps_values(take batch: Batch, values: [Int?]) -> Batch {
+  claim if succeeds {
+    every column, name in batch.names { result.value(batch.size, name) == values[column] }
+  }
+
+  claim if succeeds {
+    every at in 0..batch.size {
+      every name in batch.names { result.value(at, name) == batch.value(at, name) }
+    }
+  }
+
+  batch.push(values)
+  batch
+}
+
+// In a batch, a missing fact matches the `missing` row, and a number matches a range that holds it.
+pub proof fn batch_rows_are_awarded(card: Card, batch: Batch, at: Int) {
+  claim every place, fact in card.facts {
+    fact.awards(batch.value(at, fact.name), batch.rows_for(card, at)[place])
+  } by {
+    prove fact.contribution(batch.value(at, fact.name)) == batch.rows_for(card, at)[place]
+  }
+}
+
+// An assessment's score, reasons and other points all come from the rows that its signup matches.
+pub proof fn batch_is_assessed_by_its_rows(
+  policy: Policy,
+  batch: Batch,
+  all: Assessments,
+  at: Int,
+) {
+  require all.are_for(policy, batch), 0 <= at < batch.size
+
+  claim all.get(at).is_for(batch.rows_for(policy.card, at))
+
+  ranking.reasons_and_others_add_up(batch.rows_for(policy.card, at))
+}
+
+// A signup gets the same assessment in a SIMD batch as it does by itself.
+pub proof fn batch_agrees_with_one_signup(policy: Policy, batch: Batch, at: Int, signup: Signup) {
+  require batch.names_all_of(policy.card), 0 <= at < batch.size
+  require every fact in policy.card.facts {
+    signup.get(fact.name) is some(value) and value == batch.value(at, fact.name)
+  }
+
+  claim if policy.assess_batch(batch) returns together and policy.assess(signup) returns alone {
+    together.get(at) == alone
+  }
+
+  prove policy.card.rows_for(signup) == batch.rows_for(policy.card, at)
+}
+
+// A policy has only one assessment for each signup. So each side of a comparison is what
+// `assess_batch` gives, since both claim `are_for`.
+pub proof fn assessments_agree(policy: Policy, batch: Batch, one: Assessments, other: Assessments) {
+  require one.are_for(policy, batch), other.are_for(policy, batch)
+
+  claim every at in 0..batch.size { one.get(at) == other.get(at) }
+}
+
+// Of two facts with equal points, the later is never a reason unless the earlier comes before it.
+pub proof fn earlier_fact_wins_a_tie(rows: [Contribution], earlier: Int, rank: Int) {
+  places = ranking.places_by_rank(rows)
+
+  require 0 <= rank < rows.size, 0 <= earlier < places[rank]
+  require rows[earlier].points == rows[places[rank]].points
+
+  claim places[..rank].has(earlier)
+
+  ranking.every_place_is_ranked(rows, earlier)
+}
+
+// `each_reason` lends the reasons that `get` copies, in the same order.
+pub fn lent_reasons(all: Assessments, at: Int) -> List<Contribution> {
+  require 0 <= at < all.scores.totals.size
+
+  claim result == all.get(at).reasons
+
+  var lent = List<Contribution>()
+  all.each_reason(at, reason => lent.push(reason))
+  lent
+}
