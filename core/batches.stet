@@ -184,7 +184,7 @@ pub fn Batch.push(edit self, values: [Int?]) fails WrongFactCount {
   spec waited = signups_in_chunk(@given, @open.end_chunk)
   @has_only_counts =
     store(values, @size % lanes, @has_only_counts, proof_only(waited), edit @waiting)
-  proof packed_signups_stay(@full, @open, values.size, @given, values)
+  proof packed_signups_stay(@full, @open, values.size, @given, Given { values })
   @size += 1
   @given = proof_only(@given + [Given { values }])
   prove identical(signups_in_chunk(@given, @open.end_chunk), waited + [Given { values }])
@@ -196,11 +196,11 @@ proof fn packed_signups_stay(
   open: Segment,
   fact_count: Int,
   signups: [Given],
-  values: List<Int?>,
+  signup: Given,
 ) {
   require are_packed(full, open, fact_count, signups)
 
-  claim are_packed(full, open, fact_count, signups + [Given { values }])
+  claim are_packed(full, open, fact_count, signups + [signup])
 }
 
 // Adds a signup to those that wait, and returns whether its block still has only counts.
@@ -222,7 +222,7 @@ inline fn store(
   edit block = waiting[waiting.size - values.size..]
   has_only_counts = (lane == 0 or had_only_counts) and store_counts(values, lane, edit block)
   if not has_only_counts { store_cells(values, lane, edit block) }
-  proof one_more_waits(old waiting, before, waiting, waited, values)
+  proof one_more_waits(old waiting, before, waiting, waited, Given { values })
   has_only_counts
 }
 
@@ -231,8 +231,9 @@ proof fn one_more_waits(
   grown: [Cells],
   now: [Cells],
   waited: [Given],
-  values: List<Int?>,
+  signup: Given,
 ) {
+  values = signup.values
   (start, lane) = (waited.size / lanes * values.size, waited.size % lanes)
 
   require are_blocks(blocks, values.size, waited)
@@ -241,13 +242,13 @@ proof fn one_more_waits(
   require now[..start] == grown[..start], keeps_other_lanes(now[start..], grown[start..], lane)
   require every column in 0..values.size { now[start + column][lane] == cell_for(values[column]) }
 
-  claim are_blocks(now, values.size, waited + [Given { values }])
+  claim are_blocks(now, values.size, waited + [signup])
 
   prove every row in 0..waited.size / lanes + 1 {
     every column in 0..values.size {
       every k in 0..lanes {
         now[row * values.size + column][k]
-          == cell_for(cells.value_of(waited + [Given { values }], row * lanes + k, column))
+          == cell_for(cells.value_of(waited + [signup], row * lanes + k, column))
       }
     }
   } by {

@@ -138,6 +138,12 @@ fn Trial.run(
 
     spec (end, was, now) =
       (min((job + 1) * per_job, @chunks.count), (old_totals, old_ranks), (new_totals, new_ranks))
+    proof {
+      scores.job_has_whole_chunks(job, per_job, @chunks.count, chunk_size)
+      scores.job_has_whole_chunks(job, per_job, @chunks.count, old_room)
+      scores.job_has_whole_chunks(job, per_job, @chunks.count, new_room)
+    }
+
     parts[job] = @run_job(
       job * per_job,
       edit old_totals.chunk_up_to(job, per_job * chunk_size),

@@ -146,8 +146,22 @@ pub inline fn Reasons.lend_each<E>(self, at: Size, totals: [i32], f: fn(Contribu
     fails E {
   proved require at < @size
 
-  ranks = @ranks_at(at, totals)
-  for rank in ranks.first_items(@count) { f(@rows[rank].contribution) }
+  ranks = @ranks_to_lend(at, totals)
+  for rank in ranks.first_items(@count) { f(@row_to_lend(rank)) }
+}
+
+// These two aren't inline, since an importer can't prove a guard from claims in a function that
+// calls its closure.
+fn Reasons.ranks_to_lend(self, at: Size, totals: [i32]) -> [u16; max_reasons] {
+  proved require at < @size
+
+  @ranks_at(at, totals)
+}
+
+fn Reasons.row_to_lend(self, rank: u16) -> read Contribution {
+  proved require rank < @rows.size
+
+  @rows[rank].contribution
 }
 
 inline fn Reasons.ranks_at(self, at: Size, totals: [i32]) -> [u16; max_reasons] {

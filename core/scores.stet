@@ -61,20 +61,14 @@ pub fn score(card: Card, batch: Batch) -> Scores fails UnknownFact {
     invariant start_with_answers(totals, ranks, scorer, chunks, 0, min(job * per_job, chunks.count))
 
     spec (totals_before, ranks_before) = (totals, ranks)
+    spec (done, end) = (job * per_job, min((job + 1) * per_job, chunks.count))
+    proof job_has_whole_chunks(job, per_job, chunks.count, chunk_size)
+    proof job_has_whole_chunks(job, per_job, chunks.count, room)
     edit own_totals = totals.chunk_up_to(job, per_job * chunk_size)
     edit own_ranks = ranks.chunk_up_to(job, per_job * room)
+    prove have_room(own_totals, own_ranks, scorer, end - done)
     score_job(scorer, chunks, job * per_job, edit own_totals, edit own_ranks)
-    proof answers_join(
-      totals_before,
-      ranks_before,
-      totals,
-      ranks,
-      scorer,
-      chunks,
-      0,
-      job * per_job,
-      min((job + 1) * per_job, chunks.count),
-    )
+    proof answers_join(totals_before, ranks_before, totals, ranks, scorer, chunks, 0, done, end)
   })
 
   scores_from(totals, ranks, Likely.nobody(), chunks, scorer)
@@ -125,12 +119,26 @@ pub spec fn start_with_answers(
   first: Int,
   count: Int,
 ) -> Bool {
+  opaque
+
+  claim if count == 0 { result }
+
   count * chunk_size <= totals.size and every at in 0..count * chunk_size {
     signup = chunks.signup(first * chunk_size + at)
     totals[at] == scorer.score(signup) and every i in 0..max_reasons {
       saved_rank(ranks, bytes_per_rank(scorer.keys.rows), at, i) == scorer.rank(signup, i)
     }
   }
+}
+
+// A job's part of a list, which has `room` items for each chunk, starts and ends between chunks.
+pub proof fn job_has_whole_chunks(job: Int, per_job: Int, count: Int, room: Int) {
+  require per_job > 0, room > 0, count >= 0, 0 <= job < count.ceil_div(per_job)
+
+  (start, end) = (job * (per_job * room), min((job + 1) * per_job, count) * room)
+
+  claim job <= job * per_job < count and job <= start <= end <= count * room
+  claim min(start + per_job * room, count * room) == end
 }
 
 // Writing the chunks `done..end` leaves the earlier ones' answers alone.

@@ -109,7 +109,7 @@ proof fn one_more_is_written(
   claim is_written(now_finished, now_word, (used + width) % 16, width, codes[..done + 1])
 
   unfold is_written(finished, word, used, width, codes[..done])
-  new_code_reads_back(word, used, width, codes[done])
+  new_code_reads_back(word, used, width, u16(codes[done]))
   prove field(now_finished + [now_word], 16 * finished.size + used, width) == codes[done] by {
     unfold field(now_finished + [now_word], 16 * finished.size + used, width)
   }
@@ -123,7 +123,7 @@ proof fn one_more_is_written(
   unfold is_written(now_finished, now_word, (used + width) % 16, width, codes[..done + 1])
 }
 
-proof fn new_code_reads_back(word: u16, used: Int, width: Int, code: Int) {
+proof fn new_code_reads_back(word: u16, used: Int, width: Int, code: u16) {
   require 0 <= used < 16, 1 <= width <= 16, 0 <= code < 1 << width, word <<% used == 0
 
   bits = as_top_bits(code, width)
