@@ -1,4 +1,6 @@
 // Many signups' facts, laid out for vector code.
+part proofs/batches
+
 import ./cards { Card, Explanation, Signup, UnknownFact, matched_rows }
 import ./cells { Given, are_blocks, cell_for, signups_in_chunk, to_cell }
 import ./facts { Contribution }
@@ -53,12 +55,6 @@ inline fn store_counts(values: [Int?], lane: Lane, edit block: [Cells]) -> Bool 
   })
 
   bits >> 30 == 0
-}
-
-proof fn only_counts_leave_top_bits_clear(bits: Int, number: Int) {
-  require Int.min_value() <= bits <= Int.max_value(), Int.min_value() <= number <= Int.max_value()
-
-  claim if (bits | number) >> 30 == 0 { bits >> 30 == 0 and 0 <= number < 1 << 30 } by bits
 }
 
 // The compiler doesn't unroll these loops by itself.
@@ -191,18 +187,6 @@ pub fn Batch.push(edit self, values: [Int?]) fails WrongFactCount {
   if @size % chunk_size == 0 { pack(edit @waiting, @given, edit @open, edit @full) }
 }
 
-proof fn packed_signups_stay(
-  full: [Segment],
-  open: Segment,
-  fact_count: Int,
-  signups: [Given],
-  signup: Given,
-) {
-  require are_packed(full, open, fact_count, signups)
-
-  claim are_packed(full, open, fact_count, signups + [signup])
-}
-
 // Adds a signup to those that wait, and returns whether its block still has only counts.
 inline fn store(
   values: [Int?],
@@ -224,36 +208,6 @@ inline fn store(
   if not has_only_counts { store_cells(values, lane, edit block) }
   proof one_more_waits(old waiting, before, waiting, waited, Given { values })
   has_only_counts
-}
-
-proof fn one_more_waits(
-  blocks: [Cells],
-  grown: [Cells],
-  now: [Cells],
-  waited: [Given],
-  signup: Given,
-) {
-  values = signup.values
-  (start, lane) = (waited.size / lanes * values.size, waited.size % lanes)
-
-  require are_blocks(blocks, values.size, waited)
-  require now.size == start + values.size, grown.size == now.size, blocks.is_prefix_of(grown)
-  require every i in blocks.size..grown.size { grown[i] == [missing_cell; lanes] }
-  require now[..start] == grown[..start], keeps_other_lanes(now[start..], grown[start..], lane)
-  require every column in 0..values.size { now[start + column][lane] == cell_for(values[column]) }
-
-  claim are_blocks(now, values.size, waited + [signup])
-
-  prove every row in 0..waited.size / lanes + 1 {
-    every column in 0..values.size {
-      every k in 0..lanes {
-        now[row * values.size + column][k]
-          == cell_for(cells.value_of(waited + [signup], row * lanes + k, column))
-      }
-    }
-  } by {
-    cases row == waited.size / lanes, lane == 0, k == lane
-  }
 }
 
 fn pack(

@@ -6,8 +6,7 @@ import ./ranking { Top, max_reasons, places_by_rank, ranked, reasons_of, score_o
 pub const max_rows = 65_536
 
 pub data Card { facts: List<Fact> }
-  where facts.sum(fact => fact.bands.size + 1) <= max_rows,
-    are_named_once(facts), "a card needs at least one fact, and can't name one twice"
+  where facts.sum(fact => fact.bands.size + 1) <= max_rows, are_named_once(facts)
 
 // With no facts, every signup would score 0, and a repeated fact would count twice.
 fn are_named_once(facts: [Fact]) -> Bool {

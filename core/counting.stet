@@ -1,4 +1,6 @@
 // Counts how many customers and bots have each score, which is all that choosing thresholds needs.
+part proofs/counting
+
 import masks
 import parallel
 import cpu/simd512
@@ -234,62 +236,6 @@ inline fn count_group(
     min(next, signups.size),
     min(start + 64, signups.size),
   )
-}
-
-proof fn low_scores_are_skipped(
-  by_score: [[Int; 2]],
-  floor: Int,
-  seen: [Scored],
-  signups: [Scored],
-  start: Int,
-  end: Int,
-) {
-  require 0 <= start <= end <= signups.size, are_counts(by_score, floor, seen + signups[..start])
-  require every at in start..end { signups[at].score < floor }
-  decreases end
-
-  claim are_counts(by_score, floor, seen + signups[..end])
-
-  if start < end {
-    low_scores_are_skipped(by_score, floor, seen, signups, start, end - 1)
-  }
-}
-
-proof fn one_more_is_counted(
-  before: [[Int; 2]],
-  now: [[Int; 2]],
-  floor: Int,
-  seen: [Scored],
-  signups: [Scored],
-  at: Int,
-) {
-  require 0 <= at < signups.size,
-    are_counts(before, floor, seen + signups[..at]),
-    now.size == before.size
-  require every i in 0..now.size {
-    every label in 0..2 {
-      now[i][label]
-        == before[i][label]
-          + Int(signups[at].score == floor + i and Int(signups[at].label) == label)
-    }
-  }
-
-  claim are_counts(now, floor, seen + signups[..at + 1])
-}
-
-proof fn reaching_steps_down(seen: [Scored], score: Int) {
-  claim every label: Label {
-    reaching(seen, score, label) == reaching(seen, score + 1, label) + count_at(seen, score, label)
-  }
-}
-
-// If too many customers reach a score, no threshold at or below it fits.
-proof fn nothing_lower_fits(capacity: Capacity, seen: [Scored], score: Int) {
-  require not capacity.can_check_from(score, seen)
-
-  claim every lower: i32 {
-    if lower <= score { not capacity.can_check_from(lower, seen) }
-  }
 }
 
 // The highest threshold that more than `limit` of the counted customers reach.

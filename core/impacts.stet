@@ -1,4 +1,6 @@
 // Shows what a rule change would have done to the signups in a history.
+part proofs/impacts
+
 import unicode
 import ./batches { Batch }
 import ./cards { UnknownFact }
@@ -113,41 +115,6 @@ fn with_unchanged(changed: [[Size; 3]; 3], found: Findings, label: Label) -> [[S
   moves
 }
 
-proof fn the_rest_stay(seen: [Change], label: Label, was: Decision) {
-  claim every now: Decision {
-    count_moved(changes_in(seen), label, was, now)
-      == if was == now { 0 } else { count_moved(seen, label, was, now) }
-  }
-
-  claim findings.count_before(seen, label, was)
-    == count_moved(seen, label, was, :accept)
-      + count_moved(seen, label, was, :verify)
-      + count_moved(seen, label, was, :review)
-}
-
-proof fn everyone_is_reported(
-  seen: [Change],
-  labels: [Label],
-  before: Assessments,
-  after: Assessments,
-) {
-  require are_everyone(seen, labels, before, after)
-
-  claim every label: Label, was: Decision, now: Decision {
-    count_moved(seen, label, was, now) == range_list(0, labels.size).count(at => {
-      labels[at] == label and before.decision(at) == was and after.decision(at) == now
-    })
-  }
-
-  claim changes_in(seen).map(change => Int(change.at))
-    == range_list(0, labels.size).filter(at => { before.decision(at) != after.decision(at) })
-
-  prove every done in 0..seen.size + 1 {
-    changes_in(seen[..done]).map(change => Int(change.at))
-      == range_list(0, done).filter(at => { before.decision(at) != after.decision(at) })
-  }
-}
-
 // How many signups with this label got one decision before the change, and would get another (or
 // the same) after it.
 pub fn Impact.count(self, label: Label, before: Decision, after: Decision) -> Int {
@@ -162,8 +129,14 @@ pub fn Impact.count_after(self, label: Label, decision: Decision) -> Int {
   Decision.all.sum(before => @count(label, before, decision))
 }
 
+spec fn Impact.count_where(self, label: Label, moved: fn(Decision, Decision) -> Bool) -> Int {
+  Decision.all.sum(was => Decision.all.sum(now => Int(moved(was, now)) * @count(label, was, now)))
+}
+
 // How many signups with this label would get a heavier check than before.
 pub fn Impact.heavier(self, label: Label) -> Int {
+  claim result == @count_where(label, (was, now) => Int(now) > Int(was))
+
   @count(label, :accept, :verify)
     + @count(label, :accept, :review)
     + @count(label, :verify, :review)
@@ -171,6 +144,8 @@ pub fn Impact.heavier(self, label: Label) -> Int {
 
 // How many signups with this label would get a lighter check than before.
 pub fn Impact.lighter(self, label: Label) -> Int {
+  claim result == @count_where(label, (was, now) => Int(now) < Int(was))
+
   @count(label, :verify, :accept)
     + @count(label, :review, :accept)
     + @count(label, :review, :verify)

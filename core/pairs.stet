@@ -1,5 +1,7 @@
 // Scores two cards together. An edit leaves most facts as they were. Those are only looked up once,
 // and each card's scorer carries on from there.
+part proofs/pairs
+
 import ./adders { Placed, are_in, row_count }
 import ./cards { max_rows }
 import ./kernel { Lookup, Progress, has_ranked }
@@ -151,36 +153,4 @@ spec fn lookups_of(owners: [Owner], listed: [Entry], lookups: [Lookup]) -> [Look
   last = listed.last() else return []
   others = lookups_of(owners, listed[..listed.size - 1], lookups)
   if owners.has(last.owner) { others + [lookups[listed.size - 1]] } else { others }
-}
-
-proof fn owners_share_out_lookups(card: Owner, listed: [Entry], lookups: [Lookup]) {
-  require card != :both, listed.size <= lookups.size
-
-  claim is_permutation(
-    lookups_of([:both], listed, lookups) + lookups_of([card], listed, lookups),
-    lookups_of([:both, card], listed, lookups),
-  )
-
-  if listed.size > 0 {
-    owners_share_out_lookups(card, listed[..listed.size - 1], lookups)
-  }
-}
-
-proof fn each_card_keeps_its_order(card: Owner, listed: [Entry], keys: Keys, lookups: [Lookup]) {
-  require listed.size <= lookups.size,
-    keys.are_for(listed.map(entry => entry.placed), lookups[..listed.size])
-
-  claim keys.are_for(facts_in(card, listed), lookups_of([:both, card], listed, lookups))
-
-  if listed.last() is some(last) {
-    others = listed[..listed.size - 1]
-    each_card_keeps_its_order(card, others, keys, lookups)
-    prove identical(
-      facts_in(card, listed),
-      facts_in(card, others) + if last.is_in(card) { [last.placed] } else { [] },
-    )
-    prove every lookup in lookups_of([:both, card], others, lookups) {
-      keying.wins_ties(lookup, lookups[others.size])
-    }
-  }
 }

@@ -79,3 +79,21 @@ test "a history that starts with its riskiest customers doesn't mislead the choi
   thresholds = scorecard.choose_thresholds(scorecard.parse(card_text), history, capacity)
   expect thresholds == Thresholds { verify_from: 15, review_from: 20 }
 }
+
+test "a capacity may be nothing, or have no limit" {
+  var history = History.new(["seconds"])
+  for at in 0..1500 { history.push([at % 12], Label.all[at / 12 % 2]) }
+
+  most = Size.largest()
+  card = scorecard.parse(card_text)
+  cases: List<(Size, Size, Int?, Int?)> = [
+    (0, 0, none, none),
+    (most, 0, none, none),
+    (0, most, 0, none),
+    (most, most, 0, 0),
+  ]
+  for (reviews, customers_checked, verify_from, review_from) in cases {
+    expect scorecard.choose_thresholds(card, history, Capacity { reviews, customers_checked })
+      == Thresholds { verify_from, review_from }
+  }
+}

@@ -1,0 +1,32 @@
+// The proofs start from a Card, so these check that it has just the rows that its text does.
+import scorecard { BadCard, Card }
+import sim
+import ./plain { PlainFact, Row, any_fact, table_text }
+
+type FactCount = Int where 1 <= it <= 4
+
+fn plain_facts(card: Card) -> List<PlainFact> {
+  card.facts.map(fact => {
+    rows = fact.bands.map(band => Row {
+      low: if band.range.low == Int.min_value() { none } else { band.range.low },
+      high: if band.range.high == Int.max_value() { none } else { band.range.high },
+      points: band.points,
+    })
+
+    PlainFact { name: fact.name, rows, missing_points: fact.missing_points }
+  })
+}
+
+test "a card has exactly the rows that were written" (count: FactCount) {
+  facts = List.filled_by(count, i => any_fact("f{i}"))
+  expect plain_facts(scorecard.parse(table_text(facts))) == facts
+}
+
+test "a card that loses or repeats any one line is refused" (count: FactCount) {
+  text = table_text(List.filled_by(count, i => any_fact("f{i}")))
+  lines = text.lines()
+  for at in 0..lines.size {
+    expect scorecard.parse((lines[..at] + lines[at + 1..]).join("\n")) fails BadCard { .. }
+    expect scorecard.parse((lines[..=at] + lines[at..]).join("\n")) fails BadCard { .. }
+  }
+}
