@@ -25,8 +25,6 @@ pub fn push_keeps_values(take batch: Batch, values: [Int?]) -> Batch {
 pub proof fn batch_rows_are_awarded(card: Card, batch: Batch, at: Int) {
   claim every place, fact in card.facts {
     fact.awards(batch.value(at, fact.name), batch.rows_for(card, at)[place])
-  } by {
-    prove fact.contribution(batch.value(at, fact.name)) == batch.rows_for(card, at)[place]
   }
 }
 

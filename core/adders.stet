@@ -194,6 +194,4 @@ proof fn run_fits(adder: Adder, number: Int, signup: Given) {
   claim 0 <= sum <= 0xffff
   claim total == total_of(adder.runs[..number], signup) + sum
   claim adder.least + total <= adder.greatest
-
-  prove total + total_of(adder.runs[number + 1..], signup) == total_of(adder.runs, signup)
 }

@@ -22,13 +22,7 @@ inline fn store_cells(values: [Int?], lane: Lane, edit block: [Cells]) {
   claim keeps_other_lanes(block, old block, lane)
   claim every column in 0..values.size { block[column][lane] == cell_for(values[column]) }
 
-  each_by_fours(values.size, column => {
-    invariant keeps_other_lanes(block, old block, lane)
-    invariant column <= values.size
-      and every i in 0..column { block[i][lane] == cell_for(values[i]) }
-
-    block[column][lane] = to_cell(values[column])
-  })
+  each_by_fours(values.size, column => { block[column][lane] = to_cell(values[column]) })
 }
 
 // Stores a signup in its lane of a block, in fewer instructions than `to_cell` takes. If it returns
@@ -43,15 +37,9 @@ inline fn store_counts(values: [Int?], lane: Lane, edit block: [Cells]) -> Bool 
 
   var bits = 0
   each_by_fours(values.size, column => {
-    invariant keeps_other_lanes(block, old block, lane) and column <= values.size
-    invariant if bits >> 30 == 0 {
-      every i in 0..column { block[i][lane] == cell_for(values[i]) }
-    }
-
     block[column][lane] = i32.wrap(values[column] else Int(missing_cell))
     proof only_counts_leave_top_bits_clear(bits, values[column] else 0)
     bits |= values[column] else 0
-    prove if bits >> 30 == 0 { block[column][lane] == cell_for(values[column]) }
   })
 
   bits >> 30 == 0
@@ -144,7 +132,6 @@ pub fn with_segments_of(rows: Size, names: [Str]) -> Batch fails RepeatedFact {
     }
 
     invariant every i in 0.._at { seen.has(names[i]) }
-    invariant names[.._at].all_distinct(earlier => earlier)
 
     if seen.has(name) { fail RepeatedFact { name } }
     seen.add(name)
@@ -183,7 +170,6 @@ pub fn Batch.push(edit self, values: [Int?]) fails WrongFactCount {
   proof packed_signups_stay(@full, @open, values.size, @given, Given { values })
   @size += 1
   @given = proof_only(@given + [Given { values }])
-  prove identical(signups_in_chunk(@given, @open.end_chunk), waited + [Given { values }])
   if @size % chunk_size == 0 { pack(edit @waiting, @given, edit @open, edit @full) }
 }
 
@@ -199,14 +185,10 @@ inline fn store(
 
   claim are_blocks(waiting, values.size, waited + [Given { values }])
 
-  spec row = waited.size / lanes
   if lane == 0 { waiting.grow_by(values.size, [missing_cell; lanes]) }
-  spec before = waiting
-  prove waiting.size == row * values.size + values.size
   edit block = waiting[waiting.size - values.size..]
   has_only_counts = (lane == 0 or had_only_counts) and store_counts(values, lane, edit block)
   if not has_only_counts { store_cells(values, lane, edit block) }
-  proof one_more_waits(old waiting, before, waiting, waited, Given { values })
   has_only_counts
 }
 
@@ -281,8 +263,6 @@ fn Batch.cell(self, at: Size, column: Size) -> i32 {
   claim result == cell_for(cells.value_of(@given, at, column))
 
   (number, place) = (at / chunk_size, at % chunk_size)
-  prove cells.value_of(signups_in_chunk(@given, number), place, column)
-    == cells.value_of(@given, at, column)
   if number < @open.end_chunk { return packed_chunk(self, number).cell(column, place) }
   proof cells.block_has_cell(
     @waiting,

@@ -90,14 +90,4 @@ pub proof fn lowest_that_fit_are_best(capacity: Capacity, thresholds: Thresholds
 
   claim capacity.allows(thresholds, past)
   claim capacity.is_used_by(thresholds, past)
-
-  if thresholds.review_from is some(lowest) {
-    prove past.count(it => thresholds.decide(it.score) == :review)
-      == reaching(past, lowest, :customer) + reaching(past, lowest, :bot)
-  }
-
-  if (thresholds.verify_from else thresholds.review_from) is some(lowest) {
-    prove past.count(it => it.label == :customer and thresholds.decide(it.score) != :accept)
-      == reaching(past, lowest, :customer)
-  }
 }

@@ -113,7 +113,6 @@ pub fn Card.score_with_reasons(self, signup: Signup) -> (Int, List<Contribution>
   claim if succeeds { -ranking.max_score <= result.0 <= ranking.max_score }
 
   proof facts_are_few(@facts)
-  proof ranking.score_is_bounded(@rows_for(signup))
 
   // Most signups list their facts in the card's order, and then no name has to be hashed.
   if signup.size >= @facts.size and starts_in_order(signup, @facts) {

@@ -37,17 +37,12 @@ pub proof fn cell_finds_row(fact: Fact, value: Int?) {
   claim every i in 0..fact.bands.size {
     (i < fact.row_number(value)) == (cell_for(value) > cell_below(fact, i))
   }
-
-  if value is some(number) { facts.row_is_last_reached(fact, number) }
 }
 
 pub proof fn same_cell_has_same_row(fact: Fact, one: Int?, other: Int?) {
   require cell_for(one) == cell_for(other)
 
   claim fact.row_number(one) == fact.row_number(other)
-
-  cell_finds_row(fact, one)
-  cell_finds_row(fact, other)
 }
 
 // Spare lanes are filled up with signups whose facts are missing.
@@ -109,12 +104,6 @@ pub proof fn column_has_cells(blocks: [Cells], fact_count: Int, signups: [Given]
   require are_blocks(blocks, fact_count, signups), 0 <= column < fact_count
 
   claim packing.column_of(blocks, column, fact_count) == cells_of(signups, column)
-
-  prove every row in 0..tile_rows {
-    packing.column_of(blocks, column, fact_count)[row] == cells_of(signups, column)[row]
-  } by {
-    cases row < signups.size.ceil_div(lanes)
-  }
 }
 
 pub proof fn block_has_cell(

@@ -163,8 +163,6 @@ pub fn choose(scores: [i32], labels: [Label], capacity: Capacity) -> Thresholds 
   }
 
   proof capacities.lowest_that_fit_are_best(capacity, thresholds, past)
-  prove customers.count(score => thresholds.decide(score) != :accept)
-    <= customers.count(score => score >= check_floor)
   thresholds
 }
 
@@ -188,11 +186,6 @@ proof fn everyone_has_a_label(scores: [i32], labels: [Label], threshold: Int) {
 
   claim scores.count(score => score >= threshold)
     == reaching(past, threshold, :customer) + reaching(past, threshold, :bot)
-
-  prove every done in 0..scores.size + 1 {
-    scores[..done].count(score => score >= threshold)
-      == reaching(past[..done], threshold, :customer) + reaching(past[..done], threshold, :bot)
-  }
 }
 
 fn check_labels(labels: [Label]) fails AbsentLabel {
@@ -216,17 +209,6 @@ fn scores_of(label: Label, scores: [i32], labels: [Label]) -> List<i32> {
 
   var found = List<i32>()
   for i, score in scores {
-    spec done = paired(scores, labels)[..i]
-
-    invariant every threshold: Int {
-      found.count(own => own >= threshold) == reaching(done, threshold, label)
-    }
-
-    invariant every own in found { count_at(paired(scores, labels), own, label) > 0 }
-    invariant every signup in done {
-      if signup.label == label { found.has(signup.score) }
-    }
-
     if labels[i] == label { found.push(score) }
   }
 

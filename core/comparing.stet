@@ -103,8 +103,6 @@ pub fn compare(before: Policy, after: Policy, batch: Batch, labels: [Label]) -> 
 
   was = scores_from(old_totals, old_ranks, likely, chunks, pair.before)
   now = scores_from(new_totals, new_ranks, likely, chunks, pair.after)
-  prove was.are_for(before.card, batch)
-  prove now.are_for(after.card, batch)
   Comparison {
     before: assessments_from(was, before.thresholds),
     after: assessments_from(now, after.thresholds),
@@ -132,6 +130,7 @@ fn Trial.run(
   parallel.each_index(parts.size, job => {
     spec done = min(job * per_job, @chunks.count)
 
+    // The earlier jobs' signups have both of their answers, and have each been seen once.
     invariant start_with_answers(old_totals, old_ranks, @pair.before, @chunks, 0, done)
     invariant start_with_answers(new_totals, new_ranks, @pair.after, @chunks, 0, done)
     invariant parts[..job].flat_map(found => found.seen) == @signups_in(0, done)
@@ -181,6 +180,7 @@ fn Trial.run_job(
   (old_room, new_room) = (@pair.before.room_per_chunk(), @pair.after.room_per_chunk())
   var found = Findings.new()
   for i in 0..old_totals.size / chunk_size {
+    // The same holds of the job's earlier chunks.
     invariant start_with_answers(old_totals, old_ranks, @pair.before, @chunks, first, i)
     invariant start_with_answers(new_totals, new_ranks, @pair.after, @chunks, first, i)
     invariant found.seen == @signups_in(first, first + i)

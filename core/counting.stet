@@ -110,12 +110,9 @@ fn Labeled.count_job(self, floor: i32, gap: Size, first: Size, end: Size) -> Cou
   var counts = Counts.new(floor, @adder.greatest)
   var scratch = zeros, totals = [i32(0); chunk_size]
   for i in first..end {
-    invariant counts.floor == floor and counts.greatest == @adder.greatest
     invariant counts.seen.size <= (i - first) * chunk_size
-    invariant if gap == 1 { counts.seen == @signups_in(first, i) }
 
     number = i * gap
-    prove i <= number < @chunks.count
     labels = @labels[number * chunk_size..].first_items(chunk_size)
     for at in 0..chunk_size by 64 { labels.prefetch(at) }
     @adder.add_up(@chunks.get(number), edit totals, edit scratch)
@@ -133,10 +130,6 @@ fn Counts.extend(edit self, more: Counts) {
   claim @seen == old @seen + more.seen
 
   for i, [customers, bots] in more.by_score {
-    invariant @by_score.size == more.by_score.size
-    invariant are_counts(@by_score[..i], @floor, @seen + more.seen)
-    invariant every later in i..@by_score.size { @by_score[later] == (old @by_score)[later] }
-
     @by_score[i] = [@by_score[i][0] + customers, @by_score[i][1] + bots]
   }
 
@@ -157,7 +150,6 @@ pub simd fn Counts.add(
 
   simd512.enable()
   for group in 0..chunk_size / 64 {
-    invariant @by_score.size == old @by_score.size
     invariant are_counts(@by_score, @floor, @seen + signups[..min(64 * group, signups.size)])
 
     count_group(totals, labels, 64 * group, @floor, @seen, signups, edit @by_score)
@@ -204,10 +196,6 @@ inline fn count_group(
     }
 
     at = start + masks.first_set_bit(reached)
-    prove every skipped in next..at {
-      not has_bit(reached, skipped - start) and totals[skipped] < floor
-    }
-
     proof low_scores_are_skipped(
       by_score,
       floor,
@@ -222,10 +210,6 @@ inline fn count_group(
     by_score[Int(totals[at]) - floor][Int(label)] += 1
     proof one_more_is_counted(before, by_score, floor, seen, signups, at)
     spec next = at + 1
-  }
-
-  prove every skipped in next..start + 64 {
-    not has_bit(reached, skipped - start) and totals[skipped] < floor
   }
 
   proof low_scores_are_skipped(
@@ -248,8 +232,6 @@ pub fn Counts.too_low_for(self, limit: Int) -> i32? {
   for i, counts in reverse @by_score {
     invariant checked == reaching(@seen, @floor + i, :customer)
 
-    proof reaching_steps_down(@seen, @floor + i)
-    prove reaching(@seen, @floor + i, :customer) <= reaching(@seen, @floor, :customer)
     checked += counts[Int(Label.customer)]
     if checked > limit { return i32(@floor + i) }
   }
@@ -274,18 +256,10 @@ pub fn Counts.thresholds(self, capacity: Capacity) -> Thresholds {
     proof reaching_steps_down(@seen, @floor + i)
     checked += customers
     reviewed += customers + bots
-    if checked > capacity.customers_checked {
-      proof nothing_lower_fits(capacity, @seen, @floor + i)
-      break
-    }
-
+    if checked > capacity.customers_checked { break }
     if bots == 0 { continue }
     verify_from = @floor + i
     if reviewed <= capacity.reviews { review_from = verify_from }
-  }
-
-  proof if not capacity.can_check_from(@floor, @seen) {
-    nothing_lower_fits(capacity, @seen, @floor)
   }
 
   Thresholds { verify_from, review_from }

@@ -95,15 +95,6 @@ pub proof fn row_is_last_reached(fact: Fact, number: Int) {
   claim if number <= Int.max_value() {
     number <= fact.bands[fact.row_number(number) - 1].range.high
   }
-
-  unfold fact.row_number(number)
-  ranges_rise(fact)
-}
-
-proof fn ranges_rise(fact: Fact) {
-  claim every j in 0..fact.bands.size {
-    every i in 0..j { fact.bands[i].range.high < fact.bands[j].range.low }
-  }
 }
 
 pub fn Fact.contribution(self, value: Int?) -> Contribution {
@@ -133,8 +124,6 @@ inline fn Fact.band_at(self, number: Int) -> Size {
   proof row_is_last_reached(self, number)
   var at: Size = 0, left: Size = @bands.size
   while left > 1 {
-    invariant left >= 1 and at + left <= @bands.size
-
     // The range that holds the number is among the `left` that start at `at`.
     invariant @bands[at].range.low <= number
     invariant any i in at..at + left { number <= @bands[i].range.high }

@@ -55,13 +55,7 @@ pub fn Findings.joined(parts: [Findings]) -> Findings {
 
   var all = Findings {}
   all.changes.reserve_exact(total)
-  for _done, found in parts {
-    invariant all.seen == parts[.._done].flat_map(own => own.seen)
-
-    proof parts_are_no_larger(parts, _done)
-    all.extend(found)
-  }
-
+  for found in parts { all.extend(found) }
   all
 }
 
@@ -157,11 +151,9 @@ inline fn decide(
     invariant reviewed == sum_for(signups[..at], :review)
     invariant checked == reviewed + sum_for(signups[..at], :verify)
     invariant all == checked + sum_for(signups[..at], :accept)
-    invariant mark_changes(differs, signups[..at])
 
     one: u32 = if label == :bot { 1 << 16 } else { 1 }
     (was, now) = (chunk.old_totals[at], chunk.new_totals[at])
-    prove old_limits.give(was, signups[at].before) and new_limits.give(now, signups[at].after)
     all += one
     checked += if was > old_limits.accept { one } else { 0 }
     reviewed += if was > old_limits.verify { one } else { 0 }
@@ -210,25 +202,18 @@ inline fn list_changes(
 
   var first: Size = 0
   while first < chunk.labels.size {
-    invariant first % 64 == 0
-      and changes == old changes + changes_in(signups[..min(first, signups.size)])
     decreases chunk_size - first
 
     group = differs[first..first + 64]
     var left = masks.bitmask_x64(k => group[k] != 0)
     spec var next: Int = first
     while left != 0 {
-      invariant first <= next <= min(first + 64, signups.size)
       invariant changes == old changes + changes_in(signups[..next])
       invariant every k in 0..64 {
         has_bit(left, k) == (first + k >= next and differs[first + k] != 0)
       }
 
       at = first + masks.first_set_bit(left)
-      prove every skipped in next..at {
-        not has_bit(left, skipped - first) and differs[skipped] == 0
-      }
-
       proof unmarked_stay_out(differs, signups, next, at)
       left = masks.clear_first_set_bit(left)
       change = Change {
@@ -238,13 +223,8 @@ inline fn list_changes(
         after: chunk.after.decide(chunk.new_totals[at]),
       }
 
-      prove change == signups[at] and change.before != change.after
       changes.push(change)
       spec next = at + 1
-    }
-
-    prove every skipped in next..first + 64 {
-      not has_bit(left, skipped - first) and differs[skipped] == 0
     }
 
     proof unmarked_stay_out(differs, signups, next, min(first + 64, signups.size))

@@ -66,10 +66,7 @@ pub fn Lookup.new(column: Size, fact: Fact, numbers: [u16]) -> Lookup {
     }
 
     above = if i == 0 { missing_cell } else { i32(band.range.low - 1) }
-    prove every value: Int? { (cell_for(value) > above) == (i < fact.row_number(value)) } by {
-      cells.cell_finds_row(fact, value)
-      prove above == cell_below(fact, i)
-    }
+    prove every value: Int? { (cell_for(value) > above) == (i < fact.row_number(value)) }
 
     if numbers[i + 1] != numbers[i] {
       steps.push(Step { above, rise: numbers[i + 1] -% numbers[i] })
@@ -141,17 +138,9 @@ pub simd fn rank(lookups: [Lookup], chunk: Chunk, rank_bits: Int, edit progress:
   shift = min(rank_bits, 15)
   var ahead = chunk.reading_ahead()
   for _done, lookup in lookups {
-    invariant has_ranked(old progress, lookups[.._done], chunk.signups, rank_bits, progress)
-
     spec before = progress
     var keys = [[lookup.if_missing; lanes]; tile_rows]
     climb(lookup, chunk, edit keys, edit ahead)
-    prove every at in 0..chunk_size {
-      lane(keys, at) == lookup.number(signup_at(chunk.signups, at))
-    } by {
-      climb_finds_number(lookup.if_missing, lookup, chunk.signups, at)
-    }
-
     keep(keys, shift, edit progress)
     proof one_more_is_ranked(
       old progress,
@@ -209,6 +198,8 @@ inline fn keep(keys: Tile, shift: Int, edit progress: Progress) {
       third[k] = max(third[k], min(second[k], keys[row][k]))
       second[k] = max(second[k], min(first[k], keys[row][k]))
       first[k] = max(first[k], keys[row][k])
+
+      // `keying.points_in_keys_add_up` shows that this doesn't wrap if the sums are used.
       sums[k] = sums[k] +% (keys[row][k] >> shift)
     }
 
@@ -255,6 +246,7 @@ inline fn climb_narrow(
   var codes = [[u16(0); lanes]; tile_rows]
   unpack_plane(words, edit codes)
   for _done, step in steps {
+    // Each lane has climbed just the steps that its cell is above.
     invariant has_climbed(old sums, steps[.._done], stored, sums)
 
     limit = as_unpacked(code_of(step, base, words.size), words.size)
@@ -287,9 +279,7 @@ inline fn climb_wide(
   low_width = words.size - 16
   var lows = [[u16(0); lanes]; tile_rows]
   unpack_plane(words[16..], edit lows)
-  for _done, step in steps {
-    invariant has_climbed(old sums, steps[.._done], stored, sums)
-
+  for step in steps {
     code = code_of(step, base, words.size)
     high_limit = as_unpacked(code >> low_width, 16)
     low_limit = as_unpacked(code & ((1 << low_width) - 1), low_width)
@@ -342,7 +332,6 @@ inline fn as_unpacked(code: Int, width: PlaneWidth) -> i16 {
 
   claim never panics
 
-  prove (code + 1) << (16 - width) <= 0x1_0000 by { cases width }
   i16(((code + 1) << (16 - width)) - 1 - 0x8000)
 }
 
@@ -422,7 +411,6 @@ pub simd fn save_ranks(greatest: [Tile; max_reasons], rank_bits: Int, edit out: 
     }
   } by {
     bytes_make_rank(lane(greatest[i], at), rank_bits)
-    cases out.size == tile_rows
   }
 }
 

@@ -91,13 +91,8 @@ fn rows_from_last(facts: [Placed]) -> List<RowId> {
   var order = List<RowId>()
   for place, placed in reverse facts {
     invariant order.size == row_count(facts[place..]) and are_from_last(order)
-    invariant every id in order { id.is_in(facts) and id.place >= place }
-    invariant every later in place..facts.size {
-      has_rows(order, later, facts[later].fact.bands.size + 1)
-    }
 
     for row in 0..placed.fact.bands.size + 1 {
-      invariant order.size == row_count(facts[place + 1..]) + row and are_from_last(order)
       invariant every id in order {
         id.is_in(facts) and (id.place > place or (id.place == place and id.row < row))
       }
@@ -151,7 +146,6 @@ fn keys_by_fact(facts: [Placed], order: [RowId], keys: Keys) -> List<List<u16>> 
     invariant has_keys(numbers, facts, order[..rank], keys)
 
     points = id.points - (keys.least else id.points)
-    proof key_has_both(points, rank, keys.rank_bits)
     numbers[id.place][id.row] = u16((points << keys.rank_bits) + rank)
   }
 
@@ -173,7 +167,6 @@ pub proof fn greatest_keys_are_reasons(
   claim 0 <= rank < keys.rows.size
     and keys.rows[rank].contribution == reasons_of(rows_of(facts, signup))[reason]
 
-  keys_are_in_order(keys, facts, lookups, signup)
   ranking.top_keys_are_reasons(numbers_for(lookups, signup), rows_of(facts, signup), 0)
   place = ranking.places_by_rank(rows_of(facts, signup))[reason]
   key_stands_for_row(keys, lookups[place], facts[place], signup)
@@ -189,7 +182,6 @@ pub proof fn points_in_keys_add_up(keys: Keys, facts: [Placed], lookups: [Lookup
   claim (keys.least else 0) * facts.size + sum == score_of(rows_of(facts, signup))
   claim 0 <= sum <= facts.size * (0xffff >> keys.rank_bits) <= 0xffff
 
-  prove facts.size * (0xffff >> keys.rank_bits) <= 0xffff by { cases keys.rank_bits }
   if facts.size > 0 {
     last = facts.size - 1
     points_in_keys_add_up(keys, facts[..last], lookups[..last], signup)

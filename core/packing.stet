@@ -140,7 +140,6 @@ pub inline fn measure(blocks: [Cells], column: Size, stride: Size) -> (i32, Widt
     top = max(top, highest[k])
   }
 
-  prove every row in done..tile_rows { all[row] == [missing_cell; lanes] }
   (base, width_for(max(Int(top) - base, 1)))
 }
 
@@ -262,12 +261,7 @@ inline fn top_bits(blocks: [Cells], at: Int, base: i32, lowest_bit: Int, width: 
   if at < blocks.size {
     cells = blocks[at]
     for k in 0..lanes {
-      invariant every j in 0..k {
-        bits[j] == as_top_bits(part_of(code_for(cells[j], base), lowest_bit, width), width)
-      }
-
       code = u32.wrap(max(cells[k], base) -% base)
-      prove code == code_for(cells[k], base)
       bits[k] = (u16.wrap(code >> lowest_bit) <<% (16 - width)) ^ sign
       prove bits[k] == as_top_bits(part_of(code, lowest_bit, width), width) by bits
     }
@@ -358,6 +352,5 @@ inline fn plane_at(words: [Row], at: Size) -> Int {
   (first_bit, lane) = (at / lanes * words.size, at % lanes)
   (first, last) = (words[first_bit / 16][lane], words[(first_bit + words.size - 1) / 16][lane])
   bits = u16.wrap((((u32(first) << 16) | last) <<% (first_bit % 16)) >> 16)
-  proof unfold field(lane_of(words, lane), first_bit, words.size)
   (bits ^ sign) >> (16 - words.size)
 }

@@ -38,7 +38,6 @@ pub fn Pair.start(self, chunk: Chunk, edit progress: Progress) {
   claim has_ranked(old progress, @before.common, chunk.signups, @before.keys.rank_bits, progress)
   claim has_ranked(old progress, @after.common, chunk.signups, @after.keys.rank_bits, progress)
 
-  proof scorers.lookups_are_in(@before, chunk.fact_count)
   kernel.rank(@common, chunk, @before.keys.rank_bits, edit progress)
 }
 
@@ -46,9 +45,7 @@ fn fit_one_card(facts: [Placed]) -> Bool {
   claim if result { row_count(facts) <= max_rows }
 
   var rows = 0
-  for _done, placed in facts {
-    invariant rows == row_count(facts[.._done]) <= max_rows
-
+  for placed in facts {
     rows += placed.fact.bands.size + 1
     if rows > max_rows { return false }
   }
@@ -134,8 +131,6 @@ fn owned_by(owner: Owner, listed: [Entry], lookups: [Lookup]) -> List<Lookup> {
 
   var owned = List<Lookup>()
   for i, entry in listed {
-    invariant identical(owned, lookups_of([owner], listed[..i], lookups))
-
     if entry.owner == owner { owned.push(lookups[i]) }
   }
 

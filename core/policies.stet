@@ -41,7 +41,6 @@ inline fn assessment_of(
 ) -> Assessment {
   proved require i32.min_value() <= score <= i32.max_value(), reasons.size <= max_reasons
 
-  proof ranking.score_is_bounded(reasons)
   other_points = score - reasons.sum(row => row.points)
   Assessment { decision: thresholds.decide(score), score, reasons, other_points }
 }

@@ -49,7 +49,6 @@ pub proof fn every_place_is_ranked(rows: [Contribution], place: Int) {
 
   claim places_by_rank(rows).has(place)
 
-  unfold places_by_rank(rows)
   if place < rows.size - 1 { every_place_is_ranked(rows[..rows.size - 1], place) }
 }
 

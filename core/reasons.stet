@@ -55,11 +55,6 @@ pub fn Likely.of(take positions: List<Size>, chunk_count: Size) -> Likely {
 
   var first_in_chunk: List<Size> = [0], first: Size = 0
   for chunk in 0..chunk_count {
-    invariant first_in_chunk.size == chunk + 1 and first_in_chunk[chunk] == first <= positions.size
-    invariant every i in 1..first_in_chunk.size {
-      first_in_chunk[i - 1] <= first_in_chunk[i] <= first
-    }
-
     while first < positions.size and positions[first] / chunk_size <= chunk { first += 1 }
     first_in_chunk.push(first)
   }

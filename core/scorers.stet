@@ -113,7 +113,6 @@ pub fn Scorer.finish(
   }
 
   spec started = progress
-  proof lookups_are_in(self, chunk.fact_count)
   kernel.rank(@lookups, chunk, @keys.rank_bits, edit progress)
   prove every at in 0..chunk_size { @has_finished(progress, chunk.signups, at) } by {
     both_passes_finish(self, chunk.signups, started, progress, at)
@@ -131,8 +130,6 @@ pub proof fn lookups_are_in(scorer: Scorer, fact_count: Int) {
 
   claim every lookup in scorer.common { lookup.column < fact_count }
   claim every lookup in scorer.lookups { lookup.column < fact_count }
-
-  permutation_all(scorer.common + scorer.lookups, scorer.all, lookup => lookup.column < fact_count)
 }
 
 spec fn Scorer.has_finished(self, progress: Progress, signups: [Given], at: Int) -> Bool {

@@ -62,11 +62,8 @@ pub fn score(card: Card, batch: Batch) -> Scores fails UnknownFact {
 
     spec (totals_before, ranks_before) = (totals, ranks)
     spec (done, end) = (job * per_job, min((job + 1) * per_job, chunks.count))
-    proof job_has_whole_chunks(job, per_job, chunks.count, chunk_size)
-    proof job_has_whole_chunks(job, per_job, chunks.count, room)
     edit own_totals = totals.chunk_up_to(job, per_job * chunk_size)
     edit own_ranks = ranks.chunk_up_to(job, per_job * room)
-    prove have_room(own_totals, own_ranks, scorer, end - done)
     score_job(scorer, chunks, job * per_job, edit own_totals, edit own_ranks)
     proof answers_join(totals_before, ranks_before, totals, ranks, scorer, chunks, 0, done, end)
   })
@@ -172,10 +169,6 @@ pub proof fn answers_join(
 
   prove every at in 0..end * chunk_size {
     totals[at] == scorer.score(chunks.signup(first * chunk_size + at))
-  } by {
-    if at >= done * chunk_size {
-      prove totals[at] == totals[done * chunk_size..end * chunk_size][at - done * chunk_size]
-    }
   }
 
   prove every at in 0..end * chunk_size {
@@ -259,10 +252,6 @@ fn add_up_job(adder: Adder, chunks: Chunks, first: Size, edit totals: [i32]) {
 
   var scratch = zeros
   for i in 0..totals.size / chunk_size {
-    invariant every at in 0..i * chunk_size {
-      totals[at] == adder.score(chunks.signup(first * chunk_size + at))
-    }
-
     adder.add_up(chunks.get(first + i), edit totals.chunk(i, chunk_size), edit scratch)
   }
 }

@@ -65,27 +65,19 @@ pub simd fn Segment.push(edit self, blocks: [Cells], signups: ProofOnly<List<Giv
 
   var start = @used_rows()
   for column in 0..@fact_count {
-    invariant @columns.size == 1 + @given.size * @fact_count + column
     invariant start == @columns[@columns.size - 1].end and start <= @words.size
+
+    // Packing starts after every earlier column's words, and so leaves them alone.
     invariant every earlier in @columns { earlier.end <= start }
-    invariant every n in 0..@given.size {
-      every i in 0..@fact_count {
-        stores(@words, @columns, n * @fact_count + i, cells_of(@given[n], i))
-      }
-    }
 
     invariant every i in 0..column {
       stores(@words, @columns, @given.size * @fact_count + i, cells_of(signups, i))
     }
 
     proof cells.column_has_cells(blocks, @fact_count, signups, column)
-    spec words_before = @words
     (base, width) = packing.measure(blocks, column, @fact_count)
     @words.grow_to(start + width, [0; lanes])
     packing.pack(blocks, column, @fact_count, base, edit @words[start..start + width])
-    prove every end in 0..=start {
-      every first in 0..=end { identical(@words[first..end], words_before[first..end]) }
-    }
 
     start += width
     @columns.push(Column { base, end: u32.of(start) else panic("a segment is under 256 GB") })
@@ -177,7 +169,6 @@ pub inline fn Chunk.cell(self, column: Size, at: Size) -> i32 {
 
   claim result == cell_for(value_of(@signups, at, column))
 
-  proof unfold holds(@words_of(column), @base(column), cells_of(@signups, column))
   code = packing.code_at(@words_of(column), at)
   if code == 0 { missing_cell } else { i32(@base(column) + code) }
 }

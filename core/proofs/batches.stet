@@ -18,33 +18,3 @@ proof fn packed_signups_stay(
 
   claim are_packed(full, open, fact_count, signups + [signup])
 }
-
-proof fn one_more_waits(
-  blocks: [Cells],
-  grown: [Cells],
-  now: [Cells],
-  waited: [Given],
-  signup: Given,
-) {
-  values = signup.values
-  (start, lane) = (waited.size / lanes * values.size, waited.size % lanes)
-
-  require are_blocks(blocks, values.size, waited)
-  require now.size == start + values.size, grown.size == now.size, blocks.is_prefix_of(grown)
-  require every i in blocks.size..grown.size { grown[i] == [missing_cell; lanes] }
-  require now[..start] == grown[..start], keeps_other_lanes(now[start..], grown[start..], lane)
-  require every column in 0..values.size { now[start + column][lane] == cell_for(values[column]) }
-
-  claim are_blocks(now, values.size, waited + [signup])
-
-  prove every row in 0..waited.size / lanes + 1 {
-    every column in 0..values.size {
-      every k in 0..lanes {
-        now[row * values.size + column][k]
-          == cell_for(cells.value_of(waited + [signup], row * lanes + k, column))
-      }
-    }
-  } by {
-    cases row == waited.size / lanes, lane == 0, k == lane
-  }
-}

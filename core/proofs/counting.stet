@@ -47,12 +47,3 @@ proof fn reaching_steps_down(seen: [Scored], score: Int) {
     reaching(seen, score, label) == reaching(seen, score + 1, label) + count_at(seen, score, label)
   }
 }
-
-// If too many customers reach a score, no threshold at or below it fits.
-proof fn nothing_lower_fits(capacity: Capacity, seen: [Scored], score: Int) {
-  require not capacity.can_check_from(score, seen)
-
-  claim every lower: i32 {
-    if lower <= score { not capacity.can_check_from(lower, seen) }
-  }
-}

@@ -13,9 +13,7 @@ spec fn has_climbed(start: Tile, steps: [Step], stored: [Cells], now: Tile) -> B
 proof fn lanes_compare_as_codes(bits: u16, code: Int, width: Int) {
   require 1 <= width <= 16, 0 <= code < 1 << width
 
-  claim (i16.wrap(bits) > as_unpacked(code, width)) == (from_top_bits(bits, width) > code) by {
-    cases width
-  }
+  claim (i16.wrap(bits) > as_unpacked(code, width)) == (from_top_bits(bits, width) > code)
 }
 
 proof fn narrow_test_is_right(
@@ -54,10 +52,6 @@ proof fn codes_compare_as_cells(
 
   claim (code > code_of(step, base, words.size)) == (stored[row][k] > step.above)
   claim code < packing.code_limit(words.size)
-
-  unfold holds(words, base, stored)
-  prove code == code_for(stored[row][k], base)
-  prove packing.code_limit(words.size) <= 1 << words.size by { cases words.size }
 }
 
 proof fn wide_test_is_right(
@@ -100,7 +94,6 @@ proof fn planes_compare_as_codes(high: u16, low: u16, code: Int, low_width: Int)
 
   lanes_compare_as_codes(low, code & ((1 << low_width) - 1), low_width)
   prove i16.wrap(high) == from_top_bits(high, 16) - 0x8000
-  prove from_top_bits(low, low_width) < 1 << low_width
 }
 
 proof fn start_only_adds(start: u16, other: u16, steps: [Step], cell: i32) {
@@ -198,7 +191,4 @@ proof fn bytes_make_rank(key: u16, rank_bits: Int) {
 
   claim rank_in(key, rank_bits) == Int(u8.wrap(masked)) + 256 * Int(u8.wrap(masked >> 8))
   claim if rank_bits <= 8 { u8.wrap(masked >> 8) == 0 }
-
-  unfold rank_in(key, rank_bits)
-  cases rank_bits
 }

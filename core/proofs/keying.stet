@@ -96,16 +96,6 @@ proof fn key_has_both(points: Int, rank: Int, rank_bits: Int) {
 
   claim key == (points << rank_bits) + rank and 0 <= key <= 0xffff
   claim rank_in(key, rank_bits) == rank and key >> rank_bits == points
-
-  unfold key_of(points, rank, rank_bits)
-  unfold rank_in(key, rank_bits)
-  cases rank_bits
-}
-
-proof fn keys_rise(points: Int, rank: Int, more_points: Int, greater_rank: Int, rank_bits: Int) {
-  require 0 <= rank_bits <= 16, points <= more_points, rank < greater_rank
-
-  claim key_of(points, rank, rank_bits) < key_of(more_points, greater_rank, rank_bits)
 }
 
 spec fn rank_of(order: [RowId], place: Int, row: Int) -> Int {
@@ -134,10 +124,6 @@ proof fn lookups_find_keys(
   }
 
   claim keys.are_for(facts, lookups)
-
-  prove every i in 0..facts.size { has_ranks(lookups[i], i, order, keys) } by {
-    prove every row in 0..lookups[i].numbers.size { has_row(order, i, row) }
-  }
 
   prove every i in 0..facts.size { keys.are_found_by(lookups[i], facts[i]) } by {
     ranks_stand_for_rows(facts, order, keys, lookups[i], i)
@@ -178,8 +164,6 @@ proof fn ranks_stand_for_rows(
     rank = rank_of(order, place, row)
     key_has_both(keys.points_in_key(order[rank]), rank, keys.rank_bits)
   }
-
-  unfold keys.are_found_by(lookup, facts[place])
 }
 
 proof fn ranks_settle_ties(
@@ -194,24 +178,6 @@ proof fn ranks_settle_ties(
   require has_ranks(earlier, place, order, keys), has_ranks(later, later_place, order, keys)
 
   claim wins_ties(earlier, later)
-
-  prove every i, one in earlier.numbers {
-    every j, other in later.numbers {
-      if earlier.fact.row(i).points >= later.fact.row(j).points { one > other } else { one < other }
-    }
-  } by {
-    (a, b) = (rank_of(order, place, i), rank_of(order, later_place, j))
-    (low, high) = (min(a, b), max(a, b))
-    keys_rise(
-      keys.points_in_key(order[low]),
-      low,
-      keys.points_in_key(order[high]),
-      high,
-      keys.rank_bits,
-    )
-  }
-
-  unfold wins_ties(earlier, later)
 }
 
 proof fn key_stands_for_row(keys: Keys, lookup: Lookup, placed: Placed, signup: Given) {
@@ -221,21 +187,4 @@ proof fn key_stands_for_row(keys: Keys, lookup: Lookup, placed: Placed, signup: 
     u16(lookup.number(signup)),
     placed.fact.row_for(signup.value(placed.column)),
   )
-
-  unfold keys.are_found_by(lookup, placed)
-}
-
-proof fn keys_are_in_order(keys: Keys, facts: [Placed], lookups: [Lookup], signup: Given) {
-  require keys.are_for(facts, lookups)
-
-  claim are_keys_for(numbers_for(lookups, signup), rows_of(facts, signup))
-
-  prove every j in 0..facts.size {
-    every i in 0..j {
-      (one, other) = (lookups[i].number(signup), lookups[j].number(signup))
-      if ranking.outranks(rows_of(facts, signup), i, j) { one > other } else { one < other }
-    }
-  } by {
-    unfold wins_ties(lookups[i], lookups[j])
-  }
 }

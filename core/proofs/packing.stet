@@ -108,19 +108,13 @@ proof fn one_more_is_written(
 
   claim is_written(now_finished, now_word, (used + width) % 16, width, codes[..done + 1])
 
-  unfold is_written(finished, word, used, width, codes[..done])
   new_code_reads_back(word, used, width, u16(codes[done]))
-  prove field(now_finished + [now_word], 16 * finished.size + used, width) == codes[done] by {
-    unfold field(now_finished + [now_word], 16 * finished.size + used, width)
-  }
 
   prove every i in 0..done {
     field(now_finished + [now_word], i * width, width) == codes[i]
   } by {
     earlier_field_stays(finished, word, used, bits, now_finished + [now_word], i * width, width)
   }
-
-  unfold is_written(now_finished, now_word, (used + width) % 16, width, codes[..done + 1])
 }
 
 proof fn new_code_reads_back(word: u16, used: Int, width: Int, code: u16) {
@@ -154,8 +148,6 @@ proof fn earlier_field_stays(
 
   claim field(now, start, width) == field(finished + [word], start, width)
 
-  unfold field(now, start, width)
-  unfold field(finished + [word], start, width)
   later_bits_are_ignored(now[start / 16], word, used, bits, start % 16, width)
 }
 
@@ -185,11 +177,7 @@ proof fn all_are_written(stream: [u16], word: u16, codes: [Int]) {
     codes.size == tile_rows,
     is_written(stream, word, 0, stream.size, codes)
 
-  claim every i in 0..tile_rows { field(stream, i * stream.size, stream.size) == codes[i] } by {
-    unfold is_written(stream, word, 0, stream.size, codes)
-    unfold field(stream, i * stream.size, stream.size)
-    unfold field(stream + [word], i * stream.size, stream.size)
-  }
+  claim every i in 0..tile_rows { field(stream, i * stream.size, stream.size) == codes[i] }
 }
 
 proof fn planes_hold_cells(words: [Row], base: i32, cells: [Cells]) {
@@ -207,8 +195,6 @@ proof fn planes_hold_cells(words: [Row], base: i32, cells: [Cells]) {
   } by {
     parts_make_code(code_for(cells[row][k], base), words.size)
   }
-
-  unfold holds(words, base, cells)
 }
 
 proof fn parts_make_code(code: Int, width: Int) {
@@ -234,7 +220,6 @@ proof fn shifts_read_field(stream: [u16], start: Int, width: Int, bits: u16) {
 
   claim from_top_bits(bits, width) == field(stream, start, width)
 
-  unfold field(stream, start, width)
   shifts_read_across(stream[at], stream[(start + width - 1) / 16], used, width)
 }
 
@@ -250,6 +235,4 @@ pub proof fn full_plane_is_unpacked(words: [Row], row: Int, k: Int) {
   require words.size == 16, 0 <= row < tile_rows, 0 <= k < lanes
 
   claim plane_code(words, row, k) == from_top_bits(words[row][k], 16)
-
-  shifts_read_field(lane_of(words, k), row * 16, 16, words[row][k])
 }

@@ -23,10 +23,6 @@ proof fn each_card_keeps_its_order(card: Owner, listed: [Entry], keys: Keys, loo
   if listed.last() is some(last) {
     others = listed[..listed.size - 1]
     each_card_keeps_its_order(card, others, keys, lookups)
-    prove identical(
-      facts_in(card, listed),
-      facts_in(card, others) + if last.is_in(card) { [last.placed] } else { [] },
-    )
     prove every lookup in lookups_of([:both, card], others, lookups) {
       keying.wins_ties(lookup, lookups[others.size])
     }
