@@ -3,8 +3,9 @@ A Stet package that scores signups with a points table that the whole team can r
 accept, verify or review, with reasons. It also chooses thresholds that fit your review capacity, and
 shows what a rule change would have done to real customers. It reads no files and uses no network.
 
-Add it to your program with `stet add PATH/TO/THIS/FOLDER risk/scorecard`. For a tour on 100,000
-made-up signups, build the demo with `stet build demo/main.stet -o tmp/demo`, and run `tmp/demo`.
+Add it to your program with `stet add PATH/TO/THIS/FOLDER risk/scorecard`. The first time, that takes
+about two minutes, since Stet proves the package's guards again. For a tour on 100,000 made-up signups,
+build the demo with `stet build demo/main.stet -o tmp/demo`, and run `tmp/demo`.
 
 ## Write a card
 Save this as signups.card. Each fact has a one-word name, its ranges from the lowest up, and a row
@@ -106,26 +107,44 @@ the card's order. Choosing thresholds takes about 200 ms if the card has more th
 scores. bench/main.stet compares SIMD with a plain version, which takes about 30 times as long on one core.
 
 ## What's proved
-- An explanation's score is exactly the sum of its contributions, which are one for each fact, with
-  the biggest first. An assessment's score is the sum of its reasons and its other points.
-- When one signup is explained, a missing fact gets the `missing` row's points, and a number gets those
-  of a range that holds it. `assess` refuses exactly the signups that don't name one of the card's facts.
-- The decision in an assessment depends only on its score and the thresholds, and a higher score never
-  gets a lighter check.
+These hold for every card, signup and history, of the code that really runs. core/ranking.stet defines
+a score and its reasons, core/capacities.stet defines the best thresholds, and proved.stet has the rules
+that compare several calls.
+
+- **Rows.** A missing fact gets the `missing` row, and a number gets a range that holds it.
+- **Scores.** A score is exactly the sum of the rows that the signup matches, one for each fact.
+  `explain` lists them all, with the most points first, and the earlier fact wins a tie. An assessment's
+  reasons are the first three, and its other points are the sum of the rest.
+- **Batches.** A push keeps its values, with missing facts still missing, and leaves earlier signups
+  alone. A number beyond 2,000,000,000 of zero is stored as a nearer one that matches the same rows.
+- **SIMD.** A signup gets the same assessment in a batch as it does by itself, so no lane's wrapping
+  changes an answer. `each_reason` lends the reasons that `get` copies.
+- **Decisions.** A decision depends only on the score and the thresholds, and a higher score never gets
+  a lighter check.
+- **Thresholds.** Whichever search runs, and whatever its sample guesses, chosen thresholds stay within
+  both limits on the history. A bot only escapes a check, or a review, if a threshold at its score would
+  break a limit. Each threshold is the lowest bot's score that fits.
+- **Comparisons.** Each side is what its policy gives by itself. Every signup is counted once, under its
+  own label and decisions, and the changes are exactly those whose decision differs, in order.
+- **Refusals.** A call that scores fails exactly when one of a card's facts isn't named, or for
+  `choose_thresholds`, when the history lacks a label.
+- **Panics.** No index, conversion or sum in the package's own code can panic, apart from those that
+  are listed as checked at run time.
+
+The proofs start from a `Card`, and are about calls that return, so they don't cover time or memory.
+They assume Stet's compiler and library, and that work on several cores has a plain loop's result.
 
 ## What's only tested
-- `assess` gives the score and the three reasons that `explain` does.
-- A batch keeps what it was given, with missing facts still missing, and SIMD gives the same scores and
-  reasons as a plain version. The tests use random cards, values of every spread, the largest card, and
-  ten million signups on the processor's real vector instructions.
-- Chosen thresholds stay within both limits, and a bot only escapes a check, or a review, if a
-  threshold at its score would break a limit. That's proved of a plain search over a list of scores, but
-  most calls use a faster one, which is tested against it.
+- Reading a card's text gives the rows that were written, or the right line and mistake.
+- The printed assessments, reports and messages, and the totals `count_before` and `count_after`.
 - No pair of thresholds catches the same bots while bothering fewer customers. That's compared with
   trying every pair, on small histories.
-- A comparison counts each signup once, under its own label and decisions, and lists exactly those whose
-  decision changes.
-- Reading a card's text, and the printed reports.
+- The built code matches a plain version on ten million signups, on the processor's real vector
+  instructions and cores.
 
-Some rules are checked at run time, and breaking one panics: a position outside a batch, a negative
-capacity, a `verify_from` above `review_from`, or a `Card` built in code with a gap or too many rows.
+## What's checked at run time
+A caller's mistake panics: a position outside a batch, a negative capacity, a `verify_from` above
+`review_from`, or a `Card` built in code with a gap, too many rows, no facts or a repeated fact.
+
+`stet add` reports five other ways to panic. Four are counts of signups or chunks, which would have to
+pass 2^56. The fifth needs a batch with over 130 million facts for each signup.
