@@ -144,7 +144,8 @@ They assume Stet's compiler and library, and that work on several cores has a pl
 
 ## What's checked at run time
 A caller's mistake panics: a position outside a batch, a negative capacity, a `verify_from` above
-`review_from`, or a `Card` built in code with a gap, too many rows, no facts or a repeated fact.
+`review_from`, or a `Card` built in code with a gap, too many rows or no facts. Only `parse` refuses a
+repeated fact, so a `Card` that's built in code with one counts it twice.
 
 `stet add` reports five other ways to panic. Four are counts of signups or chunks, which would have to
 pass 2^56. The fifth needs a batch with over 130 million facts for each signup.

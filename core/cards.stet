@@ -6,27 +6,7 @@ import ./ranking { Top, max_reasons, places_by_rank, ranked, reasons_of, score_o
 pub const max_rows = 65_536
 
 pub data Card { facts: List<Fact> }
-  where facts.sum(fact => fact.bands.size + 1) <= max_rows, are_named_once(facts)
-
-// With no facts, every signup would score 0, and a repeated fact would count twice.
-fn are_named_once(facts: [Fact]) -> Bool {
-  claim result == (facts.size > 0 and facts.all_distinct(fact => fact.name))
-
-  var names = Set<Str>()
-  for _done, fact in facts {
-    invariant every name in names {
-      any i in 0.._done { facts[i].name == name }
-    }
-
-    invariant every i in 0.._done { names.has(facts[i].name) }
-    invariant facts[.._done].all_distinct(earlier => earlier.name)
-
-    if names.has(fact.name) { return false }
-    names.add(fact.name)
-  }
-
-  facts.size > 0
-}
+  where facts.size > 0, facts.sum(fact => fact.bands.size + 1) <= max_rows
 
 // Each fact has at least two rows.
 pub proof fn facts_are_few(facts: [Fact]) {

@@ -44,10 +44,3 @@ test "names that differ in one byte aren't the same, whatever their length" {
     expect not is_same(name, other)
   }
 }
-
-test "a card that's built in code needs a fact, and can't name one twice" {
-  facts = flat_card([1, 2, 3]).facts
-  expect are_named_once(facts)
-  expect not are_named_once([])
-  expect not are_named_once(facts + [facts[each(0..3)]])
-}

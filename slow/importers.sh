@@ -39,25 +39,59 @@ fn main() {
 }
 END
 
-# A history may be a constant, and a closure that's lent reasons may use a port or fail.
-try "a 1 or more (+9)" <<'END'
-import risk/scorecard { History }
+# A card may be built and edited in code, and kept with a history in the program's own type.
+try "verify, score 7: a missing (+7)" <<'END'
+import risk/scorecard { Band, Card, Fact, History, Policy, Range, Thresholds }
+
+type Desk { policy: Policy, history: History }
+
+fn Desk.try_points(self, points: scorecard.Points) {
+  var edited = copy @policy
+  edited.card.facts[0].missing_points = points
+  impact = scorecard.compare(@policy, edited, @history)
+  for change in impact.changes { Console.print("{impact.after.get(change.at)}") }
+}
+
+fn main() {
+  band = Band { range: Range { low: Int.min_value(), high: Int.max_value() }, points: 1 }
+  card = Card { facts: [Fact { name: "a", bands: [band], missing_points: 2 }] }
+  policy = Policy { card, thresholds: Thresholds { verify_from: 4, review_from: none } }
+  var desk = Desk { policy, history: History.new(["a"]) }
+  for value in [none, some(0)] { desk.history.push([value], :customer) }
+  desk.try_points(7)
+}
+END
+
+# A card and a history may be constants, and a closure that's lent reasons may use a port or fail.
+try "f2 1 (+9)" <<'END'
+import risk/scorecard { Capacity, History, Policy }
 
 type Unexpected {}
 
+const names = List.filled_by(40, i => "f{i}")
+const rows = "0 or less 1\n1 9\n2 to 5 3\n6 to 9 2\n10 or more 0\nmissing 4\n"
+const card = scorecard.parse(names.map(name => "{name}\n{rows}").join(""))
 const history = made_up()
 
 fn made_up() -> History {
-  var past = History.new(["a"])
-  for at in 0..20_000 { past.push([at % 2], :customer) }
+  var past = History.new(names.map(name => name[..]))
+  for at in 0..2000 {
+    past.push(names.map(_ => some(at % 2)), if at % 2 == 0 { :customer } else { :bot })
+  }
+
   past
 }
 
 fn main() {
-  card = scorecard.parse("a\n0 or less 1\n1 or more 9\nmissing 4")
-  scorecard.score_batch(card, history.signups).each_reason(1, reason => {
+  capacity = Capacity { reviews: 0, customers_checked: 0 }
+  policy = Policy { card, thresholds: scorecard.choose_thresholds(card, history, capacity) }
+  Console.print("{policy.assess(Map.of(names, name => (copy name, some(1))))}")
+  Console.print("{scorecard.compare(policy, policy, history).after.get(1)}")
+  policy.assess_batch(history.signups).each_reason(1, reason => {
     if reason.range is none { fail Unexpected {} }
     Console.print("{reason}")
   }) catch _ { Console.print("a value went missing") }
 }
 END
+
+stet release
