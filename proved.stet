@@ -28,6 +28,12 @@ pub proof fn batch_rows_are_awarded(card: Card, batch: Batch, at: Int) {
   }
 }
 
+// However a card was made, no fact gets points twice, for one signup or in a batch.
+pub proof fn no_fact_counts_twice(card: Card, signup: Signup, batch: Batch, at: Int) {
+  claim card.rows_for(signup).all_distinct(row => row.fact)
+  claim batch.rows_for(card, at).all_distinct(row => row.fact)
+}
+
 // An assessment's score, reasons and other points all come from the rows that its signup matches.
 pub proof fn batch_is_assessed_by_its_rows(
   policy: Policy,
