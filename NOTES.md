@@ -8,10 +8,6 @@
   everyone else", the team also says how many real customers may get an extra check.
 - **Is capacity per day?** Here it's a count for the whole history, so a busy day in that history
   can still have more than its share of reviews.
-- **Should `Card` have a constructor that can fail?** A fact that's named twice should be refused, but
-  only `parse` does that, and a `Card` built in code counts it twice. Testing the names in the type's
-  `where` made `stet prove` fail in programs whose card is a constant. A constructor would close the
-  gap, but callers could then no longer build or edit a card directly.
 
 ## Rules that must always hold
 1. A score is exactly the sum of the contributions that are listed with it.

@@ -112,9 +112,9 @@ a score and its reasons, core/capacities.stet defines the best thresholds, and p
 that compare several calls.
 
 - **Rows.** A missing fact gets the `missing` row, and a number gets a range that holds it.
-- **Scores.** A score is exactly the sum of the rows that the signup matches, one for each fact.
-  `explain` lists them all, with the most points first, and the earlier fact wins a tie. An assessment's
-  reasons are the first three, and its other points are the sum of the rest.
+- **Scores.** A score is exactly the sum of the rows that the signup matches, one for each fact, and no
+  fact counts twice. `explain` lists them all, with the most points first, and the earlier fact wins a tie.
+  An assessment's reasons are the first three, and its other points are the sum of the rest.
 - **Batches.** A push keeps its values, with missing facts still missing, and leaves earlier signups
   alone. A number beyond 2,000,000,000 of zero is stored as a nearer one that matches the same rows.
 - **SIMD.** A signup gets the same assessment in a batch as it does by itself, so no lane's wrapping
@@ -144,8 +144,8 @@ They assume Stet's compiler and library, and that work on several cores has a pl
 
 ## What's checked at run time
 A caller's mistake panics: a position outside a batch, a negative capacity, a `verify_from` above
-`review_from`, or a `Card` built in code with a gap, too many rows or no facts. Only `parse` refuses a
-repeated fact, so a `Card` that's built in code with one counts it twice.
+`review_from`, or a `Card` built in code with a gap, too many rows, no facts or a repeated fact. A card is
+checked again at each edit, so to make many edits to a large one, edit a copy of its `facts`.
 
 `stet add` reports five other ways to panic. Four are counts of signups or chunks, which would have to
 pass 2^56. The fifth needs a batch with over 130 million facts for each signup.

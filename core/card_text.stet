@@ -50,6 +50,10 @@ pub fn parse(text: Str) -> Card fails BadCard {
   for index, whole_line in text.trim_prefix("\u{feff}").lines() {
     invariant rows == facts.sum(fact => fact.bands.size + 1) + (current?.row_count() else 0)
     invariant 0 <= rows <= max_rows
+    invariant facts.all_distinct(fact => fact.name) and every fact in facts { names.has(fact.name) }
+    invariant if current is some(open) {
+      names.has(open.name) and every fact in facts { fact.name != open.name }
+    }
 
     line = index + 1
     words = whole_line.cut('#').0.words().list()

@@ -6,7 +6,19 @@ import ./ranking { Top, max_reasons, places_by_rank, ranked, reasons_of, score_o
 pub const max_rows = 65_536
 
 pub data Card { facts: List<Fact> }
-  where facts.size > 0, facts.sum(fact => fact.bands.size + 1) <= max_rows
+  where 0 < facts.size <= max_rows,
+    facts.sum(fact => fact.bands.size + 1) <= max_rows,
+    are_named_once(facts), "a card can't name a fact twice"
+
+// A repeated fact would get its points twice. The limit shows that the set has room, without which
+// `stet prove` can fail in an importer whose card is a constant.
+fn are_named_once(facts: [Fact]) -> Bool {
+  require facts.size <= max_rows
+
+  claim result == facts.all_distinct(fact => fact.name)
+
+  Set.of(facts.map(fact => fact.name[..])).size == facts.size
+}
 
 // Each fact has at least two rows.
 pub proof fn facts_are_few(facts: [Fact]) {

@@ -13,3 +13,19 @@ test "joining two cards can't give a fact its points twice" {
     Card { facts: ours.facts + theirs.facts }.explain(signup).score
   }) fails tasks.StopReport { reason: :panic, .. }
 }
+
+test "a fact may be renamed to anything but another fact's name" {
+  sim.allow_panics(1)
+  names = ["a", "b", "c"]
+  card = scorecard.parse(names.map(name => "{name}\nany 1\nmissing 2\n").join(""))
+  (place, name) = (each(0..3), each("a", "b", "c", "A", "ab"))
+  is_accepted = tasks.isolated(() => {
+    var edited = copy card
+    edited.facts[place].name = name
+    edited.facts[place].name == name
+  }) catch tasks.StopReport { reason: :panic, .. } {
+    false
+  }
+
+  expect is_accepted == (name == names[place] or not names.has(name))
+}
