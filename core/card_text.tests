@@ -30,6 +30,11 @@ test "a byte order mark, tabs and Windows line endings change nothing" {
   expect parse("\u{feff}" + sample.replace("\n", "\r\n").replace("  ", "\t")) == parse(sample)
 }
 
+test "a comment that ends with a carriage return doesn't hide the fact below it" {
+  card = parse(sample + "\n# Added in May.\rpastes\r  any +20\r  missing 0\r")
+  expect card.facts.map(fact => fact.name) == ["form_seconds", "referrer", "pastes"]
+}
+
 // Each ; stands for a new line.
 fn refusal(text: Str) -> (Int, Mistake)? {
   _ = parse(text.replace(";", "\n")) catch e { return (e.line, e.mistake) }
