@@ -30,3 +30,27 @@ test "a card that loses or repeats any one line is refused" (count: FactCount) {
     expect scorecard.parse((lines[..=at] + lines[at..]).join("\n")) fails BadCard { .. }
   }
 }
+
+const line_breaks: [Str] = ["\n", "\r\n", "\r", "\u{b}", "\u{85}", "\u{2028}", "\u{2029}"]
+
+// Lines as they might be after several people have edited them, each with a different program.
+fn laid_out(lines: [Str]) -> Text {
+  var text = ""
+  for line in lines {
+    (indent, ending) = (sim.one_of(["", "  ", "\t"]), sim.one_of(["", " ", "#", " # any 7"]))
+    text.add("{indent}{line}{ending}{sim.one_of(line_breaks)}")
+  }
+
+  text
+}
+
+test "layout changes neither a card's rows nor the line of its mistake" (count: FactCount) {
+  facts = List.filled_by(count, i => any_fact("f{i}"))
+  text = table_text(facts)
+  var lines = text.lines()
+  expect plain_facts(scorecard.parse(laid_out(lines))) == facts
+
+  at = 1 + Sim.below(lines.size)
+  lines.insert(at, "any lots")
+  expect scorecard.parse(laid_out(lines)) fails BadCard { line: at + 1, mistake: :bad_points }
+}
