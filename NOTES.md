@@ -25,6 +25,7 @@
 - A card with no facts, a fact that's named twice in a card or a batch, and a signup with the wrong
   number of values are refused.
 - A fact's name is case-sensitive, can't be `any` or `missing`, and can't start with a digit or a sign.
+- A card's line, and its comment, ends at LF, CR LF, CR, a vertical tab, U+0085, U+2028 or U+2029.
 - Thresholds aren't chosen from a history that has no bots or no customers.
 - A chosen threshold is always some bot's score. A customer who's sent to review counts against both
   limits.

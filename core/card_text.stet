@@ -47,7 +47,7 @@ spec fn Draft.row_count(self) -> Int { @bands.size + Int(@missing_points is not 
 pub fn parse(text: Str) -> Card fails BadCard {
   var facts = List<Fact>(), names = Set<Text>(), rows = 0
   var current: Draft? = none
-  for index, whole_line in text.trim_prefix("\u{feff}").lines() {
+  for index, whole_line in with_line_feeds(text.trim_prefix("\u{feff}")).lines() {
     invariant rows == facts.sum(fact => fact.bands.size + 1) + (current?.row_count() else 0)
     invariant 0 <= rows <= max_rows
     invariant facts.all_distinct(fact => fact.name) and every fact in facts { names.has(fact.name) }
@@ -75,6 +75,15 @@ pub fn parse(text: Str) -> Card fails BadCard {
   last = current else fail BadCard { line: 1, mistake: :no_facts }
   facts.push(last.finish())
   Card { facts }  // allow(slow-guard): it's one pass for each card.
+}
+
+// An editor may show any of these as a new line, so a comment mustn't run past one.
+const other_line_breaks: [Str] = ["\r\n", "\r", "\u{b}", "\u{85}", "\u{2028}", "\u{2029}"]
+
+fn with_line_feeds(text: Str) -> Text {
+  var plain = copy text
+  for line_break in other_line_breaks { plain = plain.replace(line_break, "\n") }
+  plain
 }
 
 // A word that could start a row isn't a name, so a row that lacks its points is reported as that.
