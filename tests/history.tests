@@ -1,5 +1,6 @@
 import scorecard { AbsentLabel, Capacity, History, Label, Thresholds, WrongFactCount }
 import sim
+import tasks
 import ./plain { any_fact, any_value, plain_score, table_text, with_few_points }
 
 const card_text = """
@@ -96,4 +97,18 @@ test "a capacity may be nothing, or have no limit" {
     expect scorecard.choose_thresholds(card, history, Capacity { reviews, customers_checked })
       == Thresholds { verify_from, review_from }
   }
+}
+
+// These values pack into 2 MB, and the signups that wait to be packed take 8 MB.
+test "a history with thousands of facts stays small" {
+  set_time_limit(120s)
+  names = List.filled_by(4000, i => "f{i}")
+  values = names.map(_ => some(1))
+  size = tasks.isolated(limits: tasks.Limits { memory: 32 << 20 }, () => {
+    var history = History.new(names.map(name => name[..]))
+    for _ in 0..4096 { history.push(values, :customer) }
+    history.signups.size
+  })
+
+  expect size == 4096
 }
