@@ -42,7 +42,7 @@ test "each signup is explained as it was before it joined the batch" (values: [I
 test "a signup is explained the same from a full segment, the open one and the waiting blocks" {
   card = card_text.parse(edges)
   values: List<Int?> = [none, -2_000_000_000, -1, 0, 5, 1 << 40, none]
-  var batch = with_segments_of(120, ["unused", "a"])
+  var batch = with_segments_of(64, ["unused", "a"])
   for at in 0..5 * chunk_size + 40 { batch.push([at, values[at % 7]]) }
   expect batch.full.size == 2 and batch.open.end_chunk == 5
   for at in 0..batch.size by 3 {

@@ -30,7 +30,7 @@ fn any_signup(rarity: Int) -> List<Int?> {
 fn expect_agreement(before: Policy, after: Policy, size: Size, rarity: Int) -> Impact {
   signups = List.filled_by(size, _ => any_signup(rarity))
   labels = signups.map(_ => sim.one_of(Label.all))
-  var batch = batches.with_segments_of(180, names)
+  var batch = batches.with_segments_of(59, names)
   for values in signups { batch.push(values) }
   impact = compare(before, after, batch, labels)
   for _ in 0..1100 { batch.push([1, 1, 1, 1]) }

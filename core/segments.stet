@@ -89,8 +89,11 @@ pub simd fn Segment.push(edit self, blocks: [Cells], signups: ProofOnly<List<Giv
 
 fn Segment.used_rows(self) -> Size { @columns[@columns.size - 1].end }
 
-// Whether another chunk might not fit.
-pub fn Segment.is_full(self) -> Bool { @used_rows() + 32 * @fact_count > @full_rows }
+// Whether another chunk might not fit, and few rows are spare. With very many facts, it's better to
+// let a segment grow than to leave room for the widest chunk.
+pub fn Segment.is_full(self) -> Bool {
+  @full_rows - @used_rows() < min(32 * @fact_count, @full_rows / 8)
+}
 
 // Makes the segment that follows a full one. Getting fresh memory from the system takes longer than
 // packing does, so all the cores touch its pages now.
