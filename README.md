@@ -123,7 +123,8 @@ that compare several calls.
   a lighter check.
 - **Thresholds.** Whichever search runs, and whatever its sample guesses, chosen thresholds stay within
   both limits on the history. A bot only escapes a check, or a review, if a threshold at its score would
-  break a limit. Each threshold is the lowest bot's score that fits.
+  break a limit. Each threshold is the lowest bot's score that fits. No other pair that fits gives any bot a
+  heavier check, and any pair that's easier on a customer is easier on a bot too.
 - **Comparisons.** Each side is what its policy gives by itself. Every signup is counted once, under its
   own label and decisions, and the changes are exactly those whose decision differs, in order.
 - **Refusals.** A call that scores fails exactly when one of a card's facts isn't named, or for
@@ -137,8 +138,6 @@ They assume Stet's compiler and library, and that work on several cores has a pl
 ## What's only tested
 - Reading a card's text gives the rows that were written, or the right line and mistake.
 - The printed assessments, reports and messages, and the totals `count_before` and `count_after`.
-- No pair of thresholds catches the same bots while bothering fewer customers. That's compared with
-  trying every pair, on small histories.
 - The built code matches a plain version on ten million signups, on the processor's real vector
   instructions and cores.
 

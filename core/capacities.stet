@@ -91,3 +91,34 @@ pub proof fn lowest_that_fit_are_best(capacity: Capacity, thresholds: Thresholds
   claim capacity.allows(thresholds, past)
   claim capacity.is_used_by(thresholds, past)
 }
+
+// No other thresholds that fit give any bot a heavier check.
+pub proof fn no_others_catch_more(
+  capacity: Capacity,
+  chosen: Thresholds,
+  others: Thresholds,
+  past: [Scored],
+) {
+  require capacity.leads_to(chosen, past), capacity.allows(others, past)
+
+  claim every signup in past {
+    if signup.label == :bot {
+      Int(others.decide(signup.score)) <= Int(chosen.decide(signup.score))
+    }
+  }
+}
+
+// Any thresholds that are easier on some score are also easier on one of the bots.
+pub proof fn no_others_bother_fewer(
+  capacity: Capacity,
+  chosen: Thresholds,
+  others: Thresholds,
+  past: [Scored],
+  score: Int,
+) {
+  require capacity.leads_to(chosen, past), Int(others.decide(score)) < Int(chosen.decide(score))
+
+  claim any signup in past {
+    signup.label == :bot and Int(others.decide(signup.score)) < Int(chosen.decide(signup.score))
+  }
+}
