@@ -127,6 +127,7 @@ that compare several calls.
   heavier check, and any pair that's easier on a customer is easier on a bot too.
 - **Comparisons.** Each side is what its policy gives by itself. Every signup is counted once, under its
   own label and decisions, and the changes are exactly those whose decision differs, in order.
+  `count_before` and `count_after` are the numbers of signups that get each decision.
 - **Refusals.** A call that scores fails exactly when one of a card's facts isn't named, or for
   `choose_thresholds`, when the history lacks a label.
 - **Panics.** No index, conversion or sum in the package's own code can panic, apart from those that
@@ -137,7 +138,7 @@ They assume Stet's compiler and library, and that work on several cores has a pl
 
 ## What's only tested
 - Reading a card's text gives the rows that were written, or the right line and mistake.
-- The printed assessments, reports and messages, and the totals `count_before` and `count_after`.
+- The printed assessments, reports and messages.
 - The built code matches a plain version on ten million signups, on the processor's real vector
   instructions and cores.
 

@@ -1,7 +1,10 @@
 // The rules that compare several calls. Each is about the calls that a user makes.
 import ./core/batches { Batch }
 import ./core/cards { Card, Signup }
+import ./core/decisions { Decision }
 import ./core/facts { Contribution }
+import ./core/histories { Label }
+import ./core/impacts { Impact }
 import ./core/policies { Assessments, Policy }
 import ./core/ranking
 
@@ -68,6 +71,23 @@ pub proof fn assessments_agree(policy: Policy, batch: Batch, one: Assessments, o
   require one.are_for(policy, batch), other.are_for(policy, batch)
 
   claim every at in 0..batch.size { one.get(at) == other.get(at) }
+}
+
+// A comparison's totals are the numbers of signups that get each decision.
+pub proof fn totals_count_decisions(
+  impact: Impact,
+  labels: [Label],
+  label: Label,
+  decision: Decision,
+) {
+  require impact.counts_everyone(labels)
+
+  everyone = range_list(0, labels.size)
+
+  claim impact.count_before(label, decision)
+    == everyone.count(at => labels[at] == label and impact.before.decision(at) == decision)
+  claim impact.count_after(label, decision)
+    == everyone.count(at => labels[at] == label and impact.after.decision(at) == decision)
 }
 
 // Of two facts with equal points, the later is never a reason unless the earlier comes before it.
