@@ -138,7 +138,8 @@ They assume Stet's compiler and library, and that work on several cores has a pl
 
 ## What's only tested
 - Reading a card's text gives the rows that were written, or the right line and mistake.
-- The printed assessments, reports and messages.
+- The printed assessments, reports and messages, and which fact or label a refusal names.
+- A failure in `each_reason`'s closure reaches its caller.
 - The built code matches a plain version on ten million signups, on the processor's real vector
   instructions and cores.
 

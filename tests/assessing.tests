@@ -63,3 +63,16 @@ test "equal scores from different facts get the same decision" {
 test "a signup that doesn't name a fact gets no decision" {
   expect policy().assess(Signup()) fails UnknownFact { name: "seconds" }
 }
+
+type Enough {}
+
+test "a failure in each_reason's closure stops it, and reaches the caller" {
+  var batch = Batch.new(names), calls = 0
+  batch.push([1, 5, 0, 0])
+  expect policy().assess_batch(batch).each_reason(0, _ => {
+    calls += 1
+    if calls == 2 { fail Enough {} }
+  }) fails Enough {}
+
+  expect calls == 2
+}

@@ -1,5 +1,5 @@
-// A card may be built or edited in code, and has to keep the same rules as one that's parsed.
-import scorecard { Card }
+// Cards and thresholds may be built or edited in code, and a mistake there panics.
+import scorecard { Card, Fact, Thresholds }
 import sim
 import tasks
 
@@ -28,4 +28,28 @@ test "a fact may be renamed to anything but another fact's name" {
   }
 
   expect is_accepted == (name == names[place] or not names.has(name))
+}
+
+test "a card needs a fact, and a fact needs all of its ranges" {
+  sim.allow_panics(2)
+  facts = scorecard.parse(attempts).facts
+  expect tasks.isolated(() => Card {
+    facts: facts.filter(fact => fact.name == "other"),
+  }) fails tasks.StopReport { reason: :panic, .. }
+
+  var bands = copy facts[0].bands
+  bands.remove(each(0, 1))
+  expect tasks.isolated(() => Fact { ..facts[0], bands }) fails tasks.StopReport {
+    reason: :panic,
+    ..,
+  }
+}
+
+test "thresholds can't be swapped" {
+  sim.allow_panics(1)
+  verify_from = each(31, 60)
+  expect tasks.isolated(() => Thresholds { verify_from, review_from: 30 }) fails tasks.StopReport {
+    reason: :panic,
+    ..,
+  }
 }

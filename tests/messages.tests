@@ -1,4 +1,7 @@
-import scorecard { AbsentLabel, RepeatedFact, UnknownFact, WrongFactCount }
+import scorecard {
+  AbsentLabel, Capacity, History, Policy, RepeatedFact, Signup, Thresholds, UnknownFact,
+  WrongFactCount,
+}
 
 test "each refusal names what was wrong" {
   expect "{UnknownFact { name: "age" }}"
@@ -8,4 +11,26 @@ test "each refusal names what was wrong" {
     == "each signup in this batch has 3 facts, and not 2"
   expect "{AbsentLabel { label: :bot }}"
     == "thresholds can't be chosen from a history that has no bots"
+}
+
+test "every call that scores names the fact that wasn't given" {
+  var names: List<Str> = ["a", "b", "c"]
+  card = scorecard.parse(names.map(name => "{name}\nany 1\nmissing 2\n").join(""))
+  policy = Policy { card, thresholds: Thresholds { verify_from: 4, review_from: 6 } }
+  place = each(0..3)
+  absent = copy names[place]
+  names[place] = "misspelled"
+
+  signup: Signup = Map.of(names, name => (copy name, some(0)))
+  var history = History.new(names)
+  for label in [scorecard.Label.customer, :bot] { history.push([0, 0, 0], label) }
+  capacity = Capacity { reviews: 1, customers_checked: 1 }
+
+  expect card.explain(signup) fails UnknownFact { name: absent }
+  expect policy.assess(signup) fails UnknownFact { name: absent }
+  expect history.signups.explain(card, 0) fails UnknownFact { name: absent }
+  expect policy.assess_batch(history.signups) fails UnknownFact { name: absent }
+  expect scorecard.score_batch(card, history.signups) fails UnknownFact { name: absent }
+  expect scorecard.choose_thresholds(card, history, capacity) fails UnknownFact { name: absent }
+  expect scorecard.compare(policy, policy, history) fails UnknownFact { name: absent }
 }
