@@ -8,6 +8,9 @@
   everyone else", the team also says how many real customers may get an extra check.
 - **Is capacity per day?** Here it's a count for the whole history, so a busy day in that history
   can still have more than its share of reviews.
+- **Should a fact's name be refused if it has an invisible character?** Here names are compared byte for
+  byte, so a pasted no-break space becomes part of one. Scoring then fails with `UnknownFact`, for a
+  name that looks right. `parse` could refuse it instead, and give its line.
 
 ## Rules that must always hold
 1. A score is exactly the sum of the contributions that are listed with it.
@@ -24,7 +27,8 @@
 - A fact with zero or negative points is still a reason if it's among the three highest.
 - A card with no facts, a fact that's named twice in a card or a batch, and a signup with the wrong
   number of values are refused.
-- A fact's name is case-sensitive, can't be `any` or `missing`, and can't start with a digit or a sign.
+- A fact's name is case-sensitive. In a card's text, it can't be `any` or `missing`, or start with a
+  digit or a sign.
 - A card's line, and its comment, ends at LF, CR LF, CR, a vertical tab, U+0085, U+2028 or U+2029.
 - Thresholds aren't chosen from a history that has no bots or no customers.
 - A chosen threshold is always some bot's score. A customer who's sent to review counts against both

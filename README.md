@@ -113,8 +113,8 @@ that compare several calls.
 
 - **Rows.** A missing fact gets the `missing` row, and a number gets a range that holds it.
 - **Scores.** A score is exactly the sum of the rows that the signup matches, one for each fact, and no
-  fact counts twice. `explain` lists them all, with the most points first, and the earlier fact wins a tie.
-  An assessment's reasons are the first three, and its other points are the sum of the rest.
+  fact counts twice. `explain` lists them all, with the most points first, and the earlier fact wins a
+  tie. An assessment's reasons are the first three, and its other points are the sum of the rest.
 - **Batches.** A push keeps its values, with missing facts still missing, and leaves earlier signups
   alone. A number beyond 2,000,000,000 of zero is stored as a nearer one that matches the same rows.
 - **SIMD.** A signup gets the same assessment in a batch as it does by itself, so no lane's wrapping
@@ -123,8 +123,8 @@ that compare several calls.
   a lighter check.
 - **Thresholds.** Whichever search runs, and whatever its sample guesses, chosen thresholds stay within
   both limits on the history. A bot only escapes a check, or a review, if a threshold at its score would
-  break a limit. Each threshold is the lowest bot's score that fits. No other pair that fits gives any bot a
-  heavier check, and any pair that's easier on a customer is easier on a bot too.
+  break a limit. Each threshold is the lowest bot's score that fits. No other pair that fits gives any bot
+  a heavier check, and any pair that's easier on a customer is easier on a bot too.
 - **Comparisons.** Each side is what its policy gives by itself. Every signup is counted once, under its
   own label and decisions, and the changes are exactly those whose decision differs, in order.
   `count_before` and `count_after` are the numbers of signups that get each decision.
@@ -144,9 +144,11 @@ They assume Stet's compiler and library, and that work on several cores has a pl
   instructions and cores.
 
 ## What's checked at run time
-A caller's mistake panics: a position outside a batch, a negative capacity, a `verify_from` above
-`review_from`, or a `Card` built in code with a gap, too many rows, no facts or a repeated fact. A card is
-checked again at each edit, so to make many edits to a large one, edit a copy of its `facts`.
+A caller's mistake panics: a position outside a batch, a capacity that's negative or above
+`Size.largest()`, a `verify_from` above `review_from`, or a `Card` built in code with a gap, too many
+rows, no facts or a repeated fact. A card is checked again at each edit, so to make many edits to a
+large one, edit a copy of its `facts`.
 
 `stet add` reports five other ways to panic. Four are counts of signups or chunks, which would have to
-pass 2^56. The fifth needs a batch with over 130 million facts for each signup.
+pass 2^56. The fifth needs a batch with over 130 million facts for each signup. A caller can say
+`must only panic explicitly`, but Stet refuses even `assess` under `must not panic`.
