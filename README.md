@@ -112,9 +112,10 @@ a score and its reasons, core/capacities.stet defines the best thresholds, and p
 that compare several calls.
 
 - **Rows.** A missing fact gets the `missing` row, and a number gets a range that holds it.
-- **Scores.** A score is exactly the sum of the rows that the signup matches, one for each fact, and no
-  fact counts twice. `explain` lists them all, with the most points first, and the earlier fact wins a
-  tie. An assessment's reasons are the first three, and its other points are the sum of the rest.
+- **Scores.** A score is exactly the sum of the rows that the signup matches, one for each fact.
+  `explain` lists them all, with the most points first, and the earlier fact wins a tie. An assessment's
+  reasons are the first three, and its other points are the sum of the rest. No fact counts twice, since
+  a card's names are checked whenever it's built or edited.
 - **Batches.** A push keeps its values, with missing facts still missing, and leaves earlier signups
   alone. A number beyond 2,000,000,000 of zero is stored as a nearer one that matches the same rows.
 - **SIMD.** A signup gets the same assessment in a batch as it does by itself, so no lane's wrapping
