@@ -1,13 +1,6 @@
 # Notes
 
 ## Open questions
-- **What does "biggest contributors" mean when points can be negative?** Here it's the three facts
-  with the most points, so that a large discount never hides why a signup was stopped. Of two facts
-  with equal points, the one that's earlier in the table comes first.
-- **How is the verify threshold chosen?** The spec only gives a review capacity. To avoid "annoying
-  everyone else", the team also says how many real customers may get an extra check.
-- **Is capacity per day?** Here it's a count for the whole history, so a busy day in that history
-  can still have more than its share of reviews.
 - **Should a fact's name be refused if it has an invisible character?** Here names are compared byte for
   byte, so a pasted no-break space becomes part of one. Scoring then fails with `UnknownFact`, for a
   name that looks right. `parse` could refuse it instead, and give its line.
@@ -24,12 +17,15 @@
 ## Other rules
 - A fact that the card uses, but the signup or the batch doesn't name, is refused and isn't taken as
   missing. Facts that the card doesn't use are ignored.
-- A fact with zero or negative points is still a reason if it's among the three highest.
+- The biggest contributors are the facts with the most points, and the earlier fact wins a tie. A fact
+  with zero or negative points is still a reason if it's among the three highest.
 - A card with no facts, a fact that's named twice in a card or a batch, and a signup with the wrong
   number of values are refused.
 - A fact's name is case-sensitive. In a card's text, it can't be `any` or `missing`, or start with a
   digit or a sign.
 - A card's line, and its comment, ends at LF, CR LF, CR, a vertical tab, U+0085, U+2028 or U+2029.
+- The limit on customers checked sets the verify threshold.
+- Both limits in `Capacity` are counts for the whole history, and not for each day.
 - Thresholds aren't chosen from a history that has no bots or no customers.
 - A chosen threshold is always some bot's score. A customer who's sent to review counts against both
   limits.
