@@ -1,0 +1,47 @@
+// A card that has been through chat, email or a wiki has to mean what it shows.
+import scorecard { Policy, Signup, Thresholds }
+
+// Each " / " stands for a new line. It gives the printed assessment, or the printed refusal.
+fn outcome(text: Str, values: [(Str, Int?)]) -> Text {
+  card = scorecard.parse(text.replace(" / ", "\n")) catch e { return "{e}" }
+  policy = Policy { card, thresholds: Thresholds { verify_from: 30, review_from: 60 } }
+  signup: Signup = Map.of(values, ((name, value)) => (copy name, value))
+  "{policy.assess(signup)}"
+}
+
+test "a no-break space after a name isn't part of it" {
+  expect outcome("a\u{a0} # note / any 30 / missing 4", [("a", 1)])
+    == "verify, score 30: a any (+30)"
+  expect outcome("a / any 30 / missing 4 / a\u{a0} / any 1 / missing 0", [("a", 1)])
+    == "line 4: this fact is already in the card"
+}
+
+test "a comment that's indented with no-break spaces isn't a fact" {
+  expect outcome("a / any 30 / \u{a0}\u{a0}# note / missing 4", [("a", none)])
+    == "accept, score 4: a missing (+4)"
+}
+
+const readme_card = """
+  form_seconds
+    2 or less    +40  # Nobody types this fast.
+    3 to 9       +15
+    10 or more     0
+    missing      +20
+
+  recent_attempts
+    0 or less     -5
+    1              0
+    2 or more    +30
+    missing       +5
+  """
+
+test "a card may have another kind of space throughout" {
+  text = readme_card.replace("\n\n", "\n \n").replace(" ", each("\u{a0}", "\u{202f}", "\u{3000}"))
+  expect outcome(text, [("form_seconds", none), ("recent_attempts", 4)])
+    == "verify, score 50: recent_attempts 2 or more (+30), form_seconds missing (+20)"
+}
+
+test "a space never groups a number's digits" {
+  expect outcome("a / any 1{each(" ", "\u{202f}")}000 / missing 0", [("a", 1)])
+    == "line 2: write a range as 2 or less, 3 to 9, 10, 11 or more, any or missing"
+}
