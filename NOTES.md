@@ -2,7 +2,7 @@
 
 ## Open questions
 - **Should a fact's name be refused if it has an invisible character?** Here names are compared byte for
-  byte, so a pasted no-break space becomes part of one. Scoring then fails with `UnknownFact`, for a
+  byte, so a pasted zero-width space becomes part of one. Scoring then fails with `UnknownFact`, for a
   name that looks right. `parse` could refuse it instead, and give its line.
 
 ## Rules that must always hold
@@ -13,6 +13,7 @@
    or check more real customers than it allowed.
 5. A signup gets the same score and the same three reasons in a SIMD batch as it does by itself.
 6. The report on a rule change counts every signup once, and names each one whose decision changes.
+7. Swapping one kind of space for another never changes a card, or the line and mistake of its refusal.
 
 ## Other rules
 - A fact that the card uses, but the signup or the batch doesn't name, is refused and isn't taken as

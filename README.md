@@ -31,6 +31,9 @@ count in milliseconds if you need fractions of a second, and use 0 and 1 for no 
 from -32,768 to 32,767, a range's ends are within 2,000,000,000 of zero, and a card has at most
 65,536 rows. A fact's value can be any Int.
 
+You can paste a card from chat, email or a wiki. Every Unicode space (category Zs), such as a no-break
+space, counts as an ordinary one.
+
 ## Use it
 ```stet
 import risk/scorecard { Capacity, History, Policy, Thresholds }
@@ -138,7 +141,8 @@ The proofs start from a `Card`, and are about calls that return, so they don't c
 They assume Stet's compiler and library, and that work on several cores has a plain loop's result.
 
 ## What's only tested
-- Reading a card's text gives the rows that were written, or the right line and mistake.
+- Reading a card's text gives the rows that were written, or the right line and mistake, whichever
+  kinds of space it has.
 - The printed assessments, reports and messages, and which fact or label a refusal names.
 - A failure in `each_reason`'s closure reaches its caller.
 - The built code matches a plain version on ten million signups, on the processor's real vector

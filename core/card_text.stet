@@ -6,6 +6,7 @@
 //       3 to 9       +15
 //       10 or more     0
 //       missing      +20
+import unicode
 import ./cards { Card, max_rows }
 import ./facts { Band, Fact, Points, Range, max_edge }
 
@@ -56,7 +57,7 @@ pub fn parse(text: Str) -> Card fails BadCard {
     }
 
     line = index + 1
-    words = whole_line.cut('#').0.words().list()
+    words = unicode.words(whole_line.cut('#').0)
     if words.is_empty() { continue }
 
     if words is [name] and is_name(name) {

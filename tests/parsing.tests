@@ -54,3 +54,51 @@ test "layout changes neither a card's rows nor the line of its mistake" (count: 
   lines.insert(at, "any lots")
   expect scorecard.parse(laid_out(lines)) fails BadCard { line: at + 1, mistake: :bad_points }
 }
+
+// Unicode's category Zs.
+const spaces: [Str] = [
+  " ",
+  "\u{a0}",
+  "\u{1680}",
+  "\u{2000}",
+  "\u{2001}",
+  "\u{2002}",
+  "\u{2003}",
+  "\u{2004}",
+  "\u{2005}",
+  "\u{2006}",
+  "\u{2007}",
+  "\u{2008}",
+  "\u{2009}",
+  "\u{200a}",
+  "\u{202f}",
+  "\u{205f}",
+  "\u{3000}",
+]
+
+type Reading = accepted(Card) | refused(BadCard)
+
+fn reading(text: Str) -> Reading {
+  :accepted(scorecard.parse(text) catch e { return :refused(e) })
+}
+
+fn with_insert(text: Str, extra: Str) -> Text {
+  before = text.first_bytes(Sim.below(text.size + 1))
+  "{before}{extra}{text[before.size..]}"
+}
+
+test "swapping one space for another changes neither a card nor its refusal" (count: FactCount) {
+  var text = laid_out(table_text(List.filled_by(count, i => any_fact("f{i}"))).lines())
+  for _ in 0..4 {
+    for space in spaces { expect reading(text.replace(" ", space)) == reading(text) }
+
+    var mixed = ""
+    for c in text.chars {
+      mixed.add(if c == ' ' { copy sim.one_of(spaces) } else { "{c}" })
+    }
+
+    expect reading(mixed) == reading(text)
+
+    text = with_insert(text, sim.one_of([" ", " ", "\n \n", "\n", "#", "7", "\u{200b}"]))
+  }
+}
