@@ -45,3 +45,32 @@ test "a space never groups a number's digits" {
   expect outcome("a / any 1{each(" ", "\u{202f}")}000 / missing 0", [("a", 1)])
     == "line 2: write a range as 2 or less, 3 to 9, 10, 11 or more, any or missing"
 }
+
+fn invisible(line: Int, code: Str) -> Text { "line {line}: remove the invisible character {code}" }
+
+test "a zero-width space after a name is refused" {
+  expect outcome("a\u{200b} / any 30 / missing 4", [("a", 1)]) == invisible(1, "U+200B")
+  expect outcome("a / any 30 / missing 4 / a\u{200b} / any 1 / missing 0", [("a", 1)])
+    == invisible(4, "U+200B")
+}
+
+test "only the very start may have a byte order mark" {
+  (first, second) = ("\u{feff}a / any 30 / missing 4", "b / any 1 / missing 0")
+  values: [(Str, Int?)] = [("a", 1), ("b", 1)]
+  expect outcome("{first} / {second}", values) == "verify, score 31: a any (+30), b any (+1)"
+  expect outcome("{first} / \u{feff}{second}", values) == invisible(4, "U+FEFF")
+  expect outcome("{each("\u{feff}", " ")}{first}", values) == invisible(1, "U+FEFF")
+}
+
+test "an invisible character comes first on its line, but after an earlier line's mistake" {
+  expect outcome("a / any 30 / b\u{ad}\u{200b} / any 1 / missing 0", []) == invisible(3, "U+00AD")
+  expect outcome("a / any lots / b\u{200b}", [])
+    == "line 2: a row has to end with its points, a whole number from -32,768 to 32,767"
+}
+
+test "a comment may hold invisible characters" {
+  expect outcome("durée # \u{200b}\u{7} / any 30 / missing 4", [("durée", 1)])
+    == "verify, score 30: durée any (+30)"
+  expect outcome("durée \u{7}# \u{200b} / any 30 / missing 4", [("durée", 1)])
+    == invisible(1, "U+0007")
+}
