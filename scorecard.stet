@@ -56,7 +56,11 @@ pub type Impact = impacts.Impact
 pub type Change = findings.Change
 
 // Reads a points table, in the form that README.md shows. It fails at the first mistake.
-pub fn parse(text: Str) -> Card fails BadCard { card_text.parse(text) }
+pub fn parse(text: Str) -> Card fails BadCard {
+  claim if succeeds { every fact in result.facts { card_text.is_all_visible(fact.name) } }
+
+  card_text.parse(text)
+}
 
 // Scores every signup in a batch, with SIMD and on all cores.
 pub fn score_batch(card: Card, batch: Batch) -> Scores fails UnknownFact {

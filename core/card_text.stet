@@ -45,7 +45,16 @@ spec fn has_usable_end(range: Range) -> Bool {
 
 spec fn Draft.row_count(self) -> Int { @bands.size + Int(@missing_points is not none) }
 
+// A name with a character that nobody can see would look like the one in a signup, and not match it.
+pub spec fn is_all_visible(name: Str) -> Bool {
+  every c in name.chars {
+    Int(c) > 0x1f and not (0x7f <= Int(c) <= 0x9f) and not unicode.is_default_ignorable(c)
+  }
+}
+
 pub fn parse(text: Str) -> Card fails BadCard {
+  claim if succeeds { every fact in result.facts { is_all_visible(fact.name) } }
+
   var facts = List<Fact>(), names = Set<Text>(), rows = 0
   var current: Draft? = none
   for index, whole_line in with_line_feeds(text.trim_prefix("\u{feff}")).lines() {

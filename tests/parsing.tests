@@ -1,5 +1,5 @@
 // The proofs start from a Card, so these check that it has just the rows that its text does.
-import scorecard { BadCard, Card }
+import scorecard { BadCard, Card, Mistake }
 import sim
 import ./plain { PlainFact, Row, any_fact, table_text }
 
@@ -101,4 +101,86 @@ test "swapping one space for another changes neither a card nor its refusal" (co
 
     text = with_insert(text, sim.one_of([" ", " ", "\n \n", "\n", "#", "7", "\u{200b}"]))
   }
+}
+
+// The first and last of each run, copied from Unicode and not from the library that the parser
+// uses.
+const invisible_runs: [(u32, u32)] = [
+  // Category Cc, apart from the tab, the form feed and the line endings.
+  (0x0, 0x8),
+  (0xe, 0x1f),
+  (0x7f, 0x84),
+  (0x86, 0x9f),
+  // Default_Ignorable_Code_Point.
+  (0xad, 0xad),
+  (0x34f, 0x34f),
+  (0x61c, 0x61c),
+  (0x115f, 0x1160),
+  (0x17b4, 0x17b5),
+  (0x180b, 0x180f),
+  (0x200b, 0x200f),
+  (0x202a, 0x202e),
+  (0x2060, 0x206f),
+  (0x3164, 0x3164),
+  (0xfe00, 0xfe0f),
+  (0xfeff, 0xfeff),
+  (0xffa0, 0xffa0),
+  (0xfff0, 0xfff8),
+  (0x1bca0, 0x1bca3),
+  (0x1d173, 0x1d17a),
+  (0xe0000, 0xe0fff),
+]
+
+fn character(code: u32) -> Text { "{Char.of(code) else panic("it's not a surrogate")}" }
+
+fn any_invisible_code() -> u32 {
+  (first, last) = sim.one_of(invisible_runs)
+  first + u32(Sim.below(last - first + 1))
+}
+
+fn is_refused_for(text: Str, line: Int, code: u32) -> Bool {
+  reading(text) is :refused(e)
+    and "{e}" == "line {line}: remove the invisible character U+{Int(code).hex(4).upper_ascii()}"
+}
+
+test "every invisible character is refused in a name, and allowed in a comment" {
+  plain = reading("a\nany 1\nmissing 2")
+  for (first, last) in invisible_runs {
+    for code in first..=last {
+      expect is_refused_for("a{character(code)}\nany 1\nmissing 2", 1, code)
+      expect reading("a#{character(code)}\nany 1\nmissing 2") == plain
+    }
+  }
+}
+
+test "a name keeps every other character, byte for byte" {
+  var name = "a"
+  for code in u32(0)..=0x10ffff {
+    c = Char.of(code) else continue
+    if c.is_space() or c == '#' { continue }
+    if not invisible_runs.any(((first, last)) => first <= code <= last) { name.push_char(c) }
+  }
+
+  expect scorecard.parse("{name}\nany 1\nmissing 2").facts[0].name == name
+}
+
+test "a line's first invisible character is reported, wherever it is" (count: FactCount) {
+  facts = List.filled_by(count, i => any_fact("f{i}"))
+  var lines = table_text(facts).lines().map(line => copy line)
+
+  // The line may be blank, have a mistake of its own, or reveal that the fact above it lacks a row.
+  at = Sim.below(lines.size)
+  lines[at] = copy sim.one_of([lines[at][..], "", "any lots", "0 to 5 1", "f0", "other"])
+
+  code = any_invisible_code()
+  later = sim.one_of(["", character(any_invisible_code()), " {character(any_invisible_code())}"])
+  lines[at] = with_insert(lines[at], character(code)) + later
+  text = "\u{feff}" + laid_out(lines.map(line => line[..]))
+  expect is_refused_for(text, at + 1, code)
+
+  // A mistake on an earlier line still comes first.
+  lines.insert(at, "any lots")
+  mistake: Mistake = if at == 0 { :row_before_fact } else { :bad_points }
+  expect reading(laid_out(lines.map(line => line[..])))
+    == :refused(BadCard { line: at + 1, mistake })
 }
