@@ -1,9 +1,10 @@
 # Notes
 
 ## Open questions
-- **Should a fact's name be refused if it has an invisible character?** Here names are compared byte for
-  byte, so a pasted zero-width space becomes part of one. Scoring then fails with `UnknownFact`, for a
-  name that looks right. `parse` could refuse it instead, and give its line.
+- **May `Mistake` lose its numbering?** Programs that import the package should still build, but a
+  refusal has to hold its invisible character somewhere. A third field in `BadCard` would break every
+  pattern such as `BadCard { line, mistake }`, so the case holds it. Stet then has no `Mistake.all` or
+  `Int(mistake)`, and a program that used the number has to use `mistake.name`.
 
 ## Rules that must always hold
 1. A score is exactly the sum of the contributions that are listed with it.
@@ -14,6 +15,7 @@
 5. A signup gets the same score and the same three reasons in a SIMD batch as it does by itself.
 6. The report on a rule change counts every signup once, and names each one whose decision changes.
 7. Swapping one kind of space for another never changes a card, or the line and mistake of its refusal.
+8. No fact in a card that was read from text has an invisible character in its name.
 
 ## Other rules
 - A fact that the card uses, but the signup or the batch doesn't name, is refused and isn't taken as
@@ -25,6 +27,9 @@
 - A fact's name is case-sensitive. In a card's text, it can't be `any` or `missing`, or start with a
   digit or a sign.
 - A card's line, and its comment, ends at LF, CR LF, CR, a vertical tab, U+0085, U+2028 or U+2029.
+- A card fails at its first mistake, reading down. On its own line, an invisible character comes before
+  any other mistake that the line would bring to light, such as a row that the fact above it lacks.
+- `Mistake.from_name("invisible")` is none, since that mistake needs its character.
 - The limit on customers checked sets the verify threshold.
 - Both limits in `Capacity` are counts for the whole history, and not for each day.
 - Thresholds aren't chosen from a history that has no bots or no customers.

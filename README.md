@@ -32,7 +32,15 @@ from -32,768 to 32,767, a range's ends are within 2,000,000,000 of zero, and a c
 65,536 rows. A fact's value can be any Int.
 
 You can paste a card from chat, email or a wiki. Every Unicode space (category Zs), such as a no-break
-space, counts as an ordinary one.
+space, counts as an ordinary one. A comment may hold anything, but elsewhere an invisible character is
+refused, as in `line 4: remove the invisible character U+200B`. That's a control character (category
+Cc) or a Default_Ignorable_Code_Point, apart from tabs, form feeds, line endings and one byte order mark
+at the very start. The `BadCard`'s mistake is then `:invisible(character)`.
+
+Names may be in any script, and are compared byte for byte. So letters that only look alike, such as a
+Latin and a Cyrillic a, aren't caught. Joiners and variation selectors count as invisible, even where a
+word or an emoji is usually written with one. Only a card's text is checked: names in a signup, a batch,
+a history or a card that's built in code are taken as they're given.
 
 ## Use it
 ```stet
@@ -114,6 +122,7 @@ These hold for every card, signup and history, of the code that really runs. cor
 a score and its reasons, core/capacities.stet defines the best thresholds, and proved.stet has the rules
 that compare several calls.
 
+- **Names.** No fact in a card that `parse` accepts has an invisible character in its name.
 - **Rows.** A missing fact gets the `missing` row, and a number gets a range that holds it.
 - **Scores.** A score is exactly the sum of the rows that the signup matches, one for each fact.
   `explain` lists them all, with the most points first, and the earlier fact wins a tie. An assessment's
@@ -137,12 +146,14 @@ that compare several calls.
 - **Panics.** No index, conversion or sum in the package's own code can panic, apart from those that
   are listed as checked at run time.
 
-The proofs start from a `Card`, and are about calls that return, so they don't cover time or memory.
-They assume Stet's compiler and library, and that work on several cores has a plain loop's result.
+Apart from the one on names, the proofs start from a `Card`. They're about calls that return, so they
+don't cover time or memory. They assume Stet's compiler and library, and that work on several cores has
+a plain loop's result.
 
 ## What's only tested
 - Reading a card's text gives the rows that were written, or the right line and mistake, whichever
-  kinds of space it has.
+  kinds of space it has. That includes which invisible character is reported, and that names with
+  any other character are accepted.
 - The printed assessments, reports and messages, and which fact or label a refusal names.
 - A failure in `each_reason`'s closure reaches its caller.
 - The built code matches a plain version on ten million signups, on the processor's real vector

@@ -57,7 +57,9 @@ pub type Change = findings.Change
 
 // Reads a points table, in the form that README.md shows. It fails at the first mistake.
 pub fn parse(text: Str) -> Card fails BadCard {
-  claim if succeeds { every fact in result.facts { card_text.is_all_visible(fact.name) } }
+  claim if succeeds {
+    every fact in result.facts { card_text.is_all_visible(fact.name) }
+  }
 
   card_text.parse(text)
 }

@@ -24,13 +24,39 @@ pub table Mistake    | advice: Str {
   no_missing_row     | "this fact needs a row that gives its points when it's missing"
   second_missing_row | "this fact already has points for when it's missing"
   too_many_rows      | "a card can have at most 65,536 rows"
+  invisible(Char)    | "remove the invisible character"
 }
 
-// Lines count from 1. If a fact lacks a row, the line is the one with the fact's name.
+// Stet only provides this if no case holds a value. A name alone can't make an `invisible`.
+pub fn Mistake.from_name(name: Str) -> Mistake? {
+  mistakes: [Mistake] = [
+    :no_facts,
+    :row_before_fact,
+    :repeated_fact,
+    :bad_range,
+    :edge_out_of_range,
+    :backward_range,
+    :bad_points,
+    :gap,
+    :overlap,
+    :no_highest_range,
+    :no_missing_row,
+    :second_missing_row,
+    :too_many_rows,
+  ]
+
+  mistakes.first_where(mistake => mistake.name == name)
+}
+
+// Lines count from 1. If a fact lacks a row, the line is the one with the fact's name. Callers'
+// patterns list both fields, so another field would stop their programs from building.
 pub data BadCard { line: Int, mistake: Mistake }
 
 pub BadCard is Shown {
-  fn text(self) -> Text { "line {@line}: {@mistake.advice}" }
+  fn text(self) -> Text {
+    code = if @mistake is :invisible(c) { " U+{Int(c).hex(4).upper_ascii()}" } else { "" }
+    "line {@line}: {@mistake.advice}{code}"
+  }
 }
 
 // A fact whose rows are still being read.
@@ -45,19 +71,23 @@ spec fn has_usable_end(range: Range) -> Bool {
 
 spec fn Draft.row_count(self) -> Int { @bands.size + Int(@missing_points is not none) }
 
-// A name with a character that nobody can see would look like the one in a signup, and not match it.
+// A name with an invisible character would look like the one in a signup, and not match it.
 pub spec fn is_all_visible(name: Str) -> Bool {
-  every c in name.chars {
+  every c in name.char_list() {
     Int(c) > 0x1f and not (0x7f <= Int(c) <= 0x9f) and not unicode.is_default_ignorable(c)
   }
 }
 
 pub fn parse(text: Str) -> Card fails BadCard {
-  claim if succeeds { every fact in result.facts { is_all_visible(fact.name) } }
+  claim if succeeds {
+    every fact in result.facts { is_all_visible(fact.name) }
+  }
 
   var facts = List<Fact>(), names = Set<Text>(), rows = 0
   var current: Draft? = none
-  for index, whole_line in with_line_feeds(text.trim_prefix("\u{feff}")).lines() {
+
+  // `lines` drops one byte order mark from the very start.
+  for index, whole_line in with_line_feeds(text).lines() {
     invariant rows == facts.sum(fact => fact.bands.size + 1) + (current?.row_count() else 0)
     invariant 0 <= rows <= max_rows
     invariant facts.all_distinct(fact => fact.name) and every fact in facts { names.has(fact.name) }
@@ -65,9 +95,13 @@ pub fn parse(text: Str) -> Card fails BadCard {
       names.has(open.name) and every fact in facts { fact.name != open.name }
     }
 
+    invariant every fact in facts { is_all_visible(fact.name) }
+    invariant if current is some(open) { is_all_visible(open.name) }
+
     line = index + 1
     words = unicode.words(whole_line.cut('#').0)
     if words.is_empty() { continue }
+    if first_invisible(words) is some(c) { fail BadCard { line, mistake: :invisible(c) } }
 
     if words is [name] and is_name(name) {
       if current is some(draft) { facts.push(draft.finish()) }
@@ -94,6 +128,21 @@ fn with_line_feeds(text: Str) -> Text {
   var plain = copy text
   for line_break in other_line_breaks { plain = plain.replace(line_break, "\n") }
   plain
+}
+
+// Tabs and form feeds are allowed, since they separate words and are never inside one.
+fn first_invisible(words: [Str]) -> Char? {
+  claim (result is none) == every word in words { is_all_visible(word) }
+
+  for word in words {
+    if word.chars.first_where(is_invisible) is some(c) { return c }
+  }
+
+  none
+}
+
+fn is_invisible(c: Char) -> Bool {
+  c is '\u{0}'..='\u{1f}' | '\u{7f}'..='\u{9f}' or unicode.is_default_ignorable(c)
 }
 
 // A word that could start a row isn't a name, so a row that lacks its points is reported as that.

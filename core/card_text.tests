@@ -30,6 +30,8 @@ test "a byte order mark, tabs and Windows line endings change nothing" {
   expect parse("\u{feff}" + sample.replace("\n", "\r\n").replace("  ", "\t")) == parse(sample)
 }
 
+test "a form feed is a space" { expect parse(sample.replace(" ", "\u{c}")) == parse(sample) }
+
 test "a comment that ends with a carriage return doesn't hide the fact below it" {
   card = parse(sample + "\n# Added in May.\rpastes\r  any +20\r  missing 0\r")
   expect card.facts.map(fact => fact.name) == ["form_seconds", "referrer", "pastes"]
@@ -64,6 +66,7 @@ test refusal {
   "a;missing 1"                => (1, :no_highest_range)
   "a;any 1;missing 1;b;any 1"  => (4, :no_missing_row)
   "a;missing 1;missing 1"      => (3, :second_missing_row)
+  "a;any\u{200b} 1"            => (2, :invisible('\u{200b}'))
   "a;any 32767;missing -32768" => none
   "a;-2000000000 or less 1;-1999999999 or more 1;missing 0" => none
 }
@@ -71,6 +74,10 @@ test refusal {
 test "a refusal says where it is and what to write" {
   message = "{BadCard { line: 4, mistake: :no_missing_row }}"
   expect message == "line 4: this fact needs a row that gives its points when it's missing"
+}
+
+test "a mistake that holds nothing is found by its name" (mistake: Mistake) {
+  expect Mistake.from_name(mistake.name) == if mistake is :invisible(_) { none } else { mistake }
 }
 
 test "a card may have 65,536 rows and no more" {
