@@ -99,7 +99,7 @@ pub fn parse(text: Str) -> Card fails BadCard {
     invariant if current is some(open) { is_all_visible(open.name) }
 
     line = index + 1
-    words = unicode.words(whole_line.cut('#').0)
+    words = words_of(whole_line.cut('#').0)
     if words.is_empty() { continue }
     if first_invisible(words) is some(c) { fail BadCard { line, mistake: :invisible(c) } }
 
@@ -128,6 +128,11 @@ fn with_line_feeds(text: Str) -> Text {
   var plain = copy text
   for line_break in other_line_breaks { plain = plain.replace(line_break, "\n") }
   plain
+}
+
+// Any Unicode space separates words. Most lines are ASCII, which is much quicker to split.
+fn words_of(line: Str) -> List<Str> {
+  if line.bytes.is_ascii() { line.words().list() } else { unicode.words(line) }
 }
 
 // Tabs and form feeds are allowed, since they separate words and are never inside one.
