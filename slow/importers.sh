@@ -39,6 +39,22 @@ fn main() {
 }
 END
 
+# A refusal may be taken apart, built and looked up by a program that doesn't know every mistake.
+try "line 2: remove the invisible character U+200B" <<'END'
+import risk/scorecard { BadCard, Mistake }
+
+fn problem(text: Str) -> Text {
+  _ = scorecard.parse(text) catch BadCard { line, mistake } {
+    if Mistake.from_name(mistake.name) == :gap { return mistake.advice }
+    return "{BadCard { line, mistake }}"
+  }
+
+  "none"
+}
+
+fn main() { Console.print(problem("a\nany\u{200b} 1\nmissing 4")) }
+END
+
 # A card may be built and edited in code, and kept with a history in the program's own type.
 try "verify, score 7: a missing (+7)" <<'END'
 import risk/scorecard { Band, Card, Fact, History, Policy, Range, Thresholds }
