@@ -1,10 +1,11 @@
 # Notes
 
 ## Open questions
-- **May `Mistake` lose its numbering?** Programs that import the package should still build, but a
-  refusal has to hold its invisible character somewhere. A third field in `BadCard` would break every
-  pattern such as `BadCard { line, mistake }`, so the case holds it. Stet then has no `Mistake.all` or
-  `Int(mistake)`, and a program that used the number has to use `mistake.name`.
+- **Is it all right that a `Mistake` is no longer a number or a CSV column?** Programs that import the
+  package should still build, but a refusal has to hold its invisible character somewhere. A third
+  field in `BadCard` would break every pattern such as `BadCard { line, mistake }`, so the mistake holds
+  it. Stet then has no `Mistake.all` or `Int(mistake)`, and a format with no room for a case's value,
+  such as CSV, refuses the type. A program that needs those can use `mistake.name`.
 
 ## Rules that must always hold
 1. A score is exactly the sum of the contributions that are listed with it.
