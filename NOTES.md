@@ -1,11 +1,7 @@
 # Notes
 
 ## Open questions
-- **Is it all right that a `Mistake` is no longer a number or a CSV column?** Programs that import the
-  package should still build, but a refusal has to hold its invisible character somewhere. A third
-  field in `BadCard` would break every pattern such as `BadCard { line, mistake }`, so the mistake holds
-  it. Stet then has no `Mistake.all` or `Int(mistake)`, and a format with no room for a case's value,
-  such as CSV, refuses the type. A program that needs those can use `mistake.name`.
+None.
 
 ## Rules that must always hold
 1. A score is exactly the sum of the contributions that are listed with it.
@@ -17,6 +13,12 @@
 6. The report on a rule change counts every signup once, and names each one whose decision changes.
 7. Swapping one kind of space for another never changes a card, or the line and mistake of its refusal.
 8. No fact in a card that was read from text has an invisible character in its name.
+9. On the history, thresholds chosen for each day never leave more days over, or check more customers,
+   than was allowed.
+10. A fitted batch never has more reviews than places, and the only decision that fitting changes is
+    review to verify.
+11. The workload counts every signup once, and each row agrees with assessing and fitting that day's
+    signups by themselves.
 
 ## Other rules
 - A fact that the card uses, but the signup or the batch doesn't name, is refused and isn't taken as
@@ -30,9 +32,17 @@
 - A card's line, and its comment, ends at LF, CR LF, CR, a vertical tab, U+0085, U+2028 or U+2029.
 - A card fails at its first mistake, reading down. On its own line, an invisible character comes before
   any other mistake that the line would bring to light, such as a row that the fact above it lacks.
+- A `Mistake` isn't a number or a CSV column. A program that needs one can use `mistake.name`.
 - `Mistake.from_name("invisible")` is none, since that mistake needs its character.
 - The limit on customers checked sets the verify threshold.
-- Both limits in `Capacity` are counts for the whole history, and not for each day.
+- Both limits in `Capacity` are counts for the whole history, and not for each day. In
+  `DailyCapacity`, only the reviews are for each day.
 - Thresholds aren't chosen from a history that has no bots or no customers.
 - A chosen threshold is always some bot's score. A customer who's sent to review counts against both
-  limits.
+  limits. A fitted review threshold may be anyone's score, since a batch has no labels.
+- A surge day may be over by any amount.
+- A history may mix signups with and without days. Only choosing for each day and the workload refuse
+  that, after a fact that isn't named and, for choosing, a label that's absent.
+- The workload doesn't need both labels. If no day has a review, the busiest is the earliest.
+- The workload prints its counts with commas and its days without, since a day may be a date such as
+  20270108.
