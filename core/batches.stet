@@ -67,6 +67,9 @@ pub type Batch {
   pub readonly size: Size,
   // For proofs, the values that each signup was pushed with.
   internal readonly given: ProofOnly<List<Given>> = proof_only([]),
+  // A history's days, up to its first signup that has none. Later ones would never be read, since
+  // every call that needs days refuses such a history.
+  internal readonly days: List<Int> = [],
   full: List<Segment>,
   open: Segment,
   waiting: List<Cells>,
@@ -75,6 +78,7 @@ pub type Batch {
 }
   claim @waiting.size == (@size % chunk_size).ceil_div(lanes) * @names.size
   claim @open.end_chunk == @size / chunk_size
+  claim @days.size <= @size
   claim every j in 0..@names.size {
     every i in 0..j { @names[i] != @names[j] }
   }
@@ -171,6 +175,12 @@ pub fn Batch.push(edit self, values: [Int?]) fails WrongFactCount {
   @size += 1
   @given = proof_only(@given + [Given { values }])
   if @size % chunk_size == 0 { pack(edit @waiting, @given, edit @open, edit @full) }
+}
+
+internal fn Batch.push_on(edit self, day: Int, values: [Int?]) fails WrongFactCount {
+  has_every_day = @days.size == @size
+  @push(values)
+  if has_every_day { @days.push(day) }
 }
 
 // Adds a signup to those that wait, and returns whether its block still has only counts.

@@ -3,6 +3,8 @@ import ./batches { Batch, RepeatedFact, WrongFactCount }
 
 pub type Label = customer | bot
 
+// The days are kept in `signups`. A third field here, even a private one, would break every
+// caller's `History { signups, labels }` pattern.
 pub type History { pub readonly signups: Batch, pub readonly labels: List<Label> }
   claim @labels.size == @signups.size
 
@@ -14,12 +16,19 @@ pub fn History.new(names: [Str]) -> History fails RepeatedFact {
   History { signups: Batch.new(names), labels: [] }
 }
 
-// Adds a signup. Its values are in the order of the history's names, with none for a missing fact.
+// Adds a signup with no day. Its values are in the order of the history's names, with none for a
+// missing fact.
 pub fn History.push(edit self, values: [Int?], label: Label) fails WrongFactCount {
   claim fails == (values.size != old @signups.names.size)
   claim @labels == if succeeds { old @labels + [label] } else { old @labels }
   claim if succeeds { @signups.follows(old @signups, values) } else { identical(self, old self) }
 
   @signups.push(values)
+  @labels.push(label)
+}
+
+// Adds a signup with its day. Days may come in any order, with gaps.
+pub fn History.push_on(edit self, day: Int, values: [Int?], label: Label) fails WrongFactCount {
+  @signups.push_on(day, values)
   @labels.push(label)
 }

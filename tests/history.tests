@@ -1,6 +1,7 @@
 import scorecard { AbsentLabel, Capacity, History, Label, Thresholds, WrongFactCount }
 import sim
 import tasks
+import ./dated { history_of, own_score_card, week }
 import ./plain { any_fact, any_value, plain_score, table_text, with_few_points }
 
 const card_text = """
@@ -19,6 +20,19 @@ test "thresholds are chosen from the card's scores for the history" {
   capacity = Capacity { reviews: 3, customers_checked: 1 }
   thresholds = scorecard.choose_thresholds(scorecard.parse(card_text), history, capacity)
   expect thresholds == Thresholds { verify_from: 20, review_from: 40 }
+}
+
+test "choosing for the whole history ignores its days" {
+  var undated = History.new(["risk"]), mixed = history_of(week())
+  for signup in week() { undated.push([signup.score], signup.label) }
+  mixed.push([10], :customer)
+  mixed.push_on(7, [10], :customer)
+
+  capacity = Capacity { reviews: 6, customers_checked: 2 }
+  for history in [history_of(week()), undated, mixed] {
+    expect scorecard.choose_thresholds(own_score_card(), history, capacity)
+      == Thresholds { verify_from: 30, review_from: 70 }
+  }
 }
 
 test "a signup that's refused leaves no label behind" {

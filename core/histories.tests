@@ -1,0 +1,18 @@
+test "a history keeps each day, up to the first signup that has none" (days: [Int?]) {
+  var history = History.new(["a"])
+  for day in days {
+    if day is some(known) { history.push_on(known, [1], :bot) } else { history.push([1], :bot) }
+  }
+
+  first_undated = days.find(none) else days.size
+  expect history.signups.days.map(day => some(day)) == days[..first_undated]
+  expect history.signups.size == days.size and history.labels.size == days.size
+}
+
+test "a signup that's refused leaves no day behind" {
+  var history = History.new(["a"])
+  expect history.push_on(4, [], :bot) fails WrongFactCount { expected: 1, given: 0 }
+  expect history.push([], :bot) fails WrongFactCount { expected: 1, given: 0 }
+  history.push_on(5, [1], :customer)
+  expect history.signups.days == [5] and history.labels == [:customer]
+}

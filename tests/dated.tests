@@ -1,0 +1,36 @@
+// Histories with days, on a card whose one fact scores its own value.
+import scorecard { Card, History, Label }
+
+pub data Past { day: Int, score: Int, label: Label }
+
+// Each multiple of ten from -20 to 90 scores itself.
+pub fn own_score_card() -> Card {
+  rows = List.filled_by(10, i => "{10 * i - 19} to {10 * i - 10} {10 * i - 10}\n")
+  scorecard.parse("risk\n-20 or less -20\n{rows.join("")}81 or more 90\nmissing 0")
+}
+
+// Day 3 is a surge.
+pub fn week() -> List<Past> {
+  signups: List<(Int, Int, Label)> = [
+    (3, 90, :bot),
+    (1, 70, :bot),
+    (3, 70, :bot),
+    (1, 10, :customer),
+    (2, 50, :bot),
+    (3, 80, :bot),
+    (1, 50, :customer),
+    (3, 70, :bot),
+    (2, 30, :bot),
+    (2, 10, :customer),
+    (1, 30, :customer),
+    (3, 40, :bot),
+    (7, 10, :customer),
+  ]
+  signups.map(((day, score, label)) => Past { day, score, label })
+}
+
+pub fn history_of(past: [Past]) -> History {
+  var history = History.new(["risk"])
+  for Past { day, score, label } in past { history.push_on(day, [score], label) }
+  history
+}
