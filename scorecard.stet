@@ -12,6 +12,7 @@ import ./core/choosing
 import ./core/decisions
 import ./core/facts
 import ./core/findings
+import ./core/fitting
 import ./core/histories
 import ./core/impacts
 import ./core/policies
@@ -81,6 +82,12 @@ pub fn choose_thresholds(card: Card, history: History, capacity: Capacity) -> Th
   claim if succeeds { choosing.are_best(result, card, history, capacity) }
 
   choosing.choose_for(card, history, capacity)
+}
+
+// The thresholds to use for a batch that has only so many places in review. They're the policy's
+// own if its reviews fit. Otherwise the highest scores keep theirs, and the rest have to verify.
+pub fn fit_thresholds(policy: Policy, batch: Batch, places: Size) -> Thresholds fails UnknownFact {
+  fitting.fit_batch(policy, batch, places)
 }
 
 // Shows how the history's signups would be treated under `after` in place of `before`. The card,

@@ -217,7 +217,7 @@ fn scores_of(label: Label, scores: [i32], labels: [Label]) -> List<i32> {
 
 // The lowest threshold that at most `limit` of the scores reach. It bisects the range of the
 // scores, which takes about eight passes for a typical card, and needs no sorted copy.
-fn lowest_threshold(scores: [i32], limit: Size) -> Int {
+pub fn lowest_threshold(scores: [i32], limit: Size) -> Int {
   claim scores.count(score => score >= result) <= limit
   claim every threshold: i32 {
     (scores.count(score => score >= threshold) <= limit) == (result <= threshold)
@@ -244,7 +244,7 @@ simd fn count_from(scores: [i32], threshold: i32) -> Int {
   scores.count(score => score >= threshold)
 }
 
-fn lowest_from(scores: [i32], floor: Int) -> Int? {
+pub fn lowest_from(scores: [i32], floor: Int) -> Int? {
   claim if result is some(lowest) {
     lowest >= floor and any score in scores { score == lowest }
   }

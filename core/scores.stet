@@ -221,6 +221,10 @@ pub fn scores_from(
 }
 
 // Every signup's score, with no reasons.
+pub fn totals_for(card: Card, batch: Batch) -> List<i32> fails UnknownFact {
+  totals_of(Adder.new(adders.place(card, batch)), Chunks.of(batch))
+}
+
 pub fn totals_of(adder: Adder, chunks: Chunks) -> List<i32> {
   proved require are_in(adder.facts, chunks.batch.names.size)
 

@@ -1,5 +1,6 @@
 // Histories with days, on a card whose one fact scores its own value.
-import scorecard { Card, History, Label }
+import scorecard { Batch, Card, History, Label, Policy, Thresholds }
+import sim
 
 pub data Past { day: Int, score: Int, label: Label }
 
@@ -33,4 +34,26 @@ pub fn history_of(past: [Past]) -> History {
   var history = History.new(["risk"])
   for Past { day, score, label } in past { history.push_on(day, [score], label) }
   history
+}
+
+pub fn batch_of(scores: [Int]) -> Batch {
+  var batch = Batch.new(["risk"])
+  for score in scores { batch.push([score]) }
+  batch
+}
+
+pub fn policy_with(verify_from: Int?, review_from: Int?) -> Policy {
+  Policy { card: own_score_card(), thresholds: Thresholds { verify_from, review_from } }
+}
+
+// There are few scores, so that ties are common.
+pub fn any_score() -> Int { 10 * Sim.below(12) - 20 }
+
+// A threshold may be at a score, between two, beyond what any card can give, or absent.
+pub fn any_policy() -> Policy {
+  ends = List.filled_by(2, _ => {
+    sim.one_of([any_score(), any_score(), any_score() + 5, Int.min_value(), Int.max_value()])
+  })
+
+  policy_with(sim.one_of([ends.min(), none]), sim.one_of([ends.max(), ends.min(), none]))
 }

@@ -32,5 +32,6 @@ test "every call that scores names the fact that wasn't given" {
   expect policy.assess_batch(history.signups) fails UnknownFact { name: absent }
   expect scorecard.score_batch(card, history.signups) fails UnknownFact { name: absent }
   expect scorecard.choose_thresholds(card, history, capacity) fails UnknownFact { name: absent }
+  expect scorecard.fit_thresholds(policy, history.signups, 9) fails UnknownFact { name: absent }
   expect scorecard.compare(policy, policy, history) fails UnknownFact { name: absent }
 }
