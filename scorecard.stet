@@ -9,6 +9,7 @@ import ./core/capacities
 import ./core/card_text
 import ./core/cards
 import ./core/choosing
+import ./core/days
 import ./core/decisions
 import ./core/facts
 import ./core/findings
@@ -17,6 +18,7 @@ import ./core/histories
 import ./core/impacts
 import ./core/policies
 import ./core/scores
+import ./core/workloads
 
 // A points table.
 pub type Card = cards.Card
@@ -51,6 +53,11 @@ pub type Label = histories.Label
 pub type History = histories.History
 pub type Capacity = capacities.Capacity
 pub type AbsentLabel = choosing.AbsentLabel
+
+// Working by the day.
+pub type Workload = workloads.Workload
+pub type WorkloadRow = workloads.WorkloadRow
+pub type UndatedSignup = days.UndatedSignup
 
 // Trying a rule change.
 pub type Impact = impacts.Impact
@@ -88,6 +95,12 @@ pub fn choose_thresholds(card: Card, history: History, capacity: Capacity) -> Th
 // own if its reviews fit. Otherwise the highest scores keep theirs, and the rest have to verify.
 pub fn fit_thresholds(policy: Policy, batch: Batch, places: Size) -> Thresholds fails UnknownFact {
   fitting.fit_batch(policy, batch, places)
+}
+
+// Reports each day's checks and reviews under a policy, and how they compare with the daily limit.
+pub fn report_workload(policy: Policy, history: History, reviews_a_day: Size) -> Workload
+    fails UnknownFact | UndatedSignup {
+  workloads.report(policy, history, reviews_a_day)
 }
 
 // Shows how the history's signups would be treated under `after` in place of `before`. The card,

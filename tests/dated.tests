@@ -57,3 +57,12 @@ pub fn any_policy() -> Policy {
 
   policy_with(sim.one_of([ends.min(), none]), sim.one_of([ends.max(), ends.min(), none]))
 }
+
+// The days are out of order and far apart, and some are much busier than others.
+pub fn any_past(size: Size) -> List<Past> {
+  List.filled_by(size, _ => Past {
+    day: sim.one_of([3, 3, 3, 0, 0, -1, 4, 1 << 32, Int.min_value(), Int.max_value()]),
+    score: any_score(),
+    label: sim.one_of(Label.all),
+  })
+}

@@ -1,6 +1,6 @@
 import scorecard {
-  AbsentLabel, Capacity, History, Policy, RepeatedFact, Signup, Thresholds, UnknownFact,
-  WrongFactCount,
+  AbsentLabel, Capacity, History, Policy, RepeatedFact, Signup, Thresholds, UndatedSignup,
+  UnknownFact, WrongFactCount,
 }
 
 test "each refusal names what was wrong" {
@@ -11,6 +11,8 @@ test "each refusal names what was wrong" {
     == "each signup in this batch has 3 facts, and not 2"
   expect "{AbsentLabel { label: :bot }}"
     == "thresholds can't be chosen from a history that has no bots"
+  expect "{UndatedSignup { at: 13 }}"
+    == "the signup at position 13 has no day. Add each one with push_on"
 }
 
 test "every call that scores names the fact that wasn't given" {
@@ -33,5 +35,6 @@ test "every call that scores names the fact that wasn't given" {
   expect scorecard.score_batch(card, history.signups) fails UnknownFact { name: absent }
   expect scorecard.choose_thresholds(card, history, capacity) fails UnknownFact { name: absent }
   expect scorecard.fit_thresholds(policy, history.signups, 9) fails UnknownFact { name: absent }
+  expect scorecard.report_workload(policy, history, 9) fails UnknownFact { name: absent }
   expect scorecard.compare(policy, policy, history) fails UnknownFact { name: absent }
 }
