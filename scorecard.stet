@@ -9,6 +9,7 @@ import ./core/capacities
 import ./core/card_text
 import ./core/cards
 import ./core/choosing
+import ./core/daily_choosing
 import ./core/days
 import ./core/decisions
 import ./core/facts
@@ -55,6 +56,7 @@ pub type Capacity = capacities.Capacity
 pub type AbsentLabel = choosing.AbsentLabel
 
 // Working by the day.
+pub type DailyCapacity = capacities.DailyCapacity
 pub type Workload = workloads.Workload
 pub type WorkloadRow = workloads.WorkloadRow
 pub type UndatedSignup = days.UndatedSignup
@@ -89,6 +91,13 @@ pub fn choose_thresholds(card: Card, history: History, capacity: Capacity) -> Th
   claim if succeeds { choosing.are_best(result, card, history, capacity) }
 
   choosing.choose_for(card, history, capacity)
+}
+
+// Chooses the verify threshold as `choose_thresholds` does. The review threshold is the lowest
+// bot's score, from there up, that leaves no more days over than the capacity allows.
+pub fn choose_daily_thresholds(card: Card, history: History, capacity: DailyCapacity) -> Thresholds
+    fails UnknownFact | AbsentLabel | UndatedSignup {
+  daily_choosing.choose_for(card, history, capacity)
 }
 
 // The thresholds to use for a batch that has only so many places in review. They're the policy's

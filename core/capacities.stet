@@ -3,12 +3,21 @@
 import ./decisions { Thresholds }
 import ./histories { Label }
 
-// Both are counts for the whole history. If it covers 30 days, and the team can review 50 signups a
-// day, then reviews is 1,500.
+// Both are counts for the whole history, so all of the reviews may fall on one day.
 pub data Capacity {
   // The most signups that may be sent to review, whether they're customers or bots.
   reviews: Size,
   // The most real customers who may get either extra check.
+  customers_checked: Size,
+}
+
+// The limits of a team whose reviewers work by the day.
+pub data DailyCapacity {
+  // A day is over if it has more reviews than this.
+  reviews_a_day: Size,
+  // How many of the history's days may be over, by any amount.
+  surge_days: Size,
+  // The most real customers who may get either extra check, in the whole history.
   customers_checked: Size,
 }
 

@@ -194,7 +194,7 @@ fn check_labels(labels: [Label]) fails AbsentLabel {
   }
 }
 
-fn scores_of(label: Label, scores: [i32], labels: [Label]) -> List<i32> {
+pub fn scores_of(label: Label, scores: [i32], labels: [Label]) -> List<i32> {
   require scores.size == labels.size
 
   claim result == range_list(0, scores.size).filter(i => labels[i] == label).map(i => scores[i])

@@ -1,6 +1,6 @@
 import scorecard {
-  AbsentLabel, Capacity, History, Policy, RepeatedFact, Signup, Thresholds, UndatedSignup,
-  UnknownFact, WrongFactCount,
+  AbsentLabel, Capacity, DailyCapacity, History, Policy, RepeatedFact, Signup, Thresholds,
+  UndatedSignup, UnknownFact, WrongFactCount,
 }
 
 test "each refusal names what was wrong" {
@@ -27,6 +27,7 @@ test "every call that scores names the fact that wasn't given" {
   var history = History.new(names)
   for label in [scorecard.Label.customer, :bot] { history.push([0, 0, 0], label) }
   capacity = Capacity { reviews: 1, customers_checked: 1 }
+  daily = DailyCapacity { reviews_a_day: 1, surge_days: 1, customers_checked: 1 }
 
   expect card.explain(signup) fails UnknownFact { name: absent }
   expect policy.assess(signup) fails UnknownFact { name: absent }
@@ -34,6 +35,7 @@ test "every call that scores names the fact that wasn't given" {
   expect policy.assess_batch(history.signups) fails UnknownFact { name: absent }
   expect scorecard.score_batch(card, history.signups) fails UnknownFact { name: absent }
   expect scorecard.choose_thresholds(card, history, capacity) fails UnknownFact { name: absent }
+  expect scorecard.choose_daily_thresholds(card, history, daily) fails UnknownFact { name: absent }
   expect scorecard.fit_thresholds(policy, history.signups, 9) fails UnknownFact { name: absent }
   expect scorecard.report_workload(policy, history, 9) fails UnknownFact { name: absent }
   expect scorecard.compare(policy, policy, history) fails UnknownFact { name: absent }
