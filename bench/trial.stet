@@ -1,69 +1,10 @@
 // Times a team's trial of rule changes. Only the package's work, and reading its answers, is timed.
-// The arguments are optional: how many signups, and one of the shapes below.
+// The arguments are optional: how many signups, and one of the shapes in setup.stet.
 import random { Rng }
 import scorecard { Assessment, Capacity, Contribution, History, Label, Policy, Signup }
+import ./setup { Shape, card_text, fact_count, group, made_up_rules, make_up, print_time, timed }
 
-const fact_count = 20
 const edit_count = 20
-
-// Apart from `usual`, these check that the package isn't only fast on one kind of data.
-table Shape   | scale: Int | shift: Int     | points_scale: Int {
-  usual       | 1          | 0              | 1
-  huge_values | 700        | -1_700_000_000 | 1
-  huge_points | 1          | 0              | 700
-}
-
-// A fact's values are below `limit`. Each of `ends` is the top of a range, and `points` has one
-// more item, for the highest range.
-type Rule { name: Text, limit: Int, ends: List<Int>, points: List<Int> }
-
-fn made_up_rules(edit rng: Rng, shape: Shape) -> List<Rule> {
-  List.filled_by(fact_count, i => {
-    limit = if i % 7 == 5 { 5_000_000 } else { [1000, 600, 1000, 100][i % 4] }
-    ranges = 3 + i % 8
-    Rule {
-      name: "{["form_seconds", "recent_attempts", "email_domain_days", "moves"][i % 4]}_{i}",
-      limit,
-      ends: List.filled_by(ranges - 1, k => value_in(shape, limit * (k + 1) / ranges)),
-      points: List.filled_by(ranges, k => 30 - 35 * k / (ranges - 1) + rng.between(-3, 3)),
-    }
-  })
-}
-
-fn value_in(shape: Shape, number: Int) -> Int { number * shape.scale + shape.shift }
-
-fn card_text(rules: [Rule], shape: Shape) -> Text {
-  var text = ""
-  for rule in rules {
-    text.add("{rule.name}\nmissing {10 * shape.points_scale}\n")
-    for k, points in rule.points {
-      range = if k == 0 {
-        "{rule.ends[0]} or less"
-      } else if k == rule.ends.size {
-        "{rule.ends[k - 1] + 1} or more"
-      } else {
-        "{rule.ends[k - 1] + 1} to {rule.ends[k]}"
-      }
-
-      text.add("{range} {points * shape.points_scale}\n")
-    }
-  }
-
-  text
-}
-
-// Bots tend to have lower values, which get more points.
-fn make_up(edit rng: Rng, rules: [Rule], shape: Shape, edit values: [Int?]) -> Label {
-  label: Label = if rng.chance(0.08) { :bot } else { :customer }
-  for i, rule in rules {
-    bits = rng.next()
-    number = (Int(bits >> 40) * rule.limit) >> 24
-    lowered = if label == :bot and bits & 0x1_0000 == 0 { number / 3 } else { number }
-    values[i] = if bits & 0xffff < 3277 { none } else { value_in(shape, lowered) }
-  }
-
-  label
-}
 
 // Folds all of an assessment into a number, so that two builds can be seen to agree.
 fn digest(assessment: Assessment) -> Int {
@@ -76,16 +17,6 @@ fn reason_digest(rank: Int, reason: Contribution) -> Int {
   (rank + 1) * (reason.points + reason.fact.size + ((reason.range?.low else 7) & 255))
     + Int(reason.fact[reason.fact.size - 1])
 }
-
-fn timed<T: Owned, E>(edit total: Duration, work: fn() -> T fails E) -> T fails E {
-  start = Clock.monotonic()
-  answer = work()
-  total += Clock.monotonic() - start
-  answer
-}
-
-// Signups are made up this many at a time, between the timed parts.
-const group = 50
 
 fn main() {
   args = Env.args()
@@ -183,8 +114,4 @@ fn main() {
   for (title, time) in times { print_time(title, time.micros()) }
   print_time("in all", times.sum(((_, time)) => time.micros()))
   print_time("or by each_reason", lending.micros())
-}
-
-fn print_time(title: Str, micros: Int) {
-  Console.print("{title.pad_end(18)}{(F64(micros) / 1000.0).to_fixed(2).pad_start(9)} ms")
 }
