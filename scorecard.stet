@@ -103,6 +103,15 @@ pub fn choose_daily_thresholds(card: Card, history: History, capacity: DailyCapa
 // The thresholds to use for a batch that has only so many places in review. They're the policy's
 // own if its reviews fit. Otherwise the highest scores keep theirs, and the rest have to verify.
 pub fn fit_thresholds(policy: Policy, batch: Batch, places: Size) -> Thresholds fails UnknownFact {
+  spec sums = scores.sums_for(policy.card, batch)
+
+  claim fails == not batch.names_all_of(policy.card)
+  claim if succeeds { fitting.are_fitted(result, policy.thresholds, sums, places) }
+
+  // The reviewers are never given too much, and nobody gets in because they're busy.
+  claim if succeeds { fitting.reviews_in(sums, result) <= places }
+  claim if succeeds { fitting.only_moves_reviews(policy.thresholds, result) }
+
   fitting.fit_batch(policy, batch, places)
 }
 

@@ -220,8 +220,24 @@ pub fn scores_from(
   Scores { totals, source }
 }
 
+// For each signup, the sum of the card's rows that it matches.
+pub spec fn sums_for(card: Card, batch: Batch) -> [i32] {
+  opaque
+
+  claim result.size == batch.size
+  claim every at, sum in result { sum == score_of(batch.rows_for(card, at)) } by {
+    cards.facts_are_few(card.facts)
+    ranking.score_is_bounded(batch.rows_for(card, at))
+  }
+
+  range_list(0, batch.size).map(at => i32.wrap(score_of(batch.rows_for(card, at))))
+}
+
 // Every signup's score, with no reasons.
 pub fn totals_for(card: Card, batch: Batch) -> List<i32> fails UnknownFact {
+  claim fails == not batch.names_all_of(card)
+  claim if succeeds { result == sums_for(card, batch) }
+
   totals_of(Adder.new(adders.place(card, batch)), Chunks.of(batch))
 }
 
