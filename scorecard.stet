@@ -118,6 +118,9 @@ pub fn fit_thresholds(policy: Policy, batch: Batch, places: Size) -> Thresholds 
 // Reports each day's checks and reviews under a policy, and how they compare with the daily limit.
 pub fn report_workload(policy: Policy, history: History, reviews_a_day: Size) -> Workload
     fails UnknownFact | UndatedSignup {
+  claim succeeds == (history.signups.names_all_of(policy.card) and history.signups.has_every_day())
+  claim if succeeds { result.is_for(policy, history, reviews_a_day) }
+
   workloads.report(policy, history, reviews_a_day)
 }
 

@@ -163,6 +163,7 @@ pub fn Batch.push(edit self, values: [Int?]) fails WrongFactCount {
   claim fails == (values.size != old @names.size)
   claim if succeeds { @size == old @size + 1 } else { identical(self, old self) }
   claim if succeeds { @follows(old self, values) }
+  claim @days == old @days
 
   if values.size != @names.size {
     fail WrongFactCount { expected: @names.size, given: values.size }
@@ -177,7 +178,13 @@ pub fn Batch.push(edit self, values: [Int?]) fails WrongFactCount {
   if @size % chunk_size == 0 { pack(edit @waiting, @given, edit @open, edit @full) }
 }
 
+pub spec fn Batch.has_every_day(self) -> Bool { @days.size == @size }
+
 internal fn Batch.push_on(edit self, day: Int, values: [Int?]) fails WrongFactCount {
+  claim fails == (values.size != old @names.size)
+  claim if succeeds { @follows(old self, values) } else { identical(self, old self) }
+  claim @days == if succeeds and (old self).has_every_day() { old @days + [day] } else { old @days }
+
   has_every_day = @days.size == @size
   @push(values)
   if has_every_day { @days.push(day) }

@@ -71,3 +71,19 @@ proof fn only_reviews_take_places(scores: [i32], review_from: Int, places: Int) 
       and if fits_from(threshold, scores, places) { threshold > review_from }
   }
 }
+
+// Fitting has one answer, and it's the same without the scores that `own` doesn't review.
+pub proof fn only_reviews_are_fitted(own: Thresholds, scores: [i32], places: Int) {
+  reviewed = scores.filter(score => own.decide(score) == :review)
+
+  claim every fitted: Thresholds, other: Thresholds {
+    if are_fitted(fitted, own, scores, places) and are_fitted(other, own, reviewed, places) {
+      fitted == other and reviews_in(scores, fitted) == reviews_in(reviewed, other)
+    }
+  }
+
+  if own.review_from is some(review_from) and reviewed.size > places {
+    prove reviewed == scores.filter(score => score >= review_from)
+    only_reviews_take_places(scores, review_from, places)
+  }
+}

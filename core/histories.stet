@@ -22,6 +22,7 @@ pub fn History.push(edit self, values: [Int?], label: Label) fails WrongFactCoun
   claim fails == (values.size != old @signups.names.size)
   claim @labels == if succeeds { old @labels + [label] } else { old @labels }
   claim if succeeds { @signups.follows(old @signups, values) } else { identical(self, old self) }
+  claim @signups.days == old @signups.days
 
   @signups.push(values)
   @labels.push(label)
@@ -29,6 +30,14 @@ pub fn History.push(edit self, values: [Int?], label: Label) fails WrongFactCoun
 
 // Adds a signup with its day. Days may come in any order, with gaps.
 pub fn History.push_on(edit self, day: Int, values: [Int?], label: Label) fails WrongFactCount {
+  spec earlier = old @signups
+
+  claim fails == (values.size != earlier.names.size)
+  claim @labels == if succeeds { old @labels + [label] } else { old @labels }
+  claim if succeeds { @signups.follows(earlier, values) } else { identical(self, old self) }
+  claim @signups.days
+    == if succeeds and earlier.has_every_day() { earlier.days + [day] } else { earlier.days }
+
   @signups.push_on(day, values)
   @labels.push(label)
 }
