@@ -1,12 +1,15 @@
 // The rules that compare several calls. Each is about the calls that a user makes.
 import ./core/batches { Batch }
 import ./core/cards { Card, Signup }
+import ./core/days
 import ./core/decisions { Decision }
 import ./core/facts { Contribution }
-import ./core/histories { Label }
+import ./core/histories { History, Label }
 import ./core/impacts { Impact }
 import ./core/policies { Assessments, Policy }
 import ./core/ranking
+import ./core/workloads { Workload }
+import ./core/fitting
 
 // A push keeps each value under its name, and leaves earlier signups alone.
 pub fn push_keeps_values(take batch: Batch, values: [Int?]) -> Batch {
@@ -88,6 +91,24 @@ pub proof fn totals_count_decisions(
     == everyone.count(at => labels[at] == label and impact.before.decision(at) == decision)
   claim impact.count_after(label, decision)
     == everyone.count(at => labels[at] == label and impact.after.decision(at) == decision)
+}
+
+// The workload counts the same days as over that choosing for each day limits.
+pub proof fn workload_counts_days_over(
+  workload: Workload,
+  policy: Policy,
+  history: History,
+  reviews_a_day: Int,
+) {
+  require workload.is_for(policy, history, reviews_a_day)
+
+  past = days.dated_signups(policy.card, history)
+
+  claim workload.days_over() == days.count_over(past, policy.thresholds, reviews_a_day)
+
+  prove workload.days_over() == workload.rows.map(row => row.day).count(day => {
+    fitting.reviews_in(days.scores_on(day, past), policy.thresholds) > reviews_a_day
+  })
 }
 
 // Of two facts with equal points, the later is never a reason unless the earlier comes before it.

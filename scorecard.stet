@@ -97,6 +97,13 @@ pub fn choose_thresholds(card: Card, history: History, capacity: Capacity) -> Th
 // bot's score, from there up, that leaves no more days over than the capacity allows.
 pub fn choose_daily_thresholds(card: Card, history: History, capacity: DailyCapacity) -> Thresholds
     fails UnknownFact | AbsentLabel | UndatedSignup {
+  spec has_both_labels = history.labels.has(:customer) and history.labels.has(:bot)
+
+  claim succeeds
+    == (history.signups.names_all_of(card) and has_both_labels and history.signups.has_every_day())
+  claim if succeeds { daily_choosing.are_best(result, card, history, capacity) }
+  claim if succeeds { daily_choosing.are_allowed(result, card, history, capacity) }
+
   daily_choosing.choose_for(card, history, capacity)
 }
 

@@ -2,13 +2,94 @@
 import ./capacities { Capacity, DailyCapacity }
 import ./cards { Card, UnknownFact }
 import ./choosing { AbsentLabel, lowest_from, lowest_threshold, scores_of }
-import ./days { Tally, UndatedSignup }
+import ./days { Dated, Tally, UndatedSignup, days_in, scores_on }
 import ./decisions { Thresholds }
 import ./histories { History, Label }
 import ./scores as scoring
+import ./fitting
+
+// No more days are over, and no more customers are checked, than the team allowed.
+pub spec fn are_allowed(
+  thresholds: Thresholds,
+  card: Card,
+  history: History,
+  capacity: DailyCapacity,
+) -> Bool {
+  if not history.signups.has_every_day() { return false }
+
+  over = days.count_over(days.dated_signups(card, history), thresholds, capacity.reviews_a_day)
+  checked = choosing.scored(card, history).count(it => {
+    it.label == :customer and thresholds.decide(it.score) != :accept
+  })
+
+  over <= capacity.surge_days and checked <= capacity.customers_checked
+}
+
+// The verify threshold is the one that's chosen for the whole history, with any number of reviews.
+// The review threshold is the lowest bot's score from there up that fits.
+pub spec fn are_best(
+  thresholds: Thresholds,
+  card: Card,
+  history: History,
+  capacity: DailyCapacity,
+) -> Bool {
+  if not history.signups.has_every_day() { return false }
+
+  (every whole: Capacity, other: Thresholds {
+    if whole.customers_checked == capacity.customers_checked
+        and choosing.are_best(other, card, history, whole) {
+      thresholds.verify_from == other.verify_from
+    }
+  })
+    and match thresholds.verify_from {
+      some(floor) => is_lowest_that_fits(
+        thresholds.review_from,
+        floor,
+        days.dated_signups(card, history),
+        capacity,
+      )
+      none => thresholds.review_from is none
+    }
+}
+
+spec fn is_lowest_that_fits(
+  review_from: Int?,
+  floor: Int,
+  past: [Dated],
+  capacity: DailyCapacity,
+) -> Bool {
+  (if review_from is some(lowest) {
+    lowest >= floor
+      and fits_from(lowest, past, capacity)
+      and any signup in past { signup.label == :bot and signup.score == lowest }
+  })
+    and every signup in past {
+      if signup.label == :bot
+          and signup.score >= floor
+          and fits_from(signup.score, past, capacity) {
+        review_from is some(lowest) and lowest <= signup.score
+      }
+    }
+}
+
+spec fn fits_from(threshold: Int, past: [Dated], capacity: DailyCapacity) -> Bool {
+  days_in(past).count(day => is_over_from(threshold, day, past, capacity.reviews_a_day))
+    <= capacity.surge_days
+}
+
+spec fn is_over_from(threshold: Int, day: Int, past: [Dated], reviews_a_day: Int) -> Bool {
+  scores_on(day, past).count(score => score >= threshold) > reviews_a_day
+}
 
 pub fn choose_for(card: Card, history: History, capacity: DailyCapacity) -> Thresholds
     fails UnknownFact | AbsentLabel | UndatedSignup {
+  spec has_both_labels = history.labels.has(:customer) and history.labels.has(:bot)
+
+  claim succeeds
+    == (history.signups.names_all_of(card) and has_both_labels and history.signups.has_every_day())
+  claim if succeeds { are_best(result, card, history, capacity) }
+  claim if succeeds { are_allowed(result, card, history, capacity) }
+
   without_reviews = Capacity { reviews: 0, customers_checked: capacity.customers_checked }
   verify_from = choosing.choose_for(card, history, without_reviews).verify_from
   days.check_days(history)
@@ -16,7 +97,13 @@ pub fn choose_for(card: Card, history: History, capacity: DailyCapacity) -> Thre
 
   scores = scoring.totals_for(card, history.signups)
   review_from = review_threshold(floor, scores, history.labels, history.signups.days, capacity)
-  Thresholds { verify_from, review_from }
+  thresholds = Thresholds { verify_from, review_from }
+  proof only_review_threshold_matters(
+    thresholds,
+    days.dated_signups(card, history),
+    capacity.reviews_a_day,
+  )
+  thresholds
 }
 
 // The lowest bot's score, from `floor` up, that leaves no more days over than may be.
@@ -27,16 +114,35 @@ fn review_threshold(
   signup_days: [Int],
   capacity: DailyCapacity,
 ) -> Int? {
+  proved require scores.size == labels.size == signup_days.size
+
+  spec past = days.joined(scores, labels, signup_days)
+
+  claim is_lowest_that_fits(result, floor, past, capacity)
+
   heaviest = Thresholds { verify_from: floor, review_from: floor }
   tallies = days.tally(heaviest, scores, labels, signup_days)
 
   // A day is over if its tipping score reaches the threshold, so days are limited as signups are.
-  fits_from = lowest_threshold(tipping_scores(tallies, capacity.reviews_a_day), capacity.surge_days)
-  lowest_from(scores_of(:bot, scores, labels), max(floor, fits_from))
+  lowest = lowest_threshold(tipping_scores(tallies, capacity.reviews_a_day), capacity.surge_days)
+  prove every threshold: i32 {
+    if threshold >= floor {
+      fits_from(threshold, past, capacity) == (threshold >= lowest)
+    }
+  } by {
+    tallies_show_days_over(tallies, past, heaviest, threshold, capacity.reviews_a_day)
+  }
+
+  lowest_from(scores_of(:bot, scores, labels), max(floor, lowest))
 }
 
 // For each day that can be over, the highest review threshold at which it is.
 fn tipping_scores(tallies: Map<Int, Tally>, reviews_a_day: Size) -> List<i32> {
+  claim every threshold: i32 {
+    result.count(score => score >= threshold) == tallies.values()
+      .count(it => it.reviewed.count(score => score >= threshold) > reviews_a_day)
+  }
+
   var tipping = List<i32>()
   for _, tally in tallies {
     if tally.reviewed.size > reviews_a_day {
@@ -45,4 +151,41 @@ fn tipping_scores(tallies: Map<Int, Tally>, reviews_a_day: Size) -> List<i32> {
   }
 
   tipping
+}
+
+// Tallies for one review threshold also show which days are over at any higher one.
+proof fn tallies_show_days_over(
+  tallies: Map<Int, Tally>,
+  past: [Dated],
+  tallied: Thresholds,
+  threshold: Int,
+  reviews_a_day: Int,
+) {
+  require days.are_tallies(tallies, past, tallied)
+  require tallied.review_from is some(floor) and floor <= threshold
+
+  claim days_in(past).count(day => is_over_from(threshold, day, past, reviews_a_day))
+    == tallies.values().count(it => it.reviewed.count(score => score >= threshold) > reviews_a_day)
+
+  prove every day, own in tallies {
+    own.reviewed.count(score => score >= threshold)
+      == scores_on(day, past).count(score => score >= threshold)
+  }
+
+  by_day = days_in(past).map(day => scores_on(day, past).count(score => score >= threshold))
+  by_tally = tallies.values().map(own => own.reviewed.count(score => score >= threshold))
+  prove by_day == by_tally
+  prove by_day.count(reviews => reviews > reviews_a_day)
+    == by_tally.count(reviews => reviews > reviews_a_day)
+}
+
+proof fn only_review_threshold_matters(thresholds: Thresholds, past: [Dated], reviews_a_day: Size) {
+  claim days.count_over(past, thresholds, reviews_a_day) == days_in(past).count(day => {
+    thresholds.review_from is some(lowest) and is_over_from(lowest, day, past, reviews_a_day)
+  })
+
+  prove every day: Int {
+    (fitting.reviews_in(scores_on(day, past), thresholds) > reviews_a_day)
+      == (thresholds.review_from is some(lowest) and is_over_from(lowest, day, past, reviews_a_day))
+  }
 }

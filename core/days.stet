@@ -1,6 +1,7 @@
 // Sorts a history's signups into their days.
 import ./cards { Card }
 import ./decisions { Thresholds }
+import ./fitting { reviews_in }
 import ./histories { History, Label }
 import ./scores as scoring
 
@@ -57,6 +58,10 @@ pub spec fn days_in(past: [Dated]) -> [Int] {
 
 pub spec fn scores_on(day: Int, past: [Dated]) -> [i32] {
   past.filter(signup => signup.day == day).map(signup => signup.score)
+}
+
+pub spec fn count_over(past: [Dated], thresholds: Thresholds, reviews_a_day: Int) -> Int {
+  days_in(past).count(day => reviews_in(scores_on(day, past), thresholds) > reviews_a_day)
 }
 
 pub spec fn customers_checked_on(day: Int, past: [Dated], thresholds: Thresholds) -> Int {

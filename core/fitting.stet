@@ -53,23 +53,32 @@ pub fn fit(own: Thresholds, scores: [i32], places: Size) -> Thresholds {
   reviewed = scores.filter(score => score >= review_from)
   if reviewed.size <= places { return own }
 
-  proof only_reviews_take_places(scores, review_from, places)
-  Thresholds {
-    // Whoever loses a review has to verify, even if nobody had to before.
-    verify_from: own.verify_from else review_from,
-    review_from: lowest_from(reviewed, lowest_threshold(reviewed, places)),
-  }
+  floor = lowest_threshold(reviewed, places)
+  prove every score: i32 { fits_from(score, reviewed, places) == (score >= floor) }
+  raised = lowest_from(reviewed, floor)
+  prove is_lowest_that_fits(raised, reviewed, places)
+  proof only_reviews_take_places(scores, review_from, places, raised)
+
+  // Whoever loses a review has to verify, even if nobody had to before.
+  Thresholds { verify_from: own.verify_from else review_from, review_from: raised }
 }
 
-proof fn only_reviews_take_places(scores: [i32], review_from: Int, places: Int) {
+proof fn only_reviews_take_places(scores: [i32], review_from: Int, places: Int, raised: Int?) {
   reviewed = scores.filter(score => score >= review_from)
 
   require reviewed.size > places
 
-  claim every threshold: Int {
+  claim is_lowest_that_fits(raised, scores, places) == is_lowest_that_fits(raised, reviewed, places)
+
+  prove every threshold: Int {
     fits_from(threshold, scores, places) == fits_from(threshold, reviewed, places)
-      and if fits_from(threshold, scores, places) { threshold > review_from }
   }
+
+  prove every score in scores {
+    if fits_from(score, scores, places) { reviewed.has(score) }
+  }
+
+  prove every score in reviewed { scores.has(score) }
 }
 
 // Fitting has one answer, and it's the same without the scores that `own` doesn't review.
@@ -80,10 +89,10 @@ pub proof fn only_reviews_are_fitted(own: Thresholds, scores: [i32], places: Int
     if are_fitted(fitted, own, scores, places) and are_fitted(other, own, reviewed, places) {
       fitted == other and reviews_in(scores, fitted) == reviews_in(reviewed, other)
     }
-  }
-
-  if own.review_from is some(review_from) and reviewed.size > places {
-    prove reviewed == scores.filter(score => score >= review_from)
-    only_reviews_take_places(scores, review_from, places)
+  } by {
+    if own.review_from is some(review_from) and reviewed.size > places {
+      prove reviewed == scores.filter(score => score >= review_from)
+      only_reviews_take_places(scores, review_from, places, other.review_from)
+    }
   }
 }
