@@ -93,6 +93,84 @@ fn main() {
 The reasons are the facts with the most points, and the earlier fact wins a tie. Signups with equal
 scores are never split to fill the last places in review, so some capacity may be left over.
 
+## Work by the day
+`Capacity` counts reviews over the whole history, so a short attack can take most of them. If your
+reviewers work by the day, add each signup with its day. A day is any Int, and days may come in any order,
+with gaps. Choose thresholds for the ordinary days, and fit them to each surge when it comes.
+
+```stet
+import random { Rng }
+import risk/scorecard { Batch, DailyCapacity, History, Label, Policy }
+
+const card_text: Str = embed "signups.card"
+
+fn made_up(edit rng: Rng, label: Label) -> [Int?; 2] {
+  (most_seconds, most_attempts) = if label == :bot { (20, 4) } else { (600, 1) }
+  [
+    if rng.chance(0.05) { none } else { rng.between(2, most_seconds) },
+    rng.between(0, most_attempts),
+  ]
+}
+
+fn main() {
+  card = scorecard.parse(card_text)
+
+  // Each day has 1,000 customers and 50 bots, apart from an attack on days 12 and 13.
+  var month = History.new(["form_seconds", "recent_attempts"]), rng = random.new(1)
+  for day in 1..=30 {
+    bots = if day is 12 | 13 { 1000 } else { 50 }
+    for _ in 0..1000 { month.push_on(day, made_up(edit rng, :customer), :customer) }
+    for _ in 0..bots { month.push_on(day, made_up(edit rng, :bot), :bot) }
+  }
+
+  // Choose thresholds for ordinary days, by letting two days be over.
+  capacity = DailyCapacity { reviews_a_day: 50, surge_days: 2, customers_checked: 300 }
+  usual = Policy { card, thresholds: scorecard.choose_daily_thresholds(card, month, capacity) }
+  Console.print("{scorecard.report_workload(usual, month, 50)}")
+  // day  signups  customers checked  reviews  over by  once fitted
+  //   1    1,050                  0       35        0           35
+  // …
+  //  12    2,000                  1      630      580           36
+  //  13    2,000                  0      610      560           32
+  // …
+  //  30    1,050                  2       32        0           32
+  //
+  // days over: 2
+  // busiest day: 12
+
+  // When the next surge comes, fit it to the day's 50 places.
+  var surge = Batch.new(["form_seconds", "recent_attempts"])
+  for _ in 0..1200 { surge.push(made_up(edit rng, :bot)) }
+  fitted = Policy { card, thresholds: scorecard.fit_thresholds(usual, surge, 50) }
+  for policy in [usual, fitted] {
+    assessments = policy.assess_batch(surge)
+    decisions = List.filled_by(surge.size, at => assessments.decision(at))
+    reviews = decisions.count(it => it == :review)
+    Console.print("{reviews} to review, {decisions.count(it => it == :verify)} to verify")
+  }
+  // 765 to review, 0 to verify
+  // 36 to review, 729 to verify
+}
+```
+
+| Call | What it gives |
+|-|-|
+| `history.push_on(day, values, label)` | A signup with its day. One that's added by `push` has none |
+| `choose_daily_thresholds(card, history, capacity)` | The verify threshold that `choose_thresholds` gives. The review threshold is the lowest bot's score, from there up, that leaves at most `surge_days` days over. It's none if no bot's does, or if there's no verify threshold |
+| `fit_thresholds(policy, batch, places)` | The policy's own thresholds, if the batch's reviews fit. Otherwise the review threshold rises to the lowest score in the batch at which they do, or to none |
+| `report_workload(policy, history, reviews_a_day)` | `rows`, `days_over()` and `busiest_day()`. There's a row for each day that has a signup, earliest first, with its `day`, `signups`, `customers_checked`, `reviews`, `over_by` and `fitted_reviews` |
+
+A day is over if it has more reviews than the daily limit, by any amount. `customers_checked` in
+`DailyCapacity` is still a count for the whole history. The busiest day has the most reviews before
+fitting, and the earliest wins a tie. An empty history has none.
+
+Whoever loses a review by fitting has to verify. So if the policy has no verify threshold, its old review
+threshold becomes that. Fitting never splits equal scores either: if more signups share the top score than
+there are places, all of them verify and nobody is reviewed.
+
+Choosing for each day and the workload fail with `UndatedSignup { at }` if a signup has no day. `at` is the
+first one's position, counted from 0. Every other call ignores days.
+
 ## Speed
 `stet build bench/trial.stet -o tmp/trial && tmp/trial` times a trial of 20 rule changes on ten million
 signups with 20 facts each. These times are from four shared Xeon cores with AVX-512, where a run can

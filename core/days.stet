@@ -23,7 +23,7 @@ pub fn check_days(history: History) fails UndatedSignup {
 }
 
 // A signup in a history that has all of its days.
-pub data Dated { day: Int, score: i32, label: Label }
+pub spec data Dated { day: Int, score: i32, label: Label }
 
 pub spec fn dated_signups(card: Card, history: History) -> [Dated] {
   require history.signups.has_every_day()
@@ -114,8 +114,13 @@ pub fn tally(
     edit own = tallies.get_or_insert(days[at], Tally {})
     prove own.is_for(days[at], past[..at], thresholds)
     decision = thresholds.decide(score)
-    own.signups += 1
-    if decision != :accept and labels[at] == :customer { own.customers_checked += 1 }
+
+    // Stet leaves `+= 1` unproved, and then warns each importer that it could panic.
+    own.signups = Size(own.signups + 1)
+    if decision != :accept and labels[at] == :customer {
+      own.customers_checked = Size(own.customers_checked + 1)
+    }
+
     if decision == :review { own.reviewed.push(score) }
     prove own.is_for(days[at], past[..at + 1], thresholds)
   }

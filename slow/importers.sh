@@ -23,10 +23,15 @@ try() {
   tmp/main | grep -Fx "$1"
 }
 
-readme_block() { sed -n "/^\`\`\`$1\$/,/^\`\`\`\$/p" "$package/README.md" | grep -v '^```'; }
+# Prints one of README.md's blocks, given its language and which of those it is.
+readme_block() {
+  awk -v start="\`\`\`$1" -v wanted="$2" \
+    '/^```$/ { on = 0 } on; $0 == start { on = ++seen == wanted }' "$package/README.md"
+}
 
-readme_block text > src/signups.card
-readme_block stet | try "customer 1: verify to accept"
+readme_block text 1 > src/signups.card
+readme_block stet 1 | try "customer 1: verify to accept"
+readme_block stet 2 | try "36 to review, 729 to verify"
 
 try "verify, score 4: a missing (+4)" <<'END'
 import risk/scorecard { Policy, Signup, Thresholds }
@@ -53,6 +58,18 @@ fn problem(text: Str) -> Text {
 }
 
 fn main() { Console.print(problem("a\nany\u{200b} 1\nmissing 4")) }
+END
+
+# A history may be taken apart by a program that doesn't know of days.
+try "1 signup, 1 label" <<'END'
+import risk/scorecard { History }
+
+fn main() {
+  var history = History.new(["a"])
+  history.push([1], :bot)
+  History { signups, labels } = history
+  Console.print("{signups.size} signup, {labels.size} label")
+}
 END
 
 # A card may be built and edited in code, and kept with a history in the program's own type.
