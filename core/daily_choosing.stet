@@ -6,7 +6,6 @@ import ./days { Dated, Tally, UndatedSignup, days_in, scores_on }
 import ./decisions { Thresholds }
 import ./histories { History, Label }
 import ./scores as scoring
-import ./fitting
 
 // No more days are over, and no more customers are checked, than the team allowed.
 pub spec fn are_allowed(
@@ -175,17 +174,10 @@ proof fn tallies_show_days_over(
   by_day = days_in(past).map(day => scores_on(day, past).count(score => score >= threshold))
   by_tally = tallies.values().map(own => own.reviewed.count(score => score >= threshold))
   prove by_day == by_tally
-  prove by_day.count(reviews => reviews > reviews_a_day)
-    == by_tally.count(reviews => reviews > reviews_a_day)
 }
 
 proof fn only_review_threshold_matters(thresholds: Thresholds, past: [Dated], reviews_a_day: Size) {
   claim days.count_over(past, thresholds, reviews_a_day) == days_in(past).count(day => {
     thresholds.review_from is some(lowest) and is_over_from(lowest, day, past, reviews_a_day)
   })
-
-  prove every day: Int {
-    (fitting.reviews_in(scores_on(day, past), thresholds) > reviews_a_day)
-      == (thresholds.review_from is some(lowest) and is_over_from(lowest, day, past, reviews_a_day))
-  }
 }

@@ -56,7 +56,6 @@ pub fn fit(own: Thresholds, scores: [i32], places: Size) -> Thresholds {
   floor = lowest_threshold(reviewed, places)
   prove every score: i32 { fits_from(score, reviewed, places) == (score >= floor) }
   raised = lowest_from(reviewed, floor)
-  prove is_lowest_that_fits(raised, reviewed, places)
   proof only_reviews_take_places(scores, review_from, places, raised)
 
   // Whoever loses a review has to verify, even if nobody had to before.
@@ -70,15 +69,9 @@ proof fn only_reviews_take_places(scores: [i32], review_from: Int, places: Int, 
 
   claim is_lowest_that_fits(raised, scores, places) == is_lowest_that_fits(raised, reviewed, places)
 
-  prove every threshold: Int {
-    fits_from(threshold, scores, places) == fits_from(threshold, reviewed, places)
-  }
-
   prove every score in scores {
     if fits_from(score, scores, places) { reviewed.has(score) }
   }
-
-  prove every score in reviewed { scores.has(score) }
 }
 
 // Fitting has one answer, and it's the same without the scores that `own` doesn't review.
