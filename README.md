@@ -1,7 +1,8 @@
 # scorecard
 A Stet package that scores signups with a points table that the whole team can read. It answers
-accept, verify or review, with reasons. It also chooses thresholds that fit your review capacity, and
-shows what a rule change would have done to real customers. It reads no files and uses no network.
+accept, verify or review, with reasons. It also chooses thresholds that fit your review capacity, in all
+or on each day, and shows what a rule change would have done to real customers. It reads no files and
+uses no network.
 
 Add it to your program with `stet add PATH/TO/THIS/FOLDER risk/scorecard`. The first time, that takes
 about two minutes, since Stet proves the package's guards again. For a tour on 100,000 made-up signups,
@@ -195,6 +196,18 @@ Scoring time grows with the number of rows in the card. A single signup is quick
 the card's order. Choosing thresholds takes about 200 ms if the card has more than some 150,000 possible
 scores. bench/main.stet compares SIMD with a plain version, which takes about 30 times as long on one core.
 
+bench/days.stet times ten million such signups over 365 days.
+
+| | Days in order | Days shuffled |
+|-|-:|-:|
+| Filling the history, a signup at a time | 600 ms | 600 ms |
+| Choosing thresholds for each day | 150 ms | 190 ms |
+| Reporting the workload | 110 ms | 140 ms |
+| Fitting all ten million as one batch | 28 ms | 28 ms |
+
+A day takes 8 bytes a signup, and a history with no days stores none. If all ten million have different
+days, choosing takes 1.6 s and the workload 3 s, and the run peaks at 1.6 GB.
+
 ## What's proved
 These hold for every card, signup and history, of the code that really runs. core/ranking.stet defines
 a score and its reasons, core/capacities.stet defines the best thresholds, and proved.stet has the rules
@@ -208,6 +221,7 @@ that compare several calls.
   a card's names are checked whenever it's built or edited.
 - **Batches.** A push keeps its values, with missing facts still missing, and leaves earlier signups
   alone. A number beyond 2,000,000,000 of zero is stored as a nearer one that matches the same rows.
+  A history keeps each signup's day, up to the first that has none.
 - **SIMD.** A signup gets the same assessment in a batch as it does by itself, so no lane's wrapping
   changes an answer. `each_reason` lends the reasons that `get` copies.
 - **Decisions.** A decision depends only on the score and the thresholds, and a higher score never gets
@@ -216,11 +230,20 @@ that compare several calls.
   both limits on the history. A bot only escapes a check, or a review, if a threshold at its score would
   break a limit. Each threshold is the lowest bot's score that fits. No other pair that fits gives any bot
   a heavier check, and any pair that's easier on a customer is easier on a bot too.
+- **Thresholds for each day.** On the history, they never leave more days over, or check more customers,
+  than was allowed. The verify threshold is the one that `choose_thresholds` gives, and the review
+  threshold is the lowest bot's score from there up that fits.
+- **Fitting.** A fitted batch never has more reviews than places, and the only decision that changes is
+  review to verify. The thresholds are the policy's own if its reviews fit. Otherwise the review threshold
+  is the lowest score in the batch that fits, or none if no score does.
+- **The workload.** Every signup is counted once, in its own day's row, and the earliest day comes first.
+  Each row agrees with assessing and fitting that day's signups by themselves. The days over are the ones
+  that choosing limits, and the busiest day is the earliest with the most reviews.
 - **Comparisons.** Each side is what its policy gives by itself. Every signup is counted once, under its
   own label and decisions, and the changes are exactly those whose decision differs, in order.
   `count_before` and `count_after` are the numbers of signups that get each decision.
-- **Refusals.** A call that scores fails exactly when one of a card's facts isn't named, or for
-  `choose_thresholds`, when the history lacks a label.
+- **Refusals.** A call that scores fails exactly when one of a card's facts isn't named, when it
+  chooses thresholds from a history that lacks a label, or when it needs days and a signup has none.
 - **Panics.** No index, conversion or sum in the package's own code can panic, apart from those that
   are listed as checked at run time.
 
@@ -232,16 +255,17 @@ a plain loop's result.
 - Reading a card's text gives the rows that were written, or the right line and mistake, whichever
   kinds of space it has. That includes which invisible character is reported, and that names with
   any other character are accepted.
-- The printed assessments, reports and messages, and which fact or label a refusal names.
+- The printed assessments, reports and messages, and which fact, label or position a refusal names.
+  So is which refusal comes first, if several apply.
 - A failure in `each_reason`'s closure reaches its caller.
 - The built code matches a plain version on ten million signups, on the processor's real vector
   instructions and cores.
 
 ## What's checked at run time
-A caller's mistake panics: a position outside a batch, a capacity that's negative or above
-`Size.largest()`, a `verify_from` above `review_from`, or a `Card` built in code with a gap, too many
-rows, no facts or a repeated fact. A card is checked again at each edit, so to make many edits to a
-large one, edit a copy of its `facts`.
+A caller's mistake panics: a position outside a batch, a capacity, daily limit or number of places
+that's negative or above `Size.largest()`, a `verify_from` above `review_from`, or a `Card` built in
+code with a gap, too many rows, no facts or a repeated fact. A card is checked again at each edit, so to
+make many edits to a large one, edit a copy of its `facts`.
 
 `stet add` reports five other ways to panic. Four are counts of signups or chunks, which would have to
 pass 2^56. The fifth needs a batch with over 130 million facts for each signup. A caller can say
