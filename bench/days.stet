@@ -1,7 +1,6 @@
 // Times choosing for each day, the workload and fitting, and fails if plain counts disagree with
 // them. The arguments are optional: how many signups, over how many days, and `shuffled` if the
 // days should come in no order.
-import arrays
 import random
 import scorecard { DailyCapacity, History, Label, Policy, Thresholds, Workload }
 import ./setup { Rule, card_text, fact_count, group, made_up_rules, make_up, print_time, timed }
@@ -87,11 +86,11 @@ fn check_choice(
     if labels[at] == :bot and next < score < review_from { next = score }
   }
 
-  [over, over_at_next] = arrays.map([review_from, next], from => {
+  over = [review_from, next].map(from => {
     reviews_by_day(from, scores, days).count((_, reviews) => reviews > capacity.reviews_a_day)
   })
 
-  if not (over <= capacity.surge_days < over_at_next) { fail Disagreement.choosing }
+  if not (over[0] <= capacity.surge_days < over[1]) { fail Disagreement.choosing }
 }
 
 fn check_workload(workload: Workload, thresholds: Thresholds, scores: [i32], days: [Int]) {
