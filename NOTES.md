@@ -1,7 +1,10 @@
 # Notes
 
 ## Open questions
-None.
+- Should a full explanation name a fact that took points away? The ticket "Name only the facts that added
+  points" says to name no others, and none of its cases has negative points. But without such a fact the
+  contributions wouldn't add up to the score, as SPEC.md and rule 1 say they must. So it's still listed,
+  after those that added points, and is never a reason.
 
 ## Rules that must always hold
 1. A score is exactly the sum of the contributions that are listed with it.
@@ -9,7 +12,7 @@ None.
 3. Equal scores get the same decision, and a higher score never gets a lighter check.
 4. On the history, chosen thresholds never send more signups to review than the team can handle,
    or check more real customers than it allowed.
-5. A signup gets the same score and the same three reasons in a SIMD batch as it does by itself.
+5. A signup gets the same score and the same reasons in a SIMD batch as it does by itself.
 6. The report on a rule change counts every signup once, and names each one whose decision changes.
 7. Swapping one kind of space for another never changes a card, or the line and mistake of its refusal.
 8. No fact in a card that was read from text has an invisible character in its name.
@@ -19,12 +22,15 @@ None.
     review to verify.
 11. The workload counts every signup once, and each row agrees with assessing and fitting that day's
     signups by themselves.
+12. No fact is given as a reason unless it added points.
+13. A fact that added points is always in the full explanation, and is a reason unless three others come
+    before it.
 
 ## Other rules
 - A fact that the card uses, but the signup or the batch doesn't name, is refused and isn't taken as
   missing. Facts that the card doesn't use are ignored.
-- The biggest contributors are the facts with the most points, and the earlier fact wins a tie. A fact
-  with zero or negative points is still a reason if it's among the three highest.
+- A fact added points if its row has more than zero, whatever its other rows have, and even if the
+  score is zero or less.
 - A card with no facts, a fact that's named twice in a card or a batch, and a signup with the wrong
   number of values are refused.
 - A fact's name is case-sensitive. In a card's text, it can't be `any` or `missing`, or start with a
