@@ -8,8 +8,8 @@ const size = 10_000_000
 const card_text: Str = embed "../demo/signups.card"
 const extra_rule = "pasted_fields\n2 or less 0\n3 or more 20\nmissing 0\n"
 
-// A score, and the positions in the card of its three biggest facts.
-data Answer { score: Int, biggest: [Int; 3] }
+// A score, the positions in the card of its three biggest facts, and how many of them are reasons.
+data Answer { score: Int, biggest: [Int; 3], reason_count: Int }
 
 // The plain version. The card's five facts are in the same order as the values.
 fn plain_answer(card: Card, values: [Int?; 5]) -> Answer {
@@ -23,6 +23,7 @@ fn plain_answer(card: Card, values: [Int?; 5]) -> Answer {
   }
 
   score = points.sum()
+  reason_count = min(3, points.count(it => it > 0))
   var biggest = [0; 3]
   for edit position in biggest {
     for i in 1..5 {
@@ -32,14 +33,15 @@ fn plain_answer(card: Card, values: [Int?; 5]) -> Answer {
     points[position] = Int.min_value()
   }
 
-  Answer { score, biggest }
+  Answer { score, biggest, reason_count }
 }
 
 fn expect_same(card: Card, scores: Scores, answers: [Answer]) {
   for at, answer in answers {
     reasons = scores.reasons(at)
     if scores.totals[at] != answer.score
-        or any rank in 0..3 { reasons[rank].fact != card.facts[answer.biggest[rank]].name } {
+        or reasons.size != answer.reason_count
+        or any rank, reason in reasons { reason.fact != card.facts[answer.biggest[rank]].name } {
       panic("SIMD and the plain version differ on signup {at}")
     }
   }

@@ -43,8 +43,11 @@ pub UnknownFact is Shown {
 pub type Explanation { pub readonly score: Int, pub readonly contributions: List<Contribution> }
   claim @score == @contributions.sum(row => row.points)
 
-// The three biggest contributions, or all of them if the card has fewer facts.
-pub fn Explanation.reasons(self) -> [Contribution] { @contributions.first_items(max_reasons) }
+// The three facts that added the most points, or as many as added any.
+pub fn Explanation.reasons(self) -> [Contribution] {
+  biggest = @contributions.first_items(max_reasons)
+  biggest[..biggest.count(row => row.points > 0)]
+}
 
 // The row that each fact's value matches.
 pub spec fn matched_rows(facts: [Fact], values: [Int?]) -> [Contribution] {
@@ -178,7 +181,8 @@ inline fn rank(
     (-keys[i]).floor_mod(max_rows) == places_by_rank(rows)[i]
   }
 
-  reasons = List.filled_by(min(max_reasons, facts.size), i => {
+  // A key is above zero just when its points are.
+  reasons = List.filled_by(keys.count(key => key > 0), i => {
     place = (-keys[i]).floor_mod(max_rows)
     facts[place].contribution(value_at(place))
   })

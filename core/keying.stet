@@ -1,4 +1,4 @@
-// Gives each of a card's rows a 16-bit key, so that a signup's three greatest keys are its reasons.
+// Gives each of a card's rows a 16-bit key, so that a signup's greatest keys are its biggest rows.
 //
 // Each row has a rank, and a greater rank has more points, or equal points and an earlier fact. A
 // key's low bits are the rank. If the points fit in the bits above those, one lookup gives both. If
@@ -10,7 +10,7 @@ import ./cards { max_rows }
 import ./cells { Given }
 import ./facts { Points, Range, Contribution }
 import ./kernel { Lookup, numbers_for, points_in, rank_in }
-import ./ranking { are_keys_for, max_reasons, reasons_of, score_of, top_of }
+import ./ranking { are_keys_for, biggest_of, max_reasons, score_of, top_of }
 import ./reasons { RankedRow }
 
 type RankBits = Int where 0 <= it <= 16
@@ -152,7 +152,7 @@ fn keys_by_fact(facts: [Placed], order: [RowId], keys: Keys) -> List<List<u16>> 
   numbers
 }
 
-// A signup's three greatest keys stand for its reasons.
+// A signup's three greatest keys stand for its three biggest rows.
 pub proof fn greatest_keys_are_reasons(
   keys: Keys,
   facts: [Placed],
@@ -165,7 +165,7 @@ pub proof fn greatest_keys_are_reasons(
   rank = rank_in(top_of(numbers_for(lookups, signup), 0).get(reason), keys.rank_bits)
 
   claim 0 <= rank < keys.rows.size
-    and keys.rows[rank].contribution == reasons_of(rows_of(facts, signup))[reason]
+    and keys.rows[rank].contribution == biggest_of(rows_of(facts, signup))[reason]
 
   ranking.top_keys_are_reasons(numbers_for(lookups, signup), rows_of(facts, signup), 0)
   place = ranking.places_by_rank(rows_of(facts, signup))[reason]

@@ -8,7 +8,8 @@ import ./scores { Scores }
 
 pub data Policy { card: Card, thresholds: Thresholds }
 
-// The reasons are the three biggest contributions, and other_points is the sum of all the rest.
+// The reasons are the three facts that added the most points, or as many as added any. other_points
+// is the sum of all the rest.
 pub type Assessment {
   pub readonly decision: Decision,
   pub readonly score: Int,
@@ -23,6 +24,7 @@ pub Assessment is Shown {
   fn text(self) -> Text {
     var parts = @reasons.map(row => "{row}")
     if @other_points != 0 { parts.push("other facts ({points_text(@other_points)})") }
+    if parts.is_empty() { return "{@decision.name}, score {@score}" }
     "{@decision.name}, score {@score}: {parts.join(", ")}"
   }
 }
@@ -48,12 +50,13 @@ inline fn assessment_of(
 pub fn Policy.assess(self, signup: Signup) -> Assessment fails UnknownFact {
   claim fails == @card.facts.any(fact => not signup.has(fact.name))
   claim if succeeds { result.decision == @thresholds.decide(result.score) }
-  claim if succeeds { result.reasons.size == min(max_reasons, @card.facts.size) }
+  claim if succeeds {
+    result.reasons.size == min(max_reasons, @card.rows_for(signup).count(row => row.points > 0))
+  }
+
   claim if succeeds { result.is_for(@card.rows_for(signup)) }
   claim if succeeds { result.score == @card.explain(signup).score }
-  claim if succeeds {
-    result.reasons == @card.explain(signup).contributions.first_items(3)
-  }
+  claim if succeeds { result.reasons == @card.explain(signup).reasons() }
 
   (score, reasons) = @card.score_with_reasons(signup)
   proof ranking.reasons_and_others_add_up(@card.rows_for(signup))

@@ -13,7 +13,12 @@ pub proof fn score_is_bounded(rows: [Contribution]) {
   claim -32_768 * rows.size <= score_of(rows) <= 32_767 * rows.size
 }
 
+// Only a fact that added points can be a reason.
 pub spec fn reasons_of(rows: [Contribution]) -> [Contribution] {
+  biggest_of(rows).filter(row => row.points > 0)
+}
+
+pub spec fn biggest_of(rows: [Contribution]) -> [Contribution] {
   ranked(rows)[..min(max_reasons, rows.size)]
 }
 

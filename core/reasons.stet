@@ -1,4 +1,5 @@
-// Every signup's reasons, each stored as its row's rank among the card's rows.
+// Every signup's three biggest rows, each stored as its rank among the card's rows. Its reasons are
+// those that added points.
 import ./facts { Contribution }
 import ./kernel { RankBytes, saved_rank }
 import ./packing { chunk_size, lanes }
@@ -73,16 +74,18 @@ fn Likely.well_after(self, at: Size) -> Size? {
 pub type Reasons {
   // How many signups there are.
   pub readonly size: ProofOnly<Size>,
-  // The rows by rank, and how many reasons each signup has.
+  // The rows by rank, and how many ranks each signup has.
   rows: List<RankedRow>,
   count: Size,
+  // Rows add points from this rank up. Testing a rank is quicker than loading its row's points.
+  first_adding: Size,
   // For each block, the ranks' low bytes, and then their high bytes if there are over 256 rows.
   rank_bytes: List<RankBytes>,
   likely: Likely,
 }
   claim are_ranks(@rank_bytes, @size, @count, @rows) and @likely.covers(@size)
 
-// Whether each reason of each signup has the rank of one of the rows.
+// Whether each rank of each signup is that of one of the rows.
 pub spec fn are_ranks(rank_bytes: [RankBytes], size: Int, count: Int, rows: [RankedRow]) -> Bool {
   count <= max_reasons
     and rank_bytes.size >= size.ceil_div(lanes) * bytes_per_rank(rows)
@@ -94,6 +97,12 @@ pub spec fn are_ranks(rank_bytes: [RankBytes], size: Int, count: Int, rows: [Ran
 }
 
 pub spec fn Reasons.of(self, at: Int) -> [Contribution] {
+  require 0 <= at < @size
+
+  @biggest_of(at).filter(row => row.points > 0)
+}
+
+pub spec fn Reasons.biggest_of(self, at: Int) -> [Contribution] {
   opaque
 
   require 0 <= at < @size
@@ -116,7 +125,8 @@ pub fn Reasons.new(
 ) -> Reasons {
   proved require are_ranks(rank_bytes, size, count, rows), likely.covers(size)
 
-  Reasons { size, rows, count, rank_bytes, likely }
+  first_adding = rows.count(row => row.contribution.points <= 0)
+  Reasons { size, rows, count, first_adding, rank_bytes, likely }
 }
 
 pub inline fn bytes_per_rank(rows: [RankedRow]) -> Size {
@@ -130,8 +140,9 @@ pub inline fn Reasons.copied(self, at: Size, totals: [i32]) -> List<Contribution
   claim result == @of(at)
 
   ranks = @ranks_at(at, totals)
-  if @count < max_reasons {
-    return List.filled_by(@count, i => @rows[ranks[i]].copy_out())
+  if @count < max_reasons or ranks[max_reasons - 1] < @first_adding {
+    count = ranks.first_items(@count).count(rank => rank >= @first_adding)
+    return List.filled_by(count, i => @rows[ranks[i]].copy_out())
   }
 
   List.filled_by(max_reasons, i => @rows[ranks[i]].copy_out())
@@ -142,7 +153,10 @@ pub inline fn Reasons.lend_each<E>(self, at: Size, totals: [i32], f: fn(Contribu
   proved require at < @size
 
   ranks = @ranks_to_lend(at, totals)
-  for rank in ranks.first_items(@count) { f(@row_to_lend(rank)) }
+  for rank in ranks.first_items(@count) {
+    if rank < @first_adding { break }
+    f(@row_to_lend(rank))
+  }
 }
 
 // These two aren't inline, since an importer can't prove a guard from claims in a function that

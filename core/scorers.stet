@@ -9,7 +9,7 @@ import ./kernel {
 }
 import ./keying { Keys, keys_for }
 import ./packing { chunk_size, tile_rows }
-import ./ranking { max_reasons, reasons_of, score_of, top_of }
+import ./ranking { biggest_of, max_reasons, score_of, top_of }
 import ./reasons { bytes_per_rank }
 import ./segments { Chunk }
 
@@ -43,13 +43,13 @@ pub spec fn Scorer.score(self, signup: Given) -> Int {
   score_of(rows_of(@facts, signup))
 }
 
-// The rank of the row that's one of a signup's reasons.
+// The rank of one of a signup's biggest rows, which is a reason if it added points.
 pub spec fn Scorer.rank(self, signup: Given, reason: Int) -> Int {
   opaque
 
   claim if 0 <= reason < @reason_count {
     0 <= result < @keys.rows.size
-      and @keys.rows[result].contribution == reasons_of(rows_of(@facts, signup))[reason]
+      and @keys.rows[result].contribution == biggest_of(rows_of(@facts, signup))[reason]
   } by {
     keying.greatest_keys_are_reasons(@keys, @facts, @all, signup, reason)
   }

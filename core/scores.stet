@@ -33,7 +33,7 @@ pub spec fn Scores.are_for(self, card: Card, batch: Batch) -> Bool {
   }
 }
 
-// The three biggest contributions to a signup's score, or all of them if the card has fewer facts.
+// The three facts that added the most points to a signup's score, or as many as added any.
 pub inline fn Scores.reasons(self, at: Int) -> List<Contribution> {
   require 0 <= at < @totals.size
 

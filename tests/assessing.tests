@@ -50,9 +50,12 @@ test "each decision comes with reasons that add up to its score" {
   expect assessed([1, 5, 0, 1])
     == "verify, score 55: seconds 2 or less (+40), attempts 3 or more (+30), "
       + "email_days 6 or less (+10), other facts (-25)"
-  expect assessed([none, 0, 400, 0])
-    == "accept, score 15: seconds missing (+20), attempts 2 or less (0), "
-      + "invited 0 or less (0), other facts (-5)"
+  expect assessed([none, 0, 400, 0]) == "accept, score 15: seconds missing (+20), other facts (-5)"
+}
+
+test "points that were taken away are never a reason, and the printed score still adds up" {
+  expect assessed([9, 0, 400, 1]) == "accept, score -30: other facts (-30)"
+  expect assessed([9, none, 400, 0]) == "accept, score 0: attempts missing (+5), other facts (-5)"
 }
 
 test "equal scores from different facts get the same decision" {

@@ -23,8 +23,7 @@ test "the report shows who a new fact would stop, and why" {
   impact =
     scorecard.compare(policy(by_speed, 20, 50), policy(by_speed + by_attempts, 20, 50), history)
   expect impact.changes[0] == Change { at: 1, label: :customer, before: :accept, after: :verify }
-  expect "{impact.after.get(1)}"
-    == "verify, score 30: attempts 3 or more (+30), seconds 3 or more (0)"
+  expect "{impact.after.get(1)}" == "verify, score 30: attempts 3 or more (+30)"
   expect "{impact}" == """
                        before  after  change
     customers: accept       2      2       0
@@ -168,9 +167,9 @@ test "two cards may have more rows between them than one card can" {
   )
   for side, assessments in [impact.before, impact.after] {
     for at, value in [none, some(7), 32_999] {
-      expect assessments.get(at).reasons.map(row => Int(row.points))
-        == [plain_score(facts[side..=side], [value])]
-      expect assessments.get(at).other_points == 0
+      score = plain_score(facts[side..=side], [value])
+      expect assessments.get(at).reasons.map(row => Int(row.points)) == [score].filter(it => it > 0)
+      expect assessments.get(at).other_points == min(score, 0)
     }
   }
 }

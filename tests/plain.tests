@@ -22,9 +22,9 @@ pub fn plain_score(facts: [PlainFact], values: [Int?]) -> Int {
   plain_lines(facts, values).sum(line => line.points)
 }
 
-// Takes out the first line with the most points, three times.
+// Of the lines that added points, takes out the first with the most, up to three times.
 pub fn plain_reasons(facts: [PlainFact], values: [Int?]) -> List<Line> {
-  var left = plain_lines(facts, values), reasons = List<Line>()
+  var left = plain_lines(facts, values).filter(line => line.points > 0), reasons = List<Line>()
   while reasons.size < 3 and not left.is_empty() {
     var best = 0
     for i, line in left {

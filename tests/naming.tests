@@ -1,0 +1,123 @@
+// Which facts are named, in every way that a signup's reasons can be read.
+import scorecard {
+  Assessment, Assessments, Batch, Change, Contribution, History, Policy, Scores, Signup, Thresholds,
+}
+
+const names: [Str] = ["form_seconds", "recent_attempts", "email_domain_days", "pointer_moves"]
+
+const card_text = """
+  form_seconds
+    2 or less    +40
+    3 to 9       +15
+    10 or more     0
+    missing      +20
+
+  recent_attempts
+    2 or less      0
+    3 or more    +15
+    missing       +5
+
+  email_domain_days
+    6 or less    +25
+    7 or more      0
+    missing       +1
+
+  pointer_moves
+    0 or less    +15
+    1 or more      0
+    missing        0
+  """
+
+const policy = Policy {
+  card: scorecard.parse(card_text),
+  thresholds: Thresholds { verify_from: 30, review_from: 60 },
+}
+
+const hasty: [Int?; 4] = [1, 0, 400, 50]
+const ordinary: [Int?; 4] = [45, 0, 400, 50]
+const scriptless: [Int?; 4] = [none, 4, 400, none]
+const odd_in_every_way: [Int?; 4] = [5, 4, 2, 0]
+const unknown_domain: [Int?; 4] = [45, 0, none, 50]
+
+fn signup_of(values: [Int?]) -> Signup {
+  var signup = Signup()
+  for i, name in names { signup[name] = values[i] }
+  signup
+}
+
+// Prints a signup's assessment, and expects its explanation to have the same reasons.
+fn printed(values: [Int?]) -> Text {
+  assessment = policy.assess(signup_of(values))
+  expect policy.card.explain(signup_of(values)).reasons() == assessment.reasons
+  "{assessment}"
+}
+
+test "a fact that added no points isn't named" {
+  expect printed(hasty) == "verify, score 40: form_seconds 2 or less (+40)"
+}
+
+test "an assessment with nothing to list ends at its score" {
+  expect printed(ordinary) == "accept, score 0"
+  expect policy.assess(signup_of(ordinary)).reasons.is_empty()
+
+  strict = Policy { ..policy, thresholds: Thresholds { verify_from: 0, review_from: 60 } }
+  expect "{strict.assess(signup_of(ordinary))}" == "verify, score 0"
+}
+
+test "a missing fact goes by its points" {
+  expect printed(scriptless)
+    == "verify, score 35: form_seconds missing (+20), recent_attempts 3 or more (+15)"
+}
+
+test "a fourth fact that added points isn't a reason" {
+  expect printed(odd_in_every_way)
+    == "review, score 70: email_domain_days 6 or less (+25), form_seconds 3 to 9 (+15), "
+      + "recent_attempts 3 or more (+15), other facts (+15)"
+}
+
+test "one point is enough to be named" {
+  expect printed(unknown_domain) == "accept, score 1: email_domain_days missing (+1)"
+}
+
+fn expect_reasons(scores: Scores, at: Int, reasons: [Contribution]) {
+  var lent = List<Contribution>()
+  scores.each_reason(at, reason => lent.push(reason))
+  expect scores.reasons(at) == reasons and lent == reasons
+}
+
+fn expect_assessment(all: Assessments, at: Int, alone: Assessment) {
+  var lent = List<Contribution>()
+  all.each_reason(at, reason => lent.push(reason))
+  expect all.get(at) == alone and lent == alone.reasons
+  expect_reasons(all.scores, at, alone.reasons)
+}
+
+test "a batch names the same facts, however it's read" {
+  signups = [hasty, ordinary, scriptless, odd_in_every_way, unknown_domain]
+  var batch = Batch.new(names)
+  for at in 0..1500 { batch.push(signups[at % 5]) }
+
+  (assessments, scores) = (policy.assess_batch(batch), scorecard.score_batch(policy.card, batch))
+  for at in 0..1500 {
+    signup = signup_of(signups[at % 5])
+    alone = policy.assess(signup)
+    expect alone.reasons.size == [1, 0, 2, 3, 1][at % 5]
+    expect_assessment(assessments, at, alone)
+    expect_reasons(scores, at, alone.reasons)
+    expect batch.explain(policy.card, at) == policy.card.explain(signup)
+  }
+}
+
+test "each side of a rule change names the facts that added points under its own card" {
+  var history = History.new(names)
+  history.push(ordinary, :customer)
+  card = scorecard.parse(card_text.replace("1 or more      0", "1 or more +30"))
+  proposed = Policy { ..policy, card }
+
+  impact = scorecard.compare(policy, proposed, history)
+  expect impact.changes == [Change { at: 0, label: :customer, before: :accept, after: :verify }]
+  expect "{impact.before.get(0)}" == "accept, score 0"
+  expect "{impact.after.get(0)}" == "verify, score 30: pointer_moves 1 or more (+30)"
+  expect_assessment(impact.before, 0, policy.assess(signup_of(ordinary)))
+  expect_assessment(impact.after, 0, proposed.assess(signup_of(ordinary)))
+}
