@@ -1,6 +1,6 @@
 // A scorecard, and how it scores one signup.
 import ./facts { Contribution, Fact }
-import ./ranking { Top, max_reasons, places_by_rank, ranked, reasons_of, score_of, top_of }
+import ./ranking { Top, explanation_of, max_reasons, places_by_rank, reasons_of, score_of, top_of }
 
 // The most rows that a card can have, since a batch keeps each reason as a 16-bit row number.
 pub const max_rows = 65_536
@@ -38,8 +38,8 @@ pub UnknownFact is Shown {
   }
 }
 
-// A score, with one contribution for each of the card's facts. Those with the most points come
-// first, and equal ones are in the card's order.
+// A score, with one contribution for each fact that added points or took some away. Those with the
+// most points come first, and equal ones are in the card's order.
 pub type Explanation { pub readonly score: Int, pub readonly contributions: List<Contribution> }
   claim @score == @contributions.sum(row => row.points)
 
@@ -67,14 +67,18 @@ pub spec fn Card.rows_for(self, signup: Signup) -> [Contribution] {
 }
 
 pub fn Card.explain(self, signup: Signup) -> Explanation fails UnknownFact {
-  claim if succeeds { result.contributions == ranked(@rows_for(signup)) }
+  claim if succeeds { result.contributions == explanation_of(@rows_for(signup)) }
   claim if succeeds { result.score == score_of(@rows_for(signup)) }
   claim fails == @facts.any(fact => not signup.has(fact.name))
-  claim if succeeds { result.contributions.size == @facts.size }
+  claim if succeeds {
+    result.contributions.size == @rows_for(signup).count(row => row.points != 0)
+  }
+
   claim if succeeds {
     every fact in @facts {
       signup.get(fact.name) is some(value)
-        and any row in result.contributions { fact.awards(value, row) }
+        and (fact.row_for(value).points == 0
+          or any row in result.contributions { fact.awards(value, row) })
     }
   }
 
@@ -87,11 +91,12 @@ pub fn Card.explain(self, signup: Signup) -> Explanation fails UnknownFact {
   var contributions = List<Contribution>()
   for fact in @facts {
     value = signup.get(fact.name) else fail UnknownFact { name: fact.name }
-    contributions.push(fact.contribution(value))
+    row = fact.contribution(value)
+    if row.points != 0 { contributions.push(row) }
   }
 
   spec rows = contributions
-  prove rows == @rows_for(signup)
+  prove rows == @rows_for(signup).filter(row => row.points != 0)
   contributions.sort_by(row => -row.points)
   proof ranking.stable_sort_ranks(rows, contributions)
   Explanation { score: contributions.sum(row => row.points), contributions }

@@ -24,6 +24,13 @@ test "the reasons are the three facts with the most points, and the earlier fact
   expect explanation.contributions.map(row => row.points) == [9, 5, 5, 5, -40]
 }
 
+test "a fact that took points away is listed so that the score adds up, but isn't a reason" {
+  explanation = flat_card([-7, 0, 9, -1]).explain(signup_of([0, 0, 0, 0]))
+  expect explanation.score == 1
+  expect explanation.contributions.map(row => row.fact) == ["f2", "f3", "f0"]
+  expect explanation.reasons().map(row => row.fact) == ["f2"]
+}
+
 test "a missing fact isn't zero" {
   expect flat_card([1]).explain(signup_of([0])).score == 1
   expect flat_card([1]).explain(signup_of([none])).score == 100

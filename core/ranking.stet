@@ -22,6 +22,11 @@ pub spec fn biggest_of(rows: [Contribution]) -> [Contribution] {
   ranked(rows)[..min(max_reasons, rows.size)]
 }
 
+// What a full explanation lists. It needs the facts that took points away to add up to the score.
+pub spec fn explanation_of(rows: [Contribution]) -> [Contribution] {
+  ranked(rows).filter(row => row.points != 0)
+}
+
 pub spec fn ranked(rows: [Contribution]) -> [Contribution] {
   places_by_rank(rows).map(place => rows[place])
 }

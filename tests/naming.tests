@@ -1,4 +1,4 @@
-// Which facts are named, in every way that a signup's reasons can be read.
+// Which facts are named, in every way that a signup's reasons or explanation can be read.
 import scorecard {
   Assessment, Assessments, Batch, Change, Contribution, History, Policy, Scores, Signup, Thresholds,
 }
@@ -52,13 +52,19 @@ fn printed(values: [Int?]) -> Text {
   "{assessment}"
 }
 
+fn explained(values: [Int?]) -> List<Text> {
+  policy.card.explain(signup_of(values)).contributions.map(row => row.fact)
+}
+
 test "a fact that added no points isn't named" {
   expect printed(hasty) == "verify, score 40: form_seconds 2 or less (+40)"
+  expect explained(hasty) == ["form_seconds"]
 }
 
 test "an assessment with nothing to list ends at its score" {
   expect printed(ordinary) == "accept, score 0"
   expect policy.assess(signup_of(ordinary)).reasons.is_empty()
+  expect explained(ordinary).is_empty()
 
   strict = Policy { ..policy, thresholds: Thresholds { verify_from: 0, review_from: 60 } }
   expect "{strict.assess(signup_of(ordinary))}" == "verify, score 0"
@@ -67,16 +73,20 @@ test "an assessment with nothing to list ends at its score" {
 test "a missing fact goes by its points" {
   expect printed(scriptless)
     == "verify, score 35: form_seconds missing (+20), recent_attempts 3 or more (+15)"
+  expect explained(scriptless) == ["form_seconds", "recent_attempts"]
 }
 
-test "a fourth fact that added points isn't a reason" {
+test "a fourth fact that added points is explained, but isn't a reason" {
   expect printed(odd_in_every_way)
     == "review, score 70: email_domain_days 6 or less (+25), form_seconds 3 to 9 (+15), "
       + "recent_attempts 3 or more (+15), other facts (+15)"
+  expect explained(odd_in_every_way)
+    == ["email_domain_days", "form_seconds", "recent_attempts", "pointer_moves"]
 }
 
 test "one point is enough to be named" {
   expect printed(unknown_domain) == "accept, score 1: email_domain_days missing (+1)"
+  expect explained(unknown_domain) == ["email_domain_days"]
 }
 
 fn expect_reasons(scores: Scores, at: Int, reasons: [Contribution]) {

@@ -37,6 +37,13 @@ pub fn plain_reasons(facts: [PlainFact], values: [Int?]) -> List<Line> {
   reasons
 }
 
+// The lines that changed the score, taken for each number of points from the greatest down.
+pub fn plain_explanation(facts: [PlainFact], values: [Int?]) -> List<Line> {
+  lines = plain_lines(facts, values).filter(line => line.points != 0)
+  amounts = Set.of(lines.map(line => line.points)).keys().sorted().reversed()
+  amounts.flat_map(points => lines.filter(line => line.points == points))
+}
+
 fn words_for(row: Row) -> Text {
   match (row.low, row.high) {
     (none, none) => "any"

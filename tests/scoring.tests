@@ -1,8 +1,8 @@
 import scorecard { Batch, Contribution, Policy, Signup, Thresholds, UnknownFact }
 import sim
 import ./plain {
-  Line, PlainFact, Row, any_fact, any_value, fact_with_ends, plain_reasons, plain_score, table_text,
-  with_few_points,
+  Line, PlainFact, Row, any_fact, any_value, fact_with_ends, plain_explanation, plain_reasons,
+  plain_score, table_text, with_few_points,
 }
 
 type FactCount = Int where 1 <= it <= 7
@@ -36,6 +36,7 @@ fn expect_agreement(facts: [PlainFact], signups: [List<Int?>]) {
 
     expect scores.totals[at] == score and alone.score == score
     expect lines_of(scores.reasons(at)) == reasons and lines_of(alone.reasons()) == reasons
+    expect lines_of(alone.contributions) == plain_explanation(facts, values)
     expect batch.explain(card, at) == alone
 
     var lent = List<Contribution>()
