@@ -89,7 +89,9 @@ pub fn Card.explain(self, signup: Signup) -> Explanation fails UnknownFact {
   }
 
   var contributions = List<Contribution>()
-  for fact in @facts {
+  for _place, fact in @facts {
+    invariant contributions == @rows_for(signup)[.._place].filter(row => row.points != 0)
+
     value = signup.get(fact.name) else fail UnknownFact { name: fact.name }
     row = fact.contribution(value)
     if row.points != 0 { contributions.push(row) }
@@ -99,6 +101,7 @@ pub fn Card.explain(self, signup: Signup) -> Explanation fails UnknownFact {
   prove rows == @rows_for(signup).filter(row => row.points != 0)
   contributions.sort_by(row => -row.points)
   proof ranking.stable_sort_ranks(rows, contributions)
+  proof ranking.zeros_may_be_dropped_first(@rows_for(signup))
   Explanation { score: contributions.sum(row => row.points), contributions }
 }
 
@@ -185,6 +188,8 @@ inline fn rank(
   prove every i in 0..min(max_reasons, facts.size) {
     (-keys[i]).floor_mod(max_rows) == places_by_rank(rows)[i]
   }
+
+  proof ranking.reasons_come_first(rows)
 
   // A key is above zero just when its points are.
   reasons = List.filled_by(keys.count(key => key > 0), i => {

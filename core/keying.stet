@@ -11,7 +11,7 @@ import ./cells { Given }
 import ./facts { Points, Range, Contribution }
 import ./kernel { Lookup, numbers_for, points_in, rank_in }
 import ./ranking { are_keys_for, biggest_of, max_reasons, score_of, top_of }
-import ./reasons { RankedRow }
+import ./reasons { RankedRow, are_by_points }
 
 type RankBits = Int where 0 <= it <= 16
 
@@ -21,6 +21,7 @@ pub data Keys { rows: List<RankedRow>, rank_bits: RankBits, least: Points? }
 // Whether there's a lookup for each fact, whose keys stand for its rows and are in their order.
 pub spec fn Keys.are_for(self, facts: [Placed], lookups: [Lookup]) -> Bool {
   lookups.size == facts.size
+    and are_by_points(@rows)
     and facts.size <= 1 << @rank_bits
     and (@rank_bits <= 8 or @rows.size > 256)
     and (@least is none or @rank_bits < 16)

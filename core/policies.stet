@@ -60,6 +60,8 @@ pub fn Policy.assess(self, signup: Signup) -> Assessment fails UnknownFact {
 
   (score, reasons) = @card.score_with_reasons(signup)
   proof ranking.reasons_and_others_add_up(@card.rows_for(signup))
+  proof ranking.reasons_are_counted(@card.rows_for(signup))
+  proof ranking.explanation_starts_with_reasons(@card.rows_for(signup))
   assessment_of(@thresholds, score, reasons)
 }
 

@@ -1,5 +1,7 @@
 // What a score and its reasons are, given the rows that a signup matches in the card's order. Every
 // way of scoring is proved against these definitions.
+part proofs/ranking
+
 import ./facts { Contribution }
 
 pub const max_reasons = 3
@@ -79,6 +81,7 @@ pub proof fn reasons_and_others_add_up(rows: [Contribution]) {
     == score_of(reasons_of(rows)) + score_of(ranked(rows)[reasons_of(rows).size..])
 
   keeps_ties_by_indexes(ranked(rows), rows, places_by_rank(rows), (a, b) => -a.points < -b.points)
+  reasons_come_first(rows)
 }
 
 // The three greatest keys so far. Fast code finds the reasons by keeping these.

@@ -84,6 +84,15 @@ pub type Reasons {
   likely: Likely,
 }
   claim are_ranks(@rank_bytes, @size, @count, @rows) and @likely.covers(@size)
+  claim every rank, row in @rows { (row.contribution.points > 0) == (rank >= @first_adding) }
+
+pub spec fn are_by_points(rows: [RankedRow]) -> Bool {
+  opaque
+
+  every j in 0..rows.size {
+    every i in 0..j { rows[i].contribution.points <= rows[j].contribution.points }
+  }
+}
 
 // Whether each rank of each signup is that of one of the rows.
 pub spec fn are_ranks(rank_bytes: [RankBytes], size: Int, count: Int, rows: [RankedRow]) -> Bool {
@@ -99,7 +108,7 @@ pub spec fn are_ranks(rank_bytes: [RankBytes], size: Int, count: Int, rows: [Ran
 pub spec fn Reasons.of(self, at: Int) -> [Contribution] {
   require 0 <= at < @size
 
-  @biggest_of(at).filter(row => row.points > 0)
+  ranking.while_adding(@biggest_of(at))
 }
 
 pub spec fn Reasons.biggest_of(self, at: Int) -> [Contribution] {
@@ -123,9 +132,9 @@ pub fn Reasons.new(
   take rank_bytes: List<RankBytes>,
   take likely: Likely,
 ) -> Reasons {
-  proved require are_ranks(rank_bytes, size, count, rows), likely.covers(size)
+  proved require are_ranks(rank_bytes, size, count, rows), are_by_points(rows), likely.covers(size)
 
-  first_adding = rows.count(row => row.contribution.points <= 0)
+  first_adding = rows.find_where(row => row.contribution.points > 0) else rows.size
   Reasons { size, rows, count, first_adding, rank_bytes, likely }
 }
 
@@ -140,8 +149,8 @@ pub inline fn Reasons.copied(self, at: Size, totals: [i32]) -> List<Contribution
   claim result == @of(at)
 
   ranks = @ranks_at(at, totals)
-  if @count < max_reasons or ranks[max_reasons - 1] < @first_adding {
-    count = ranks.first_items(@count).count(rank => rank >= @first_adding)
+  if @count < max_reasons or ranks.any(rank => rank < @first_adding) {
+    count = ranks.first_items(@count).find_where(rank => rank < @first_adding) else @count
     return List.filled_by(count, i => @rows[ranks[i]].copy_out())
   }
 

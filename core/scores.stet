@@ -214,6 +214,13 @@ pub fn scores_from(
     result.totals[at] == score_of(rows) and result.reasons_at(at) == reasons_of(rows)
   }
 
+  prove every at in 0..chunks.size {
+    rows = rows_of(scorer.facts, chunks.batch.given[at])
+    reasons_of(rows) == ranking.while_adding(ranking.biggest_of(rows))
+  } by {
+    ranking.reasons_come_first(rows_of(scorer.facts, chunks.batch.given[at]))
+  }
+
   totals.truncate(chunks.size)
   source =
     Reasons.new(proof_only(chunks.size), scorer.keys.rows, scorer.reason_count, ranks, likely)
