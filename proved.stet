@@ -123,6 +123,46 @@ pub proof fn earlier_fact_wins_a_tie(rows: [Contribution], earlier: Int, rank: I
   ranking.every_place_is_ranked(rows, earlier)
 }
 
+// No fact is given as a reason unless it added points to that signup's score. Every way of reading
+// reasons claims to give `reasons_of` the rows that the signup matches.
+pub proof fn reasons_added_points(rows: [Contribution]) {
+  claim every reason in ranking.reasons_of(rows) { reason.points > 0 and rows.has(reason) }
+}
+
+// A fact that added points is always in the full explanation, and is a reason unless three others
+// come before it.
+pub proof fn added_points_are_named(rows: [Contribution], place: Int) {
+  require 0 <= place < rows.size, rows[place].points > 0
+
+  (row, reasons) = (rows[place], ranking.reasons_of(rows))
+
+  claim ranking.explanation_of(rows).has(row)
+  claim reasons.has(row)
+    or (reasons.size == 3 and every other in reasons {
+      other.points > row.points or (other.points == row.points and rows[..place].has(other))
+    })
+
+  ranking.every_place_is_ranked(rows, place)
+  ranking.reasons_come_first(rows)
+}
+
+// In a batch too, an explanation has the assessment's score and reasons.
+pub proof fn batch_explains_its_assessments(
+  policy: Policy,
+  batch: Batch,
+  all: Assessments,
+  at: Int,
+) {
+  require all.are_for(policy, batch), 0 <= at < batch.size
+
+  claim if batch.explain(policy.card, at) returns explanation {
+    explanation.score == all.get(at).score and explanation.reasons() == all.get(at).reasons
+  }
+
+  ranking.reasons_and_others_add_up(batch.rows_for(policy.card, at))
+  ranking.explanation_starts_with_reasons(batch.rows_for(policy.card, at))
+}
+
 // `each_reason` lends the reasons that `get` copies, in the same order.
 pub fn lent_reasons(all: Assessments, at: Int) -> List<Contribution> {
   require 0 <= at < all.scores.totals.size

@@ -5,7 +5,7 @@ import ./cards { Card, Explanation, Signup, UnknownFact, matched_rows }
 import ./cells { Given, are_blocks, cell_for, signups_in_chunk, to_cell }
 import ./facts { Contribution }
 import ./packing { Cells, chunk_size, lanes, missing_cell }
-import ./ranking { explanation_of }
+import ./ranking { explanation_of, score_of }
 import ./segments { Chunk, Segment }
 
 type Lane = Int where 0 <= it < lanes
@@ -251,6 +251,7 @@ pub fn Batch.explain(self, card: Card, at: Int) -> Explanation fails UnknownFact
 
   claim fails == not @names_all_of(card)
   claim if succeeds { result.contributions == explanation_of(@rows_for(card, at)) }
+  claim if succeeds { result.score == score_of(@rows_for(card, at)) }
 
   var signup = Signup()
   for column, name in @names {
