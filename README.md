@@ -83,16 +83,25 @@ fn main() {
 
 | Call | What it gives |
 |-|-|
-| `policy.assess(signup)` | The `decision`, the `score`, three `reasons`, and `other_points` for the rest of the facts |
-| `card.explain(signup)` | The score and every contribution, with the biggest first |
+| `policy.assess(signup)` | The `decision`, the `score`, up to three `reasons`, and `other_points` for the rest of the facts |
+| `card.explain(signup)` | The `score`, the `contributions` that add up to it, with the biggest first, and the same `reasons()` |
 | `Batch.new(names)`, `batch.push(values)` | Signups with no labels. `batch.explain(card, at)` explains one in full |
 | `policy.assess_batch(batch)` | `get(at)` for an assessment. `decision(at)` and `each_reason(at, reason => …)` are much cheaper, as they copy nothing |
 | `score_batch(card, batch)` | `totals`, `reasons(at)` and `each_reason`, with no thresholds |
 | `choose_thresholds(card, history, capacity)` | Thresholds that check the most bots, and then review the most, within both limits. One is none if no bot fits |
 | `compare(before, after, history)` | Counts for customers and bots, each signup that changes, and its reasons under both policies |
 
-The reasons are the facts with the most points, and the earlier fact wins a tie. Signups with equal
-scores are never split to fill the last places in review, so some capacity may be left over.
+A fact is only a reason if it added points to that signup's score, and a missing fact goes by its points
+as any other does. The reasons are the three such facts with the most points, and the earlier fact wins a
+tie. So a signup may have two reasons, one or none, however they're read. An assessment with nothing to
+list ends at its score, as in `accept, score 0`.
+
+A full explanation names every fact that added points, and none whose points are zero. What's listed
+always adds up to the score, so it ends with any facts that took points away. Those are never reasons,
+and an assessment counts them among its other facts, as in `accept, score -5: other facts (-5)`.
+
+Signups with equal scores are never split to fill the last places in review, so some capacity may be left
+over.
 
 ## Work by the day
 `Capacity` counts reviews over the whole history, so a short attack can take most of them. If your
@@ -216,9 +225,11 @@ that compare several calls.
 - **Names.** No fact in a card that `parse` accepts has an invisible character in its name.
 - **Rows.** A missing fact gets the `missing` row, and a number gets a range that holds it.
 - **Scores.** A score is exactly the sum of the rows that the signup matches, one for each fact.
-  `explain` lists them all, with the most points first, and the earlier fact wins a tie. An assessment's
-  reasons are the first three, and its other points are the sum of the rest. No fact counts twice, since
-  a card's names are checked whenever it's built or edited.
+  `explain` lists those whose points aren't zero, with the most points first, and the earlier fact wins a
+  tie. No fact counts twice, since a card's names are checked whenever it's built or edited.
+- **Reasons.** No fact is a reason unless it added points. One that did is always in the full explanation,
+  and is a reason unless three others come before it. An assessment has the same reasons as the
+  explanation, and its other points are the sum of the rest of its rows.
 - **Batches.** A push keeps its values, with missing facts still missing, and leaves earlier signups
   alone. A number beyond 2,000,000,000 of zero is stored as a nearer one that matches the same rows.
   A history keeps each signup's day, up to the first that has none.
