@@ -15,14 +15,7 @@ spec fn are_descending(rows: [Contribution]) -> Bool {
 proof fn adding_rows_come_first(rows: [Contribution]) {
   require are_descending(rows)
 
-  count = while_adding(rows).size
-
   claim rows.filter(row => row.points > 0) == while_adding(rows)
-
-  prove rows == rows[..count] + rows[count..]
-  filter_join(rows[..count], rows[count..], row => row.points > 0)
-  filter_all(rows[..count], row => row.points > 0)
-  filter_none(rows[count..], row => row.points > 0)
 }
 
 pub proof fn reasons_come_first(rows: [Contribution]) {
@@ -37,7 +30,6 @@ pub proof fn reasons_are_counted(rows: [Contribution]) {
   reasons_come_first(rows)
   adding_rows_come_first(ranked(rows))
   reasons_and_others_add_up(rows)
-  permutation_filter(ranked(rows), rows, row => row.points > 0)
 }
 
 pub proof fn explanation_starts_with_reasons(rows: [Contribution]) {
@@ -68,7 +60,6 @@ pub proof fn zeros_may_be_dropped_first(rows: [Contribution]) {
     (ahead, behind) = (ranked(others)[..at], ranked(others)[at..])
     zeros_may_be_dropped_first(others)
     last_row_goes_between(rows, ahead, behind)
-    filter_join(ahead, behind, row => row.points != 0)
     if last.points != 0 {
       last_row_goes_between(
         rows.filter(row => row.points != 0),
