@@ -204,6 +204,8 @@ signup, or 10 if the card has over 256 rows. A comparison has two sets, and coun
 Scoring time grows with the number of rows in the card. A single signup is quickest if its facts are in
 the card's order. Choosing thresholds takes about 200 ms if the card has more than some 150,000 possible
 scores. bench/main.stet compares SIMD with a plain version, which takes about 30 times as long on one core.
+`each_reason` takes 3 to 6 ns more a signup if the number of reasons varies at random, since the processor
+can't then predict how often to call the closure.
 
 bench/days.stet times ten million such signups over 365 days.
 
