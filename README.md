@@ -220,11 +220,11 @@ A day takes 8 bytes a signup, and a history with no days stores none. If all ten
 days, choosing takes 1.6 s and the workload 3 s, and the run peaks at 1.6 GB.
 
 ## What's proved
-These hold for every card, signup and history, of the code that really runs. core/ranking.stet defines
-a score and its reasons, core/capacities.stet defines the best thresholds, and proved.stet has the rules
-that compare several calls.
+These rules hold for every card, signup and history. Limits on reviews and checks are only proved for the
+history or batch that you pass in, so later signups may go over them.
 
-- **Names.** No fact in a card that `parse` accepts has an invisible character in its name.
+- **Names.** No fact in a card that `parse` accepts has an invisible character in its name, as "Write a
+  card" defines those. A few others, such as a blank Braille cell, also look empty and are accepted.
 - **Rows.** A missing fact gets the `missing` row, and a number gets a range that holds it.
 - **Scores.** A score is exactly the sum of the rows that the signup matches, one for each fact.
   `explain` lists those whose points aren't zero, with the most points first, and the earlier fact wins a
@@ -232,37 +232,40 @@ that compare several calls.
 - **Reasons.** No fact is a reason unless it added points. One that did is always in the full explanation,
   and is a reason unless three others come before it. An assessment has the same reasons as the
   explanation, and its other points are the sum of the rest of its rows.
-- **Batches.** A push keeps its values, with missing facts still missing, and leaves earlier signups
-  alone. A number beyond 2,000,000,000 of zero is stored as a nearer one that matches the same rows.
-  A history keeps each signup's day, up to the first that has none.
-- **SIMD.** A signup gets the same assessment in a batch as it does by itself, so no lane's wrapping
-  changes an answer. `each_reason` lends the reasons that `get` copies.
+- **Batches.** A signup that's pushed keeps its values, with missing facts still missing, and earlier
+  signups don't change. A number more than 2,000,000,000 from zero may be stored as a nearer one that
+  matches the same rows. A history keeps each signup's day, up to the first that has none.
+- **SIMD.** A signup gets the same assessment in a batch as it does by itself. `each_reason` and `get`
+  give the same reasons, in the same order.
 - **Decisions.** A decision depends only on the score and the thresholds, and a higher score never gets
   a lighter check.
-- **Thresholds.** Whichever search runs, and whatever its sample guesses, chosen thresholds stay within
-  both limits on the history. A bot only escapes a check, or a review, if a threshold at its score would
-  break a limit. Each threshold is the lowest bot's score that fits. No other pair that fits gives any bot
-  a heavier check, and any pair that's easier on a customer is easier on a bot too.
-- **Thresholds for each day.** On the history, they never leave more days over, or check more customers,
-  than was allowed. The verify threshold is the one that `choose_thresholds` gives, and the review
-  threshold is the lowest bot's score from there up that fits.
+- **Thresholds.** Chosen thresholds stay within both limits. Each is the lowest bot's score that does, or
+  none if no bot's does. If both are none, every signup is accepted. No other thresholds within the limits
+  give any bot a heavier check, and any that are easier on a customer are also easier on some bot.
+- **Thresholds for each day.** They never leave more days over, or check more customers, than was allowed.
+  The verify threshold is the one that `choose_thresholds` gives. The review threshold is the lowest bot's
+  score from there up that fits, or none if no bot's does.
 - **Fitting.** A fitted batch never has more reviews than places, and the only decision that changes is
   review to verify. The thresholds are the policy's own if its reviews fit. Otherwise the review threshold
   is the lowest score in the batch that fits, or none if no score does.
 - **The workload.** Every signup is counted once, in its own day's row, and the earliest day comes first.
-  Each row agrees with assessing and fitting that day's signups by themselves. The days over are the ones
-  that choosing limits, and the busiest day is the earliest with the most reviews.
-- **Comparisons.** Each side is what its policy gives by itself. Every signup is counted once, under its
-  own label and decisions, and the changes are exactly those whose decision differs, in order.
-  `count_before` and `count_after` are the numbers of signups that get each decision.
-- **Refusals.** A call that scores fails exactly when one of a card's facts isn't named, when it
-  chooses thresholds from a history that lacks a label, or when it needs days and a signup has none.
+  Each row agrees with assessing and fitting that day's signups by themselves. Days over are counted just
+  as `choose_daily_thresholds` counts them, and the busiest day is the earliest with the most reviews.
+- **Comparisons.** The assessments before and after are what each policy gives by itself. Every signup is
+  counted once, under its own label and decisions. The changes are exactly the signups whose decision
+  differs, in order. `count_before` and `count_after` are the numbers of signups that get each decision.
+- **Refusals.** A call that scores is refused in just three cases: the signup or batch doesn't name one of
+  the card's facts, it chooses thresholds from a history with no bots or no customers, or it needs days
+  and a signup has none.
 - **Panics.** No index, conversion or sum in the package's own code can panic, apart from those that
   are listed as checked at run time.
 
-Apart from the one on names, the proofs start from a `Card`. They're about calls that return, so they
-don't cover time or memory. They assume Stet's compiler and library, and that work on several cores has
-a plain loop's result.
+That a card has the rows that its text gives is only tested. The proofs are about calls that return, so
+they don't cover time or memory. They assume that Stet's compiler and library are right, and that work on
+several cores gives the same result as on one.
+
+core/ranking.stet defines a score and its reasons, core/capacities.stet defines the best thresholds, and
+proved.stet has the rules that compare several calls.
 
 ## What's only tested
 - Reading a card's text gives the rows that were written, or the right line and mistake, whichever
@@ -277,8 +280,10 @@ a plain loop's result.
 ## What's checked at run time
 A caller's mistake panics: a position outside a batch, a capacity, daily limit or number of places
 that's negative or above `Size.largest()`, a `verify_from` above `review_from`, or a `Card` built in
-code with a gap, too many rows, no facts or a repeated fact. A card is checked again at each edit, so to
-make many edits to a large one, edit a copy of its `facts`.
+code that has a gap, an overlap, points or a range's end beyond the limits, too many rows, no facts or a
+repeated fact. A card is checked again at each edit, so to make many edits to a large one, edit a copy of
+its `facts`. Each fact is checked too, so to move the end of a range, edit a copy of the fact's `bands`
+and then assign that.
 
 `stet add` reports five other ways to panic. Four are counts of signups or chunks, which would have to
 pass 2^56. The fifth needs a batch with over 130 million facts for each signup. A caller can say
