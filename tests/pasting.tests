@@ -2,7 +2,7 @@
 import scorecard { Policy, Signup, Thresholds }
 
 // Each " / " stands for a new line. It gives the printed assessment, or the printed refusal.
-fn outcome(text: Str, values: [(Str, Int?)]) -> Text {
+pub fn outcome(text: Str, values: [(Str, Int?)]) -> Text {
   card = scorecard.parse(text.replace(" / ", "\n")) catch e { return "{e}" }
   policy = Policy { card, thresholds: Thresholds { verify_from: 30, review_from: 60 } }
   signup: Signup = Map.of(values, ((name, value)) => (copy name, value))
