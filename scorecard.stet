@@ -71,6 +71,10 @@ pub fn parse(text: Str) -> Card fails BadCard {
     every fact in result.facts { card_text.is_all_visible(fact.name) }
   }
 
+  claim if succeeds {
+    every fact in result.facts { card_text.is_first_word(fact.name, text) }
+  }
+
   card_text.parse(text)
 }
 

@@ -78,9 +78,14 @@ pub spec fn is_all_visible(name: Str) -> Bool {
   }
 }
 
+// A name that was cut short could be another fact's, which would then be scored in its place.
+pub spec fn is_first_word(name: Str, text: Str) -> Bool {
+  any line in with_line_feeds(text).lines() { words_of(line).first() == name }
+}
+
 pub fn parse(text: Str) -> Card fails BadCard {
   claim if succeeds {
-    every fact in result.facts { is_all_visible(fact.name) }
+    every fact in result.facts { is_all_visible(fact.name) and is_first_word(fact.name, text) }
   }
 
   var facts = List<Fact>(), names = Set<Text>(), rows = 0
@@ -97,6 +102,8 @@ pub fn parse(text: Str) -> Card fails BadCard {
 
     invariant every fact in facts { is_all_visible(fact.name) }
     invariant if current is some(open) { is_all_visible(open.name) }
+    invariant every fact in facts { is_first_word(fact.name, text) }
+    invariant if current is some(open) { is_first_word(open.name, text) }
 
     line = index + 1
     words = words_of(whole_line.cut('#').0)

@@ -103,6 +103,43 @@ test "swapping one space for another changes neither a card nor its refusal" (co
   }
 }
 
+// A line that's indented in any way, and then has a letter and any mix of punctuation and spaces.
+fn any_name_line(place: Int) -> Text {
+  var line = "{sim.one_of(["", "\t", sim.one_of(spaces)])}f{place}"
+  for _ in 0..Sim.below(5) {
+    line.add(sim.one_of([
+      "#",
+      "#",
+      "x",
+      "é",
+      "\t",
+      sim.one_of(spaces),
+      "{Char(u8(33 + Sim.below(94)))}",
+    ]))
+  }
+
+  line
+}
+
+fn first_word(line: Str) -> Text {
+  var plain = line.replace("\t", " ")
+  for space in spaces { plain = plain.replace(space, " ") }
+  copy plain.trim_start().cut(' ').0
+}
+
+test "each fact's name is the whole first word of its line" (count: FactCount) {
+  lines = List.filled_by(count, any_name_line)
+  text = lines.map(line => "{line}\nany 1\nmissing 2\n").join("")
+  if reading(text) is :accepted(card) {
+    expect card.facts.map(fact => copy fact.name) == lines.map(line => first_word(line))
+  }
+
+  // A word with no # is always a name, whatever comment follows it.
+  names = lines.map(line => first_word(line).replace("#", ""))
+  commented = names.map(name => "{name}{sim.one_of(spaces)}#{name}#\nany 1\nmissing 2\n").join("")
+  expect scorecard.parse(commented).facts.map(fact => copy fact.name) == names
+}
+
 // The first and last of each run, copied from Unicode and not from the library that the parser
 // uses.
 const invisible_runs: [(u32, u32)] = [
