@@ -25,6 +25,7 @@
 12. No fact is given as a reason unless it added points.
 13. A fact that added points is always in the full explanation, and is a reason unless three others come
     before it.
+14. In a card that was read from text, each fact's name is the whole first word of its line.
 
 ## Other rules
 - A fact that the card uses, but the signup or the batch doesn't name, is refused and isn't taken as
@@ -38,6 +39,7 @@
 - A card's line, and its comment, ends at LF, CR LF, CR, a vertical tab, U+0085, U+2028 or U+2029.
 - A card fails at its first mistake, reading down. On its own line, an invisible character comes before
   any other mistake that the line would bring to light, such as a row that the fact above it lacks.
+  A `#` in a name comes after that lack, and before a repeated fact.
 - A `Mistake` isn't a number or a CSV column. A program that needs one can use `mistake.name`.
 - `Mistake.from_name("invisible")` is none, since that mistake needs its character.
 - The limit on customers checked sets the verify threshold.

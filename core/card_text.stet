@@ -1,5 +1,6 @@
 // Reads a card from the table that a team writes. A fact's name has a line to itself, and is
-// followed by its rows. Each row is a range and its points, and # starts a comment.
+// followed by its rows. Each row is a range and its points. A # starts a comment, but can't come
+// directly after a name.
 //
 //     form_seconds
 //       2 or less    +40  # Nobody types this fast.
@@ -25,6 +26,7 @@ pub table Mistake    | advice: Str {
   second_missing_row | "this fact already has points for when it's missing"
   too_many_rows      | "a card can have at most 65,536 rows"
   invisible(Char)    | "remove the invisible character"
+  hash_in_name       | "a fact's name can't hold a #. Put a space before a comment"
 }
 
 // Stet only provides this if no case holds a value. A name alone can't make an `invisible`.
@@ -43,6 +45,7 @@ pub fn Mistake.from_name(name: Str) -> Mistake? {
     :no_missing_row,
     :second_missing_row,
     :too_many_rows,
+    :hash_in_name,
   ]
 
   mistakes.first_where(mistake => mistake.name == name)
@@ -80,6 +83,8 @@ pub spec fn is_all_visible(name: Str) -> Bool {
 
 // A name that was cut short could be another fact's, which would then be scored in its place.
 pub spec fn is_first_word(name: Str, text: Str) -> Bool {
+  opaque
+
   any line in with_line_feeds(text).lines() { words_of(line).first() == name }
 }
 
@@ -112,6 +117,9 @@ pub fn parse(text: Str) -> Card fails BadCard {
 
     if words is [name] and is_name(name) {
       if current is some(draft) { facts.push(draft.finish()) }
+
+      // If a # cut the name short, the text can't show whether a comment was meant.
+      if words_of(whole_line).first() != name { fail BadCard { line, mistake: :hash_in_name } }
       if names.has(name) { fail BadCard { line, mistake: :repeated_fact } }
       names.add(name)
       current = Draft { line, name }

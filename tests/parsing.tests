@@ -37,7 +37,8 @@ const line_breaks: [Str] = ["\n", "\r\n", "\r", "\u{b}", "\u{85}", "\u{2028}", "
 fn laid_out(lines: [Str]) -> Text {
   var text = ""
   for line in lines {
-    (indent, ending) = (sim.one_of(["", "  ", "\t"]), sim.one_of(["", " ", "#", " # any 7"]))
+    hash = if line.words().count() == 1 { " #" } else { "#" }
+    (indent, ending) = (sim.one_of(["", "  ", "\t"]), sim.one_of(["", " ", hash, " # any 7"]))
     text.add("{indent}{line}{ending}{sim.one_of(line_breaks)}")
   }
 
@@ -185,7 +186,7 @@ test "every invisible character is refused in a name, and allowed in a comment" 
   for (first, last) in invisible_runs {
     for code in first..=last {
       expect is_refused_for("a{character(code)}\nany 1\nmissing 2", 1, code)
-      expect reading("a#{character(code)}\nany 1\nmissing 2") == plain
+      expect reading("a #{character(code)}\nany 1#{character(code)}\nmissing 2") == plain
     }
   }
 }
