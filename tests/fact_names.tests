@@ -33,3 +33,28 @@ test "a # in a name comes after an unfinished fact, and after an invisible chara
   expect outcome("a\u{200b}#c / any 1 / missing 0", [])
     == "line 1: remove the invisible character U+200B"
 }
+
+fn name_advice(line: Int) -> Text {
+  "line {line}: a fact's name can't start with a digit or a sign, or be any or missing"
+}
+
+test "a word that can't be a name is told so, where only a name could come" {
+  word = each("2fa_enabled", "-x", "+x", "7", "any", "missing", "2fa#x")
+  expect outcome("{word} / any 1 / missing 0", []) == name_advice(1)
+  expect outcome("a / any 1 / missing 0 / {word} / any 1 / missing 0", []) == name_advice(4)
+}
+
+test "an invisible character comes before that advice" {
+  expect outcome("2fa\u{200b} / any 1 / missing 0", [])
+    == "line 1: remove the invisible character U+200B"
+}
+
+test "a word where a row could come is told about its points" {
+  expect outcome(each("a / 2 or less 0 / 3+ / missing 0", "a / any 1 / missing"), [])
+    == "line 3: a row has to end with its points, a whole number from -32,768 to 32,767"
+}
+
+test "a whole row before the first name is told where it goes" {
+  expect outcome("any 1 / missing 0", [])
+    == "line 1: a row has to come after a fact's name, which is one word on its own line"
+}
