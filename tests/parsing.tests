@@ -141,6 +141,38 @@ test "each fact's name is the whole first word of its line" (count: FactCount) {
   expect scorecard.parse(commented).facts.map(fact => copy fact.name) == names
 }
 
+// A fact's name and then its rows, with the missing row anywhere among the ranges.
+fn fact_lines(name: Str) -> List<Text> {
+  var lines = table_text([any_fact(name)]).lines().map(line => copy line)
+  missing_row = lines.remove(1)
+  lines.insert(1 + Sim.below(lines.size), missing_row)
+  lines
+}
+
+test "a stray word is told about names between facts, and about rows inside one" (
+  count: FactCount,
+) {
+  facts = List.filled_by(count, i => fact_lines("f{i}"))
+  lines = facts.flat_map(own => copy own)
+  between_facts = List.filled_by(count + 1, i => facts[..i].sum(own => own.size))
+
+  start = sim.one_of(["+", "-", "{Sim.below(10)}"])
+  word = sim.one_of(["any", "missing", "{start}{sim.one_of(["", "7", "x", "+", "é"])}"])
+  for at in 0..=lines.size {
+    advice = if between_facts.has(at) {
+      "a fact's name can't start with a digit or a sign, or be any or missing"
+    } else if word.to_int() is none {
+      Mistake.bad_points.advice
+    } else {
+      Mistake.bad_range.advice
+    }
+
+    stray = word + sim.one_of(["", "#x"])
+    text = laid_out((lines[..at] + [stray] + lines[at..]).map(line => line[..]))
+    expect reading(text) is :refused(e) and "{e}" == "line {at + 1}: {advice}"
+  }
+}
+
 // The first and last of each run, copied from Unicode and not from the library that the parser
 // uses.
 const invisible_runs: [(u32, u32)] = [
