@@ -34,8 +34,8 @@
   score is zero or less.
 - A card with no facts, a fact that's named twice in a card or a batch, and a signup with the wrong
   number of values are refused.
-- A fact's name is case-sensitive. In a card's text, it can't be `any` or `missing`, or start with a
-  digit or a sign.
+- A word that can't be a name is only told so before the first fact, or after a fact that has all of its
+  rows, and then even if a `#` follows it. Elsewhere it's refused as a row.
 - A card's line, and its comment, ends at LF, CR LF, CR, a vertical tab, U+0085, U+2028 or U+2029.
 - A card fails at its first mistake, reading down. On its own line, an invisible character comes before
   any other mistake that the line would bring to light, such as a row that the fact above it lacks.

@@ -32,16 +32,21 @@ count in milliseconds if you need fractions of a second, and use 0 and 1 for no 
 from -32,768 to 32,767, a range's ends are within 2,000,000,000 of zero, and a card has at most
 65,536 rows. A fact's value can be any Int.
 
+A fact's name is one word on its own line, and a card can't have it twice. It can't start with a digit
+from 0 to 9, a `+` or a `-`, be `any` or `missing`, or hold a `#` or an invisible character. So
+`2fa_enabled` is refused, and so is `retries#24h`. Put a space before a comment that follows a name.
+Anywhere else, a `#` starts a comment with or without one.
+
 You can paste a card from chat, email or a wiki. Every Unicode space (category Zs), such as a no-break
 space, counts as an ordinary one. A comment may hold anything, but elsewhere an invisible character is
 refused, as in `line 4: remove the invisible character U+200B`. That's a control character (category
 Cc) or a Default_Ignorable_Code_Point, apart from tabs, form feeds, line endings and one byte order mark
 at the very start. The `BadCard`'s mistake is then `:invisible(character)`.
 
-Names may be in any script, and are compared byte for byte. So letters that only look alike, such as a
-Latin and a Cyrillic a, aren't caught. Joiners and variation selectors count as invisible, even where a
-word or an emoji is usually written with one. Only a card's text is checked: names in a signup, a batch,
-a history or a card that's built in code are taken as they're given.
+Names may be in any script, and are compared byte for byte. So case matters, and letters that only look
+alike, such as a Latin and a Cyrillic a, aren't caught. Joiners and variation selectors count as invisible,
+even where a word or an emoji is usually written with one. Only a card's text is checked: names in a
+signup, a batch, a history or a card that's built in code are taken as they're given.
 
 ## Use it
 ```stet
@@ -225,6 +230,7 @@ history or batch that you pass in, so later signups may go over them.
 
 - **Names.** No fact in a card that `parse` accepts has an invisible character in its name, as "Write a
   card" defines those. A few others, such as a blank Braille cell, also look empty and are accepted.
+  Each name is the whole first word of a line in the text. Splitting it into lines and words is only tested.
 - **Rows.** A missing fact gets the `missing` row, and a number gets a range that holds it.
 - **Scores.** A score is exactly the sum of the rows that the signup matches, one for each fact.
   `explain` lists those whose points aren't zero, with the most points first, and the earlier fact wins a

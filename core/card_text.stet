@@ -27,6 +27,7 @@ pub table Mistake    | advice: Str {
   too_many_rows      | "a card can have at most 65,536 rows"
   invisible(Char)    | "remove the invisible character"
   hash_in_name       | "a fact's name can't hold a #. Put a space before a comment"
+  bad_name           | "a fact's name can't start with a digit or a sign, or be any or missing"
 }
 
 // Stet only provides this if no case holds a value. A name alone can't make an `invisible`.
@@ -46,6 +47,7 @@ pub fn Mistake.from_name(name: Str) -> Mistake? {
     :second_missing_row,
     :too_many_rows,
     :hash_in_name,
+    :bad_name,
   ]
 
   mistakes.first_where(mistake => mistake.name == name)
@@ -123,6 +125,9 @@ pub fn parse(text: Str) -> Card fails BadCard {
       if names.has(name) { fail BadCard { line, mistake: :repeated_fact } }
       names.add(name)
       current = Draft { line, name }
+    } else if words.size == 1 and (current?.has_all_rows() else true) {
+      // No row could come here, so the word was meant as a name.
+      fail BadCard { line, mistake: :bad_name }
     } else {
       edit draft = current else fail BadCard { line, mistake: :row_before_fact }
       draft.add_row(words) catch mistake { fail BadCard { line, mistake } }
@@ -195,13 +200,14 @@ fn Draft.add_row(edit self, words: [Str]) fails Mistake {
   @bands.push(Band { range, points })
 }
 
+fn Draft.has_highest_range(self) -> Bool { @bands.last()?.range.high == Int.max_value() }
+
+fn Draft.has_all_rows(self) -> Bool { @has_highest_range() and @missing_points is not none }
+
 fn Draft.finish(self) -> Fact fails BadCard {
   claim if succeeds { result.bands.size + 1 == @row_count() }
 
-  if @bands.last()?.range.high != Int.max_value() {
-    fail BadCard { line: @line, mistake: :no_highest_range }
-  }
-
+  if not @has_highest_range() { fail BadCard { line: @line, mistake: :no_highest_range } }
   missing_points = @missing_points else fail BadCard { line: @line, mistake: :no_missing_row }
 
   // allow(slow-guard): it's one pass for each fact.

@@ -68,6 +68,7 @@ test refusal {
   "a;missing 1;missing 1"      => (3, :second_missing_row)
   "a;any\u{200b} 1"            => (2, :invisible('\u{200b}'))
   "a#b;any 1;missing 1"        => (1, :hash_in_name)
+  "a;any 1;missing 1;2fa"      => (4, :bad_name)
   "a;any 32767;missing -32768" => none
   "a;-2000000000 or less 1;-1999999999 or more 1;missing 0" => none
 }
