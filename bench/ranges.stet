@@ -1,0 +1,118 @@
+// Times each call on a card with many ranges, and fails if one is slower than assessing singly.
+import scorecard { Capacity, DailyCapacity, History, Policy, Signup, Thresholds }
+import ./setup { group, print_time, timed }
+
+// Each of a fact's ranges holds `width` numbers.
+data Shape { signups: Int, facts: Int, ranges: Int, width: Int = 1, points_scale: Int = 1 }
+
+const networks = Shape { signups: 1_000_000, facts: 1, ranges: 60_000 }
+
+// A call may take `allowance` times as long as assessing every signup singly.
+table Call        | allowance: Int {
+  assess_batch    | 1
+  compare         | 2
+  choose          | 1
+  choose_by_day   | 1
+  fit             | 1
+  report_workload | 1
+}
+
+data TooSlow { calls: Int }
+
+fn main() {
+  calls = count_slow_calls(networks)
+  if calls > 0 { fail TooSlow { calls } }
+}
+
+// Two policies with different `points_for_1` have no fact in common, so comparing them shares no
+// work.
+fn policy_for(shape: Shape, points_for_1: Int) -> Policy {
+  var text = ""
+  for fact in 0..shape.facts {
+    text.add("f{fact}\nmissing 5\n{shape.width - 1} or less 0\n")
+    for range in 1..shape.ranges - 1 {
+      points = if range == 1 { points_for_1 } else { range % 100 * shape.points_scale }
+      text.add("{range * shape.width} to {(range + 1) * shape.width - 1} {points}\n")
+    }
+
+    text.add("{(shape.ranges - 1) * shape.width} or more 35\n")
+  }
+
+  Policy {
+    card: scorecard.parse(text),
+    thresholds: Thresholds { verify_from: 30, review_from: 60 },
+  }
+}
+
+fn value_for(shape: Shape, at: Int, fact: Int) -> Int {
+  7919 * (at + fact * fact) % shape.ranges * shape.width
+}
+
+fn history_for(shape: Shape) -> History {
+  names = List.filled_by(shape.facts, fact => "f{fact}")
+  var history = History.new(names.map(name => name[..]))
+  for at in 0..shape.signups {
+    values = List.filled_by(shape.facts, fact => some(value_for(shape, at, fact)))
+    history.push_on(at / 10_000, values, if at % 13 == 0 { :bot } else { :customer })
+  }
+
+  history
+}
+
+// Only `assess` is timed, and the signups have their facts in the card's order, which is quickest.
+fn time_singly(shape: Shape, policy: Policy, totals: [i32]) -> Duration {
+  var signups = List.filled(group, Signup()), time = 0s
+  for start in 0..shape.signups by group {
+    count = min(group, shape.signups - start)
+    for i in 0..count {
+      for place, fact in policy.card.facts {
+        signups[i][fact.name] = value_for(shape, start + i, place)
+      }
+    }
+
+    timed(edit time, () => {
+      for i, signup in signups[..count] {
+        if policy.assess(signup).score != totals[start + i] {
+          panic("signup {start + i} has another score in the batch")
+        }
+      }
+    })
+  }
+
+  time
+}
+
+fn time_call(call: Call, policy: Policy, edited: Policy, history: History) -> Duration {
+  few = history.labels.size / 50
+  capacity = Capacity { reviews: few, customers_checked: few }
+  daily = DailyCapacity { reviews_a_day: 100, surge_days: 2, customers_checked: few }
+  var time = 0s
+  timed(edit time, () => {
+    match call {
+      :assess_batch => _ = policy.assess_batch(history.signups)
+      :compare => _ = scorecard.compare(policy, edited, history)
+      :choose => _ = scorecard.choose_thresholds(policy.card, history, capacity)
+      :choose_by_day => _ = scorecard.choose_daily_thresholds(policy.card, history, daily)
+      :fit => _ = scorecard.fit_thresholds(policy, history.signups, few)
+      :report_workload => _ = scorecard.report_workload(policy, history, 100)
+    }
+  })
+
+  time
+}
+
+// Other programs can only slow a run down, so the quickest of several is the fairest.
+fn quickest<E>(run: fn() -> Duration fails E) -> Duration fails E { min(run(), min(run(), run())) }
+
+fn count_slow_calls(shape: Shape) -> Int {
+  (policy, edited, history) = (policy_for(shape, 1), policy_for(shape, 70), history_for(shape))
+  totals = policy.assess_batch(history.signups).scores.totals
+  singly = quickest(() => time_singly(shape, policy, totals))
+  Console.print("{shape}")
+  print_time("singly", singly.micros())
+  Call.all.count(call => {
+    time = quickest(() => time_call(call, policy, edited, history))
+    print_time(call.name, time.micros())
+    time > singly * call.allowance
+  })
+}
