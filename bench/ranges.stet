@@ -1,4 +1,5 @@
-// Times each call on a card with many ranges, and fails if one is slower than assessing singly.
+// Times each call on a fact with 60,000 ranges, and fails if one is slower than assessing the
+// signups singly. Given the argument `all`, it tries cards of many other sizes too.
 import scorecard { Capacity, DailyCapacity, History, Policy, Signup, Thresholds }
 import ./setup { group, print_time, timed }
 
@@ -20,8 +21,29 @@ table Call        | allowance: Int {
 data TooSlow { calls: Int }
 
 fn main() {
-  calls = count_slow_calls(networks)
+  shapes: List<Shape> = if "{Env.args().get(0) else ""}" == "all" {
+    all_shapes()
+  } else {
+    [networks]
+  }
+
+  calls = shapes.sum(count_slow_calls)
   if calls > 0 { fail TooSlow { calls } }
+}
+
+// Large points take a second lookup, and values that are far apart take more bits.
+fn all_shapes() -> List<Shape> {
+  var shapes: List<Shape> = [networks]
+  for (signups, facts) in [(400_000, 1), (40_000, 30)] {
+    for ranges in [4, 16, 64, 80, 128, 160, 256, 512, 2048, 8192, 65_535] {
+      if facts * (ranges + 1) > 65_536 { continue }
+      for width in [1, 2_000_000_000 / ranges] {
+        shapes.push(Shape { signups, facts, ranges, width, points_scale: 300 })
+      }
+    }
+  }
+
+  shapes
 }
 
 // Two policies with different `points_for_1` have no fact in common, so comparing them shares no
@@ -101,18 +123,24 @@ fn time_call(call: Call, policy: Policy, edited: Policy, history: History) -> Du
   time
 }
 
-// Other programs can only slow a run down, so the quickest of several is the fairest.
-fn quickest<E>(run: fn() -> Duration fails E) -> Duration fails E { min(run(), min(run(), run())) }
-
+// Other programs can only slow a run down, so this keeps each one's quickest time. It has more
+// rounds if a call still seems slow.
 fn count_slow_calls(shape: Shape) -> Int {
   (policy, edited, history) = (policy_for(shape, 1), policy_for(shape, 70), history_for(shape))
   totals = policy.assess_batch(history.signups).scores.totals
-  singly = quickest(() => time_singly(shape, policy, totals))
+  var singly = 1h, times = Map.of(Call.all, call => (call, 1h)), slow_calls = 0
+  for round in 1..=10 {
+    singly = min(singly, time_singly(shape, policy, totals))
+    for call in Call.all {
+      times[call] = min(times[call], time_call(call, policy, edited, history))
+    }
+
+    slow_calls = times.count((call, time) => time > singly * call.allowance)
+    if round >= 2 and slow_calls == 0 { break }
+  }
+
   Console.print("{shape}")
   print_time("singly", singly.micros())
-  Call.all.count(call => {
-    time = quickest(() => time_call(call, policy, edited, history))
-    print_time(call.name, time.micros())
-    time > singly * call.allowance
-  })
+  for call, time in times { print_time(call.name, time.micros()) }
+  slow_calls
 }

@@ -91,6 +91,28 @@ test "SIMD agrees for values of any spread" (bits: [Bits; 4], ranges: RangeCount
   expect_agreement(facts, signups)
 }
 
+type RangeBits = Int where 0 <= it <= 10
+
+// The ranges are uneven, and may start or end at the limits. Neighbors often have equal points.
+test "SIMD agrees however many ranges a fact has" (range_bits: RangeBits, gap_bits: Bits) {
+  count = (1 << range_bits) + Sim.below(1 << range_bits)
+  gap = min(1 << gap_bits, 3_999_999_999 / count)
+  least = sim.one_of([-2_000_000_000, -count * gap / 2, 2_000_000_000 - count * gap])
+  ends = List.filled_by(count, i => least + i * gap + Sim.below(gap))
+  many = fact_with_ends("many", ends)
+
+  // A few values that are far from the rest make all of a chunk's values take more bits.
+  has_outliers = Sim.below(2) == 0
+  signups = List<List<Int?>>.filled_by(40, _ => {
+    end = sim.one_of([ends[0], ends[count - 1], sim.one_of(ends), sim.one_of(ends)])
+    other: Int? = if has_outliers { any_value() } else { none }
+    [if Sim.below(8) == 0 { other } else { end + Sim.below(3) - 1 }, any_value()]
+  })
+
+  facts = [many, any_fact("few")]
+  expect_agreement(if Sim.below(2) == 0 { facts } else { facts.map(with_few_points) }, signups)
+}
+
 fn flat_fact(name: Str, points: Int, missing_points: Int) -> PlainFact {
   PlainFact { name, rows: [Row { low: none, high: none, points }], missing_points }
 }
