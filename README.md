@@ -206,9 +206,9 @@ The trial peaks at 430 MB. A batch stores each fact in as many bits as the sprea
 among 512 signups in a row, such as 10 for values below 1,000, and at most 32. Its scores take 7 bytes a
 signup, or 10 if the card has over 256 rows. A comparison has two sets, and counts both cards' rows.
 
-Scoring time grows with the number of rows in the card. A single signup is quickest if its facts are in
-the card's order. Choosing thresholds takes about 200 ms if the card has more than some 150,000 possible
-scores. bench/main.stet compares SIMD with a plain version, which takes about 30 times as long on one core.
+A single signup is quickest if its facts are in the card's order. Choosing thresholds takes about 200 ms
+if the card has more than some 150,000 possible scores. bench/main.stet compares SIMD with a plain
+version, which takes about 30 times as long on one core.
 `each_reason` takes 3 to 6 ns more a signup if the number of reasons varies at random, since the processor
 can't then predict how often to call the closure.
 
@@ -223,6 +223,24 @@ bench/days.stet times ten million such signups over 365 days.
 
 A day takes 8 bytes a signup, and a history with no days stores none. If all ten million have different
 days, choosing takes 1.6 s and the workload 3 s, and the run peaks at 1.6 GB.
+
+A fact's time in a batch grows in step with its ranges up to about a hundred, and only slowly after that.
+So however many it has, a large batch is quicker than assessing its signups singly, even on one core, and
+comparing takes less than twice as long. bench/ranges.stet times a million signups on a card whose one
+fact has 60,000 ranges.
+
+| | One core | Four cores |
+|-|-:|-:|
+| Assessing them one at a time, on one core | 250 ms | |
+| Assessing the batch | 38 ms | 21 ms |
+| Comparing two policies | 115 ms | 55 ms |
+| Choosing thresholds | 15 ms | 6 ms |
+| Choosing thresholds for each day | 36 ms | 23 ms |
+| Fitting | 15 ms | 8 ms |
+| Reporting the workload | 22 ms | 17 ms |
+
+Each call first prepares the card's rows, which for so many takes up to 6 ms, or 20 ms in a comparison.
+So assess a few signups singly.
 
 ## What's proved
 These rules hold for every card, signup and history. Limits on reviews and checks are only proved for the
@@ -282,6 +300,8 @@ proved.stet has the rules that compare several calls.
 - A failure in `each_reason`'s closure reaches its caller.
 - The built code matches a plain version on ten million signups, on the processor's real vector
   instructions and cores.
+- A large batch is no slower than assessing singly, for facts of 4 to 65,535 ranges. That's timed on one
+  core, with AVX2 and with AVX-512.
 
 ## What's checked at run time
 A caller's mistake panics: a position outside a batch, a capacity, daily limit or number of places

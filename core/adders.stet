@@ -126,6 +126,8 @@ pub fn Adder.new(facts: [Placed]) -> Adder {
 
 // Also returns the fact's least and greatest points.
 fn lookup_above_least(placed: Placed) -> (Lookup, Points, Points) {
+  proved require placed.fact.bands.size <= max_rows
+
   claim result.0.column == placed.column and result.1 <= result.2
   claim every signup: Given {
     result.1 + result.0.number(signup)

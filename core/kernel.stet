@@ -1,9 +1,13 @@
 // The vector loops that score a chunk, with one signup in each 16-bit lane.
 //
 // A fact's table is a staircase. A lane starts at the `missing` row, and climbs each step that its
-// value is above. Lanes are meant to wrap on the way, and only have to fit once they've arrived.
+// value is above. Lanes are meant to wrap on the way, and only have to fit once they've arrived. If
+// there are many steps, each lane bisects them instead, and jumps straight to its height.
 part proofs/kernel
 
+import cpu/simd
+import cpu/simd512
+import ./cards { max_rows }
 import ./cells { Given, cell_below, cell_for, cells_of, signup_at, value_of }
 import ./facts { Fact }
 import ./packing {
@@ -14,7 +18,8 @@ import ./ranking { Top, max_reasons }
 import ./segments { Ahead, Chunk }
 
 // `rise` is added for each cell that's greater than `above`. A missing cell is above no step.
-pub data Step { above: i32, rise: u16 }
+// `height` is the sum of the rises up to and including this one.
+pub data Step { above: i32, rise: u16, height: u16 }
 
 // How to find a number for one fact, such as its points.
 pub type Lookup {
@@ -26,6 +31,7 @@ pub type Lookup {
   steps: List<Step>,
 }
   claim @numbers.size == @fact.bands.size + 1
+  claim @steps.size <= max_rows and is_staircase(@steps)
   claim every value: Int? {
     climbed(@if_missing, @steps, cell_for(value)) == @numbers[@fact.row_number(value)]
   }
@@ -56,6 +62,7 @@ pub spec fn lane(tile: Tile, at: Int) -> u16 {
 // range.
 pub fn Lookup.new(column: Size, fact: Fact, numbers: [u16]) -> Lookup {
   require numbers.size == fact.bands.size + 1
+  proved require fact.bands.size <= max_rows
 
   claim result.column == column and identical(result.fact, fact) and result.numbers == numbers
 
@@ -65,11 +72,16 @@ pub fn Lookup.new(column: Size, fact: Fact, numbers: [u16]) -> Lookup {
       climbed(numbers[0], steps, cell_for(value)) == numbers[min(i, fact.row_number(value))]
     }
 
+    invariant steps.size <= i and is_staircase(steps)
+    invariant (steps.last()?.height else 0) == numbers[i] -% numbers[0]
+    invariant every step in steps { i > 0 and step.above <= cell_below(fact, i - 1) }
+
     above = if i == 0 { missing_cell } else { i32(band.range.low - 1) }
     prove every value: Int? { (cell_for(value) > above) == (i < fact.row_number(value)) }
 
     if numbers[i + 1] != numbers[i] {
-      steps.push(Step { above, rise: numbers[i + 1] -% numbers[i] })
+      (rise, height) = (numbers[i + 1] -% numbers[i], numbers[i + 1] -% numbers[0])
+      steps.push(Step { above, rise, height })
     }
   }
 
@@ -223,11 +235,19 @@ inline fn climb(lookup: Lookup, chunk: Chunk, edit sums: Tile, edit ahead: Ahead
 
   spec stored = cells_of(chunk.signups, lookup.column)
   (words, base) = (chunk.words_of(lookup.column), chunk.base(lookup.column))
-  if words.size <= 16 {
+  if lookup.steps.size > most_to_climb(words.size) {
+    jump(lookup.steps, base, words, proof_only(stored), edit sums)
+  } else if words.size <= 16 {
     climb_narrow(lookup.steps, base, words, proof_only(stored), edit sums, edit ahead)
   } else {
     climb_wide(lookup.steps, base, words, proof_only(stored), edit sums, edit ahead)
   }
+}
+
+// Bisecting takes about as long as climbing twice this many steps with AVX-512, or half as many
+// with AVX2. A wide code takes longer to compare.
+inline fn most_to_climb(width: Width) -> Size {
+  if width <= 16 { 128 } else { 80 }
 }
 
 inline fn climb_narrow(
@@ -299,6 +319,89 @@ inline fn climb_wide(
       (row, k) => carried(words[row][k], lows[row][k], low_limit) > high_limit,
     )
   }
+}
+
+inline fn jump(
+  steps: [Step],
+  base: i32,
+  words: [Row],
+  stored: ProofOnly<List<Cells>>,
+  edit sums: Tile,
+) {
+  require 1 <= words.size <= 32, 0 < steps.size <= max_rows
+  proved require stored.size == tile_rows, holds(words, base, stored), is_staircase(steps)
+
+  claim has_climbed(old sums, steps, stored, sums)
+
+  var heights = zeros
+  find_heights(steps, base, words, stored, edit heights)
+  for row in 0..tile_rows {
+    for k in 0..lanes { sums[row][k] = sums[row][k] +% heights[row][k] }
+  }
+
+  prove every row in 0..tile_rows {
+    every k in 0..lanes {
+      sums[row][k] == climbed((old sums)[row][k], steps, stored[row][k])
+    }
+  } by {
+    start_only_adds((old sums)[row][k], 0, steps, stored[row][k])
+  }
+}
+
+// This isn't inline, so that cards with few ranges keep their sums in registers.
+simd fn find_heights(
+  steps: [Step],
+  base: i32,
+  words: [Row],
+  stored: ProofOnly<List<Cells>>,
+  edit heights: Tile,
+) {
+  require 1 <= words.size <= 32, 0 < steps.size <= max_rows
+  proved require stored.size == tile_rows, holds(words, base, stored), is_staircase(steps)
+
+  claim has_climbed(zeros, steps, stored, heights)
+
+  simd512.enable()
+  var cells = [[missing_cell; lanes]; tile_rows]
+  packing.unpack(words, base, stored, edit cells)
+  for row in 0..tile_rows { heights[row] = bisect(steps, cells[row]) }
+}
+
+// The height of the last step that each cell is above.
+simd fn bisect(steps: [Step], cells: Cells) -> Row {
+  require 0 < steps.size <= max_rows
+  proved require is_staircase(steps)
+
+  claim every k in 0..lanes { result[k] == climbed(0, steps, cells[k]) }
+
+  simd.enable_gathers()
+  simd512.enable()
+  var at = [i32(0); lanes], left: Size = steps.size
+  while left > 1 {
+    invariant every k in 0..lanes { 0 <= at[k] and at[k] + left <= steps.size }
+    invariant every k in 0..lanes { stops_among(steps, cells[k], at[k], left) }
+    decreases left
+
+    half = left / 2
+    for k in 0..lanes {
+      middle = at[k] + i32(half)
+      at[k] = if cells[k] > steps[middle].above { middle } else { at[k] }
+    }
+
+    left -= half
+  }
+
+  var heights = [u16(0); lanes]
+  for k in 0..lanes {
+    step = steps[at[k]]
+    heights[k] = if cells[k] > step.above { step.height } else { 0 }
+  }
+
+  prove every k in 0..lanes { heights[k] == climbed(0, steps, cells[k]) } by {
+    climb_reaches_height(steps, cells[k], at[k])
+  }
+
+  heights
 }
 
 inline fn add_where(rise: u16, edit sums: Tile, is_above: fn(Int, Int) -> Bool) {

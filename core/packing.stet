@@ -333,6 +333,53 @@ inline fn unpack_as<width>(words: [Row], edit tile: Tile) {
   }
 }
 
+// Gives back the cells that were packed.
+pub inline fn unpack(
+  words: [Row],
+  base: i32,
+  stored: ProofOnly<List<Cells>>,
+  edit cells: [Cells; tile_rows],
+) {
+  require 1 <= words.size <= 32
+  proved require stored.size == tile_rows, holds(words, base, stored)
+
+  claim every row in 0..tile_rows {
+    every k in 0..lanes { cells[row][k] == stored[row][k] }
+  }
+
+  var highs = zeros, lows = zeros
+  unpack_plane(words[..min(words.size, 16)], edit highs)
+  if words.size > 16 { unpack_plane(words[16..], edit lows) }
+  for row in 0..tile_rows {
+    invariant every i in 0..row {
+      every k in 0..lanes { cells[i][k] == stored[i][k] }
+    }
+
+    var own = [missing_cell; lanes]
+    for k in 0..lanes {
+      invariant every j in 0..k { own[j] == stored[row][j] }
+
+      own[k] = cell_from(highs[row][k], lows[row][k], base, words.size)
+      proof planes_give_cell(words, base, stored, row, k, highs[row][k], lows[row][k])
+    }
+
+    cells[row] = own
+  }
+}
+
+// `high` and `low` are a lane of each unpacked plane. A code of up to 16 bits takes none of `low`.
+inline fn cell_from(high: u16, low: u16, base: i32, width: Width) -> i32 {
+  code = joined_code(high, low, width)
+
+  // A code may be above the greatest i32, though its cell never is.
+  if code == 0 { missing_cell } else { base +% i32.wrap(code) }
+}
+
+inline fn joined_code(high: u16, low: u16, width: Width) -> u32 {
+  (high_width, low_width) = (min(width, 16), max(width - 16, 0))
+  ((u32(high ^ sign) >> (16 - high_width)) <<% low_width) | (u32(low ^ sign) >> (16 - low_width))
+}
+
 // The code of the signup at this position in the chunk.
 pub inline fn code_at(words: [Row], at: Size) -> Int {
   proved require 1 <= words.size <= 32, at < chunk_size

@@ -9,6 +9,36 @@ spec fn has_climbed(start: Tile, steps: [Step], stored: [Cells], now: Tile) -> B
   }
 }
 
+// Whether the steps are in order, and each one's height is its rise above the one before.
+spec fn is_staircase(steps: [Step]) -> Bool {
+  opaque
+
+  (every j in 0..steps.size {
+    every i in 0..j { steps[i].above < steps[j].above }
+  })
+    and every i, step in steps {
+      step.height == (steps.get(i - 1)?.height else 0) +% step.rise
+    }
+}
+
+// Whether the last step that a cell climbs is among the `count` from `first` on. A cell that climbs
+// none counts as stopping at step 0.
+spec fn stops_among(steps: [Step], cell: i32, first: Int, count: Int) -> Bool {
+  (first == 0 or (steps.get(first) is some(step) and cell > step.above))
+    and if steps.get(first + count) is some(step) { cell <= step.above }
+}
+
+proof fn climb_reaches_height(steps: [Step], cell: i32, at: Int) {
+  require is_staircase(steps), 0 <= at < steps.size, stops_among(steps, cell, at, 1)
+  decreases steps.size
+
+  claim climbed(0, steps, cell) == if cell > steps[at].above { steps[at].height } else { 0 }
+
+  if steps.size > 1 {
+    climb_reaches_height(steps[..steps.size - 1], cell, min(at, steps.size - 2))
+  }
+}
+
 // Comparing a lane with a limit is the same as comparing their codes.
 proof fn lanes_compare_as_codes(bits: u16, code: Int, width: Int) {
   require 1 <= width <= 16, 0 <= code < 1 << width

@@ -236,3 +236,37 @@ pub proof fn full_plane_is_unpacked(words: [Row], row: Int, k: Int) {
 
   claim plane_code(words, row, k) == from_top_bits(words[row][k], 16)
 }
+
+proof fn planes_give_cell(
+  words: [Row],
+  base: i32,
+  stored: [Cells],
+  row: Int,
+  k: Int,
+  high: u16,
+  low: u16,
+) {
+  require 1 <= words.size <= 32, stored.size == tile_rows, 0 <= row < tile_rows, 0 <= k < lanes
+  require holds(words, base, stored)
+  require from_top_bits(high, min(words.size, 16))
+    == plane_code(words[..min(words.size, 16)], row, k)
+  require words.size <= 16 or from_top_bits(low, words.size - 16) == plane_code(words[16..], row, k)
+
+  claim cell_from(high, low, base, words.size) == stored[row][k]
+
+  planes_join(high, low, words.size)
+  prove joined_code(high, low, words.size) == code_in(words, row, k)
+}
+
+proof fn planes_join(high: u16, low: u16, width: Int) {
+  require 1 <= width <= 32
+
+  claim joined_code(high, low, width)
+      == if width <= 16 {
+        from_top_bits(high, width)
+      } else {
+        (from_top_bits(high, 16) << (width - 16)) + from_top_bits(low, width - 16)
+      } by {
+    cases width
+  }
+}
