@@ -252,7 +252,8 @@ history or batch that you pass in, so later signups may go over them.
 - **Rows.** A missing fact gets the `missing` row, and a number gets a range that holds it.
 - **Scores.** A score is exactly the sum of the rows that the signup matches, one for each fact.
   `explain` lists those whose points aren't zero, with the most points first, and the earlier fact wins a
-  tie. No fact counts twice, since a card's names are checked whenever it's built or edited.
+  tie. No fact counts twice, since a card's names are checked whenever it's built or edited. But a
+  development build may skip that for a large card's edits, as "What's checked at run time" explains.
 - **Reasons.** No fact is a reason unless it added points. One that did is always in the full explanation,
   and is a reason unless three others come before it. An assessment has the same reasons as the
   explanation, and its other points are the sum of the rest of its rows.
@@ -297,6 +298,7 @@ proved.stet has the rules that compare several calls.
   any other character are accepted.
 - The printed assessments, reports and messages, and which fact, label or position a refusal names.
   So is which refusal comes first, if several apply.
+- A development build checks a large card or fact that's made whole, however many were made before.
 - A failure in `each_reason`'s closure reaches its caller.
 - The built code matches a plain version on ten million signups, on the processor's real vector
   instructions and cores.
@@ -307,9 +309,16 @@ proved.stet has the rules that compare several calls.
 A caller's mistake panics: a position outside a batch, a capacity, daily limit or number of places
 that's negative or above `Size.largest()`, a `verify_from` above `review_from`, or a `Card` built in
 code that has a gap, an overlap, points or a range's end beyond the limits, too many rows, no facts or a
-repeated fact. A card is checked again at each edit, so to make many edits to a large one, edit a copy of
-its `facts`. Each fact is checked too, so to move the end of a range, edit a copy of the fact's `bands`
-and then assign that.
+repeated fact.
+
+A plain build or a release checks a card, and a fact, again at each edit. A development build, as made by
+`stet run` or `--dev`, logs a note and mostly skips those checks once they've become slow, and so may
+`stet test`. Pushing facts onto a card one at a time gets there at about 1,500, and a repeated fact can
+then score twice. Assigning to a card's `facts` or a fact's `bands` counts as an edit too.
+
+So to build or change a large card, gather its facts in a list of your own, and then make it whole with
+`Card { facts }`. Likewise, to move the end of a range, edit a copy of the fact's `bands` and then write
+`Fact { ..fact, bands }`. Those are checked in a development build too, as is any card that `parse` reads.
 
 `stet add` reports five other ways to panic. Four are counts of signups or chunks, which would have to
 pass 2^56. The fifth needs a batch with over 130 million facts for each signup. A caller can say
