@@ -1,10 +1,7 @@
 # Notes
 
 ## Open questions
-- Should a full explanation name a fact that took points away? The ticket "Name only the facts that added
-  points" says to name no others, and none of its cases has negative points. But without such a fact the
-  contributions wouldn't add up to the score, as SPEC.md and rule 1 say they must. So it's still listed,
-  after those that added points, and is never a reason.
+None.
 
 ## Rules that must always hold
 1. A score is exactly the sum of the contributions that are listed with it.
@@ -12,7 +9,8 @@
 3. Equal scores get the same decision, and a higher score never gets a lighter check.
 4. On the history, chosen thresholds never send more signups to review than the team can handle,
    or check more real customers than it allowed.
-5. A signup gets the same score and the same reasons in a SIMD batch as it does by itself.
+5. A signup gets the same score and the same reasons in a SIMD batch as it does by itself, however many
+   ranges a fact has.
 6. The report on a rule change counts every signup once, and names each one whose decision changes.
 7. Swapping one kind of space for another never changes a card, or the line and mistake of its refusal.
 8. No fact in a card that was read from text has an invisible character in its name.
@@ -26,6 +24,7 @@
 13. A fact that added points is always in the full explanation, and is a reason unless three others come
     before it.
 14. In a card that was read from text, each fact's name is the whole first word of its line.
+15. A full explanation ends with the facts that took points away, so that it adds up. They're never reasons.
 
 ## Other rules
 - A fact that the card uses, but the signup or the batch doesn't name, is refused and isn't taken as
