@@ -72,6 +72,7 @@ pub fn Lookup.new(column: Size, fact: Fact, numbers: [u16]) -> Lookup {
       climbed(numbers[0], steps, cell_for(value)) == numbers[min(i, fact.row_number(value))]
     }
 
+    // The steps so far can be bisected, and the next one goes on top of them.
     invariant steps.size <= i and is_staircase(steps)
     invariant (steps.last()?.height else 0) == numbers[i] -% numbers[0]
     invariant every step in steps { i > 0 and step.above <= cell_below(fact, i - 1) }

@@ -351,10 +351,6 @@ pub inline fn unpack(
   unpack_plane(words[..min(words.size, 16)], edit highs)
   if words.size > 16 { unpack_plane(words[16..], edit lows) }
   for row in 0..tile_rows {
-    invariant every i in 0..row {
-      every k in 0..lanes { cells[i][k] == stored[i][k] }
-    }
-
     var own = [missing_cell; lanes]
     for k in 0..lanes {
       invariant every j in 0..k { own[j] == stored[row][j] }

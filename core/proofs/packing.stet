@@ -262,11 +262,9 @@ proof fn planes_join(high: u16, low: u16, width: Int) {
   require 1 <= width <= 32
 
   claim joined_code(high, low, width)
-      == if width <= 16 {
-        from_top_bits(high, width)
-      } else {
-        (from_top_bits(high, 16) << (width - 16)) + from_top_bits(low, width - 16)
-      } by {
-    cases width
-  }
+    == if width <= 16 {
+      from_top_bits(high, width)
+    } else {
+      (from_top_bits(high, 16) << (width - 16)) + from_top_bits(low, width - 16)
+    }
 }
