@@ -95,6 +95,25 @@ fn main() {
 }
 END
 
+# A fact may have enough ranges to be bisected, in a constant too, with no guard left unproved.
+try "199 and 199" <<'END'
+must only panic explicitly
+
+import risk/scorecard { Batch }
+
+const rows = List.filled_by(299, i => "{i + 1} {i + 1}\n").join("")
+const card = scorecard.parse("a\n0 or less 0\n{rows}300 or more 0\nmissing 4")
+const known = score_of(199)
+
+fn score_of(value: Int) -> Int {
+  var batch = Batch.new(["a"])
+  batch.push([value])
+  scorecard.score_batch(card, batch).totals.first() else panic("there's one signup")
+}
+
+fn main() { Console.print("{known} and {score_of(199)}") }
+END
+
 # A card and a history may be constants, and a closure that's lent reasons may use a port or fail.
 try "f2 1 (+9)" <<'END'
 import risk/scorecard { Capacity, History, Policy }
