@@ -1,7 +1,7 @@
 import sim
+import ../tests/helpers { signup_of }
 import ./batches
 import ./card_text
-import ./cards { Signup }
 import ./decisions { Thresholds }
 
 const names: [Str] = ["a", "b", "c", "d"]
@@ -35,9 +35,9 @@ fn expect_agreement(before: Policy, after: Policy, size: Size, rarity: Int) -> I
   impact = compare(before, after, batch, labels)
   for _ in 0..1100 { batch.push([1, 1, 1, 1]) }
 
-  var changes = List<Change>(), signup = Signup()
+  var changes = List<Change>()
   for at, values in signups {
-    for i, name in names { signup[name] = values[i] }
+    signup = signup_of(names, values)
     (was, now) = (before.assess(signup), after.assess(signup))
     expect impact.before.get(at) == was and impact.after.get(at) == now
     if was.decision != now.decision {

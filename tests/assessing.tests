@@ -1,4 +1,5 @@
-import scorecard { Batch, Contribution, Policy, Signup, Thresholds, UnknownFact }
+import scorecard { Batch, Signup, UnknownFact }
+import ./helpers { assessed, usual_policy }
 
 const names: [Str] = ["seconds", "attempts", "email_days", "invited"]
 
@@ -21,50 +22,32 @@ const card_text = """
     missing      0
   """
 
-fn policy() -> Policy {
-  thresholds = Thresholds { verify_from: 30, review_from: 60 }
-  Policy { card: scorecard.parse(card_text), thresholds }
-}
+const policy = usual_policy(scorecard.parse(card_text))
 
-// Assesses a signup by itself, and expects the same of it in a batch.
-fn assessed(values: [Int?]) -> Text {
-  var signup = Signup(), batch = Batch.new(names)
-  for i, name in names { signup[name] = values[i] }
-  batch.push([9, 0, 99, 1])
-  batch.push(values)
-
-  alone = policy().assess(signup)
-  together = policy().assess_batch(batch)
-  expect together.get(1) == alone and together.decision(1) == alone.decision
-
-  var lent = List<Contribution>()
-  together.each_reason(1, reason => lent.push(reason))
-  expect lent == alone.reasons
-  "{alone}"
-}
+fn printed(values: [Int?]) -> Text { "{assessed(policy, names, values)}" }
 
 test "each decision comes with reasons that add up to its score" {
-  expect assessed([1, 5, 0, 0])
+  expect printed([1, 5, 0, 0])
     == "review, score 80: seconds 2 or less (+40), attempts 3 or more (+30), "
       + "email_days 6 or less (+10)"
-  expect assessed([1, 5, 0, 1])
+  expect printed([1, 5, 0, 1])
     == "verify, score 55: seconds 2 or less (+40), attempts 3 or more (+30), "
       + "email_days 6 or less (+10), other facts (-25)"
-  expect assessed([none, 0, 400, 0]) == "accept, score 15: seconds missing (+20), other facts (-5)"
+  expect printed([none, 0, 400, 0]) == "accept, score 15: seconds missing (+20), other facts (-5)"
 }
 
 test "points that were taken away are never a reason, and the printed score still adds up" {
-  expect assessed([9, 0, 400, 1]) == "accept, score -30: other facts (-30)"
-  expect assessed([9, none, 400, 0]) == "accept, score 0: attempts missing (+5), other facts (-5)"
+  expect printed([9, 0, 400, 1]) == "accept, score -30: other facts (-30)"
+  expect printed([9, none, 400, 0]) == "accept, score 0: attempts missing (+5), other facts (-5)"
 }
 
 test "equal scores from different facts get the same decision" {
-  expect assessed([none, 0, 0, 0]).starts_with("verify, score 30:")
-  expect assessed([none, none, none, none]).starts_with("verify, score 30:")
+  expect printed([none, 0, 0, 0]).starts_with("verify, score 30:")
+  expect printed([none, none, none, none]).starts_with("verify, score 30:")
 }
 
 test "a signup that doesn't name a fact gets no decision" {
-  expect policy().assess(Signup()) fails UnknownFact { name: "seconds" }
+  expect policy.assess(Signup()) fails UnknownFact { name: "seconds" }
 }
 
 type Enough {}
@@ -72,7 +55,7 @@ type Enough {}
 test "a failure in each_reason's closure stops it, and reaches the caller" {
   var batch = Batch.new(names), calls = 0
   batch.push([1, 5, 0, 0])
-  expect policy().assess_batch(batch).each_reason(0, _ => {
+  expect policy.assess_batch(batch).each_reason(0, _ => {
     calls += 1
     if calls == 2 { fail Enough {} }
   }) fails Enough {}

@@ -1,5 +1,6 @@
 // A fact may have thousands of ranges, such as networks or postcodes.
 import scorecard { Change, History, Policy, Signup, Thresholds }
+import ./helpers { usual_policy }
 
 const signup_count = 1_000_000
 
@@ -9,8 +10,7 @@ fn network_policy(points_for_7: Int) -> Policy {
     text.add("{number} {if number == 7 { points_for_7 } else { number % 100 }}\n")
   }
 
-  card = scorecard.parse(text + "59999 or more +35\nmissing +5")
-  Policy { card, thresholds: Thresholds { verify_from: 30, review_from: 60 } }
+  usual_policy(scorecard.parse(text + "59999 or more +35\nmissing +5"))
 }
 
 fn network_of(at: Int) -> Int { 7919 * at % 60_000 }

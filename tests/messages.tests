@@ -2,6 +2,7 @@ import scorecard {
   AbsentLabel, Capacity, DailyCapacity, History, Policy, RepeatedFact, Signup, Thresholds,
   UndatedSignup, UnknownFact, WrongFactCount,
 }
+import ./helpers { signup_of }
 
 test "each refusal names what was wrong" {
   expect "{UnknownFact { name: "age" }}"
@@ -23,7 +24,7 @@ test "every call that scores names the fact that wasn't given" {
   absent = copy names[place]
   names[place] = "misspelled"
 
-  signup: Signup = Map.of(names, name => (copy name, some(0)))
+  signup = signup_of(names, [0, 0, 0])
   var history = History.new(names)
   for label in [scorecard.Label.customer, :bot] { history.push([0, 0, 0], label) }
   capacity = Capacity { reviews: 1, customers_checked: 1 }

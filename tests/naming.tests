@@ -1,7 +1,6 @@
 // Which facts are named, in every way that a signup's reasons or explanation can be read.
-import scorecard {
-  Assessment, Assessments, Batch, Change, Contribution, History, Policy, Scores, Signup, Thresholds,
-}
+import scorecard { Batch, Change, History, Policy, Thresholds }
+import ./helpers { expect_assessment, expect_reasons, signup_of, usual_policy }
 
 const names: [Str] = ["form_seconds", "recent_attempts", "email_domain_days", "pointer_moves"]
 
@@ -28,10 +27,7 @@ const card_text = """
     missing        0
   """
 
-const policy = Policy {
-  card: scorecard.parse(card_text),
-  thresholds: Thresholds { verify_from: 30, review_from: 60 },
-}
+const policy = usual_policy(scorecard.parse(card_text))
 
 const hasty: [Int?; 4] = [1, 0, 400, 50]
 const ordinary: [Int?; 4] = [45, 0, 400, 50]
@@ -39,21 +35,15 @@ const scriptless: [Int?; 4] = [none, 4, 400, none]
 const odd_in_every_way: [Int?; 4] = [5, 4, 2, 0]
 const unknown_domain: [Int?; 4] = [45, 0, none, 50]
 
-fn signup_of(values: [Int?]) -> Signup {
-  var signup = Signup()
-  for i, name in names { signup[name] = values[i] }
-  signup
-}
-
 // Prints a signup's assessment, and expects its explanation to have the same reasons.
 fn printed(values: [Int?]) -> Text {
-  assessment = policy.assess(signup_of(values))
-  expect policy.card.explain(signup_of(values)).reasons() == assessment.reasons
+  assessment = policy.assess(signup_of(names, values))
+  expect policy.card.explain(signup_of(names, values)).reasons() == assessment.reasons
   "{assessment}"
 }
 
 fn explained(values: [Int?]) -> List<Text> {
-  policy.card.explain(signup_of(values)).contributions.map(row => row.fact)
+  policy.card.explain(signup_of(names, values)).contributions.map(row => row.fact)
 }
 
 test "a fact that added no points isn't named" {
@@ -63,11 +53,11 @@ test "a fact that added no points isn't named" {
 
 test "an assessment with nothing to list ends at its score" {
   expect printed(ordinary) == "accept, score 0"
-  expect policy.assess(signup_of(ordinary)).reasons.is_empty()
+  expect policy.assess(signup_of(names, ordinary)).reasons.is_empty()
   expect explained(ordinary).is_empty()
 
   strict = Policy { ..policy, thresholds: Thresholds { verify_from: 0, review_from: 60 } }
-  expect "{strict.assess(signup_of(ordinary))}" == "verify, score 0"
+  expect "{strict.assess(signup_of(names, ordinary))}" == "verify, score 0"
 }
 
 test "a missing fact goes by its points" {
@@ -89,19 +79,6 @@ test "one point is enough to be named" {
   expect explained(unknown_domain) == ["email_domain_days"]
 }
 
-fn expect_reasons(scores: Scores, at: Int, reasons: [Contribution]) {
-  var lent = List<Contribution>()
-  scores.each_reason(at, reason => lent.push(reason))
-  expect scores.reasons(at) == reasons and lent == reasons
-}
-
-fn expect_assessment(all: Assessments, at: Int, alone: Assessment) {
-  var lent = List<Contribution>()
-  all.each_reason(at, reason => lent.push(reason))
-  expect all.get(at) == alone and lent == alone.reasons
-  expect_reasons(all.scores, at, alone.reasons)
-}
-
 test "a batch names the same facts, however it's read" {
   signups = [hasty, ordinary, scriptless, odd_in_every_way, unknown_domain]
   var batch = Batch.new(names)
@@ -109,7 +86,7 @@ test "a batch names the same facts, however it's read" {
 
   (assessments, scores) = (policy.assess_batch(batch), scorecard.score_batch(policy.card, batch))
   for at in 0..1500 {
-    signup = signup_of(signups[at % 5])
+    signup = signup_of(names, signups[at % 5])
     alone = policy.assess(signup)
     expect alone.reasons.size == [1, 0, 2, 3, 1][at % 5]
     expect_assessment(assessments, at, alone)
@@ -128,6 +105,6 @@ test "each side of a rule change names the facts that added points under its own
   expect impact.changes == [Change { at: 0, label: :customer, before: :accept, after: :verify }]
   expect "{impact.before.get(0)}" == "accept, score 0"
   expect "{impact.after.get(0)}" == "verify, score 30: pointer_moves 1 or more (+30)"
-  expect_assessment(impact.before, 0, policy.assess(signup_of(ordinary)))
-  expect_assessment(impact.after, 0, proposed.assess(signup_of(ordinary)))
+  expect_assessment(impact.before, 0, policy.assess(signup_of(names, ordinary)))
+  expect_assessment(impact.after, 0, proposed.assess(signup_of(names, ordinary)))
 }

@@ -1,12 +1,10 @@
 // A card that has been through chat, email or a wiki has to mean what it shows.
-import scorecard { Policy, Signup, Thresholds }
+import ./helpers { assessed, card_of, usual_policy }
 
-// Each " / " stands for a new line. It gives the printed assessment, or the printed refusal.
+// Gives the printed assessment, or the printed refusal.
 pub fn outcome(text: Str, values: [(Str, Int?)]) -> Text {
-  card = scorecard.parse(text.replace(" / ", "\n")) catch e { return "{e}" }
-  policy = Policy { card, thresholds: Thresholds { verify_from: 30, review_from: 60 } }
-  signup: Signup = Map.of(values, ((name, value)) => (copy name, value))
-  "{policy.assess(signup)}"
+  card = card_of(text) catch e { return "{e}" }
+  "{assessed(usual_policy(card), values.map(it => it.0), values.map(it => it.1))}"
 }
 
 test "a no-break space after a name isn't part of it" {

@@ -1,5 +1,6 @@
 import scorecard { Batch, Contribution, Policy, Signup, Thresholds, UnknownFact }
 import sim
+import ./helpers { expect_reasons, signup_of }
 import ./plain {
   Line, PlainFact, Row, any_fact, any_value, fact_with_ends, plain_explanation, plain_reasons,
   plain_score, table_text, with_few_points,
@@ -18,18 +19,17 @@ fn lines_of(rows: [Contribution]) -> List<Line> {
 // Scores the signups in a batch and one at a time, and compares both with the plain version.
 fn expect_agreement(facts: [PlainFact], signups: [List<Int?>]) {
   card = scorecard.parse(table_text(facts))
+  names = facts.map(fact => fact.name[..])
 
   // The batch has an extra fact, and has the others in another order than the card.
-  names = facts.map(fact => copy fact.name).reversed() + ["unused"]
-  var batch = Batch.new(names.map(name => name[..]))
+  var batch = Batch.new(names.reversed() + ["unused"])
   for values in signups { batch.push(values.reversed() + [some(1)]) }
 
   policy = Policy { card, thresholds: Thresholds { verify_from: 1, review_from: 40 } }
   scores = scorecard.score_batch(card, batch)
   expect scores.totals.size == signups.size
   for at, values in signups {
-    var signup = Signup()
-    for i, fact in facts { signup[fact.name] = values[i] }
+    signup = signup_of(names, values)
     alone = card.explain(signup)
     score = plain_score(facts, values)
     reasons = plain_reasons(facts, values)
@@ -38,10 +38,7 @@ fn expect_agreement(facts: [PlainFact], signups: [List<Int?>]) {
     expect lines_of(scores.reasons(at)) == reasons and lines_of(alone.reasons()) == reasons
     expect lines_of(alone.contributions) == plain_explanation(facts, values)
     expect batch.explain(card, at) == alone
-
-    var lent = List<Contribution>()
-    scores.each_reason(at, reason => lent.push(reason))
-    expect lines_of(lent) == reasons
+    expect_reasons(scores, at, alone.reasons())
 
     assessment = policy.assess(signup)
     expect assessment.score == score and lines_of(assessment.reasons) == reasons
