@@ -1,3 +1,5 @@
+import tasks
+
 test "a history keeps each day, up to the first signup that has none" (days: [Int?]) {
   var history = History.new(["a"])
   for day in days {
@@ -15,4 +17,24 @@ test "a signup that's refused leaves no day behind" {
   expect history.push([], :bot) fails WrongFactCount { expected: 1, given: 0 }
   history.push_on(5, [1], :customer)
   expect history.signups.days == [5] and history.labels == [:customer]
+}
+
+test "a signup that's refused leaves no label behind" {
+  var history = History.new(["seconds"])
+  expect history.push([], :bot) fails WrongFactCount { expected: 1, given: 0 }
+  expect history.labels.is_empty()
+}
+
+// These values pack into 2 MB, and the signups that wait to be packed take 8 MB.
+test "a history with thousands of facts stays small" {
+  set_time_limit(120s)
+  names = List.filled_by(4000, i => "f{i}")
+  values = names.map(_ => some(1))
+  size = tasks.isolated(limits: tasks.Limits { memory: 32 << 20 }, () => {
+    var history = History.new(names.map(name => name[..]))
+    for _ in 0..4096 { history.push(values, :customer) }
+    history.signups.size
+  })
+
+  expect size == 4096
 }

@@ -1,6 +1,5 @@
-import scorecard { AbsentLabel, Capacity, History, Label, Thresholds, WrongFactCount }
+import scorecard { AbsentLabel, Capacity, History, Label, Thresholds }
 import sim
-import tasks
 import ./dated { history_of, own_score_card, week }
 import ./plain { any_fact, any_value, plain_score, table_text, with_few_points }
 
@@ -33,12 +32,6 @@ test "choosing for the whole history ignores its days" {
     expect scorecard.choose_thresholds(own_score_card(), history, capacity)
       == Thresholds { verify_from: 30, review_from: 70 }
   }
-}
-
-test "a signup that's refused leaves no label behind" {
-  var history = History.new(["seconds"])
-  expect history.push([], :bot) fails WrongFactCount { expected: 1, given: 0 }
-  expect history.labels.is_empty()
 }
 
 test "thresholds aren't chosen from a history that lacks a label" {
@@ -111,18 +104,4 @@ test "a capacity may be nothing, or have no limit" {
     expect scorecard.choose_thresholds(card, history, Capacity { reviews, customers_checked })
       == Thresholds { verify_from, review_from }
   }
-}
-
-// These values pack into 2 MB, and the signups that wait to be packed take 8 MB.
-test "a history with thousands of facts stays small" {
-  set_time_limit(120s)
-  names = List.filled_by(4000, i => "f{i}")
-  values = names.map(_ => some(1))
-  size = tasks.isolated(limits: tasks.Limits { memory: 32 << 20 }, () => {
-    var history = History.new(names.map(name => name[..]))
-    for _ in 0..4096 { history.push(values, :customer) }
-    history.signups.size
-  })
-
-  expect size == 4096
 }
