@@ -1,4 +1,6 @@
 import scorecard { Batch, Signup, UnknownFact }
+import sim
+import tasks
 import ./helpers { assessed, usual_policy }
 
 const names: [Str] = ["seconds", "attempts", "email_days", "invited"]
@@ -61,4 +63,35 @@ test "a failure in each_reason's closure stops it, and reaches the caller" {
   }) fails Enough {}
 
   expect calls == 2
+}
+
+type Reading = assessment | decision | each_reason | explanation
+
+// Reads one position of a batch that has three signups.
+fn read_at(reading: Reading, at: Int) -> Text {
+  var batch = Batch.new(names), lent = ""
+  for seconds in [some(9), none, 1] { batch.push([seconds, 0, none, 0]) }
+  all = policy.assess_batch(batch)
+  match reading {
+    :assessment => "score {all.get(at).score}"
+    :decision => all.decision(at).name
+    :each_reason => {
+      all.each_reason(at, reason => lent.add("{reason.fact};"))
+      lent
+    }
+    :explanation => "{batch.explain(policy.card, at).contributions.map(row => row.points)}"
+  }
+}
+
+test read_at {
+  :assessment, 2  => "score 45"
+  :decision, 2    => "verify"
+  :each_reason, 2 => "seconds;email_days;"
+  :explanation, 2 => "[40, 5]"
+}
+
+test "a position outside a batch is a caller's mistake" {
+  sim.allow_panics(1)
+  (reading, at) = (each(Reading.all), each(-1, 3))
+  expect tasks.isolated(() => read_at(reading, at)) fails tasks.StopReport { reason: :panic, .. }
 }

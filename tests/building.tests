@@ -1,14 +1,15 @@
 // Cards and thresholds may be built or edited in code, and a mistake there panics.
-import scorecard { Card, Fact, Thresholds }
+import scorecard { Band, Card, Fact, Range, Thresholds }
 import sim
 import tasks
+import ./helpers { assessed, signup_of, usual_policy }
 
 const attempts = "attempts\n0 or less 0\n1 or more 30\nmissing 5\n"
 
 test "joining two cards can't give a fact its points twice" {
   sim.allow_panics(1)
   (ours, theirs) = (scorecard.parse(attempts), scorecard.parse(attempts))
-  signup: scorecard.Signup = Map.of_pairs([("attempts", some(1))])
+  signup = signup_of(["attempts"], [1])
   expect tasks.isolated(() => {
     Card { facts: ours.facts + theirs.facts }.explain(signup).score
   }) fails tasks.StopReport { reason: :panic, .. }
@@ -28,6 +29,12 @@ test "a fact may be renamed to anything but another fact's name" {
   }
 
   expect is_accepted == (name == names[place] or not names.has(name))
+}
+
+test "a name is taken as it's given, even if a card's text couldn't have it" {
+  band = Band { range: Range { low: Int.min_value(), high: Int.max_value() }, points: 30 }
+  card = Card { facts: [Fact { name: "2fa #x", bands: [band], missing_points: 0 }] }
+  expect "{assessed(usual_policy(card), ["2fa #x"], [1])}" == "verify, score 30: 2fa #x any (+30)"
 }
 
 test "a card needs a fact, and a fact needs all of its ranges" {

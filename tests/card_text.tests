@@ -1,8 +1,8 @@
 // Reading a card's text. The proofs start from a Card, so these check that it has just the rows
 // that its text does. In a card that's written on one line, each " / " stands for a new line.
-import scorecard { BadCard, Card, Mistake, parse }
+import scorecard { BadCard, Batch, Card, Mistake, UnknownFact, parse }
 import sim
-import ./helpers { assessed, card_of, usual_policy }
+import ./helpers { assessed, card_of, signup_of, usual_policy }
 import ./plain { PlainFact, Row, any_fact, table_text }
 
 type FactCount = Int where 1 <= it <= 4
@@ -47,6 +47,13 @@ test "every kind of row is read" {
     "form_seconds: 2 or less=40, 3 to 9=15, 10=1, 11 or more=-5, missing=20",
     "referrer: any=0, missing=3",
   ]
+}
+
+test "a number may have a sign and leading zeros" {
+  text = "a / -0 or less +0 / +1 to 001 007 / 2 or more -3 / missing 0"
+  expect outcome(text, [("a", 0)]) == "accept, score 0"
+  expect outcome(text, [("a", 1)]) == "accept, score 7: a 1 (+7)"
+  expect outcome(text, [("a", 2)]) == "accept, score -3: other facts (-3)"
 }
 
 fn plain_facts(card: Card) -> List<PlainFact> {
@@ -248,6 +255,18 @@ test "swapping one space for another changes neither a card nor its refusal" (co
 
 // ---- Names ----
 // A fact's name is read whole, or else refused with advice that fits.
+
+test "case matters in a name" {
+  text = "a / any 1 / missing 0 / A / any 2 / missing 0 / Missing / any 30 / missing 0"
+  expect outcome(text, [("a", 1), ("A", 1), ("Missing", 1)])
+    == "verify, score 33: Missing any (+30), A any (+2), a any (+1)"
+
+  (policy, names) = (usual_policy(card_of(text)), ["a", "A", "missing"])
+  message = "the card uses Missing, which wasn't given. If it's missing, give none"
+  expect policy.assess(signup_of(names, [1, 1, 1])) fails UnknownFact { name: "Missing" }
+  expect policy.assess_batch(Batch.new(names)) fails UnknownFact { name: "Missing" }
+  expect "{UnknownFact { name: "Missing" }}" == message
+}
 
 const retries_rows = "2 or less 0 / 3 or more +40 / missing 0"
 

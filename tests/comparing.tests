@@ -39,6 +39,42 @@ test "the report shows who a new fact would stop, and why" {
     """
 }
 
+test "a change of thresholds alone is reported, whether or not the signups have days" {
+  var history = History.new(["a"])
+  history.push_on(9, [1], :customer)
+  history.push([1], :bot)
+  history.push_on(2, [0], :customer)
+
+  text = "a\n0 or less 0\n1 or more 50\nmissing 0"
+  impact = scorecard.compare(policy(text, 30, 60), policy(text, 0, 50), history)
+  expect impact.changes == [
+    Change { at: 0, label: :customer, before: :verify, after: :review },
+    Change { at: 1, label: :bot, before: :verify, after: :review },
+    Change { at: 2, label: :customer, before: :accept, after: :verify },
+  ]
+  expect "{impact}".contains("\nall reviews             0      2      +2\n")
+}
+
+test "an empty history has no changes, and every count is 0" {
+  history = History.new(["seconds", "attempts"])
+  impact = scorecard.compare(policy(by_speed, 30, 60), policy(by_attempts, 30, 60), history)
+  expect impact.changes.is_empty()
+  expect impact.count(each(Label.all), each(Decision.all), each(Decision.all)) == 0
+  expect "{impact}" == """
+                       before  after  change
+    customers: accept       0      0       0
+    customers: verify       0      0       0
+    customers: review       0      0       0
+    bots: accept            0      0       0
+    bots: verify            0      0       0
+    bots: review            0      0       0
+    all reviews             0      0       0
+
+    customers with a heavier check: 0, with a lighter one: 0
+    bots with a heavier check: 0, with a lighter one: 0
+    """
+}
+
 test "a new fact that the history doesn't have is refused" {
   history = History.new(["seconds"])
   expect scorecard.compare(

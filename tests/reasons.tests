@@ -1,6 +1,6 @@
 // Which facts are named, in every way that a signup's reasons or explanation can be read.
 import scorecard { Batch, Change, History, Policy, Thresholds }
-import ./helpers { expect_assessment, expect_reasons, signup_of, usual_policy }
+import ./helpers { assessed, card_of, expect_assessment, expect_reasons, signup_of, usual_policy }
 
 const names: [Str] = ["form_seconds", "recent_attempts", "email_domain_days", "pointer_moves"]
 
@@ -72,6 +72,18 @@ test "a fourth fact that added points is explained, but isn't a reason" {
       + "recent_attempts 3 or more (+15), other facts (+15)"
   expect explained(odd_in_every_way)
     == ["email_domain_days", "form_seconds", "recent_attempts", "pointer_moves"]
+}
+
+test "an assessment doesn't mention other facts that cancel out, but the explanation does" {
+  facts = [("a", 40), ("b", 20), ("c", 20), ("d", 15), ("e", -15)]
+  card = card_of(facts.map(((name, points)) => "{name} / any {points} / missing 0").join(" / "))
+  (letters, values) = (facts.map(fact => fact.0), facts.map(_ => some(1)))
+
+  assessment = assessed(usual_policy(card), letters, values)
+  expect "{assessment}" == "review, score 80: a any (+40), b any (+20), c any (+20)"
+  expect assessment.other_points == 0
+  expect card.explain(signup_of(letters, values)).contributions.map(row => "{row}")
+    == ["a any (+40)", "b any (+20)", "c any (+20)", "d any (+15)", "e any (-15)"]
 }
 
 test "one point is enough to be named" {
