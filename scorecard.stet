@@ -94,7 +94,7 @@ pub fn choose_thresholds(card: Card, history: History, capacity: Capacity) -> Th
   claim succeeds == (history.signups.names_all_of(card) and has_both_labels)
   claim if succeeds { choosing.are_best(result, card, history, capacity) }
 
-  choosing.choose_for(card, history, capacity)
+  choosing.choose(card, history, capacity)
 }
 
 // Chooses the verify threshold as `choose_thresholds` does. The review threshold is the lowest
@@ -108,7 +108,7 @@ pub fn choose_daily_thresholds(card: Card, history: History, capacity: DailyCapa
   claim if succeeds { daily_choosing.are_best(result, card, history, capacity) }
   claim if succeeds { daily_choosing.are_allowed(result, card, history, capacity) }
 
-  daily_choosing.choose_for(card, history, capacity)
+  daily_choosing.choose(card, history, capacity)
 }
 
 // The thresholds to use for a batch that has only so many places in review. They're the policy's

@@ -24,6 +24,19 @@ pub data DailyCapacity {
 // A signup in the history.
 pub spec data Scored { score: i32, label: Label }
 
+pub spec fn paired(scores: [i32], labels: [Label]) -> [Scored] {
+  opaque
+
+  require scores.size == labels.size
+
+  claim result.size == scores.size
+  claim every at in 0..scores.size {
+    result[at] == Scored { score: scores[at], label: labels[at] }
+  }
+
+  range_list(0, scores.size).map(at => Scored { score: scores[at], label: labels[at] })
+}
+
 // The team is never given more than it can do, and customers aren't bothered more than it allowed.
 internal spec fn Capacity.allows(self, thresholds: Thresholds, past: [Scored]) -> Bool {
   past.count(it => thresholds.decide(it.score) == :review) <= @reviews

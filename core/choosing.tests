@@ -1,6 +1,7 @@
 fn chosen(customers: [i32], bots: [i32], reviews: Size, customers_checked: Size) -> (Int?, Int?) {
   labels = List.filled(customers.size, Label.customer) + List.filled(bots.size, Label.bot)
-  thresholds = choose(customers + bots, labels, Capacity { reviews, customers_checked })
+  check_labels(labels)
+  thresholds = choose_by_listing(customers + bots, labels, Capacity { reviews, customers_checked })
   (thresholds.verify_from, thresholds.review_from)
 }
 
@@ -53,7 +54,8 @@ fn merit(history: [Past], capacity: Capacity, verify: Int, review: Int) -> (Int,
 test "no other pair is better" (rest: [Past], bot: Score, customer: Score, limits: (Limit, Limit)) {
   history = rest + [Past { score: bot, label: :bot }, Past { score: customer, label: :customer }]
   capacity = Capacity { reviews: limits.0, customers_checked: limits.1 }
-  best = choose(history.map(past => past.score), history.map(past => past.label), capacity)
+  best =
+    choose_by_listing(history.map(past => past.score), history.map(past => past.label), capacity)
   var counts = counting.Counts.new(-3, 3)
   for Past { score, label } in history {
     counts.add([score; chunk_size], [label], proof_only([Scored { score, label }]))

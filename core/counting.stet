@@ -1,4 +1,5 @@
-// Counts how many customers and bots have each score, which is all that choosing thresholds needs.
+// Chooses thresholds by counting how many customers and bots have each score. Most cards have far
+// fewer possible scores than a history has signups, and this never lists the signups' scores.
 part proofs/counting
 
 import masks
@@ -42,6 +43,29 @@ spec fn Labeled.signups_in(self, first: Int, end: Int) -> [Scored] {
   require 0 <= first <= end
 
   @everyone()[min(first * chunk_size, @labels.size)..min(end * chunk_size, @labels.size)]
+}
+
+// One chunk in this many is scored first, to guess how low the thresholds could be.
+const sample_gap = 64
+
+pub fn choose_by_counting(past: Labeled, capacity: Capacity) -> Thresholds {
+  claim capacity.leads_to(result, past.everyone())
+
+  (least, chunk_count) = (past.adder.least, past.chunks.count)
+
+  // Only the top few scores matter, and it's much quicker to count just those. The guess has a
+  // margin, and is only used if too many customers reach it, so that no threshold can be below it.
+  if chunk_count > 1 {
+    sample = past.count_scores(least, sample_gap)
+    share = capacity.customers_checked / chunk_count * chunk_count.ceil_div(sample_gap)
+    guess = sample.too_low_for(share + share / 4 + 16) else least
+    top = past.count_scores(guess, 1)
+    if guess == least or top.too_low_for(capacity.customers_checked) is not none {
+      return top.thresholds(capacity)
+    }
+  }
+
+  past.count_scores(least, 1).thresholds(capacity)
 }
 
 // `by_score` starts at the score `floor`, and has a count for each label.

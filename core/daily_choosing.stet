@@ -1,10 +1,11 @@
 // Chooses thresholds that fit the team's reviews on all but a few of the history's days.
 import ./capacities { Capacity, DailyCapacity }
 import ./cards { Card, UnknownFact }
-import ./choosing { AbsentLabel, lowest_from, lowest_threshold, scores_of }
+import ./choosing { AbsentLabel }
 import ./days { Dated, Tally, UndatedSignup, days_in, scores_on }
 import ./decisions { Thresholds }
 import ./histories { History, Label }
+import ./score_lists { lowest_from, lowest_threshold, scores_of }
 import ./scores as scoring
 
 // No more days are over, and no more customers are checked, than the team allowed.
@@ -80,7 +81,7 @@ spec fn is_over_from(threshold: Int, day: Int, past: [Dated], reviews_a_day: Int
   scores_on(day, past).count(score => score >= threshold) > reviews_a_day
 }
 
-pub fn choose_for(card: Card, history: History, capacity: DailyCapacity) -> Thresholds
+pub fn choose(card: Card, history: History, capacity: DailyCapacity) -> Thresholds
     fails UnknownFact | AbsentLabel | UndatedSignup {
   spec has_both_labels = history.labels.has(:customer) and history.labels.has(:bot)
 
@@ -90,7 +91,7 @@ pub fn choose_for(card: Card, history: History, capacity: DailyCapacity) -> Thre
   claim if succeeds { are_allowed(result, card, history, capacity) }
 
   without_reviews = Capacity { reviews: 0, customers_checked: capacity.customers_checked }
-  verify_from = choosing.choose_for(card, history, without_reviews).verify_from
+  verify_from = choosing.choose(card, history, without_reviews).verify_from
   days.check_days(history)
   floor = verify_from else return Thresholds { verify_from: none, review_from: none }
 

@@ -1,9 +1,9 @@
 // Raises a review threshold until one batch's reviews fit the places that there are.
 import ./batches { Batch }
 import ./cards { UnknownFact }
-import ./choosing { lowest_from, lowest_threshold }
 import ./decisions { Thresholds }
 import ./policies { Policy }
+import ./score_lists { lowest_from, lowest_threshold }
 import ./scores as scoring
 
 pub spec fn reviews_in(scores: [i32], thresholds: Thresholds) -> Int {
