@@ -8,7 +8,7 @@ import ./core/batches
 import ./core/capacities
 import ./core/card_text
 import ./core/cards
-import ./core/choosing
+import ./core/choosing { has_both_labels }
 import ./core/daily_choosing
 import ./core/days
 import ./core/decisions
@@ -89,9 +89,7 @@ pub fn score_batch(card: Card, batch: Batch) -> Scores fails UnknownFact {
 // Chooses the thresholds that catch the most bots in the history without going over capacity.
 pub fn choose_thresholds(card: Card, history: History, capacity: Capacity) -> Thresholds
     fails UnknownFact | AbsentLabel {
-  spec has_both_labels = history.labels.has(:customer) and history.labels.has(:bot)
-
-  claim succeeds == (history.signups.names_all_of(card) and has_both_labels)
+  claim succeeds == (history.signups.names_all_of(card) and has_both_labels(history.labels))
   claim if succeeds { choosing.are_best(result, card, history, capacity) }
 
   choosing.choose(card, history, capacity)
@@ -101,10 +99,10 @@ pub fn choose_thresholds(card: Card, history: History, capacity: Capacity) -> Th
 // bot's score, from there up, that leaves no more days over than the capacity allows.
 pub fn choose_daily_thresholds(card: Card, history: History, capacity: DailyCapacity) -> Thresholds
     fails UnknownFact | AbsentLabel | UndatedSignup {
-  spec has_both_labels = history.labels.has(:customer) and history.labels.has(:bot)
-
   claim succeeds
-    == (history.signups.names_all_of(card) and has_both_labels and history.signups.has_every_day())
+    == (history.signups.names_all_of(card)
+      and has_both_labels(history.labels)
+      and history.signups.has_every_day())
   claim if succeeds { daily_choosing.are_best(result, card, history, capacity) }
   claim if succeeds { daily_choosing.are_allowed(result, card, history, capacity) }
 

@@ -8,7 +8,6 @@ import ./decisions { Thresholds }
 import ./histories { History, Label }
 import ./listing { choose_by_listing }
 import ./packing { chunk_size }
-import ./ranking { score_of }
 import ./scores as scoring
 
 // The history has no signup with this label. That's refused, since thresholds that were chosen
@@ -21,23 +20,11 @@ pub AbsentLabel is Shown {
   }
 }
 
+pub spec fn has_both_labels(labels: [Label]) -> Bool { labels.has(:customer) and labels.has(:bot) }
+
 // Each of the history's signups, with the sum of the card's rows that it matches.
 pub spec fn scored(card: Card, history: History) -> [Scored] {
-  opaque
-
-  claim result.size == history.labels.size
-  claim every at, signup in result {
-    signup.score == score_of(history.signups.rows_for(card, at))
-      and signup.label == history.labels[at]
-  } by {
-    cards.facts_are_few(card.facts)
-    ranking.score_is_bounded(history.signups.rows_for(card, at))
-  }
-
-  range_list(0, history.labels.size).map(at => Scored {
-    score: i32.wrap(score_of(history.signups.rows_for(card, at))),
-    label: history.labels[at],
-  })
+  paired(scoring.sums_for(card, history.signups), history.labels)
 }
 
 // Whether thresholds stay within both limits, let no bot escape needlessly, and are bots' scores.
@@ -58,10 +45,7 @@ pub spec fn are_best(
 // Signups with equal scores are never split, so some capacity may be left over.
 pub fn choose(card: Card, history: History, capacity: Capacity) -> Thresholds
     fails UnknownFact | AbsentLabel {
-  claim fails
-    == not (history.signups.names_all_of(card)
-      and history.labels.has(:customer)
-      and history.labels.has(:bot))
+  claim succeeds == (history.signups.names_all_of(card) and has_both_labels(history.labels))
   claim if succeeds { are_best(result, card, history, capacity) }
   tested claim same as plain_choose
 
@@ -93,6 +77,8 @@ fn plain_choose(card: Card, history: History, capacity: Capacity) -> Thresholds
 }
 
 fn check_labels(labels: [Label]) fails AbsentLabel {
+  claim succeeds == has_both_labels(labels)
+
   for label in Label.all {
     if not labels.has(label) { fail AbsentLabel { label } }
   }

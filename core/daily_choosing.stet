@@ -1,7 +1,7 @@
 // Chooses thresholds that fit the team's reviews on all but a few of the history's days.
-import ./capacities { Capacity, DailyCapacity }
+import ./capacities { Capacity, DailyCapacity, paired }
 import ./cards { Card, UnknownFact }
-import ./choosing { AbsentLabel }
+import ./choosing { AbsentLabel, has_both_labels }
 import ./days { Dated, Tally, UndatedSignup, days_in, scores_on }
 import ./decisions { Thresholds }
 import ./histories { History, Label }
@@ -17,12 +17,10 @@ pub spec fn are_allowed(
 ) -> Bool {
   if not history.signups.has_every_day() { return false }
 
-  over = days.count_over(days.dated_signups(card, history), thresholds, capacity.reviews_a_day)
-  checked = choosing.scored(card, history).count(it => {
-    it.label == :customer and thresholds.decide(it.score) != :accept
-  })
-
-  over <= capacity.surge_days and checked <= capacity.customers_checked
+  past = days.dated_signups(card, history)
+  checked = past.count(it => it.label == :customer and thresholds.decide(it.score) != :accept)
+  days.count_over(past, thresholds, capacity.reviews_a_day) <= capacity.surge_days
+    and checked <= capacity.customers_checked
 }
 
 // The verify threshold is the one that's chosen for the whole history, with any number of reviews.
@@ -83,10 +81,10 @@ spec fn is_over_from(threshold: Int, day: Int, past: [Dated], reviews_a_day: Int
 
 pub fn choose(card: Card, history: History, capacity: DailyCapacity) -> Thresholds
     fails UnknownFact | AbsentLabel | UndatedSignup {
-  spec has_both_labels = history.labels.has(:customer) and history.labels.has(:bot)
-
   claim succeeds
-    == (history.signups.names_all_of(card) and has_both_labels and history.signups.has_every_day())
+    == (history.signups.names_all_of(card)
+      and has_both_labels(history.labels)
+      and history.signups.has_every_day())
   claim if succeeds { are_best(result, card, history, capacity) }
   claim if succeeds { are_allowed(result, card, history, capacity) }
 
@@ -98,6 +96,7 @@ pub fn choose(card: Card, history: History, capacity: DailyCapacity) -> Threshol
   scores = scoring.totals_for(card, history.signups)
   review_from = review_threshold(floor, scores, history.labels, history.signups.days, capacity)
   thresholds = Thresholds { verify_from, review_from }
+  proof days_change_no_check(thresholds, scores, history.labels, history.signups.days)
   proof only_review_threshold_matters(
     thresholds,
     days.dated_signups(card, history),
@@ -181,4 +180,19 @@ proof fn only_review_threshold_matters(thresholds: Thresholds, past: [Dated], re
   claim days.count_over(past, thresholds, reviews_a_day) == days_in(past).count(day => {
     thresholds.review_from is some(lowest) and is_over_from(lowest, day, past, reviews_a_day)
   })
+}
+
+// The verify threshold was chosen without the days, and checks as many customers with them.
+proof fn days_change_no_check(
+  thresholds: Thresholds,
+  scores: [i32],
+  labels: [Label],
+  signup_days: [Int],
+) {
+  require scores.size == labels.size == signup_days.size
+
+  claim days.joined(scores, labels, signup_days)
+      .count(it => it.label == :customer and thresholds.decide(it.score) != :accept)
+    == paired(scores, labels)
+      .count(it => it.label == :customer and thresholds.decide(it.score) != :accept)
 }
