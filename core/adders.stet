@@ -3,8 +3,8 @@ import ./batches { Batch }
 import ./cards { Card, UnknownFact, max_rows }
 import ./cells { Given, signup_at }
 import ./facts { Contribution, Fact, Points }
-import ./kernel { Lookup, lane }
-import ./packing { Tile, chunk_size }
+import ./kernel { Lookup }
+import ./packing { Tile, chunk_size, lane }
 import ./ranking { score_of }
 import ./segments { Chunk }
 

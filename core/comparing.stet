@@ -6,11 +6,12 @@ import ./cards { UnknownFact }
 import ./decisions { Thresholds }
 import ./findings { Change, Findings, Rescored }
 import ./histories { Label }
-import ./kernel { Progress, RankBytes }
+import ./kernel { Progress }
 import ./packing { chunk_size }
 import ./pairs { Pair }
 import ./policies { Assessments, Policy, assessments_from }
 import ./reasons { Likely }
+import ./saved_ranks { RankBytes }
 import ./scores {
   answers_join, blank_ranks, blank_totals, have_room, scores_from, start_with_answers,
 }

@@ -11,7 +11,7 @@ import ./cards { max_rows }
 import ./cells { Given, cell_below, cell_for, cells_of, signup_at, value_of }
 import ./facts { Fact }
 import ./packing {
-  Cells, PlaneWidth, Row, Tile, Width, chunk_size, code_for, from_top_bits, holds, lanes,
+  Cells, PlaneWidth, Row, Tile, Width, chunk_size, code_for, from_top_bits, holds, lane, lanes,
   missing_cell, tile_rows, unpack_plane, zeros,
 }
 import ./ranking { Top, max_reasons }
@@ -49,13 +49,6 @@ pub spec fn Lookup.number(self, signup: Given) -> Int {
 
 pub spec fn numbers_for(lookups: [Lookup], signup: Given) -> [Int] {
   lookups.map(lookup => lookup.number(signup))
-}
-
-// The lane of the signup at this position in a chunk.
-pub spec fn lane(tile: Tile, at: Int) -> u16 {
-  require 0 <= at < chunk_size
-
-  tile[at / lanes][at % lanes]
 }
 
 // Makes the lookup that gives `numbers[0]` if a fact is missing, and then one number for each
@@ -183,14 +176,6 @@ pub spec fn has_ranked(
     now.top(at) == start.top(at).with_keys(keys)
       and lane(now.sums, at) == (Int(lane(start.sums, at)) + points_in(keys, rank_bits)) % 0x1_0000
   }
-}
-
-pub spec fn rank_in(key: Int, rank_bits: Int) -> Int {
-  opaque
-
-  require 0 <= rank_bits <= 16
-
-  key & ((1 << rank_bits) - 1)
 }
 
 pub spec fn points_in(keys: [Int], rank_bits: Int) -> Int {
@@ -458,78 +443,5 @@ pub simd fn add_to_totals(sums: Tile, edit totals: [i32]) {
     for k in 0..lanes {
       totals[row * lanes + k] = totals[row * lanes + k] +% i32(sums[row][k])
     }
-  }
-}
-
-// One byte of each reason's rank, for a block's signups.
-pub type RankBytes = [[u8; lanes]; max_reasons]
-
-// The rank that's saved for one of a signup's reasons.
-pub spec fn saved_rank(saved: [RankBytes], bytes_per_rank: Int, at: Int, reason: Int) -> Int {
-  require 0 <= reason < max_reasons
-
-  if bytes_per_rank == 1 { return saved_byte(saved, at / lanes, reason, at) }
-  saved_byte(saved, 2 * (at / lanes), reason, at)
-    + 256 * saved_byte(saved, 2 * (at / lanes) + 1, reason, at)
-}
-
-spec fn saved_byte(saved: [RankBytes], block: Int, reason: Int, at: Int) -> Int {
-  require 0 <= reason < max_reasons
-
-  if at >= 0 and saved.get(block) is some(bytes) { bytes[reason][at % lanes] } else { 0 }
-}
-
-// Saves each block's low bytes, and then its high bytes if `out` has room for those.
-pub simd fn save_ranks(greatest: [Tile; max_reasons], rank_bits: Int, edit out: [RankBytes]) {
-  require 0 <= rank_bits <= 16, out.size == tile_rows or out.size == 2 * tile_rows
-  proved require rank_bits <= 8 or out.size == 2 * tile_rows
-
-  claim every at in 0..chunk_size {
-    every i in 0..max_reasons {
-      saved_rank(out, out.size / tile_rows, at, i) == rank_in(lane(greatest[i], at), rank_bits)
-    }
-  }
-
-  mask = u16((1 << rank_bits) - 1)
-  for row in 0..tile_rows {
-    invariant every done in 0..row {
-      if out.size == tile_rows {
-        is_byte(greatest, done, mask, 0, out[done])
-      } else {
-        is_byte(greatest, done, mask, 0, out[2 * done])
-          and is_byte(greatest, done, mask, 8, out[2 * done + 1])
-      }
-    }
-
-    if out.size == tile_rows {
-      save_byte(greatest, row, mask, 0, edit out[row])
-    } else {
-      save_byte(greatest, row, mask, 0, edit out[2 * row])
-      save_byte(greatest, row, mask, 8, edit out[2 * row + 1])
-    }
-  }
-
-  prove every at in 0..chunk_size {
-    every i in 0..max_reasons {
-      saved_rank(out, out.size / tile_rows, at, i) == rank_in(lane(greatest[i], at), rank_bits)
-    }
-  } by {
-    bytes_make_rank(lane(greatest[i], at), rank_bits)
-  }
-}
-
-inline fn save_byte(
-  keys: [Tile; max_reasons],
-  row: Int,
-  mask: u16,
-  shift: Int,
-  edit out: RankBytes,
-) {
-  proved require 0 <= row < tile_rows, 0 <= shift < 16
-
-  claim is_byte(keys, row, mask, shift, out)
-
-  for i in 0..max_reasons {
-    for k in 0..lanes { out[i][k] = u8.wrap((keys[i][row][k] & mask) >> shift) }
   }
 }

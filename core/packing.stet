@@ -20,6 +20,13 @@ pub type Row = [u16; lanes]
 pub type Tile = [Row; tile_rows]
 pub const zeros: Tile = [[0; lanes]; tile_rows]
 
+// The lane of the signup at this position in a chunk.
+pub spec fn lane(tile: Tile, at: Int) -> u16 {
+  require 0 <= at < chunk_size
+
+  tile[at / lanes][at % lanes]
+}
+
 // This is below the cell of every number, so no range can hold it.
 pub const missing_cell: i32 = -2_147_483_648
 

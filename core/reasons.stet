@@ -1,9 +1,9 @@
 // Every signup's three biggest rows, each stored as its rank among the card's rows. Its reasons are
 // those that added points.
 import ./facts { Contribution }
-import ./kernel { RankBytes, saved_rank }
 import ./packing { chunk_size, lanes }
 import ./ranking { max_reasons }
+import ./saved_ranks { RankBytes, saved_rank }
 
 // Copying texts of different sizes takes branches that the processor can't predict. So a name is
 // padded to this size, copied whole and then cut back.
@@ -79,7 +79,6 @@ pub type Reasons {
   count: Size,
   // Rows add points from this rank up. Testing a rank is quicker than loading its row's points.
   first_adding: Size,
-  // For each block, the ranks' low bytes, and then their high bytes if there are over 256 rows.
   rank_bytes: List<RankBytes>,
   likely: Likely,
 }
@@ -192,20 +191,7 @@ inline fn Reasons.ranks_at(self, at: Size, totals: [i32]) -> [u16; max_reasons] 
   claim every i in 0..@count { result[i] < @rows.size }
 
   if not @likely.positions.is_empty() { @load_ahead(at, totals) }
-
-  (block, lane) = (at / lanes, at % lanes)
-  if bytes_per_rank(@rows) == 1 {
-    bytes = @rank_bytes[block]
-    [bytes[0][lane], bytes[1][lane], bytes[2][lane]]
-  } else {
-    low = @rank_bytes[2 * block]
-    high = @rank_bytes[2 * block + 1]
-    [
-      256 * u16(high[0][lane]) + low[0][lane],
-      256 * u16(high[1][lane]) + low[1][lane],
-      256 * u16(high[2][lane]) + low[2][lane],
-    ]
-  }
+  saved_ranks.ranks_at(@rank_bytes, bytes_per_rank(@rows), at)
 }
 
 fn Reasons.load_ahead(self, at: Size, totals: [i32]) {
@@ -213,7 +199,5 @@ fn Reasons.load_ahead(self, at: Size, totals: [i32]) {
 
   later = @likely.well_after(at) else return
   totals.prefetch(later)
-  for byte in 0..bytes_per_rank(@rows) {
-    @rank_bytes.prefetch(later / lanes * bytes_per_rank(@rows) + byte)
-  }
+  saved_ranks.load_ahead(@rank_bytes, bytes_per_rank(@rows), later)
 }

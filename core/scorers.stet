@@ -4,13 +4,12 @@ part proofs/scorers
 import ./adders { Adder, Placed, are_in, row_count, rows_of }
 import ./cards { max_rows }
 import ./cells { Given, signup_at }
-import ./kernel {
-  Lookup, Progress, RankBytes, has_ranked, lane, numbers_for, points_in, rank_in, saved_rank,
-}
+import ./kernel { Lookup, Progress, has_ranked, numbers_for, points_in }
 import ./keying { Keys, keys_for }
-import ./packing { chunk_size, tile_rows }
+import ./packing { chunk_size, lane, tile_rows }
 import ./ranking { biggest_of, max_reasons, score_of, top_of }
 import ./reasons { bytes_per_rank }
+import ./saved_ranks { RankBytes, rank_in, saved_rank }
 import ./segments { Chunk }
 
 // Where a score comes from. A key has the points above the least of any row, and `floor` makes up
@@ -118,7 +117,7 @@ pub fn Scorer.finish(
     both_passes_finish(self, chunk.signups, started, progress, at)
   }
 
-  kernel.save_ranks(progress.greatest, @keys.rank_bits, edit ranks)
+  saved_ranks.save_ranks(progress.greatest, @keys.rank_bits, edit ranks)
   match @totals {
     :in_keys(floor) => kernel.set_totals(floor, progress.sums, edit totals)
     :added(adder) => adder.add_up(chunk, edit totals, edit progress.sums)

@@ -4,10 +4,11 @@ import ./adders { Adder, are_in, rows_of }
 import ./batches { Batch, Chunks }
 import ./cards { Card, UnknownFact }
 import ./facts { Contribution }
-import ./kernel { Progress, RankBytes, saved_rank }
+import ./kernel { Progress }
 import ./packing { chunk_size, lanes, zeros }
 import ./ranking { max_reasons, reasons_of, score_of }
 import ./reasons { Likely, Reasons, bytes_per_rank }
+import ./saved_ranks { RankBytes, saved_rank }
 import ./scorers { Scorer }
 
 pub type Scores {

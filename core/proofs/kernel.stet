@@ -199,26 +199,3 @@ proof fn one_more_is_ranked(
     )
   }
 }
-
-spec fn is_byte(
-  keys: [Tile; max_reasons],
-  row: Int,
-  mask: u16,
-  shift: Int,
-  bytes: RankBytes,
-) -> Bool {
-  require 0 <= row < tile_rows, 0 <= shift < 16
-
-  every i in 0..max_reasons {
-    every k in 0..lanes { bytes[i][k] == u8.wrap((keys[i][row][k] & mask) >> shift) }
-  }
-}
-
-proof fn bytes_make_rank(key: u16, rank_bits: Int) {
-  require 0 <= rank_bits <= 16
-
-  masked = key & u16((1 << rank_bits) - 1)
-
-  claim rank_in(key, rank_bits) == Int(u8.wrap(masked)) + 256 * Int(u8.wrap(masked >> 8))
-  claim if rank_bits <= 8 { u8.wrap(masked >> 8) == 0 }
-}

@@ -1,0 +1,137 @@
+// How the ranks of each signup's three biggest rows are laid out in bytes, and read back.
+import ./packing { Tile, chunk_size, lane, lanes, tile_rows }
+import ./ranking { max_reasons }
+
+// One byte of each reason's rank, for a block's signups. A list of these has each block's low
+// bytes, and then its high bytes if a rank takes two.
+pub type RankBytes = [[u8; lanes]; max_reasons]
+
+// The rank that's saved for one of a signup's reasons.
+pub spec fn saved_rank(saved: [RankBytes], bytes_per_rank: Int, at: Int, reason: Int) -> Int {
+  require 0 <= reason < max_reasons
+
+  if bytes_per_rank == 1 { return saved_byte(saved, at / lanes, reason, at) }
+  saved_byte(saved, 2 * (at / lanes), reason, at)
+    + 256 * saved_byte(saved, 2 * (at / lanes) + 1, reason, at)
+}
+
+spec fn saved_byte(saved: [RankBytes], block: Int, reason: Int, at: Int) -> Int {
+  require 0 <= reason < max_reasons
+
+  if at >= 0 and saved.get(block) is some(bytes) { bytes[reason][at % lanes] } else { 0 }
+}
+
+// A key has its rank in its low bits.
+pub spec fn rank_in(key: Int, rank_bits: Int) -> Int {
+  opaque
+
+  require 0 <= rank_bits <= 16
+
+  key & ((1 << rank_bits) - 1)
+}
+
+// Saves a chunk's ranks, in two bytes each if `out` has room for that.
+pub simd fn save_ranks(greatest: [Tile; max_reasons], rank_bits: Int, edit out: [RankBytes]) {
+  require 0 <= rank_bits <= 16, out.size == tile_rows or out.size == 2 * tile_rows
+  proved require rank_bits <= 8 or out.size == 2 * tile_rows
+
+  claim every at in 0..chunk_size {
+    every i in 0..max_reasons {
+      saved_rank(out, out.size / tile_rows, at, i) == rank_in(lane(greatest[i], at), rank_bits)
+    }
+  }
+
+  mask = u16((1 << rank_bits) - 1)
+  for row in 0..tile_rows {
+    invariant every done in 0..row {
+      if out.size == tile_rows {
+        is_byte(greatest, done, mask, 0, out[done])
+      } else {
+        is_byte(greatest, done, mask, 0, out[2 * done])
+          and is_byte(greatest, done, mask, 8, out[2 * done + 1])
+      }
+    }
+
+    if out.size == tile_rows {
+      save_byte(greatest, row, mask, 0, edit out[row])
+    } else {
+      save_byte(greatest, row, mask, 0, edit out[2 * row])
+      save_byte(greatest, row, mask, 8, edit out[2 * row + 1])
+    }
+  }
+
+  prove every at in 0..chunk_size {
+    every i in 0..max_reasons {
+      saved_rank(out, out.size / tile_rows, at, i) == rank_in(lane(greatest[i], at), rank_bits)
+    }
+  } by {
+    bytes_make_rank(lane(greatest[i], at), rank_bits)
+  }
+}
+
+inline fn save_byte(
+  keys: [Tile; max_reasons],
+  row: Int,
+  mask: u16,
+  shift: Int,
+  edit out: RankBytes,
+) {
+  proved require 0 <= row < tile_rows, 0 <= shift < 16
+
+  claim is_byte(keys, row, mask, shift, out)
+
+  for i in 0..max_reasons {
+    for k in 0..lanes { out[i][k] = u8.wrap((keys[i][row][k] & mask) >> shift) }
+  }
+}
+
+// Reads back the ranks of the signup at this position.
+pub inline fn ranks_at(saved: [RankBytes], bytes_per_rank: Size, at: Size) -> [u16; max_reasons] {
+  proved require 1 <= bytes_per_rank <= 2, (at / lanes + 1) * bytes_per_rank <= saved.size
+
+  claim every i in 0..max_reasons { result[i] == saved_rank(saved, bytes_per_rank, at, i) }
+
+  (block, k) = (at / lanes, at % lanes)
+  if bytes_per_rank == 1 {
+    bytes = saved[block]
+    [bytes[0][k], bytes[1][k], bytes[2][k]]
+  } else {
+    low = saved[2 * block]
+    high = saved[2 * block + 1]
+    [
+      256 * u16(high[0][k]) + low[0][k],
+      256 * u16(high[1][k]) + low[1][k],
+      256 * u16(high[2][k]) + low[2][k],
+    ]
+  }
+}
+
+// Starts loading what `ranks_at` would read.
+pub inline fn load_ahead(saved: [RankBytes], bytes_per_rank: Size, at: Size) {
+  proved require bytes_per_rank <= 2
+
+  for byte in 0..bytes_per_rank { saved.prefetch(at / lanes * bytes_per_rank + byte) }
+}
+
+spec fn is_byte(
+  keys: [Tile; max_reasons],
+  row: Int,
+  mask: u16,
+  shift: Int,
+  bytes: RankBytes,
+) -> Bool {
+  require 0 <= row < tile_rows, 0 <= shift < 16
+
+  every i in 0..max_reasons {
+    every k in 0..lanes { bytes[i][k] == u8.wrap((keys[i][row][k] & mask) >> shift) }
+  }
+}
+
+proof fn bytes_make_rank(key: u16, rank_bits: Int) {
+  require 0 <= rank_bits <= 16
+
+  masked = key & u16((1 << rank_bits) - 1)
+
+  claim rank_in(key, rank_bits) == Int(u8.wrap(masked)) + 256 * Int(u8.wrap(masked >> 8))
+  claim if rank_bits <= 8 { u8.wrap(masked >> 8) == 0 }
+}
