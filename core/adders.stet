@@ -3,8 +3,8 @@ import ./batches { Batch }
 import ./cards { Card, UnknownFact, max_rows }
 import ./cells { Given, signup_at }
 import ./facts { Contribution, Fact, Points }
-import ./kernel { Lookup }
-import ./packing { Tile, chunk_size, lane }
+import ./lookups { Lookup }
+import ./packing { Tile, chunk_size, lane, lanes, tile_rows }
 import ./ranking { score_of }
 import ./segments { Chunk }
 
@@ -167,7 +167,7 @@ pub fn Adder.add_up(self, chunk: Chunk, edit totals: [i32], edit sums: Tile) {
       totals[at] == @least + total_of(@runs[..number], signup_at(chunk.signups, at))
     }
 
-    kernel.look_up(run, chunk, edit sums)
+    lookups.look_up(run, chunk, edit sums)
 
     // Neither a run's sum nor a total wraps.
     prove every at in 0..chunk_size {
@@ -180,9 +180,31 @@ pub fn Adder.add_up(self, chunk: Chunk, edit totals: [i32], edit sums: Tile) {
     }
 
     if number == 0 {
-      kernel.set_totals(@least, sums, edit totals)
+      set_totals(@least, sums, edit totals)
     } else {
-      kernel.add_to_totals(sums, edit totals)
+      add_to_totals(sums, edit totals)
+    }
+  }
+}
+
+pub simd fn set_totals(floor: i32, sums: Tile, edit totals: [i32]) {
+  require totals.size == chunk_size
+
+  claim every at in 0..chunk_size { totals[at] == floor +% i32(lane(sums, at)) }
+
+  for row in 0..tile_rows {
+    for k in 0..lanes { totals[row * lanes + k] = floor +% i32(sums[row][k]) }
+  }
+}
+
+simd fn add_to_totals(sums: Tile, edit totals: [i32]) {
+  require totals.size == chunk_size
+
+  claim every at in 0..chunk_size { totals[at] == (old totals)[at] +% i32(lane(sums, at)) }
+
+  for row in 0..tile_rows {
+    for k in 0..lanes {
+      totals[row * lanes + k] = totals[row * lanes + k] +% i32(sums[row][k])
     }
   }
 }

@@ -5,8 +5,8 @@ import ./batches { Batch, Chunks }
 import ./cards { UnknownFact }
 import ./decisions { Thresholds }
 import ./findings { Change, Findings, Rescored }
+import ./greatest_keys { Progress }
 import ./histories { Label }
-import ./kernel { Progress }
 import ./packing { chunk_size }
 import ./pairs { Pair }
 import ./policies { Assessments, Policy, assessments_from }

@@ -9,7 +9,8 @@ import ./adders { Placed, points_of, row_count, rows_of }
 import ./cards { max_rows }
 import ./cells { Given }
 import ./facts { Points, Range, Contribution }
-import ./kernel { Lookup, numbers_for, points_in }
+import ./greatest_keys { points_in }
+import ./lookups { Lookup, numbers_for }
 import ./ranking { are_keys_for, biggest_of, max_reasons, score_of, top_of }
 import ./reasons { RankedRow, are_by_points }
 import ./saved_ranks { rank_in }

@@ -66,7 +66,7 @@ pub spec fn fit(cells: [Cells], base: i32, width: Int) -> Bool {
   }
 }
 
-// A wide code's first plane stays below 0xffff, so that the kernel can add 1 to it.
+// A wide code's first plane stays below 0xffff, so that a lookup can add 1 to it.
 pub spec fn code_limit(width: Int) -> Int {
   require 1 <= width <= 32
 

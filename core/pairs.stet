@@ -4,8 +4,9 @@ part proofs/pairs
 
 import ./adders { Placed, are_in, row_count }
 import ./cards { max_rows }
-import ./kernel { Lookup, Progress, has_ranked }
+import ./greatest_keys { Progress, has_ranked }
 import ./keying { Keys, keys_for }
+import ./lookups { Lookup }
 import ./scorers { Scorer }
 import ./segments { Chunk }
 
@@ -38,7 +39,7 @@ pub fn Pair.start(self, chunk: Chunk, edit progress: Progress) {
   claim has_ranked(old progress, @before.common, chunk.signups, @before.keys.rank_bits, progress)
   claim has_ranked(old progress, @after.common, chunk.signups, @after.keys.rank_bits, progress)
 
-  kernel.rank(@common, chunk, @before.keys.rank_bits, edit progress)
+  greatest_keys.keep_greatest(@common, chunk, @before.keys.rank_bits, edit progress)
 }
 
 fn fit_one_card(facts: [Placed]) -> Bool {

@@ -4,8 +4,9 @@ part proofs/scorers
 import ./adders { Adder, Placed, are_in, row_count, rows_of }
 import ./cards { max_rows }
 import ./cells { Given, signup_at }
-import ./kernel { Lookup, Progress, has_ranked, numbers_for, points_in }
+import ./greatest_keys { Progress, has_ranked, points_in }
 import ./keying { Keys, keys_for }
+import ./lookups { Lookup, numbers_for }
 import ./packing { chunk_size, lane, tile_rows }
 import ./ranking { biggest_of, max_reasons, score_of, top_of }
 import ./reasons { bytes_per_rank }
@@ -112,14 +113,14 @@ pub fn Scorer.finish(
   }
 
   spec started = progress
-  kernel.rank(@lookups, chunk, @keys.rank_bits, edit progress)
+  greatest_keys.keep_greatest(@lookups, chunk, @keys.rank_bits, edit progress)
   prove every at in 0..chunk_size { @has_finished(progress, chunk.signups, at) } by {
     both_passes_finish(self, chunk.signups, started, progress, at)
   }
 
   saved_ranks.save_ranks(progress.greatest, @keys.rank_bits, edit ranks)
   match @totals {
-    :in_keys(floor) => kernel.set_totals(floor, progress.sums, edit totals)
+    :in_keys(floor) => adders.set_totals(floor, progress.sums, edit totals)
     :added(adder) => adder.add_up(chunk, edit totals, edit progress.sums)
   }
 }

@@ -4,7 +4,7 @@ import ./adders { Adder, are_in, rows_of }
 import ./batches { Batch, Chunks }
 import ./cards { Card, UnknownFact }
 import ./facts { Contribution }
-import ./kernel { Progress }
+import ./greatest_keys { Progress }
 import ./packing { chunk_size, lanes, zeros }
 import ./ranking { max_reasons, reasons_of, score_of }
 import ./reasons { Likely, Reasons, bytes_per_rank }

@@ -1,5 +1,5 @@
 // Why each lane arrives at its signup's number, though it may wrap on the way.
-part of kernel
+part of lookups
 
 spec fn has_climbed(start: Tile, steps: [Step], stored: [Cells], now: Tile) -> Bool {
   require stored.size == tile_rows
@@ -160,42 +160,6 @@ proof fn climbs_add_up(start: u16, lookups: [Lookup], signups: [Given], at: Int)
       last,
       signups,
       at,
-    )
-  }
-}
-
-spec fn has_kept(before: Progress, keys: Tile, shift: Int, at: Int, now: Progress) -> Bool {
-  require 0 <= shift < 16, 0 <= at < chunk_size
-
-  now.top(at) == before.top(at).with_key(lane(keys, at))
-    and lane(now.sums, at) == lane(before.sums, at) +% (lane(keys, at) >> shift)
-}
-
-proof fn one_more_is_ranked(
-  start: Progress,
-  lookups: [Lookup],
-  done: Int,
-  signups: [Given],
-  rank_bits: Int,
-  before: Progress,
-  keys: Tile,
-  now: Progress,
-) {
-  require 0 <= rank_bits <= 16, 0 <= done < lookups.size
-  require has_ranked(start, lookups[..done], signups, rank_bits, before)
-  require every at in 0..chunk_size {
-    lane(keys, at) == lookups[done].number(signup_at(signups, at))
-  }
-
-  require every at in 0..chunk_size { has_kept(before, keys, min(rank_bits, 15), at, now) }
-
-  claim has_ranked(start, lookups[..done + 1], signups, rank_bits, now)
-
-  prove every at in 0..chunk_size {
-    identical(
-      numbers_for(lookups[..done + 1], signup_at(signups, at)),
-      numbers_for(lookups[..done], signup_at(signups, at))
-        + [lookups[done].number(signup_at(signups, at))],
     )
   }
 }

@@ -1,9 +1,10 @@
-// The vector loops that score a chunk, with one signup in each 16-bit lane.
+// Finds a number for each of a chunk's signups, such as a fact's points, with one signup in each
+// 16-bit lane.
 //
 // A fact's table is a staircase. A lane starts at the `missing` row, and climbs each step that its
 // value is above. Lanes are meant to wrap on the way, and only have to fit once they've arrived. If
 // there are many steps, each lane bisects them instead, and jumps straight to its height.
-part proofs/kernel
+part proofs/lookups
 
 import cpu/simd
 import cpu/simd512
@@ -14,7 +15,6 @@ import ./packing {
   Cells, PlaneWidth, Row, Tile, Width, chunk_size, code_for, from_top_bits, holds, lane, lanes,
   missing_cell, tile_rows, unpack_plane, zeros,
 }
-import ./ranking { Top, max_reasons }
 import ./segments { Ahead, Chunk }
 
 // `rise` is added for each cell that's greater than `above`. A missing cell is above no step.
@@ -109,7 +109,7 @@ pub simd fn look_up(lookups: [Lookup], chunk: Chunk, edit out: Tile) {
       lane(sums, at) == all_climbed(start, lookups[.._done], chunk.signups, at)
     }
 
-    climb(lookup, chunk, edit sums, edit ahead)
+    add_rises(lookup, chunk, edit sums, edit ahead)
   }
 
   for row in 0..tile_rows { out[row] = sums[row] }
@@ -120,95 +120,19 @@ pub simd fn look_up(lookups: [Lookup], chunk: Chunk, edit out: Tile) {
   }
 }
 
-// Each lane's three greatest keys so far, with the greatest first, and the sum of their points.
-pub data Progress { greatest: [Tile; max_reasons] = [zeros; max_reasons], sums: Tile = zeros }
+// Gives each lane the number of the row that its signup matches.
+pub inline fn Lookup.find(self, chunk: Chunk, edit ahead: Ahead) -> Tile {
+  proved require @column < chunk.fact_count
 
-pub spec fn Progress.top(self, at: Int) -> Top {
-  require 0 <= at < chunk_size
+  claim every at in 0..chunk_size { lane(result, at) == @number(signup_at(chunk.signups, at)) }
 
-  Top {
-    first: lane(@greatest[0], at),
-    second: lane(@greatest[1], at),
-    third: lane(@greatest[2], at),
-  }
+  var numbers = [[@if_missing; lanes]; tile_rows]
+  add_rises(self, chunk, edit numbers, edit ahead)
+  numbers
 }
 
-// Looks up keys, which have a rank in their low bits and may have points above that.
-pub simd fn rank(lookups: [Lookup], chunk: Chunk, rank_bits: Int, edit progress: Progress) {
-  require 0 <= rank_bits <= 16
-  proved require every lookup in lookups { lookup.column < chunk.fact_count }
-
-  claim has_ranked(old progress, lookups, chunk.signups, rank_bits, progress)
-
-  // With 16 bits of rank there are no points, and the sums aren't used.
-  shift = min(rank_bits, 15)
-  var ahead = chunk.reading_ahead()
-  for _done, lookup in lookups {
-    spec before = progress
-    var keys = [[lookup.if_missing; lanes]; tile_rows]
-    climb(lookup, chunk, edit keys, edit ahead)
-    keep(keys, shift, edit progress)
-    proof one_more_is_ranked(
-      old progress,
-      lookups,
-      _done,
-      chunk.signups,
-      rank_bits,
-      before,
-      keys,
-      progress,
-    )
-  }
-}
-
-// Whether `now` is `start` with the keys that these lookups find.
-pub spec fn has_ranked(
-  start: Progress,
-  lookups: [Lookup],
-  signups: [Given],
-  rank_bits: Int,
-  now: Progress,
-) -> Bool {
-  require 0 <= rank_bits <= 16
-
-  every at in 0..chunk_size {
-    keys = numbers_for(lookups, signup_at(signups, at))
-    now.top(at) == start.top(at).with_keys(keys)
-      and lane(now.sums, at) == (Int(lane(start.sums, at)) + points_in(keys, rank_bits)) % 0x1_0000
-  }
-}
-
-pub spec fn points_in(keys: [Int], rank_bits: Int) -> Int {
-  require 0 <= rank_bits <= 16
-
-  keys.sum(key => key >> min(rank_bits, 15))
-}
-
-inline fn keep(keys: Tile, shift: Int, edit progress: Progress) {
-  require 0 <= shift < 16
-
-  claim every at in 0..chunk_size { has_kept(old progress, keys, shift, at, progress) }
-
-  for row in 0..tile_rows {
-    var first = progress.greatest[0][row], second = progress.greatest[1][row]
-    var third = progress.greatest[2][row], sums = progress.sums[row]
-    for k in 0..lanes {
-      third[k] = max(third[k], min(second[k], keys[row][k]))
-      second[k] = max(second[k], min(first[k], keys[row][k]))
-      first[k] = max(first[k], keys[row][k])
-
-      // `keying.points_in_keys_add_up` shows that this doesn't wrap if the sums are used.
-      sums[k] = sums[k] +% (keys[row][k] >> shift)
-    }
-
-    progress.greatest[0][row] = first
-    progress.greatest[1][row] = second
-    progress.greatest[2][row] = third
-    progress.sums[row] = sums
-  }
-}
-
-inline fn climb(lookup: Lookup, chunk: Chunk, edit sums: Tile, edit ahead: Ahead) {
+// Adds the rise of each step that a lane's cell is above, by climbing the steps or bisecting them.
+inline fn add_rises(lookup: Lookup, chunk: Chunk, edit sums: Tile, edit ahead: Ahead) {
   proved require lookup.column < chunk.fact_count
 
   claim every at in 0..chunk_size {
@@ -422,26 +346,4 @@ inline fn as_unpacked(code: Int, width: PlaneWidth) -> i16 {
   claim never panics
 
   i16(((code + 1) << (16 - width)) - 1 - 0x8000)
-}
-
-pub simd fn set_totals(floor: i32, sums: Tile, edit totals: [i32]) {
-  require totals.size == chunk_size
-
-  claim every at in 0..chunk_size { totals[at] == floor +% i32(lane(sums, at)) }
-
-  for row in 0..tile_rows {
-    for k in 0..lanes { totals[row * lanes + k] = floor +% i32(sums[row][k]) }
-  }
-}
-
-pub simd fn add_to_totals(sums: Tile, edit totals: [i32]) {
-  require totals.size == chunk_size
-
-  claim every at in 0..chunk_size { totals[at] == (old totals)[at] +% i32(lane(sums, at)) }
-
-  for row in 0..tile_rows {
-    for k in 0..lanes {
-      totals[row * lanes + k] = totals[row * lanes + k] +% i32(sums[row][k])
-    }
-  }
 }
