@@ -173,7 +173,7 @@ inline fn climb_narrow(
 
   claim has_climbed(old sums, steps, stored, sums)
 
-  var codes = [[u16(0); lanes]; tile_rows]
+  var codes = zeros
   unpack_plane(words, edit codes)
   for _done, step in steps {
     // Each lane has climbed just the steps that its cell is above.
@@ -207,7 +207,7 @@ inline fn climb_wide(
   claim has_climbed(old sums, steps, stored, sums)
 
   low_width = words.size - 16
-  var lows = [[u16(0); lanes]; tile_rows]
+  var lows = zeros
   unpack_plane(words[16..], edit lows)
   for step in steps {
     code = code_of(step, base, words.size)

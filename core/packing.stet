@@ -362,7 +362,7 @@ pub inline fn unpack(
     for k in 0..lanes {
       invariant every j in 0..k { own[j] == stored[row][j] }
 
-      own[k] = cell_from(highs[row][k], lows[row][k], base, words.size)
+      own[k] = cell_from(joined_code(highs[row][k], lows[row][k], words.size), base)
       proof planes_give_cell(words, base, stored, row, k, highs[row][k], lows[row][k])
     }
 
@@ -370,14 +370,13 @@ pub inline fn unpack(
   }
 }
 
-// `high` and `low` are a lane of each unpacked plane. A code of up to 16 bits takes none of `low`.
-inline fn cell_from(high: u16, low: u16, base: i32, width: Width) -> i32 {
-  code = joined_code(high, low, width)
-
+// The cell that a code stands for.
+pub inline fn cell_from(code: u32, base: i32) -> i32 {
   // A code may be above the greatest i32, though its cell never is.
   if code == 0 { missing_cell } else { base +% i32.wrap(code) }
 }
 
+// `high` and `low` are a lane of each unpacked plane. A code of up to 16 bits takes none of `low`.
 inline fn joined_code(high: u16, low: u16, width: Width) -> u32 {
   (high_width, low_width) = (min(width, 16), max(width - 16, 0))
   ((u32(high ^ sign) >> (16 - high_width)) <<% low_width) | (u32(low ^ sign) >> (16 - low_width))

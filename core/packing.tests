@@ -9,7 +9,7 @@ fn packed_width(cells: [i32]) -> Int {
   pack(blocks, 1, 2, base, edit words)
 
   first_width = min(width, 16)
-  var tile = [[u16(0); lanes]; tile_rows]
+  var tile = zeros
   unpack_plane(words[..first_width], edit tile)
   for at in 0..chunk_size {
     cell = cells.get(at) else missing_cell

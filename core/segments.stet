@@ -1,7 +1,7 @@
 // Long runs of packed chunks. A list only gets huge pages if it takes several megabytes, and
 // without them a large batch is much slower to fill and to read.
 import ./cells { Given, are_blocks, cell_for, cells_of, value_of }
-import ./packing { Cells, Row, chunk_size, holds, lanes, missing_cell }
+import ./packing { Cells, Row, chunk_size, holds, lanes }
 
 // How many rows of words a full segment has, which is 8 MB. Tests use fewer.
 pub const usual_rows = 1 << 17
@@ -172,6 +172,5 @@ pub inline fn Chunk.cell(self, column: Size, at: Size) -> i32 {
 
   claim result == cell_for(value_of(@signups, at, column))
 
-  code = packing.code_at(@words_of(column), at)
-  if code == 0 { missing_cell } else { i32(@base(column) + code) }
+  packing.cell_from(u32(packing.code_at(@words_of(column), at)), @base(column))
 }

@@ -1,4 +1,5 @@
 import sim
+import ./packing { missing_cell }
 
 type FactCount = Int where 1 <= it <= 12
 type RowCount = Int where 1 <= it <= 300

@@ -252,7 +252,7 @@ proof fn planes_give_cell(
     == plane_code(words[..min(words.size, 16)], row, k)
   require words.size <= 16 or from_top_bits(low, words.size - 16) == plane_code(words[16..], row, k)
 
-  claim cell_from(high, low, base, words.size) == stored[row][k]
+  claim cell_from(joined_code(high, low, words.size), base) == stored[row][k]
 
   planes_join(high, low, words.size)
   prove joined_code(high, low, words.size) == code_in(words, row, k)
