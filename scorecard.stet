@@ -10,7 +10,6 @@ import ./core/card_text
 import ./core/cards
 import ./core/choosing { has_both_labels }
 import ./core/daily_choosing
-import ./core/days
 import ./core/decisions
 import ./core/facts
 import ./core/findings
@@ -59,7 +58,7 @@ pub type AbsentLabel = choosing.AbsentLabel
 pub type DailyCapacity = capacities.DailyCapacity
 pub type Workload = workloads.Workload
 pub type WorkloadRow = workloads.WorkloadRow
-pub type UndatedSignup = days.UndatedSignup
+pub type UndatedSignup = histories.UndatedSignup
 
 // Trying a rule change.
 pub type Impact = impacts.Impact

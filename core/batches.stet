@@ -67,18 +67,16 @@ pub type Batch {
   pub readonly size: Size,
   // For proofs, the values that each signup was pushed with.
   internal readonly given: ProofOnly<List<Given>> = proof_only([]),
-  // A history's days, up to its first signup that has none. Later ones would never be read, since
-  // every call that needs days refuses such a history.
-  internal readonly days: List<Int> = [],
   full: List<Segment>,
   open: Segment,
   waiting: List<Cells>,
   // Whether `store_counts` has worked for all of the last block, and so is worth trying again.
   has_only_counts: Bool = true,
+  // This belongs to histories.stet, which says why it's here. A batch never reads or changes it.
+  internal days: List<Int> = [],
 }
   claim @waiting.size == (@size % chunk_size).ceil_div(lanes) * @names.size
   claim @open.end_chunk == @size / chunk_size
-  claim @days.size <= @size
   claim every j in 0..@names.size {
     every i in 0..j { @names[i] != @names[j] }
   }
@@ -163,7 +161,6 @@ pub fn Batch.push(edit self, values: [Int?]) fails WrongFactCount {
   claim fails == (values.size != old @names.size)
   claim if succeeds { @size == old @size + 1 } else { identical(self, old self) }
   claim if succeeds { @follows(old self, values) }
-  claim @days == old @days
 
   if values.size != @names.size {
     fail WrongFactCount { expected: @names.size, given: values.size }
@@ -176,18 +173,6 @@ pub fn Batch.push(edit self, values: [Int?]) fails WrongFactCount {
   @size += 1
   @given = proof_only(@given + [Given { values }])
   if @size % chunk_size == 0 { pack(edit @waiting, @given, edit @open, edit @full) }
-}
-
-pub spec fn Batch.has_every_day(self) -> Bool { @days.size == @size }
-
-internal fn Batch.push_on(edit self, day: Int, values: [Int?]) fails WrongFactCount {
-  claim fails == (values.size != old @names.size)
-  claim if succeeds { @follows(old self, values) } else { identical(self, old self) }
-  claim @days == if succeeds and (old self).has_every_day() { old @days + [day] } else { old @days }
-
-  has_every_day = @days.size == @size
-  @push(values)
-  if has_every_day { @days.push(day) }
 }
 
 // Adds a signup to those that wait, and returns whether its block still has only counts.
@@ -238,6 +223,9 @@ pub spec fn Batch.value(self, at: Int, name: Str) -> Int? {
 pub spec fn Batch.names_all_of(self, card: Card) -> Bool {
   every fact in card.facts { @names.has(fact.name) }
 }
+
+// Callers' proofs name this as `history.signups.has_every_day()`, so it has to be a Batch's method.
+pub spec fn Batch.has_every_day(self) -> Bool { @days.size == @size }
 
 // The rows that the signup at this position matches, in the card's order, if the batch names all of
 // the card's facts.

@@ -2,9 +2,9 @@
 import ./capacities { Capacity, DailyCapacity, paired }
 import ./cards { Card, UnknownFact }
 import ./choosing { AbsentLabel, has_both_labels }
-import ./days { Dated, Tally, UndatedSignup, days_in, scores_on }
+import ./days { Dated, Tally, days_in, scores_on }
 import ./decisions { Thresholds }
-import ./histories { History, Label }
+import ./histories { History, Label, UndatedSignup }
 import ./score_lists { lowest_from, lowest_threshold, scores_of }
 import ./scores as scoring
 
@@ -90,7 +90,7 @@ pub fn choose(card: Card, history: History, capacity: DailyCapacity) -> Threshol
 
   without_reviews = Capacity { reviews: 0, customers_checked: capacity.customers_checked }
   verify_from = choosing.choose(card, history, without_reviews).verify_from
-  days.check_days(history)
+  histories.check_days(history)
   floor = verify_from else return Thresholds { verify_from: none, review_from: none }
 
   scores = scoring.totals_for(card, history.signups)

@@ -5,23 +5,6 @@ import ./fitting { reviews_in }
 import ./histories { History, Label }
 import ./scores as scoring
 
-// The signup at this position is the history's first that has no day. That's refused, since leaving
-// it out would make some day look lighter than it was.
-pub data UndatedSignup { at: Size }
-
-pub UndatedSignup is Shown {
-  fn text(self) -> Text {
-    "the signup at position {@at} has no day. Add each one with push_on"
-  }
-}
-
-pub fn check_days(history: History) fails UndatedSignup {
-  claim fails == not history.signups.has_every_day()
-
-  dated = history.signups.days.size
-  if dated < history.signups.size { fail UndatedSignup { at: dated } }
-}
-
 // A signup in a history that has all of its days.
 pub spec data Dated { day: Int, score: i32, label: Label }
 

@@ -1,12 +1,16 @@
-// Past signups, each labeled with what it turned out to be.
+// Past signups, each labeled with what it turned out to be, and perhaps with its day.
 import ./batches { Batch, RepeatedFact, WrongFactCount }
 
 pub type Label = customer | bot
 
-// The days are kept in `signups`. A third field here, even a private one, would break every
-// caller's `History { signups, labels }` pattern.
+// A history keeps its days up to the first signup that has none. Later ones would never be read,
+// since every call that needs days refuses such a history.
+//
+// They're in `signups.days`, which only this module changes. A third field here, even a private
+// one, would break every caller's `History { signups, labels }` pattern.
 pub type History { pub readonly signups: Batch, pub readonly labels: List<Label> }
   claim @labels.size == @signups.size
+  claim @signups.days.size <= @signups.size
 
 // Makes an empty history whose signups will have these facts.
 pub fn History.new(names: [Str]) -> History fails RepeatedFact {
@@ -38,6 +42,29 @@ pub fn History.push_on(edit self, day: Int, values: [Int?], label: Label) fails 
   claim @signups.days
     == if succeeds and earlier.has_every_day() { earlier.days + [day] } else { earlier.days }
 
-  @signups.push_on(day, values)
-  @labels.push(label)
+  keeps_day = @first_undated() is none
+  @push(values, label)
+  if keeps_day { @signups.days.push(day) }
+}
+
+inline fn History.first_undated(self) -> Size? {
+  claim (result is none) == @signups.has_every_day()
+
+  if @signups.days.size < @signups.size { @signups.days.size } else { none }
+}
+
+// The signup at this position is the history's first that has no day. That's refused, since leaving
+// it out would make some day look lighter than it was.
+pub data UndatedSignup { at: Size }
+
+pub UndatedSignup is Shown {
+  fn text(self) -> Text {
+    "the signup at position {@at} has no day. Add each one with push_on"
+  }
+}
+
+pub fn check_days(history: History) fails UndatedSignup {
+  claim fails == not history.signups.has_every_day()
+
+  if history.first_undated() is some(at) { fail UndatedSignup { at } }
 }

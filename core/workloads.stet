@@ -1,10 +1,10 @@
 // Reports how much work a policy would have given the reviewers on each day of a history.
 import unicode
 import ./cards { UnknownFact }
-import ./days { Dated, Tally, UndatedSignup }
+import ./days { Dated, Tally }
 import ./decisions { Thresholds }
 import ./fitting { are_fitted, reviews_in }
-import ./histories { History }
+import ./histories { History, UndatedSignup }
 import ./policies { Policy }
 import ./scores as scoring
 
@@ -55,7 +55,7 @@ pub fn report(policy: Policy, history: History, reviews_a_day: Size) -> Workload
   claim if succeeds { result.is_for(policy, history, reviews_a_day) }
 
   scores = scoring.totals_for(policy.card, history.signups)
-  days.check_days(history)
+  histories.check_days(history)
   tallies = days.tally(policy.thresholds, scores, history.labels, history.signups.days)
   var rows = tallies.map((day, tally) => row_for(day, tally, policy.thresholds, reviews_a_day))
   spec unsorted = rows

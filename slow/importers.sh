@@ -72,6 +72,47 @@ fn main() {
 }
 END
 
+# A program may prove that its history has every day, and so that a call can't be refused.
+try "1 day" <<'END'
+import risk/scorecard { Capacity, Card, History, Policy, Thresholds, Workload }
+
+fn dated() -> History {
+  claim if succeeds { result.signups.has_every_day() }
+
+  var history = History.new(["a"])
+  history.push_on(7, [1], :bot)
+  history
+}
+
+fn add_undated(edit history: History) {
+  claim if succeeds { not history.signups.has_every_day() }
+
+  history.push([0], :customer)
+}
+
+fn workload(policy: Policy, history: History) -> Workload {
+  claim if history.signups.names_all_of(policy.card) { succeeds == history.signups.has_every_day() }
+
+  scorecard.report_workload(policy, history, 5)
+}
+
+fn chosen(card: Card, history: History) -> Thresholds {
+  claim if history.signups.names_all_of(card) {
+    succeeds == (history.labels.has(:bot) and history.labels.has(:customer))
+  }
+
+  scorecard.choose_thresholds(card, history, Capacity { reviews: 1, customers_checked: 1 })
+}
+
+fn main() {
+  card = scorecard.parse("a\nany 1\nmissing 4")
+  var mixed = dated()
+  add_undated(edit mixed)
+  policy = Policy { card, thresholds: chosen(card, mixed) }
+  Console.print("{workload(policy, dated()).rows.size} day")
+}
+END
+
 # A card may be built and edited in code, and kept with a history in the program's own type.
 try "verify, score 7: a missing (+7)" <<'END'
 import risk/scorecard { Band, Card, Fact, History, Policy, Range, Thresholds }
