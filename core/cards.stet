@@ -2,7 +2,7 @@
 import ./facts { Contribution, Fact }
 import ./ranking { Top, explanation_of, max_reasons, places_by_rank, reasons_of, score_of, top_of }
 
-// The most rows that a card can have, since a batch keeps each reason as a 16-bit row number.
+// The most rows that a card can have, since a batch keeps a signup's biggest rows as 16-bit ranks.
 pub const max_rows = 65_536
 
 pub data Card { facts: List<Fact> }
@@ -183,7 +183,7 @@ inline fn rank(
     first = max(first, key)
   }
 
-  proof ranking.top_keys_are_reasons(all_keys, rows, Int.min_value())
+  proof ranking.top_keys_are_biggest_rows(all_keys, rows, Int.min_value())
   keys = [first, second, third]
   prove every i in 0..min(max_reasons, facts.size) {
     (-keys[i]).floor_mod(max_rows) == places_by_rank(rows)[i]

@@ -1,4 +1,4 @@
-// Tallies the old decisions in a comparison, and lists the signups whose decisions differ.
+// Counts the old decisions in a comparison, and lists the signups whose decisions differ.
 import masks
 import cpu/simd512
 import ./decisions { Decision, Thresholds }
@@ -10,16 +10,16 @@ import ./ranking { max_score }
 pub data Change { at: Size, label: Label, before: Decision, after: Decision }
 
 // A count for each label and decision.
-pub type Tally = [[Int; 3]; 2]
+pub type DecisionCounts = [[Int; 3]; 2]
 
 // What was found in a run of signups.
 pub type Findings {
   // For proofs, each of those signups with both of its decisions, even if they're the same.
   pub readonly seen: ProofOnly<List<Change>> = proof_only([]),
-  pub readonly tally_before: Tally = [[0; 3]; 2],
+  pub readonly counts_before: DecisionCounts = [[0; 3]; 2],
   pub readonly changes: List<Change> = [],
 }
-  claim is_tally(@tally_before, @seen)
+  claim are_counts(@counts_before, @seen)
   claim @changes == changes_in(@seen)
 
 pub spec fn changes_in(seen: [Change]) -> [Change] { seen.filter(it => it.before != it.after) }
@@ -30,9 +30,9 @@ pub spec fn count_before(seen: [Change], label: Label, decision: Decision) -> In
   seen.count(it => it.label == label and it.before == decision)
 }
 
-spec fn is_tally(tally: Tally, seen: [Change]) -> Bool {
+spec fn are_counts(counts: DecisionCounts, seen: [Change]) -> Bool {
   every label: Label, decision: Decision {
-    tally[Int(label)][Int(decision)] == count_before(seen, label, decision)
+    counts[Int(label)][Int(decision)] == count_before(seen, label, decision)
   }
 }
 
@@ -74,7 +74,7 @@ fn Findings.extend(edit self, later: Findings) {
   @changes.extend(later.changes)
   for label in Label.all {
     for decision in Decision.all {
-      @tally_before[Int(label)][Int(decision)] += later.tally_before[Int(label)][Int(decision)]
+      @counts_before[Int(label)][Int(decision)] += later.counts_before[Int(label)][Int(decision)]
     }
   }
 
@@ -106,7 +106,7 @@ pub spec fn Rescored.are(self, signups: [Change]) -> Bool {
     }
 }
 
-// Tallies a chunk's old decisions, and lists its changes.
+// Counts a chunk's old decisions, and lists its changes.
 pub simd fn Findings.add(edit self, chunk: Rescored, signups: ProofOnly<List<Change>>) {
   proved require chunk.are(signups), @seen.size <= Size.max_items()
 
@@ -115,7 +115,7 @@ pub simd fn Findings.add(edit self, chunk: Rescored, signups: ProofOnly<List<Cha
   simd512.enable()
   var differs = [u8(0); chunk_size]
   sums = decide(chunk, signups, edit differs)
-  add_sums(sums, @seen, signups, edit @tally_before)
+  add_sums(sums, @seen, signups, edit @counts_before)
   list_changes(chunk, signups, differs, edit @changes)
   @seen = proof_only(@seen + signups)
 }
@@ -172,12 +172,12 @@ inline fn add_sums(
   sums: [u32; 3],
   seen: ProofOnly<List<Change>>,
   signups: ProofOnly<List<Change>>,
-  edit tally: Tally,
+  edit counts: DecisionCounts,
 ) {
-  proved require is_tally(tally, seen), seen.size <= Size.max_items(), signups.size <= chunk_size
+  proved require are_counts(counts, seen), seen.size <= Size.max_items(), signups.size <= chunk_size
   proved require every decision: Decision { sums[Int(decision)] == sum_for(signups, decision) }
 
-  claim is_tally(tally, seen + signups)
+  claim are_counts(counts, seen + signups)
 
   prove every decision: Decision {
     sums[Int(decision)] & 0xffff == count_before(signups, :customer, decision)
@@ -185,8 +185,8 @@ inline fn add_sums(
   }
 
   for decision, sum in sums {
-    tally[Int(Label.customer)][decision] += sum & 0xffff
-    tally[Int(Label.bot)][decision] += sum >> 16
+    counts[Int(Label.customer)][decision] += sum & 0xffff
+    counts[Int(Label.bot)][decision] += sum >> 16
   }
 }
 

@@ -109,7 +109,7 @@ fn with_unchanged(changed: [[Size; 3]; 3], found: Findings, label: Label) -> [[S
     proof the_rest_stay(found.seen, label, was)
     [accepted, verified, reviewed] = changed[Int(was)]
     moves[Int(was)][Int(was)] =
-      found.tally_before[Int(label)][Int(was)] - accepted - verified - reviewed
+      found.counts_before[Int(label)][Int(was)] - accepted - verified - reviewed
   }
 
   moves

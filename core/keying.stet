@@ -156,22 +156,22 @@ fn keys_by_fact(facts: [Placed], order: [RowId], keys: Keys) -> List<List<u16>> 
 }
 
 // A signup's three greatest keys stand for its three biggest rows.
-pub proof fn greatest_keys_are_reasons(
+pub proof fn greatest_keys_are_biggest_rows(
   keys: Keys,
   facts: [Placed],
   lookups: [Lookup],
   signup: Given,
-  reason: Int,
+  nth: Int,
 ) {
-  require keys.are_for(facts, lookups), 0 <= reason < min(max_reasons, facts.size)
+  require keys.are_for(facts, lookups), 0 <= nth < min(max_reasons, facts.size)
 
-  rank = rank_in(top_of(numbers_for(lookups, signup), 0).get(reason), keys.rank_bits)
+  rank = rank_in(top_of(numbers_for(lookups, signup), 0).get(nth), keys.rank_bits)
 
   claim 0 <= rank < keys.rows.size
-    and keys.rows[rank].contribution == biggest_of(rows_of(facts, signup))[reason]
+    and keys.rows[rank].contribution == biggest_of(rows_of(facts, signup))[nth]
 
-  ranking.top_keys_are_reasons(numbers_for(lookups, signup), rows_of(facts, signup), 0)
-  place = ranking.places_by_rank(rows_of(facts, signup))[reason]
+  ranking.top_keys_are_biggest_rows(numbers_for(lookups, signup), rows_of(facts, signup), 0)
+  place = ranking.places_by_rank(rows_of(facts, signup))[nth]
   key_stands_for_row(keys, lookups[place], facts[place], signup)
 }
 

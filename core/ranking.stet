@@ -84,7 +84,7 @@ pub proof fn reasons_and_others_add_up(rows: [Contribution]) {
   reasons_come_first(rows)
 }
 
-// The three greatest keys so far. Fast code finds the reasons by keeping these.
+// The three greatest keys so far. Fast code finds the biggest rows by keeping these.
 pub spec data Top { first: Int, second: Int, third: Int }
 
 pub spec fn Top.with_key(self, key: Int) -> Top {
@@ -117,7 +117,7 @@ pub spec fn are_keys_for(keys: [Int], rows: [Contribution]) -> Bool {
   }
 }
 
-pub proof fn top_keys_are_reasons(keys: [Int], rows: [Contribution], floor: Int) {
+pub proof fn top_keys_are_biggest_rows(keys: [Int], rows: [Contribution], floor: Int) {
   require are_keys_for(keys, rows), every key in keys { key >= floor }
   decreases keys.size
 
@@ -127,7 +127,7 @@ pub proof fn top_keys_are_reasons(keys: [Int], rows: [Contribution], floor: Int)
   }
 
   if keys.size > 0 {
-    top_keys_are_reasons(keys[..keys.size - 1], rows[..rows.size - 1], floor)
+    top_keys_are_biggest_rows(keys[..keys.size - 1], rows[..rows.size - 1], floor)
     unfold places_by_rank(rows)
   }
 }

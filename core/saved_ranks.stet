@@ -2,23 +2,23 @@
 import ./packing { Tile, chunk_size, lane, lanes, tile_rows }
 import ./ranking { max_reasons }
 
-// One byte of each reason's rank, for a block's signups. A list of these has each block's low
+// One byte of each of the three ranks, for a block's signups. A list of these has each block's low
 // bytes, and then its high bytes if a rank takes two.
 pub type RankBytes = [[u8; lanes]; max_reasons]
 
-// The rank that's saved for one of a signup's reasons.
-pub spec fn saved_rank(saved: [RankBytes], bytes_per_rank: Int, at: Int, reason: Int) -> Int {
-  require 0 <= reason < max_reasons
+// The rank that's saved for a signup's nth biggest row, counted from 0.
+pub spec fn saved_rank(saved: [RankBytes], bytes_per_rank: Int, at: Int, nth: Int) -> Int {
+  require 0 <= nth < max_reasons
 
-  if bytes_per_rank == 1 { return saved_byte(saved, at / lanes, reason, at) }
-  saved_byte(saved, 2 * (at / lanes), reason, at)
-    + 256 * saved_byte(saved, 2 * (at / lanes) + 1, reason, at)
+  if bytes_per_rank == 1 { return saved_byte(saved, at / lanes, nth, at) }
+  saved_byte(saved, 2 * (at / lanes), nth, at)
+    + 256 * saved_byte(saved, 2 * (at / lanes) + 1, nth, at)
 }
 
-spec fn saved_byte(saved: [RankBytes], block: Int, reason: Int, at: Int) -> Int {
-  require 0 <= reason < max_reasons
+spec fn saved_byte(saved: [RankBytes], block: Int, nth: Int, at: Int) -> Int {
+  require 0 <= nth < max_reasons
 
-  if at >= 0 and saved.get(block) is some(bytes) { bytes[reason][at % lanes] } else { 0 }
+  if at >= 0 and saved.get(block) is some(bytes) { bytes[nth][at % lanes] } else { 0 }
 }
 
 // A key has its rank in its low bits.

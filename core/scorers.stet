@@ -20,7 +20,8 @@ type Totals = in_keys(i32) | added(Adder)
 pub type Scorer {
   pub readonly facts: ProofOnly<List<Placed>>,
   pub readonly keys: Keys,
-  pub readonly reason_count: Size,
+  // How many biggest rows each signup has, which is three unless the card has fewer facts.
+  pub readonly biggest_count: Size,
   // There's a lookup for each fact in `all`. The caller runs `common`, and the scorer runs the
   // rest.
   pub readonly common: ProofOnly<List<Lookup>>,
@@ -29,7 +30,7 @@ pub type Scorer {
   totals: Totals,
 }
   claim @keys.are_for(@facts, @all) and is_permutation(@common + @lookups, @all)
-  claim @reason_count == min(max_reasons, @facts.size) and row_count(@facts) <= max_rows
+  claim @biggest_count == min(max_reasons, @facts.size) and row_count(@facts) <= max_rows
   claim match @totals {
     :in_keys(floor) => @keys.least is some(least) and floor == least * @facts.size
     :added(adder) => identical(adder.facts, @facts)
@@ -43,18 +44,18 @@ pub spec fn Scorer.score(self, signup: Given) -> Int {
   score_of(rows_of(@facts, signup))
 }
 
-// The rank of one of a signup's biggest rows, which is a reason if it added points.
-pub spec fn Scorer.rank(self, signup: Given, reason: Int) -> Int {
+// The rank of a signup's nth biggest row, counted from 0. That row is a reason if it added points.
+pub spec fn Scorer.rank(self, signup: Given, nth: Int) -> Int {
   opaque
 
-  claim if 0 <= reason < @reason_count {
+  claim if 0 <= nth < @biggest_count {
     0 <= result < @keys.rows.size
-      and @keys.rows[result].contribution == biggest_of(rows_of(@facts, signup))[reason]
+      and @keys.rows[result].contribution == biggest_of(rows_of(@facts, signup))[nth]
   } by {
-    keying.greatest_keys_are_reasons(@keys, @facts, @all, signup, reason)
+    keying.greatest_keys_are_biggest_rows(@keys, @facts, @all, signup, nth)
   }
 
-  rank_in(top_of(numbers_for(@all, signup), 0).get(reason), @keys.rank_bits)
+  rank_in(top_of(numbers_for(@all, signup), 0).get(nth), @keys.rank_bits)
 }
 
 pub fn Scorer.new(facts: [Placed]) -> Scorer {
@@ -86,8 +87,8 @@ pub fn Scorer.sharing(
     :added(Adder.new(facts))
   }
 
-  reason_count = min(max_reasons, facts.size)
-  Scorer { facts: proof_only(facts), keys, reason_count, common, all, lookups, totals }
+  biggest_count = min(max_reasons, facts.size)
+  Scorer { facts: proof_only(facts), keys, biggest_count, common, all, lookups, totals }
 }
 
 // How many RankBytes a chunk takes.

@@ -224,7 +224,7 @@ pub fn scores_from(
 
   totals.truncate(chunks.size)
   source =
-    Reasons.new(proof_only(chunks.size), scorer.keys.rows, scorer.reason_count, ranks, likely)
+    Reasons.new(proof_only(chunks.size), scorer.keys.rows, scorer.biggest_count, ranks, likely)
   Scores { totals, source }
 }
 

@@ -22,7 +22,7 @@ fn last_month() -> History {
   history
 }
 
-fn fitted_policy(text: Str, history: History) -> Policy {
+fn chosen_policy(text: Str, history: History) -> Policy {
   // The team can review 50 signups a day, and will ask about 2% of its customers for more.
   capacity = Capacity { reviews: 30 * 50, customers_checked: 2000 }
   card = scorecard.parse(text)
@@ -48,7 +48,7 @@ fn new_signup(seconds: Int?, attempts: Int?, domain_days: Int?, moves: Int?) -> 
 
 fn main() {
   history = last_month()
-  current = fitted_policy(card_text, history)
+  current = chosen_policy(card_text, history)
 
   Console.print("\nThree new signups:")
   Console.print("{current.assess(new_signup(48, 0, 5000, none))}")
@@ -56,7 +56,7 @@ fn main() {
   Console.print("{current.assess(new_signup(1, 14, 2, 0))}")
 
   Console.print("\nWith points for pasted fields:")
-  proposed = fitted_policy(card_text + proposed_rule, history)
+  proposed = chosen_policy(card_text + proposed_rule, history)
   impact = scorecard.compare(current, proposed, history)
   Console.print("\n{impact}")
 

@@ -1,4 +1,4 @@
-// Why a tally and a list of changes give every count in the report.
+// Why the old decisions' counts and a list of changes give every count in the report.
 part of impacts
 
 proof fn the_rest_stay(seen: [Change], label: Label, was: Decision) {
