@@ -33,12 +33,6 @@ pub spec fn cell_below(fact: Fact, band: Int) -> Int {
   if band == 0 { missing_cell } else { fact.bands[band].range.low - 1 }
 }
 
-pub proof fn cell_finds_row(fact: Fact, value: Int?) {
-  claim every i in 0..fact.bands.size {
-    (i < fact.row_number(value)) == (cell_for(value) > cell_below(fact, i))
-  }
-}
-
 pub proof fn same_cell_has_same_row(fact: Fact, one: Int?, other: Int?) {
   require cell_for(one) == cell_for(other)
 

@@ -126,13 +126,6 @@ pub fn Scorer.finish(
   }
 }
 
-pub proof fn lookups_are_in(scorer: Scorer, fact_count: Int) {
-  require are_in(scorer.facts, fact_count)
-
-  claim every lookup in scorer.common { lookup.column < fact_count }
-  claim every lookup in scorer.lookups { lookup.column < fact_count }
-}
-
 spec fn Scorer.has_finished(self, progress: Progress, signups: [Given], at: Int) -> Bool {
   require 0 <= at < chunk_size
 
