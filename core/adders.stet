@@ -4,7 +4,7 @@ import ./cards { Card, UnknownFact, max_rows }
 import ./cells { Given, signup_at }
 import ./facts { Contribution, Fact, Points }
 import ./lookups { Lookup }
-import ./packing { Tile, chunk_size, lane, lanes, tile_rows }
+import ./packing { Tile, chunk_size, lane, lanes, tile_blocks }
 import ./ranking { score_of }
 import ./segments { Chunk }
 
@@ -192,8 +192,8 @@ pub simd fn set_totals(floor: i32, sums: Tile, edit totals: [i32]) {
 
   claim every at in 0..chunk_size { totals[at] == floor +% i32(lane(sums, at)) }
 
-  for row in 0..tile_rows {
-    for k in 0..lanes { totals[row * lanes + k] = floor +% i32(sums[row][k]) }
+  for block in 0..tile_blocks {
+    for k in 0..lanes { totals[block * lanes + k] = floor +% i32(sums[block][k]) }
   }
 }
 
@@ -202,9 +202,9 @@ simd fn add_to_totals(sums: Tile, edit totals: [i32]) {
 
   claim every at in 0..chunk_size { totals[at] == (old totals)[at] +% i32(lane(sums, at)) }
 
-  for row in 0..tile_rows {
+  for block in 0..tile_blocks {
     for k in 0..lanes {
-      totals[row * lanes + k] = totals[row * lanes + k] +% i32(sums[row][k])
+      totals[block * lanes + k] = totals[block * lanes + k] +% i32(sums[block][k])
     }
   }
 }

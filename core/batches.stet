@@ -120,10 +120,10 @@ pub fn Batch.new(names: [Str]) -> Batch fails RepeatedFact {
   claim fails == not names.all_distinct(name => name)
   claim if succeeds { result.size == 0 and result.names == names }
 
-  with_segments_of(segments.usual_rows, names)
+  with_segments_of(segments.usual_vectors, names)
 }
 
-pub fn with_segments_of(rows: Size, names: [Str]) -> Batch fails RepeatedFact {
+pub fn with_segments_of(vectors: Size, names: [Str]) -> Batch fails RepeatedFact {
   claim fails == not names.all_distinct(name => name)
   claim if succeeds { result.size == 0 and result.names == names }
 
@@ -143,7 +143,7 @@ pub fn with_segments_of(rows: Size, names: [Str]) -> Batch fails RepeatedFact {
     names: names.map(name => copy name),
     size: 0,
     full: [],
-    open: Segment.starting_at(0, names.size, rows),
+    open: Segment.starting_at(0, names.size, vectors),
     waiting: [],
   }
 }

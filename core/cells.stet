@@ -1,6 +1,6 @@
 // How a batch holds a signup's values as cells.
 import ./facts { Fact, max_edge }
-import ./packing { Cells, chunk_size, highest_cell, lanes, lowest_cell, missing_cell, tile_rows }
+import ./packing { Cells, chunk_size, highest_cell, lanes, lowest_cell, missing_cell, tile_blocks }
 
 // One signup's values, in the order of its batch's names.
 pub data Given { values: List<Int?> }
@@ -58,24 +58,24 @@ pub spec fn signups_in_chunk(signups: [Given], number: Int) -> [Given] {
 pub spec fn cells_of(signups: [Given], column: Int) -> [Cells] {
   opaque
 
-  claim result.size == tile_rows
-  claim every row in 0..tile_rows {
+  claim result.size == tile_blocks
+  claim every block in 0..tile_blocks {
     every k in 0..lanes {
-      result[row][k] == cell_for(value_of(signups, row * lanes + k, column))
+      result[block][k] == cell_for(value_of(signups, block * lanes + k, column))
     }
   }
 
-  range_list(0, tile_rows).map(row => cells_in_block(signups, row, column))
+  range_list(0, tile_blocks).map(block => cells_in_block(signups, block, column))
 }
 
-spec fn cells_in_block(signups: [Given], row: Int, column: Int) -> Cells {
+spec fn cells_in_block(signups: [Given], block: Int, column: Int) -> Cells {
   claim every k in 0..lanes {
-    result[k] == cell_for(value_of(signups, row * lanes + k, column))
+    result[k] == cell_for(value_of(signups, block * lanes + k, column))
   }
 
   var cells = [missing_cell; lanes]
   for k in 0..lanes {
-    cells[k] = cell_for(value_of(signups, row * lanes + k, column))
+    cells[k] = cell_for(value_of(signups, block * lanes + k, column))
   }
 
   cells
@@ -84,11 +84,11 @@ spec fn cells_in_block(signups: [Given], row: Int, column: Int) -> Cells {
 // Whether these are the signups in blocks, each of which has one Cells for each fact.
 pub spec fn are_blocks(blocks: [Cells], fact_count: Int, signups: [Given]) -> Bool {
   blocks.size == signups.size.ceil_div(lanes) * fact_count
-    and every row in 0..signups.size.ceil_div(lanes) {
+    and every block in 0..signups.size.ceil_div(lanes) {
       every column in 0..fact_count {
         every k in 0..lanes {
-          blocks[row * fact_count + column][k]
-            == cell_for(value_of(signups, row * lanes + k, column))
+          blocks[block * fact_count + column][k]
+            == cell_for(value_of(signups, block * lanes + k, column))
         }
       }
     }
@@ -104,13 +104,14 @@ pub proof fn block_has_cell(
   blocks: [Cells],
   signups: [Given],
   fact_count: Int,
-  row: Int,
+  block: Int,
   column: Int,
   k: Int,
 ) {
   require are_blocks(blocks, fact_count, signups), 0 <= column < fact_count
-  require 0 <= row < signups.size.ceil_div(lanes), 0 <= k < lanes
+  require 0 <= block < signups.size.ceil_div(lanes), 0 <= k < lanes
 
-  claim row * fact_count + column < blocks.size
-  claim blocks[row * fact_count + column][k] == cell_for(value_of(signups, row * lanes + k, column))
+  claim block * fact_count + column < blocks.size
+  claim blocks[block * fact_count + column][k]
+    == cell_for(value_of(signups, block * lanes + k, column))
 }

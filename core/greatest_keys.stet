@@ -1,7 +1,7 @@
 // The vector loop that keeps each signup's three greatest keys, and adds up the points in its keys.
 import ./cells { Given, signup_at }
 import ./lookups { Lookup, numbers_for }
-import ./packing { Tile, chunk_size, lane, lanes, tile_rows, zeros }
+import ./packing { Tile, chunk_size, lane, lanes, tile_blocks, zeros }
 import ./ranking { Top, max_reasons }
 import ./segments { Chunk }
 
@@ -78,22 +78,22 @@ inline fn keep(keys: Tile, shift: Int, edit progress: Progress) {
 
   claim every at in 0..chunk_size { has_kept(old progress, keys, shift, at, progress) }
 
-  for row in 0..tile_rows {
-    var first = progress.greatest[0][row], second = progress.greatest[1][row]
-    var third = progress.greatest[2][row], sums = progress.sums[row]
+  for block in 0..tile_blocks {
+    var first = progress.greatest[0][block], second = progress.greatest[1][block]
+    var third = progress.greatest[2][block], sums = progress.sums[block]
     for k in 0..lanes {
-      third[k] = max(third[k], min(second[k], keys[row][k]))
-      second[k] = max(second[k], min(first[k], keys[row][k]))
-      first[k] = max(first[k], keys[row][k])
+      third[k] = max(third[k], min(second[k], keys[block][k]))
+      second[k] = max(second[k], min(first[k], keys[block][k]))
+      first[k] = max(first[k], keys[block][k])
 
       // `keying.points_in_keys_add_up` shows that this doesn't wrap if the sums are used.
-      sums[k] = sums[k] +% (keys[row][k] >> shift)
+      sums[k] = sums[k] +% (keys[block][k] >> shift)
     }
 
-    progress.greatest[0][row] = first
-    progress.greatest[1][row] = second
-    progress.greatest[2][row] = third
-    progress.sums[row] = sums
+    progress.greatest[0][block] = first
+    progress.greatest[1][block] = second
+    progress.greatest[2][block] = third
+    progress.sums[block] = sums
   }
 }
 

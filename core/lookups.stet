@@ -12,8 +12,8 @@ import ./cards { max_rows }
 import ./cells { Given, cell_below, cell_for, cells_of, signup_at, value_of }
 import ./facts { Fact }
 import ./packing {
-  Cells, PlaneWidth, Row, Tile, Width, chunk_size, code_for, from_top_bits, holds, lane, lanes,
-  missing_cell, tile_rows, unpack_plane, zeros,
+  Cells, PlaneWidth, Vector, Tile, Width, chunk_size, code_for, from_top_bits, holds, lane, lanes,
+  missing_cell, tile_blocks, unpack_plane, zeros,
 }
 import ./segments { Ahead, Chunk }
 
@@ -103,7 +103,7 @@ pub simd fn look_up(lookups: [Lookup], chunk: Chunk, edit out: Tile) {
     start = start +% lookup.if_missing
   }
 
-  var sums = [[start; lanes]; tile_rows], ahead = chunk.reading_ahead()
+  var sums = [[start; lanes]; tile_blocks], ahead = chunk.reading_ahead()
   for _done, lookup in lookups {
     invariant every at in 0..chunk_size {
       lane(sums, at) == all_climbed(start, lookups[.._done], chunk.signups, at)
@@ -112,7 +112,7 @@ pub simd fn look_up(lookups: [Lookup], chunk: Chunk, edit out: Tile) {
     add_rises(lookup, chunk, edit sums, edit ahead)
   }
 
-  for row in 0..tile_rows { out[row] = sums[row] }
+  for block in 0..tile_blocks { out[block] = sums[block] }
   prove every at in 0..chunk_size {
     lane(out, at) == lookups.sum(lookup => lookup.number(signup_at(chunk.signups, at))) % 0x1_0000
   } by {
@@ -126,7 +126,7 @@ pub inline fn Lookup.find(self, chunk: Chunk, edit ahead: Ahead) -> Tile {
 
   claim every at in 0..chunk_size { lane(result, at) == @number(signup_at(chunk.signups, at)) }
 
-  var numbers = [[@if_missing; lanes]; tile_rows]
+  var numbers = [[@if_missing; lanes]; tile_blocks]
   add_rises(self, chunk, edit numbers, edit ahead)
   numbers
 }
@@ -163,13 +163,13 @@ inline fn most_to_climb(width: Width) -> Size {
 inline fn climb_narrow(
   steps: [Step],
   base: i32,
-  words: [Row],
+  words: [Vector],
   stored: ProofOnly<List<Cells>>,
   edit sums: Tile,
   edit ahead: Ahead,
 ) {
   require 1 <= words.size <= 16
-  proved require stored.size == tile_rows, holds(words, base, stored)
+  proved require stored.size == tile_blocks, holds(words, base, stored)
 
   claim has_climbed(old sums, steps, stored, sums)
 
@@ -180,29 +180,29 @@ inline fn climb_narrow(
     invariant has_climbed(old sums, steps[.._done], stored, sums)
 
     limit = as_unpacked(code_of(step, base, words.size), words.size)
-    prove every row in 0..tile_rows {
+    prove every block in 0..tile_blocks {
       every k in 0..lanes {
-        (i16.wrap(codes[row][k]) > limit) == (stored[row][k] > step.above)
+        (i16.wrap(codes[block][k]) > limit) == (stored[block][k] > step.above)
       }
     } by {
-      narrow_test_is_right(words, base, stored, row, k, codes[row][k], step)
+      narrow_test_is_right(words, base, stored, block, k, codes[block][k], step)
     }
 
-    ahead.load_two_rows()
-    add_where(step.rise, edit sums, (row, k) => i16.wrap(codes[row][k]) > limit)
+    ahead.load_two_vectors()
+    add_where(step.rise, edit sums, (block, k) => i16.wrap(codes[block][k]) > limit)
   }
 }
 
 inline fn climb_wide(
   steps: [Step],
   base: i32,
-  words: [Row],
+  words: [Vector],
   stored: ProofOnly<List<Cells>>,
   edit sums: Tile,
   edit ahead: Ahead,
 ) {
   require 17 <= words.size <= 32
-  proved require stored.size == tile_rows, holds(words, base, stored)
+  proved require stored.size == tile_blocks, holds(words, base, stored)
 
   claim has_climbed(old sums, steps, stored, sums)
 
@@ -213,20 +213,20 @@ inline fn climb_wide(
     code = code_of(step, base, words.size)
     high_limit = as_unpacked(code >> low_width, 16)
     low_limit = as_unpacked(code & ((1 << low_width) - 1), low_width)
-    prove every row in 0..tile_rows {
+    prove every block in 0..tile_blocks {
       every k in 0..lanes {
-        (carried(words[row][k], lows[row][k], low_limit) > high_limit)
-          == (stored[row][k] > step.above)
+        (carried(words[block][k], lows[block][k], low_limit) > high_limit)
+          == (stored[block][k] > step.above)
       }
     } by {
-      wide_test_is_right(words, base, stored, row, k, lows[row][k], step)
+      wide_test_is_right(words, base, stored, block, k, lows[block][k], step)
     }
 
-    ahead.load_two_rows()
+    ahead.load_two_vectors()
     add_where(
       step.rise,
       edit sums,
-      (row, k) => carried(words[row][k], lows[row][k], low_limit) > high_limit,
+      (block, k) => carried(words[block][k], lows[block][k], low_limit) > high_limit,
     )
   }
 }
@@ -234,27 +234,27 @@ inline fn climb_wide(
 inline fn jump(
   steps: [Step],
   base: i32,
-  words: [Row],
+  words: [Vector],
   stored: ProofOnly<List<Cells>>,
   edit sums: Tile,
 ) {
   require 1 <= words.size <= 32, 0 < steps.size <= max_rows
-  proved require stored.size == tile_rows, holds(words, base, stored), is_staircase(steps)
+  proved require stored.size == tile_blocks, holds(words, base, stored), is_staircase(steps)
 
   claim has_climbed(old sums, steps, stored, sums)
 
   var heights = zeros
   find_heights(steps, base, words, stored, edit heights)
-  for row in 0..tile_rows {
-    for k in 0..lanes { sums[row][k] = sums[row][k] +% heights[row][k] }
+  for block in 0..tile_blocks {
+    for k in 0..lanes { sums[block][k] = sums[block][k] +% heights[block][k] }
   }
 
-  prove every row in 0..tile_rows {
+  prove every block in 0..tile_blocks {
     every k in 0..lanes {
-      sums[row][k] == climbed((old sums)[row][k], steps, stored[row][k])
+      sums[block][k] == climbed((old sums)[block][k], steps, stored[block][k])
     }
   } by {
-    start_only_adds((old sums)[row][k], 0, steps, stored[row][k])
+    start_only_adds((old sums)[block][k], 0, steps, stored[block][k])
   }
 }
 
@@ -262,23 +262,23 @@ inline fn jump(
 simd fn find_heights(
   steps: [Step],
   base: i32,
-  words: [Row],
+  words: [Vector],
   stored: ProofOnly<List<Cells>>,
   edit heights: Tile,
 ) {
   require 1 <= words.size <= 32, 0 < steps.size <= max_rows
-  proved require stored.size == tile_rows, holds(words, base, stored), is_staircase(steps)
+  proved require stored.size == tile_blocks, holds(words, base, stored), is_staircase(steps)
 
   claim has_climbed(zeros, steps, stored, heights)
 
   simd512.enable()
-  var cells = [[missing_cell; lanes]; tile_rows]
+  var cells = [[missing_cell; lanes]; tile_blocks]
   packing.unpack(words, base, stored, edit cells)
-  for row in 0..tile_rows { heights[row] = bisect(steps, cells[row]) }
+  for block in 0..tile_blocks { heights[block] = bisect(steps, cells[block]) }
 }
 
 // The height of the last step that each cell is above.
-simd fn bisect(steps: [Step], cells: Cells) -> Row {
+simd fn bisect(steps: [Step], cells: Cells) -> Vector {
   require 0 < steps.size <= max_rows
   proved require is_staircase(steps)
 
@@ -315,15 +315,16 @@ simd fn bisect(steps: [Step], cells: Cells) -> Row {
 }
 
 inline fn add_where(rise: u16, edit sums: Tile, is_above: fn(Int, Int) -> Bool) {
-  claim every row in 0..tile_rows {
+  claim every block in 0..tile_blocks {
     every k in 0..lanes {
-      sums[row][k] == if is_above(row, k) { (old sums)[row][k] +% rise } else { (old sums)[row][k] }
+      sums[block][k]
+        == if is_above(block, k) { (old sums)[block][k] +% rise } else { (old sums)[block][k] }
     }
   }
 
-  for row in 0..tile_rows {
+  for block in 0..tile_blocks {
     for k in 0..lanes {
-      sums[row][k] = if is_above(row, k) { sums[row][k] +% rise } else { sums[row][k] }
+      sums[block][k] = if is_above(block, k) { sums[block][k] +% rise } else { sums[block][k] }
     }
   }
 }

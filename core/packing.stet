@@ -3,22 +3,24 @@
 // A cell is stored as a code, which is 0 if it's missing, and otherwise its distance above a base
 // that's just below the chunk's least number. Codes of up to 16 bits make one plane. Wider ones
 // make two, the first with their top 16 bits and the second with the rest. A plane of w bits takes
-// w rows of words, and each lane of those has 16 codes, one after another from the top bit down.
+// w vectors of words, and each lane of those has 16 codes, one after another from the top bit down.
 part proofs/packing
 
 import ./facts { max_edge }
 
 pub const lanes = 32
-pub const tile_rows = 16
-pub const chunk_size = lanes * tile_rows
+pub const tile_blocks = 16
+pub const chunk_size = lanes * tile_blocks
 
 // One fact of each signup in a block of `lanes` signups.
 pub type Cells = [i32; lanes]
-pub type Row = [u16; lanes]
 
-// A number for each signup in a chunk.
-pub type Tile = [Row; tile_rows]
-pub const zeros: Tile = [[0; lanes]; tile_rows]
+// A 16-bit word in each lane.
+pub type Vector = [u16; lanes]
+
+// A number for each signup in a chunk, with a vector for each of its blocks.
+pub type Tile = [Vector; tile_blocks]
+pub const zeros: Tile = [[0; lanes]; tile_blocks]
 
 // The lane of the signup at this position in a chunk.
 pub spec fn lane(tile: Tile, at: Int) -> u16 {
@@ -46,22 +48,23 @@ const sign: u16 = 0x8000
 pub spec fn column_of(blocks: [Cells], column: Int, stride: Int) -> [Cells] {
   opaque
 
-  claim result.size == tile_rows
-  claim every row in 0..tile_rows {
-    result[row] == (blocks.get(column + row * stride) else [missing_cell; lanes])
+  claim result.size == tile_blocks
+  claim every block in 0..tile_blocks {
+    result[block] == (blocks.get(column + block * stride) else [missing_cell; lanes])
   }
 
-  range_list(0, tile_rows).map(row => blocks.get(column + row * stride) else [missing_cell; lanes])
+  range_list(0, tile_blocks)
+    .map(block => blocks.get(column + block * stride) else [missing_cell; lanes])
 }
 
 pub spec fn code_for(cell: i32, base: i32) -> Int { max(Int(cell) - base, 0) }
 
 // Whether only a missing cell gets the code 0, and every code fits the width.
 pub spec fn fit(cells: [Cells], base: i32, width: Int) -> Bool {
-  cells.size == tile_rows and 1 <= width <= 32 and every row in 0..tile_rows {
+  cells.size == tile_blocks and 1 <= width <= 32 and every block in 0..tile_blocks {
     every k in 0..lanes {
-      (cells[row][k] == missing_cell or cells[row][k] > base)
-        and code_for(cells[row][k], base) < code_limit(width)
+      (cells[block][k] == missing_cell or cells[block][k] > base)
+        and code_for(cells[block][k], base) < code_limit(width)
     }
   }
 }
@@ -74,31 +77,31 @@ pub spec fn code_limit(width: Int) -> Int {
 }
 
 // Whether `words` has all of these cells.
-pub spec fn holds(words: [Row], base: i32, cells: [Cells]) -> Bool {
+pub spec fn holds(words: [Vector], base: i32, cells: [Cells]) -> Bool {
   opaque
 
-  fit(cells, base, words.size) and every row in 0..tile_rows {
-    every k in 0..lanes { code_in(words, row, k) == code_for(cells[row][k], base) }
+  fit(cells, base, words.size) and every block in 0..tile_blocks {
+    every k in 0..lanes { code_in(words, block, k) == code_for(cells[block][k], base) }
   }
 }
 
-pub spec fn code_in(words: [Row], row: Int, k: Int) -> Int {
+pub spec fn code_in(words: [Vector], block: Int, k: Int) -> Int {
   require 1 <= words.size <= 32, 0 <= k < lanes
 
-  if words.size <= 16 { return plane_code(words, row, k) }
-  (plane_code(words[..16], row, k) << (words.size - 16)) + plane_code(words[16..], row, k)
+  if words.size <= 16 { return plane_code(words, block, k) }
+  (plane_code(words[..16], block, k) << (words.size - 16)) + plane_code(words[16..], block, k)
 }
 
-pub spec fn plane_code(words: [Row], row: Int, k: Int) -> Int {
+pub spec fn plane_code(words: [Vector], block: Int, k: Int) -> Int {
   require 1 <= words.size <= 16, 0 <= k < lanes
 
-  field(lane_of(words, k), row * words.size, words.size)
+  field(lane_of(words, k), block * words.size, words.size)
 }
 
 // Returns the base and the width for a column's cells.
 pub inline fn measure(blocks: [Cells], column: Size, stride: Size) -> (i32, Width) {
   require stride > 0
-  proved require blocks.size <= tile_rows * stride
+  proved require blocks.size <= tile_blocks * stride
   proved require every cells in column_of(blocks, column, stride) {
     every k in 0..lanes {
       cells[k] == missing_cell or lowest_cell <= cells[k] <= highest_cell
@@ -113,11 +116,11 @@ pub inline fn measure(blocks: [Cells], column: Size, stride: Size) -> (i32, Widt
   var at: Int = column
   spec var done = 0
   while at < blocks.size {
-    invariant 0 <= done <= tile_rows and at == column + done * stride
+    invariant 0 <= done <= tile_blocks and at == column + done * stride
     invariant every k in 0..lanes { below[k] >= lowest_cell - 1 and highest[k] <= highest_cell }
-    invariant every row in 0..done {
+    invariant every block in 0..done {
       every k in 0..lanes {
-        all[row][k] == missing_cell or below[k] < all[row][k] <= highest[k]
+        all[block][k] == missing_cell or below[k] < all[block][k] <= highest[k]
       }
     }
 
@@ -158,8 +161,8 @@ inline fn width_for(code: Int) -> Width {
   if code <= 0xffff { code.bit_width() } else { (code + (code >> 15)).bit_width() }
 }
 
-// Packs the cells that were measured into `words`, which has a row for each bit of their width.
-pub inline fn pack(blocks: [Cells], column: Size, stride: Size, base: i32, edit words: [Row]) {
+// Packs the cells that were measured into `words`, which has a vector for each bit of their width.
+pub inline fn pack(blocks: [Cells], column: Size, stride: Size, base: i32, edit words: [Vector]) {
   require 1 <= words.size <= 32
   proved require fit(column_of(blocks, column, stride), base, words.size)
 
@@ -177,14 +180,14 @@ pub inline fn pack(blocks: [Cells], column: Size, stride: Size, base: i32, edit 
   proof planes_hold_cells(words, base, all)
 }
 
-// Packs as many of each code's bits as `words` has rows, starting at `lowest_bit`.
+// Packs as many of each code's bits as `words` has vectors, starting at `lowest_bit`.
 inline fn pack_plane(
   blocks: [Cells],
   column: Size,
   stride: Size,
   base: i32,
   lowest_bit: Int,
-  edit words: [Row],
+  edit words: [Vector],
 ) {
   require 1 <= words.size <= 16, 0 <= lowest_bit <= 16
 
@@ -193,13 +196,13 @@ inline fn pack_plane(
   claim is_plane(words, base, all, lowest_bit)
 
   width = words.size
-  var word = [u16(0); lanes], used = 0, row = 0, at: Int = column
-  for _done in 0..tile_rows {
+  var word = [u16(0); lanes], used = 0, filled = 0, at: Int = column
+  for _done in 0..tile_blocks {
     invariant at == column + _done * stride
-    invariant 0 <= used < 16 and 0 <= row <= width and 16 * row + used == _done * width
+    invariant 0 <= used < 16 and 0 <= filled <= width and 16 * filled + used == _done * width
     invariant every k in 0..lanes {
       is_written(
-        lane_of(words, k)[..row],
+        lane_of(words, k)[..filled],
         word[k],
         used,
         width,
@@ -208,22 +211,22 @@ inline fn pack_plane(
     }
 
     bits = top_bits(blocks, at, base, lowest_bit, width)
-    spec (was, unfinished, full) = (words, word, row)
-    prove row < width
+    spec (was, unfinished, full) = (words, word, filled)
+    prove filled < width
     prove every k in 0..lanes {
       bits[k] == as_top_bits(parts_of(all, k, base, lowest_bit, width)[_done], width)
     }
 
     for k in 0..lanes { word[k] |= bits[k] >> used }
     if used + width >= 16 {
-      words[row] = word
-      row += 1
+      words[filled] = word
+      filled += 1
       for k in 0..lanes { word[k] = (bits[k] <<% 1) <<% (15 - used) }
     }
 
     prove every k in 0..lanes {
       is_written(
-        lane_of(words, k)[..row],
+        lane_of(words, k)[..filled],
         word[k],
         (used + width) % 16,
         width,
@@ -237,7 +240,7 @@ inline fn pack_plane(
         width,
         parts_of(all, k, base, lowest_bit, width),
         _done,
-        lane_of(words, k)[..row],
+        lane_of(words, k)[..filled],
         word[k],
       )
     }
@@ -247,7 +250,7 @@ inline fn pack_plane(
   }
 
   prove every k in 0..lanes {
-    every i in 0..tile_rows {
+    every i in 0..tile_blocks {
       plane_code(words, i, k) == parts_of(all, k, base, lowest_bit, width)[i]
     }
   } by {
@@ -256,7 +259,13 @@ inline fn pack_plane(
 }
 
 // One block's part of a plane, in the top bits of each lane.
-inline fn top_bits(blocks: [Cells], at: Int, base: i32, lowest_bit: Int, width: PlaneWidth) -> Row {
+inline fn top_bits(
+  blocks: [Cells],
+  at: Int,
+  base: i32,
+  lowest_bit: Int,
+  width: PlaneWidth,
+) -> Vector {
   require at >= 0, 0 <= lowest_bit <= 16
 
   claim every k in 0..lanes {
@@ -278,7 +287,7 @@ inline fn top_bits(blocks: [Cells], at: Int, base: i32, lowest_bit: Int, width: 
 }
 
 // Puts each of a plane's codes in the top bits of a lane. The bits below it are left as they come.
-pub inline fn unpack_plane(words: [Row], edit tile: Tile) {
+pub inline fn unpack_plane(words: [Vector], edit tile: Tile) {
   proved require 1 <= words.size <= 16
 
   claim is_unpacked(words, tile)
@@ -304,27 +313,27 @@ pub inline fn unpack_plane(words: [Row], edit tile: Tile) {
   }
 }
 
-pub spec fn is_unpacked(words: [Row], tile: [Row]) -> Bool {
-  require 1 <= words.size <= 16, tile.size == tile_rows
+pub spec fn is_unpacked(words: [Vector], tile: [Vector]) -> Bool {
+  require 1 <= words.size <= 16, tile.size == tile_blocks
 
-  every row in 0..tile_rows {
+  every block in 0..tile_blocks {
     every k in 0..lanes {
-      from_top_bits(tile[row][k], words.size) == plane_code(words, row, k)
+      from_top_bits(tile[block][k], words.size) == plane_code(words, block, k)
     }
   }
 }
 
-inline fn unpack_as<width>(words: [Row], edit tile: Tile) {
+inline fn unpack_as<width>(words: [Vector], edit tile: Tile) {
   require words.size == width
 
   claim is_unpacked(words, tile)
 
-  for row in 0..tile_rows {
-    invariant every i in 0..row {
+  for block in 0..tile_blocks {
+    invariant every i in 0..block {
       every k in 0..lanes { from_top_bits(tile[i][k], width) == plane_code(words, i, k) }
     }
 
-    (at, used) = (row * width / 16, row * width % 16)
+    (at, used) = (block * width / 16, block * width % 16)
     var bits = words[at]
     for k in 0..lanes { bits[k] = bits[k] <<% used }
     if used + width > 16 {
@@ -332,41 +341,41 @@ inline fn unpack_as<width>(words: [Row], edit tile: Tile) {
       for k in 0..lanes { bits[k] |= next[k] >> (16 - used) }
     }
 
-    prove every k in 0..lanes { from_top_bits(bits[k], width) == plane_code(words, row, k) } by {
-      shifts_read_field(lane_of(words, k), row * width, width, bits[k])
+    prove every k in 0..lanes { from_top_bits(bits[k], width) == plane_code(words, block, k) } by {
+      shifts_read_field(lane_of(words, k), block * width, width, bits[k])
     }
 
-    tile[row] = bits
+    tile[block] = bits
   }
 }
 
 // Gives back the cells that were packed.
 pub inline fn unpack(
-  words: [Row],
+  words: [Vector],
   base: i32,
   stored: ProofOnly<List<Cells>>,
-  edit cells: [Cells; tile_rows],
+  edit cells: [Cells; tile_blocks],
 ) {
   require 1 <= words.size <= 32
-  proved require stored.size == tile_rows, holds(words, base, stored)
+  proved require stored.size == tile_blocks, holds(words, base, stored)
 
-  claim every row in 0..tile_rows {
-    every k in 0..lanes { cells[row][k] == stored[row][k] }
+  claim every block in 0..tile_blocks {
+    every k in 0..lanes { cells[block][k] == stored[block][k] }
   }
 
   var highs = zeros, lows = zeros
   unpack_plane(words[..min(words.size, 16)], edit highs)
   if words.size > 16 { unpack_plane(words[16..], edit lows) }
-  for row in 0..tile_rows {
+  for block in 0..tile_blocks {
     var own = [missing_cell; lanes]
     for k in 0..lanes {
-      invariant every j in 0..k { own[j] == stored[row][j] }
+      invariant every j in 0..k { own[j] == stored[block][j] }
 
-      own[k] = cell_from(joined_code(highs[row][k], lows[row][k], words.size), base)
-      proof planes_give_cell(words, base, stored, row, k, highs[row][k], lows[row][k])
+      own[k] = cell_from(joined_code(highs[block][k], lows[block][k], words.size), base)
+      proof planes_give_cell(words, base, stored, block, k, highs[block][k], lows[block][k])
     }
 
-    cells[row] = own
+    cells[block] = own
   }
 }
 
@@ -383,7 +392,7 @@ inline fn joined_code(high: u16, low: u16, width: Width) -> u32 {
 }
 
 // The code of the signup at this position in the chunk.
-pub inline fn code_at(words: [Row], at: Size) -> Int {
+pub inline fn code_at(words: [Vector], at: Size) -> Int {
   proved require 1 <= words.size <= 32, at < chunk_size
 
   claim result == code_in(words, at / lanes, at % lanes)
@@ -392,7 +401,7 @@ pub inline fn code_at(words: [Row], at: Size) -> Int {
   (plane_at(words[..16], at) << (words.size - 16)) | plane_at(words[16..], at)
 }
 
-inline fn plane_at(words: [Row], at: Size) -> Int {
+inline fn plane_at(words: [Vector], at: Size) -> Int {
   require 1 <= words.size <= 16
   proved require at < chunk_size
 

@@ -1,5 +1,5 @@
 // How the ranks of each signup's three biggest rows are laid out in bytes, and read back.
-import ./packing { Tile, chunk_size, lane, lanes, tile_rows }
+import ./packing { Tile, chunk_size, lane, lanes, tile_blocks }
 import ./ranking { max_reasons }
 
 // One byte of each of the three ranks, for a block's signups. A list of these has each block's low
@@ -32,19 +32,19 @@ pub spec fn rank_in(key: Int, rank_bits: Int) -> Int {
 
 // Saves a chunk's ranks, in two bytes each if `out` has room for that.
 pub simd fn save_ranks(greatest: [Tile; max_reasons], rank_bits: Int, edit out: [RankBytes]) {
-  require 0 <= rank_bits <= 16, out.size == tile_rows or out.size == 2 * tile_rows
-  proved require rank_bits <= 8 or out.size == 2 * tile_rows
+  require 0 <= rank_bits <= 16, out.size == tile_blocks or out.size == 2 * tile_blocks
+  proved require rank_bits <= 8 or out.size == 2 * tile_blocks
 
   claim every at in 0..chunk_size {
     every i in 0..max_reasons {
-      saved_rank(out, out.size / tile_rows, at, i) == rank_in(lane(greatest[i], at), rank_bits)
+      saved_rank(out, out.size / tile_blocks, at, i) == rank_in(lane(greatest[i], at), rank_bits)
     }
   }
 
   mask = u16((1 << rank_bits) - 1)
-  for row in 0..tile_rows {
-    invariant every done in 0..row {
-      if out.size == tile_rows {
+  for block in 0..tile_blocks {
+    invariant every done in 0..block {
+      if out.size == tile_blocks {
         is_byte(greatest, done, mask, 0, out[done])
       } else {
         is_byte(greatest, done, mask, 0, out[2 * done])
@@ -52,17 +52,17 @@ pub simd fn save_ranks(greatest: [Tile; max_reasons], rank_bits: Int, edit out: 
       }
     }
 
-    if out.size == tile_rows {
-      save_byte(greatest, row, mask, 0, edit out[row])
+    if out.size == tile_blocks {
+      save_byte(greatest, block, mask, 0, edit out[block])
     } else {
-      save_byte(greatest, row, mask, 0, edit out[2 * row])
-      save_byte(greatest, row, mask, 8, edit out[2 * row + 1])
+      save_byte(greatest, block, mask, 0, edit out[2 * block])
+      save_byte(greatest, block, mask, 8, edit out[2 * block + 1])
     }
   }
 
   prove every at in 0..chunk_size {
     every i in 0..max_reasons {
-      saved_rank(out, out.size / tile_rows, at, i) == rank_in(lane(greatest[i], at), rank_bits)
+      saved_rank(out, out.size / tile_blocks, at, i) == rank_in(lane(greatest[i], at), rank_bits)
     }
   } by {
     bytes_make_rank(lane(greatest[i], at), rank_bits)
@@ -71,17 +71,17 @@ pub simd fn save_ranks(greatest: [Tile; max_reasons], rank_bits: Int, edit out: 
 
 inline fn save_byte(
   keys: [Tile; max_reasons],
-  row: Int,
+  block: Int,
   mask: u16,
   shift: Int,
   edit out: RankBytes,
 ) {
-  proved require 0 <= row < tile_rows, 0 <= shift < 16
+  proved require 0 <= block < tile_blocks, 0 <= shift < 16
 
-  claim is_byte(keys, row, mask, shift, out)
+  claim is_byte(keys, block, mask, shift, out)
 
   for i in 0..max_reasons {
-    for k in 0..lanes { out[i][k] = u8.wrap((keys[i][row][k] & mask) >> shift) }
+    for k in 0..lanes { out[i][k] = u8.wrap((keys[i][block][k] & mask) >> shift) }
   }
 }
 
@@ -115,15 +115,15 @@ pub inline fn load_ahead(saved: [RankBytes], bytes_per_rank: Size, at: Size) {
 
 spec fn is_byte(
   keys: [Tile; max_reasons],
-  row: Int,
+  block: Int,
   mask: u16,
   shift: Int,
   bytes: RankBytes,
 ) -> Bool {
-  require 0 <= row < tile_rows, 0 <= shift < 16
+  require 0 <= block < tile_blocks, 0 <= shift < 16
 
   every i in 0..max_reasons {
-    every k in 0..lanes { bytes[i][k] == u8.wrap((keys[i][row][k] & mask) >> shift) }
+    every k in 0..lanes { bytes[i][k] == u8.wrap((keys[i][block][k] & mask) >> shift) }
   }
 }
 

@@ -7,7 +7,7 @@ import ./cells { Given, signup_at }
 import ./greatest_keys { Progress, has_ranked, points_in }
 import ./keying { Keys, keys_for }
 import ./lookups { Lookup, numbers_for }
-import ./packing { chunk_size, lane, tile_rows }
+import ./packing { chunk_size, lane, tile_blocks }
 import ./ranking { biggest_of, max_reasons, score_of, top_of }
 import ./reasons { bytes_per_rank }
 import ./saved_ranks { RankBytes, rank_in, saved_rank }
@@ -92,7 +92,7 @@ pub fn Scorer.sharing(
 }
 
 // How many RankBytes a chunk takes.
-pub fn Scorer.room_per_chunk(self) -> Size { tile_rows * bytes_per_rank(@keys.rows) }
+pub fn Scorer.room_per_chunk(self) -> Size { tile_blocks * bytes_per_rank(@keys.rows) }
 
 // Scores a chunk, carrying on from `progress`, which it then uses as scratch space.
 pub fn Scorer.finish(

@@ -1,24 +1,24 @@
 // Long runs of packed chunks. A list only gets huge pages if it takes several megabytes, and
 // without them a large batch is much slower to fill and to read.
 import ./cells { Given, are_blocks, cell_for, cells_of, value_of }
-import ./packing { Cells, Row, chunk_size, holds, lanes }
+import ./packing { Cells, Vector, chunk_size, holds, lanes }
 
-// How many rows of words a full segment has, which is 8 MB. Tests use fewer.
-pub const usual_rows = 1 << 17
+// How many vectors of words a full segment has, which is 8 MB. Tests use fewer.
+pub const usual_vectors = 1 << 17
 
 // One fact of one chunk. Its words start where those of the column before it end.
 pub data Column { base: i32, end: u32 }
 
 // `columns` starts with an empty one, and then has each chunk's in order. `words` may have spare
-// rows.
+// vectors.
 pub type Segment {
   pub readonly first_chunk: Size,
   pub readonly end_chunk: Size,
   pub readonly fact_count: Size,
   // The signups that each chunk was made from.
   pub readonly given: ProofOnly<List<List<Given>>> = proof_only([]),
-  full_rows: Size,
-  words: List<Row> = [],
+  full_vectors: Size,
+  words: List<Vector> = [],
   columns: List<Column> = [Column { base: 0, end: 0 }],
 }
   claim @end_chunk == @first_chunk + @given.size
@@ -31,7 +31,7 @@ pub type Segment {
   }
 
 // Whether the column that follows `columns[at]` has these cells.
-spec fn stores(words: [Row], columns: [Column], at: Int, stored: [Cells]) -> Bool {
+spec fn stores(words: [Vector], columns: [Column], at: Int, stored: [Cells]) -> Bool {
   0 <= at < columns.size - 1
     and columns[at].end <= columns[at + 1].end <= words.size
     and holds(words[columns[at].end..columns[at + 1].end], columns[at + 1].base, stored)
@@ -41,7 +41,7 @@ spec fn stores(words: [Row], columns: [Column], at: Int, stored: [Cells]) -> Boo
 pub type Chunk {
   pub readonly signups: ProofOnly<List<Given>>,
   pub readonly fact_count: ProofOnly<Size>,
-  words: [Row],
+  words: [Vector],
   columns: [Column],
 }
   claim @columns.size == 1 + @fact_count
@@ -52,9 +52,9 @@ pub type Chunk {
 pub fn Segment.starting_at(
   first_chunk: Size,
   fact_count: Size,
-  full_rows: Size = usual_rows,
+  full_vectors: Size = usual_vectors,
 ) -> Segment {
-  Segment { first_chunk, end_chunk: first_chunk, fact_count, full_rows }
+  Segment { first_chunk, end_chunk: first_chunk, fact_count, full_vectors }
 }
 
 // Packs blocks that each have one Cells for each fact, as the next chunk.
@@ -63,7 +63,7 @@ pub simd fn Segment.push(edit self, blocks: [Cells], signups: ProofOnly<List<Giv
 
   claim @given == old @given + [signups]
 
-  var start = @used_rows()
+  var start = @used_vectors()
   for column in 0..@fact_count {
     invariant start == @columns[@columns.size - 1].end and start <= @words.size
 
@@ -87,12 +87,12 @@ pub simd fn Segment.push(edit self, blocks: [Cells], signups: ProofOnly<List<Giv
   @given = proof_only(@given + [signups])
 }
 
-fn Segment.used_rows(self) -> Size { @columns[@columns.size - 1].end }
+fn Segment.used_vectors(self) -> Size { @columns[@columns.size - 1].end }
 
-// Whether another chunk might not fit, and few rows are spare. With very many facts, it's better to
-// let a segment grow than to leave room for the widest chunk.
+// Whether another chunk might not fit, and few vectors are spare. With very many facts, it's better
+// to let a segment grow than to leave room for the widest chunk.
 pub fn Segment.is_full(self) -> Bool {
-  @full_rows - @used_rows() < min(32 * @fact_count, @full_rows / 8)
+  @full_vectors - @used_vectors() < min(32 * @fact_count, @full_vectors / 8)
 }
 
 // Makes the segment that follows a full one. Getting fresh memory from the system takes longer than
@@ -101,9 +101,9 @@ pub fn Segment.successor(self) -> Segment {
   claim result.first_chunk == @end_chunk and result.given.size == 0
   claim result.fact_count == @fact_count
 
-  var words = List.filled(@full_rows, [u16(0); lanes])
-  words.parallel_chunks(max(@full_rows / 4, 1), (_, edit rows) => {
-    for at in 0..rows.size by 64 { rows[at][0] = 1 }
+  var words = List.filled(@full_vectors, [u16(0); lanes])
+  words.parallel_chunks(max(@full_vectors / 4, 1), (_, edit vectors) => {
+    for at in 0..vectors.size by 64 { vectors[at][0] = 1 }
   })
 
   var columns: List<Column> = [Column { base: 0, end: 0 }]
@@ -112,7 +112,7 @@ pub fn Segment.successor(self) -> Segment {
     first_chunk: @end_chunk,
     end_chunk: @end_chunk,
     fact_count: @fact_count,
-    full_rows: @full_rows,
+    full_vectors: @full_vectors,
     words,
     columns,
   }
@@ -138,7 +138,7 @@ pub inline fn Chunk.base(self, column: Size) -> i32 {
   @columns[column + 1].base
 }
 
-pub inline fn Chunk.words_of(self, column: Size) -> [Row] {
+pub inline fn Chunk.words_of(self, column: Size) -> [Vector] {
   proved require column < @fact_count
 
   claim 1 <= result.size <= 32 and holds(result, @base(column), cells_of(@signups, column))
@@ -148,21 +148,22 @@ pub inline fn Chunk.words_of(self, column: Size) -> [Row] {
 
 // Loads the next chunk into the cache a little at a time, between other work. It reads the chunk's
 // four quarters side by side, since memory serves several streams faster than one. The offsets are
-// in words from the start of the segment's first row, and a prefetch may go past that row's end.
-pub type Ahead { first_row: [u16], next: Int, after_next: Int, half: Int }
+// in words from the start of the segment's first vector, and a prefetch may go past that vector's
+// end.
+pub type Ahead { first_vector: [u16], next: Int, after_next: Int, half: Int }
 
 pub inline fn Chunk.reading_ahead(self) -> Ahead {
   (start, end) = (Int(@columns[0].end), Int(@columns[@columns.size - 1].end))
   quarter = (end - start).ceil_div(4) * lanes
-  first_row: [u16] = if @words.is_empty() { [] } else { @words[0][..] }
-  Ahead { first_row, next: end * lanes, after_next: end * lanes + quarter, half: 2 * quarter }
+  first_vector: [u16] = if @words.is_empty() { [] } else { @words[0][..] }
+  Ahead { first_vector, next: end * lanes, after_next: end * lanes + quarter, half: 2 * quarter }
 }
 
-pub inline fn Ahead.load_two_rows(edit self) {
-  @first_row.prefetch(@next)
+pub inline fn Ahead.load_two_vectors(edit self) {
+  @first_vector.prefetch(@next)
 
   // No answer depends on where a prefetch goes, so these aren't guarded.
-  @first_row.prefetch(@next +% @half)
+  @first_vector.prefetch(@next +% @half)
   (@next, @after_next) = (@after_next, @next +% lanes)
 }
 

@@ -2,7 +2,7 @@ import sim
 import ./packing { missing_cell }
 
 type FactCount = Int where 1 <= it <= 12
-type RowCount = Int where 1 <= it <= 300
+type VectorCount = Int where 1 <= it <= 300
 
 // Pushes a chunk of two signups, whose values are close together or far apart.
 fn Segment.push_any(edit self) {
@@ -17,12 +17,15 @@ fn Segment.push_any(edit self) {
   @push(blocks, proof_only(signups))
 }
 
-test "a full segment wastes at most an eighth of its rows" (fact_count: FactCount, rows: RowCount) {
-  var segment = Segment.starting_at(0, fact_count, rows)
+test "a full segment wastes at most an eighth of its vectors" (
+  fact_count: FactCount,
+  vectors: VectorCount,
+) {
+  var segment = Segment.starting_at(0, fact_count, vectors)
   for _ in 0..3 {
     segment.push_any()
     while not segment.is_full() { segment.push_any() }
-    expect 8 * (segment.words.size - segment.used_rows()) <= segment.words.size
+    expect 8 * (segment.words.size - segment.used_vectors()) <= segment.words.size
     segment = segment.successor()
   }
 }

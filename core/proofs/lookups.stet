@@ -2,10 +2,12 @@
 part of lookups
 
 spec fn has_climbed(start: Tile, steps: [Step], stored: [Cells], now: Tile) -> Bool {
-  require stored.size == tile_rows
+  require stored.size == tile_blocks
 
-  every row in 0..tile_rows {
-    every k in 0..lanes { now[row][k] == climbed(start[row][k], steps, stored[row][k]) }
+  every block in 0..tile_blocks {
+    every k in 0..lanes {
+      now[block][k] == climbed(start[block][k], steps, stored[block][k])
+    }
   }
 }
 
@@ -47,65 +49,74 @@ proof fn lanes_compare_as_codes(bits: u16, code: Int, width: Int) {
 }
 
 proof fn narrow_test_is_right(
-  words: [Row],
+  words: [Vector],
   base: i32,
   stored: [Cells],
-  row: Int,
+  block: Int,
   k: Int,
   bits: u16,
   step: Step,
 ) {
-  require 1 <= words.size <= 16, stored.size == tile_rows, 0 <= row < tile_rows, 0 <= k < lanes
+  require 1 <= words.size <= 16,
+    stored.size == tile_blocks,
+    0 <= block < tile_blocks,
+    0 <= k < lanes
   require holds(words, base, stored),
-    from_top_bits(bits, words.size) == packing.plane_code(words, row, k)
+    from_top_bits(bits, words.size) == packing.plane_code(words, block, k)
 
   code = code_of(step, base, words.size)
 
-  claim (i16.wrap(bits) > as_unpacked(code, words.size)) == (stored[row][k] > step.above)
+  claim (i16.wrap(bits) > as_unpacked(code, words.size)) == (stored[block][k] > step.above)
 
-  codes_compare_as_cells(words, base, stored, row, k, step)
+  codes_compare_as_cells(words, base, stored, block, k, step)
   lanes_compare_as_codes(bits, code, words.size)
 }
 
 proof fn codes_compare_as_cells(
-  words: [Row],
+  words: [Vector],
   base: i32,
   stored: [Cells],
-  row: Int,
+  block: Int,
   k: Int,
   step: Step,
 ) {
-  require 1 <= words.size <= 32, stored.size == tile_rows, 0 <= row < tile_rows, 0 <= k < lanes
+  require 1 <= words.size <= 32,
+    stored.size == tile_blocks,
+    0 <= block < tile_blocks,
+    0 <= k < lanes
   require holds(words, base, stored)
 
-  code = packing.code_in(words, row, k)
+  code = packing.code_in(words, block, k)
 
-  claim (code > code_of(step, base, words.size)) == (stored[row][k] > step.above)
+  claim (code > code_of(step, base, words.size)) == (stored[block][k] > step.above)
   claim code < packing.code_limit(words.size)
 }
 
 proof fn wide_test_is_right(
-  words: [Row],
+  words: [Vector],
   base: i32,
   stored: [Cells],
-  row: Int,
+  block: Int,
   k: Int,
   low: u16,
   step: Step,
 ) {
-  require 17 <= words.size <= 32, stored.size == tile_rows, 0 <= row < tile_rows, 0 <= k < lanes
+  require 17 <= words.size <= 32,
+    stored.size == tile_blocks,
+    0 <= block < tile_blocks,
+    0 <= k < lanes
   require holds(words, base, stored),
-    from_top_bits(low, words.size - 16) == packing.plane_code(words[16..], row, k)
+    from_top_bits(low, words.size - 16) == packing.plane_code(words[16..], block, k)
 
   (code, low_width) = (code_of(step, base, words.size), words.size - 16)
   low_limit = as_unpacked(code & ((1 << low_width) - 1), low_width)
 
-  claim (carried(words[row][k], low, low_limit) > as_unpacked(code >> low_width, 16))
-    == (stored[row][k] > step.above)
+  claim (carried(words[block][k], low, low_limit) > as_unpacked(code >> low_width, 16))
+    == (stored[block][k] > step.above)
 
-  codes_compare_as_cells(words, base, stored, row, k, step)
-  packing.full_plane_is_unpacked(words[..16], row, k)
-  planes_compare_as_codes(words[row][k], low, code, low_width)
+  codes_compare_as_cells(words, base, stored, block, k, step)
+  packing.full_plane_is_unpacked(words[..16], block, k)
+  planes_compare_as_codes(words[block][k], low, code, low_width)
 }
 
 proof fn planes_compare_as_codes(high: u16, low: u16, code: Int, low_width: Int) {

@@ -1,14 +1,14 @@
 // Why packing keeps every code. Each lane of a plane is a stream of bits, and is proved by itself.
 part of packing
 
-spec fn lane_of(words: [Row], k: Int) -> [u16] {
+spec fn lane_of(words: [Vector], k: Int) -> [u16] {
   opaque
 
   require 0 <= k < lanes
 
   claim result.size == words.size and every i in 0..words.size { result[i] == words[i][k] }
 
-  words.map(row => row[k])
+  words.map(vector => vector[k])
 }
 
 spec fn as_top_bits(code: Int, width: Int) -> u16 {
@@ -61,15 +61,15 @@ spec fn parts_of(cells: [Cells], k: Int, base: i32, lowest_bit: Int, width: Int)
 
   claim every code in result { 0 <= code < 1 << width }
 
-  cells.map(row => part_of(code_for(row[k], base), lowest_bit, width))
+  cells.map(own => part_of(code_for(own[k], base), lowest_bit, width))
 }
 
-spec fn is_plane(words: [Row], base: i32, cells: [Cells], lowest_bit: Int) -> Bool {
-  require 1 <= words.size <= 16, cells.size == tile_rows, 0 <= lowest_bit <= 16
+spec fn is_plane(words: [Vector], base: i32, cells: [Cells], lowest_bit: Int) -> Bool {
+  require 1 <= words.size <= 16, cells.size == tile_blocks, 0 <= lowest_bit <= 16
 
   every k in 0..lanes {
-    every row in 0..tile_rows {
-      plane_code(words, row, k) == parts_of(cells, k, base, lowest_bit, words.size)[row]
+    every block in 0..tile_blocks {
+      plane_code(words, block, k) == parts_of(cells, k, base, lowest_bit, words.size)[block]
     }
   }
 }
@@ -174,13 +174,13 @@ proof fn later_bits_are_ignored(
 
 proof fn all_are_written(stream: [u16], word: u16, codes: [Int]) {
   require 1 <= stream.size <= 16,
-    codes.size == tile_rows,
+    codes.size == tile_blocks,
     is_written(stream, word, 0, stream.size, codes)
 
-  claim every i in 0..tile_rows { field(stream, i * stream.size, stream.size) == codes[i] }
+  claim every i in 0..tile_blocks { field(stream, i * stream.size, stream.size) == codes[i] }
 }
 
-proof fn planes_hold_cells(words: [Row], base: i32, cells: [Cells]) {
+proof fn planes_hold_cells(words: [Vector], base: i32, cells: [Cells]) {
   require fit(cells, base, words.size)
   require if words.size <= 16 {
     is_plane(words, base, cells, 0)
@@ -190,10 +190,10 @@ proof fn planes_hold_cells(words: [Row], base: i32, cells: [Cells]) {
 
   claim holds(words, base, cells)
 
-  prove every row in 0..tile_rows {
-    every k in 0..lanes { code_in(words, row, k) == code_for(cells[row][k], base) }
+  prove every block in 0..tile_blocks {
+    every k in 0..lanes { code_in(words, block, k) == code_for(cells[block][k], base) }
   } by {
-    parts_make_code(code_for(cells[row][k], base), words.size)
+    parts_make_code(code_for(cells[block][k], base), words.size)
   }
 }
 
@@ -231,31 +231,35 @@ proof fn shifts_read_across(first: u16, last: u16, used: Int, width: Int) {
   claim from_top_bits(bits, width) == field_across(first, last, used, width) by bits
 }
 
-pub proof fn full_plane_is_unpacked(words: [Row], row: Int, k: Int) {
-  require words.size == 16, 0 <= row < tile_rows, 0 <= k < lanes
+pub proof fn full_plane_is_unpacked(words: [Vector], block: Int, k: Int) {
+  require words.size == 16, 0 <= block < tile_blocks, 0 <= k < lanes
 
-  claim plane_code(words, row, k) == from_top_bits(words[row][k], 16)
+  claim plane_code(words, block, k) == from_top_bits(words[block][k], 16)
 }
 
 proof fn planes_give_cell(
-  words: [Row],
+  words: [Vector],
   base: i32,
   stored: [Cells],
-  row: Int,
+  block: Int,
   k: Int,
   high: u16,
   low: u16,
 ) {
-  require 1 <= words.size <= 32, stored.size == tile_rows, 0 <= row < tile_rows, 0 <= k < lanes
+  require 1 <= words.size <= 32,
+    stored.size == tile_blocks,
+    0 <= block < tile_blocks,
+    0 <= k < lanes
   require holds(words, base, stored)
   require from_top_bits(high, min(words.size, 16))
-    == plane_code(words[..min(words.size, 16)], row, k)
-  require words.size <= 16 or from_top_bits(low, words.size - 16) == plane_code(words[16..], row, k)
+    == plane_code(words[..min(words.size, 16)], block, k)
+  require words.size <= 16
+    or from_top_bits(low, words.size - 16) == plane_code(words[16..], block, k)
 
-  claim cell_from(joined_code(high, low, words.size), base) == stored[row][k]
+  claim cell_from(joined_code(high, low, words.size), base) == stored[block][k]
 
   planes_join(high, low, words.size)
-  prove joined_code(high, low, words.size) == code_in(words, row, k)
+  prove joined_code(high, low, words.size) == code_in(words, block, k)
 }
 
 proof fn planes_join(high: u16, low: u16, width: Int) {
