@@ -207,7 +207,7 @@ among 512 signups in a row, such as 10 for values below 1,000, and at most 32. I
 signup, or 10 if the card has over 256 rows. A comparison has two sets, and counts both cards' rows.
 
 A single signup is quickest if its facts are in the card's order. Choosing thresholds takes about 200 ms
-if the card has more than some 150,000 possible scores. bench/main.stet compares SIMD with a plain
+if the card has more than some 150,000 possible scores. bench/simd_check.stet compares SIMD with a plain
 version, which takes about 30 times as long on one core.
 `each_reason` takes 3 to 6 ns more a signup if the number of reasons varies at random, since the processor
 can't then predict how often to call the closure.

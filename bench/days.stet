@@ -2,8 +2,9 @@
 // them. The arguments are optional: how many signups, over how many days, and `shuffled` if the
 // days should come in no order.
 import random
-import scorecard { DailyCapacity, History, Label, Policy, Thresholds, Workload }
-import ./setup { Rule, card_text, fact_count, group, made_up_rules, make_up, print_time, timed }
+import scorecard { DailyCapacity, Label, Policy, Thresholds, Workload }
+import ./setup { card_text, made_up_history, made_up_rules }
+import ./timing { print_time, shown }
 
 type Disagreement = choosing | workload | fitting
 
@@ -16,7 +17,16 @@ fn main() {
   if "{args.get(2) else ""}" == "shuffled" { rng.shuffle(edit days) }
 
   card = scorecard.parse(card_text(rules, :usual))
-  history = made_up_history(rules, days)
+  var signup_rng = random.new(2)
+  (history, filling) = made_up_history(
+    edit signup_rng,
+    rules,
+    :usual,
+    size,
+    (edit past, at, values, label) => { past.push_on(days[at], values, label) },
+  )
+
+  print_time("fill the history", filling)
   capacity = DailyCapacity {
     reviews_a_day: size / day_count / 100,
     surge_days: day_count / 50,
@@ -36,31 +46,6 @@ fn main() {
   check_workload(workload, thresholds, scores, days)
   check_fit(fitted, scores, places)
   Console.print("{workload.days_over()} of {workload.rows.size} days are over")
-}
-
-fn made_up_history(rules: [Rule], days: [Int]) -> History {
-  var history = History.new(rules.map(rule => rule.name[..])), rng = random.new(2), filling = 0s
-  var signups = List.filled(group, List<Int?>.filled(fact_count, none))
-  var labels = List.filled(group, Label.customer)
-  for own_days in days.chunks(group) {
-    for i in 0..own_days.size {
-      labels[i] = make_up(edit rng, rules, :usual, edit signups[i])
-    }
-
-    timed(edit filling, () => {
-      for i, day in own_days { history.push_on(day, signups[i], labels[i]) }
-    })
-  }
-
-  print_time("fill the history", filling.micros())
-  history
-}
-
-fn shown<T: Owned, E>(title: Str, work: fn() -> T fails E) -> T fails E {
-  var time = 0s
-  answer = timed(edit time, work)
-  print_time(title, time.micros())
-  answer
 }
 
 fn reviews_by_day(review_from: Int, scores: [i32], days: [Int]) -> Map<Int, Int> {

@@ -1,12 +1,12 @@
 // Times each call on a fact with 60,000 ranges, and fails if one is slower than assessing the
 // signups singly. Given the argument `all`, it tries cards of many other sizes too.
 import scorecard { Capacity, DailyCapacity, History, Policy, Signup, Thresholds }
-import ./setup { group, print_time, timed }
+import ./timing { group, print_time, timed }
 
 // Each of a fact's ranges holds `width` numbers.
-data Shape { signups: Int, facts: Int, ranges: Int, width: Int = 1, points_scale: Int = 1 }
+data Sizes { signups: Int, facts: Int, ranges: Int, width: Int = 1, points_scale: Int = 1 }
 
-const networks = Shape { signups: 1_000_000, facts: 1, ranges: 60_000 }
+const networks = Sizes { signups: 1_000_000, facts: 1, ranges: 60_000 }
 
 // A call may take `allowance` times as long as assessing every signup singly.
 table Call        | allowance: Int {
@@ -21,43 +21,39 @@ table Call        | allowance: Int {
 data TooSlow { calls: Int }
 
 fn main() {
-  shapes: List<Shape> = if "{Env.args().get(0) else ""}" == "all" {
-    all_shapes()
-  } else {
-    [networks]
-  }
+  cases: List<Sizes> = if "{Env.args().get(0) else ""}" == "all" { all_cases() } else { [networks] }
 
-  calls = shapes.sum(count_slow_calls)
+  calls = cases.sum(count_slow_calls)
   if calls > 0 { fail TooSlow { calls } }
 }
 
 // Large points take a second lookup, and values that are far apart take more bits.
-fn all_shapes() -> List<Shape> {
-  var shapes: List<Shape> = [networks]
+fn all_cases() -> List<Sizes> {
+  var cases: List<Sizes> = [networks]
   for (signups, facts) in [(400_000, 1), (40_000, 30)] {
     for ranges in [4, 16, 64, 80, 128, 160, 256, 512, 2048, 8192, 65_535] {
       if facts * (ranges + 1) > 65_536 { continue }
       for width in [1, 2_000_000_000 / ranges] {
-        shapes.push(Shape { signups, facts, ranges, width, points_scale: 300 })
+        cases.push(Sizes { signups, facts, ranges, width, points_scale: 300 })
       }
     }
   }
 
-  shapes
+  cases
 }
 
 // Two policies with different `points_for_1` have no fact in common, so comparing them shares no
 // work.
-fn policy_for(shape: Shape, points_for_1: Int) -> Policy {
+fn policy_for(sizes: Sizes, points_for_1: Int) -> Policy {
   var text = ""
-  for fact in 0..shape.facts {
-    text.add("f{fact}\nmissing 5\n{shape.width - 1} or less 0\n")
-    for range in 1..shape.ranges - 1 {
-      points = if range == 1 { points_for_1 } else { range % 100 * shape.points_scale }
-      text.add("{range * shape.width} to {(range + 1) * shape.width - 1} {points}\n")
+  for fact in 0..sizes.facts {
+    text.add("f{fact}\nmissing 5\n{sizes.width - 1} or less 0\n")
+    for range in 1..sizes.ranges - 1 {
+      points = if range == 1 { points_for_1 } else { range % 100 * sizes.points_scale }
+      text.add("{range * sizes.width} to {(range + 1) * sizes.width - 1} {points}\n")
     }
 
-    text.add("{(shape.ranges - 1) * shape.width} or more 35\n")
+    text.add("{(sizes.ranges - 1) * sizes.width} or more 35\n")
   }
 
   Policy {
@@ -66,15 +62,15 @@ fn policy_for(shape: Shape, points_for_1: Int) -> Policy {
   }
 }
 
-fn value_for(shape: Shape, at: Int, fact: Int) -> Int {
-  7919 * (at + fact * fact) % shape.ranges * shape.width
+fn value_for(sizes: Sizes, at: Int, fact: Int) -> Int {
+  7919 * (at + fact * fact) % sizes.ranges * sizes.width
 }
 
-fn history_for(shape: Shape) -> History {
-  names = List.filled_by(shape.facts, fact => "f{fact}")
+fn history_for(sizes: Sizes) -> History {
+  names = List.filled_by(sizes.facts, fact => "f{fact}")
   var history = History.new(names.map(name => name[..]))
-  for at in 0..shape.signups {
-    values = List.filled_by(shape.facts, fact => some(value_for(shape, at, fact)))
+  for at in 0..sizes.signups {
+    values = List.filled_by(sizes.facts, fact => some(value_for(sizes, at, fact)))
     history.push_on(at / 10_000, values, if at % 13 == 0 { :bot } else { :customer })
   }
 
@@ -82,13 +78,13 @@ fn history_for(shape: Shape) -> History {
 }
 
 // Only `assess` is timed, and the signups have their facts in the card's order, which is quickest.
-fn time_singly(shape: Shape, policy: Policy, totals: [i32]) -> Duration {
+fn time_singly(sizes: Sizes, policy: Policy, totals: [i32]) -> Duration {
   var signups = List.filled(group, Signup()), time = 0s
-  for start in 0..shape.signups by group {
-    count = min(group, shape.signups - start)
+  for start in 0..sizes.signups by group {
+    count = min(group, sizes.signups - start)
     for i in 0..count {
       for place, fact in policy.card.facts {
-        signups[i][fact.name] = value_for(shape, start + i, place)
+        signups[i][fact.name] = value_for(sizes, start + i, place)
       }
     }
 
@@ -125,12 +121,12 @@ fn time_call(call: Call, policy: Policy, edited: Policy, history: History) -> Du
 
 // Other programs can only slow a run down, so this keeps each one's quickest time. It has more
 // rounds if a call still seems slow.
-fn count_slow_calls(shape: Shape) -> Int {
-  (policy, edited, history) = (policy_for(shape, 1), policy_for(shape, 70), history_for(shape))
+fn count_slow_calls(sizes: Sizes) -> Int {
+  (policy, edited, history) = (policy_for(sizes, 1), policy_for(sizes, 70), history_for(sizes))
   totals = policy.assess_batch(history.signups).scores.totals
   var singly = 1h, times = Map.of(Call.all, call => (call, 1h)), slow_calls = 0
   for round in 1..=10 {
-    singly = min(singly, time_singly(shape, policy, totals))
+    singly = min(singly, time_singly(sizes, policy, totals))
     for call in Call.all {
       times[call] = min(times[call], time_call(call, policy, edited, history))
     }
@@ -139,8 +135,8 @@ fn count_slow_calls(shape: Shape) -> Int {
     if round >= 2 and slow_calls == 0 { break }
   }
 
-  Console.print("{shape}")
-  print_time("singly", singly.micros())
-  for call, time in times { print_time(call.name, time.micros()) }
+  Console.print("{sizes}")
+  print_time("singly", singly)
+  for call, time in times { print_time(call.name, time) }
   slow_calls
 }

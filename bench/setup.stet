@@ -1,6 +1,7 @@
-// The made-up card and signups that the trials share, and their timer.
+// The made-up card and signups that trial.stet and days.stet share.
 import random { Rng }
-import scorecard { Label }
+import scorecard { History, Label, WrongFactCount }
+import ./timing { group, timed }
 
 pub const fact_count = 20
 
@@ -63,16 +64,24 @@ pub fn make_up(edit rng: Rng, rules: [Rule], shape: Shape, edit values: [Int?]) 
   label
 }
 
-pub fn timed<T: Owned, E>(edit total: Duration, work: fn() -> T fails E) -> T fails E {
-  start = Clock.monotonic()
-  answer = work()
-  total += Clock.monotonic() - start
-  answer
-}
+// Makes up a history, and times just its pushes. `push` is given each signup and its position.
+pub fn made_up_history(
+  edit rng: Rng,
+  rules: [Rule],
+  shape: Shape,
+  size: Int,
+  push: fn(edit History, Int, [Int?], Label) fails WrongFactCount,
+) -> (History, Duration) {
+  var history = History.new(rules.map(rule => rule.name[..])), time = 0s
+  var signups = List.filled(group, List<Int?>.filled(fact_count, none))
+  var labels = List.filled(group, Label.customer)
+  for start in 0..size by group {
+    count = min(group, size - start)
+    for i in 0..count { labels[i] = make_up(edit rng, rules, shape, edit signups[i]) }
+    timed(edit time, () => {
+      for i in 0..count { push(edit history, start + i, signups[i], labels[i]) }
+    })
+  }
 
-// Signups are made up this many at a time, between the timed parts.
-pub const group = 50
-
-pub fn print_time(title: Str, micros: Int) {
-  Console.print("{title.pad_end(18)}{(F64(micros) / 1000.0).to_fixed(2).pad_start(9)} ms")
+  (history, time)
 }

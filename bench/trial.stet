@@ -1,8 +1,9 @@
 // Times a team's trial of rule changes. Only the package's work, and reading its answers, is timed.
 // The arguments are optional: how many signups, and one of the shapes in setup.stet.
 import random { Rng }
-import scorecard { Assessment, Capacity, Contribution, History, Label, Policy, Signup }
-import ./setup { Shape, card_text, fact_count, group, made_up_rules, make_up, print_time, timed }
+import scorecard { Assessment, Capacity, Contribution, Policy, Signup }
+import ./setup { Shape, card_text, fact_count, made_up_history, made_up_rules, make_up }
+import ./timing { group, print_time, timed }
 
 const edit_count = 20
 
@@ -24,19 +25,15 @@ fn main() {
   shape = Shape.from_name("{args.get(1) else "usual"}") else panic("there's no such shape")
   var rng = random.new(1)
   rules = made_up_rules(edit rng, shape)
-  var filling = 0s, choosing = 0s, comparing = 0s, reading_changes = 0s
+  var choosing = 0s, comparing = 0s, reading_changes = 0s
   var assessing = 0s, reading_all = 0s, one_at_a_time = 0s
-
-  var history = History.new(rules.map(rule => rule.name[..]))
-  var signups = List.filled(group, List<Int?>.filled(fact_count, none))
-  var labels = List.filled(group, Label.customer)
-  for start in 0..size by group {
-    count = min(group, size - start)
-    for i in 0..count { labels[i] = make_up(edit rng, rules, shape, edit signups[i]) }
-    timed(edit filling, () => {
-      for i in 0..count { history.push(signups[i], labels[i]) }
-    })
-  }
+  (history, filling) = made_up_history(
+    edit rng,
+    rules,
+    shape,
+    size,
+    (edit past, _, values, label) => { past.push(values, label) },
+  )
 
   customers = history.labels.count(label => label == :customer)
   capacity = Capacity { reviews: size / 100, customers_checked: customers / 50 }
@@ -88,12 +85,12 @@ fn main() {
     }
   })
 
-  var new_signups = List.filled(group, Signup())
+  var new_signups = List.filled(group, Signup()), values = List<Int?>.filled(fact_count, none)
   for start in 0..size / 10 by group {
     count = min(group, size / 10 - start)
     for edit signup in new_signups[..count] {
-      _ = make_up(edit rng, rules, shape, edit signups[0])
-      for i, rule in rules { signup[rule.name] = signups[0][i] }
+      _ = make_up(edit rng, rules, shape, edit values)
+      for i, rule in rules { signup[rule.name] = values[i] }
     }
 
     timed(edit one_at_a_time, () => {
@@ -111,7 +108,7 @@ fn main() {
     ("read the batch", reading_all),
     ("one at a time", one_at_a_time),
   ]
-  for (title, time) in times { print_time(title, time.micros()) }
-  print_time("in all", times.sum(((_, time)) => time.micros()))
-  print_time("or by each_reason", lending.micros())
+  for (title, time) in times { print_time(title, time) }
+  print_time("in all", times.sum(((_, time)) => time))
+  print_time("or by each_reason", lending)
 }

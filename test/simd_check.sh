@@ -5,8 +5,8 @@ set -e
 folder=$(mktemp -d)
 trap 'rm -r "$folder"' EXIT
 
-stet build bench/main.stet -o "$folder/widest"
+stet build bench/simd_check.stet -o "$folder/widest"
 "$folder/widest"
 
-stet build bench/main.stet --no-avx512 -o "$folder/avx2"
+stet build bench/simd_check.stet --no-avx512 -o "$folder/avx2"
 "$folder/avx2"

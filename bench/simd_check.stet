@@ -1,8 +1,9 @@
-// Times the package on ten million signups, and checks its answers on this processor's real vector
-// instructions and cores, which the other tests don't use.
+// Checks SIMD against a plain version on ten million signups, and times both. It runs on this
+// processor's real vector instructions and cores, which the other tests don't use.
 import random
 import scorecard { Capacity, Card, History, Policy, Scores }
 import ../demo/made_up
+import ./timing { shown }
 
 const size = 10_000_000
 const card_text: Str = embed "../demo/signups.card"
@@ -47,32 +48,25 @@ fn expect_same(card: Card, scores: Scores, answers: [Answer]) {
   }
 }
 
-fn timed<T: Owned, E>(title: Str, work: fn() -> T fails E) -> T fails E {
-  start = Clock.monotonic()
-  answer = work()
-  Console.print("{title.pad_end(22)}{"{(Clock.monotonic() - start).ms()}".pad_start(6)} ms")
-  answer
-}
-
 fn main() {
   var rng = random.new(1)
   var history = History.new(made_up.names)
   signups = List.filled_by(size, _ => made_up.signup(edit rng))
   card = scorecard.parse(card_text + extra_rule)
 
-  timed("fill the history", () => {
+  shown("fill the history", () => {
     for (values, label) in signups { history.push(values, label) }
   })
 
-  answers = timed("score, plain", () => signups.map(((values, _)) => plain_answer(card, values)))
-  scores = timed("score, SIMD", () => scorecard.score_batch(card, history.signups))
-  timed("read every reason", () => expect_same(card, scores, answers))
+  answers = shown("score, plain", () => signups.map(((values, _)) => plain_answer(card, values)))
+  scores = shown("score, SIMD", () => scorecard.score_batch(card, history.signups))
+  shown("read every reason", () => expect_same(card, scores, answers))
 
   capacity = Capacity { reviews: size / 100, customers_checked: size / 50 }
   thresholds =
-    timed("choose thresholds", () => scorecard.choose_thresholds(card, history, capacity))
+    shown("choose thresholds", () => scorecard.choose_thresholds(card, history, capacity))
   before = Policy { card: scorecard.parse(card_text), thresholds }
-  impact = timed("compare two policies", () => {
+  impact = shown("compare policies", () => {
     scorecard.compare(before, Policy { card, thresholds }, history)
   })
 
