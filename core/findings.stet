@@ -19,7 +19,7 @@ pub type Findings {
   pub readonly counts_before: DecisionCounts = [[0; 3]; 2],
   pub readonly changes: List<Change> = [],
 }
-  claim are_counts(@counts_before, @seen)
+  claim are_old_decisions(@counts_before, @seen)
   claim @changes == changes_in(@seen)
 
 pub spec fn changes_in(seen: [Change]) -> [Change] { seen.filter(it => it.before != it.after) }
@@ -30,7 +30,7 @@ pub spec fn count_before(seen: [Change], label: Label, decision: Decision) -> In
   seen.count(it => it.label == label and it.before == decision)
 }
 
-spec fn are_counts(counts: DecisionCounts, seen: [Change]) -> Bool {
+spec fn are_old_decisions(counts: DecisionCounts, seen: [Change]) -> Bool {
   every label: Label, decision: Decision {
     counts[Int(label)][Int(decision)] == count_before(seen, label, decision)
   }
@@ -174,10 +174,12 @@ inline fn add_sums(
   signups: ProofOnly<List<Change>>,
   edit counts: DecisionCounts,
 ) {
-  proved require are_counts(counts, seen), seen.size <= Size.max_items(), signups.size <= chunk_size
+  proved require are_old_decisions(counts, seen),
+    seen.size <= Size.max_items(),
+    signups.size <= chunk_size
   proved require every decision: Decision { sums[Int(decision)] == sum_for(signups, decision) }
 
-  claim are_counts(counts, seen + signups)
+  claim are_old_decisions(counts, seen + signups)
 
   prove every decision: Decision {
     sums[Int(decision)] & 0xffff == count_before(signups, :customer, decision)

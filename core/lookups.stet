@@ -12,7 +12,7 @@ import ./cards { max_rows }
 import ./cells { Given, cell_below, cell_for, cells_of, signup_at, value_of }
 import ./facts { Fact }
 import ./packing {
-  Cells, PlaneWidth, Vector, Tile, Width, chunk_size, code_for, from_top_bits, holds, lane, lanes,
+  Cells, PlaneWidth, Tile, Vector, Width, chunk_size, code_for, from_top_bits, holds, lane, lanes,
   missing_cell, tile_blocks, unpack_plane, zeros,
 }
 import ./segments { Ahead, Chunk }
