@@ -23,8 +23,7 @@ None.
 11. Swapping one kind of space for another never changes a card, or the line and mistake of its refusal.
 
 ## Other rules
-- A fact that the card uses, but the signup or the batch doesn't name, is refused and isn't taken as
-  missing. Facts that the card doesn't use are ignored.
+- A signup or a batch may have facts that the card doesn't use, and they're ignored.
 - A fact added points if its row has more than zero, whatever its other rows have, and even if the
   score is zero or less.
 - A card's text with no facts, a batch that names a fact twice, and a signup with the wrong number of

@@ -31,7 +31,7 @@ readme_block() {
 
 readme_block text 1 > src/signups.card
 readme_block stet 1 | try "customer 1: verify to accept"
-readme_block stet 2 | try "36 to review, 729 to verify"
+readme_block stet 2 | try "review, verify, verify, verify"
 
 try "verify, score 4: a missing (+4)" <<'END'
 import risk/scorecard { Policy, Signup, Thresholds }
